@@ -1,0 +1,126 @@
+// How a crew gets from one place to another, and which sections it uses on the way.
+import json { Json }
+import ./tunnel { Place, Point, Section, distance }
+
+// A stated route lists the points that the crew passed, in order. It has none if the crew stayed
+// where it was.
+pub type Route = stated(List<Point>) | unknown
+
+// The speeds are the most that a crew could keep up, and not what's usual.
+pub table Pace | label: Str   | meters_a_second: Int {
+  on_foot      | "On foot"    | 2
+  by_vehicle   | "By vehicle" | 12
+}
+
+pub Route is Json
+pub Pace is Json
+
+// A report may be logged some time after it was true, so a crew gets this much extra time.
+const grace_seconds = 60
+
+// The farthest that a crew can have gone between two reports, in meters.
+pub fn Pace.reach(self, from: Moment, until: Moment) -> Int {
+  seconds = max((until - from).ms() / 1000, 0)
+  @meters_a_second * (seconds + grace_seconds)
+}
+
+pub fn section_between(a: Point, b: Point) -> Section? {
+  Section.all.first_where(section => joins(section, a, b))
+}
+
+fn joins(section: Section, a: Point, b: Point) -> Bool {
+  a != b and section.ends_at(a) and section.ends_at(b)
+}
+
+pub fn is_pass_road(a: Point, b: Point) -> Bool { a != b and a.is_portal() and b.is_portal() }
+
+pub fn are_linked(a: Point, b: Point) -> Bool {
+  is_pass_road(a, b) or Section.all.any(section => joins(section, a, b))
+}
+
+fn leg_meters(a: Point, b: Point) -> Int {
+  if is_pass_road(a, b) { tunnel.pass_road_meters } else { distance(a, b) }
+}
+
+// The length of a walk from its first point to its last.
+pub fn meters(points: [Point]) -> Int {
+  if points.size < 2 { return 0 }
+  last = points.size - 1
+  meters(points[..last]) + leg_meters(points[last - 1], points[last])
+}
+
+// Whether the points lead from one place to the other without a gap. They may double back.
+pub fn connects(from: Place, points: [Point], to: Place) -> Bool {
+  if points.is_empty() { return from == to }
+  from.touches(points[0]) and to.touches(points[points.size - 1]) and is_unbroken(points)
+}
+
+fn is_unbroken(points: [Point]) -> Bool {
+  for i in 1..points.size {
+    if not are_linked(points[i - 1], points[i]) { return false }
+  }
+
+  true
+}
+
+// Whether the walk goes through the section from one end to the other.
+pub fn crosses(points: [Point], section: Section) -> Bool {
+  claim result == any i in 1..points.size {
+    (points[i - 1], points[i]) == (section.start, section.end)
+      or (points[i - 1], points[i]) == (section.end, section.start)
+  }
+
+  for i in 1..points.size {
+    if joins(section, points[i - 1], points[i]) { return true }
+  }
+
+  false
+}
+
+// Whether a crew that went from one place to the other may have set foot in the section.
+pub fn Route.may_use(self, section: Section, from: Place, to: Place, reach: Int) -> Bool {
+  if from == :within(section) or to == :within(section) { return true }
+  match self {
+    :stated(points) => crosses(points, section)
+    // A crew that has outrun its top speed can't be held to it, so it may have been anywhere.
+    :unknown => is_out_of_reach(from, to, reach)
+      or can_pass(section.start, from, to, reach)
+      or can_pass(section.end, from, to, reach)
+  }
+}
+
+// Whether there was time to go by way of this point.
+fn can_pass(point: Point, from: Place, to: Place, reach: Int) -> Bool {
+  from.distance_to(point) + to.distance_to(point) <= reach
+}
+
+pub fn is_out_of_reach(from: Place, to: Place, reach: Int) -> Bool {
+  not Point.all.any(point => can_pass(point, from, to, reach))
+}
+
+// Take any walk that the crew had time for, through any doors and doubling back as it likes. An
+// unknown route covers every section that the walk so much as reaches the end of.
+pub proof fn unknown_route_covers_every_walk(
+  from: Place,
+  walk: [Point],
+  to: Place,
+  reach: Int,
+  step: Int,
+  section: Section,
+) {
+  require connects(from, walk, to) and meters(walk) <= reach
+  require 0 <= step < walk.size and section.ends_at(walk[step])
+  claim Route.unknown.may_use(section, from, to, reach)
+
+  no_walk_beats_the_distance(walk, step)
+}
+
+proof fn no_walk_beats_the_distance(walk: [Point], step: Int) {
+  require 0 <= step < walk.size
+  claim distance(walk[0], walk[step]) + distance(walk[step], walk[walk.size - 1]) <= meters(walk)
+
+  last = walk.size - 1
+  if last > 0 {
+    no_walk_beats_the_distance(walk[..last], min(step, last - 1))
+  }
+}
