@@ -1,0 +1,141 @@
+// Who is on site. People come and go only at the portals, and are counted both ways.
+import ./routes { Pace }
+import ./tunnel { Place, Point }
+
+// A third digit is far likelier to be a slip of the finger than a crew.
+pub type HeadCount = Int where 1 <= it <= 99, "A crew has from 1 to 99 people."
+
+pub data Crew {
+  people: HeadCount,
+  place: Place,
+  pace: Pace,
+  // When the crew last gave its position. Its other reports don't say where it is.
+  placed_at: Moment,
+  // Crews are numbered as they form, which keeps their order and their colors steady.
+  number: Int,
+}
+
+pub table CrewRefusal | reason: Str {
+  no_such_crew        | "That crew is no longer on the board."
+  call_sign_taken     | "Another crew already has that call sign."
+  not_at_portal       | "A crew can only be counted in or out at a portal."
+  nobody_left         | "A split has to leave at least one person in the crew."
+  too_many            | "A crew can have at most 99 people."
+  not_together        | "Only two crews that are in the same place can merge."
+}
+
+pub type Roster {
+  pub readonly crews: Map<Text, Crew>,
+  pub readonly counted_in: Int,
+  pub readonly counted_out: Int,
+  crews_formed: Int,
+}
+  // Everyone who was counted in is either in a crew or was counted out.
+  claim @counted_in == head_count(@crews) + @counted_out
+
+pub spec fn head_count(crews: Map<Text, Crew>) -> Int { crews.values().sum(crew => crew.people) }
+
+pub fn Roster.new() -> Roster {
+  Roster { crews: Map(), counted_in: 0, counted_out: 0, crews_formed: 0 }
+}
+
+pub fn Roster.on_site(self) -> Int {
+  claim result == head_count(@crews)
+
+  @counted_in - @counted_out
+}
+
+pub fn Roster.crew(self, name: Str) -> Crew { @crews.get(name) else fail CrewRefusal.no_such_crew }
+
+pub fn Roster.in_order(self) -> List<(Text, Crew)> {
+  @crews.map((name, crew) => (name, crew)).sorted_by(((_, crew)) => crew.number)
+}
+
+pub fn Roster.count_in(
+  edit self,
+  name: Str,
+  people: HeadCount,
+  pace: Pace,
+  portal: Point,
+  now: Moment,
+) {
+  claim succeeds == (portal.is_portal() and not (old @crews).has(name))
+  claim if succeeds { head_count(@crews) == head_count(old @crews) + people }
+
+  if @crews.has(name) { fail CrewRefusal.call_sign_taken }
+  if not portal.is_portal() { fail CrewRefusal.not_at_portal }
+  @crews[name] = Crew { people, place: :at(portal), pace, placed_at: now, number: @crews_formed }
+  @crews_formed += 1
+  @counted_in += people
+}
+
+pub fn Roster.count_out(edit self, name: Str) {
+  claim succeeds == ((old @crews).get(name) is some(leaving) and leaving.place.is_outside())
+  claim if succeeds {
+    head_count(@crews) == head_count(old @crews) - (old @crews)[name].people
+  }
+
+  crew = @crew(name)
+  if not crew.place.is_outside() { fail CrewRefusal.not_at_portal }
+  @crews.swap_remove(name)
+  @counted_out += crew.people
+}
+
+pub fn Roster.place(edit self, name: Str, place: Place, now: Moment) {
+  crew = @crew(name)
+  @crews[name] = Crew { ..crew, place, placed_at: now }
+}
+
+// Some of a crew's people leave it, and form a party with a call sign of its own.
+pub fn Roster.split(edit self, name: Str, party: Str, people: HeadCount, pace: Pace) {
+  claim succeeds
+    == ((old @crews).get(name) is some(whole)
+      and people < whole.people
+      and not (old @crews).has(party))
+  claim head_count(@crews) == head_count(old @crews)
+  claim if succeeds {
+    @crews[party].people == people and @crews[name].people == (old @crews)[name].people - people
+  }
+
+  claim if succeeds {
+    @crews[party].place == (old @crews)[name].place and @crews[name].place == @crews[party].place
+  }
+
+  crew = @crew(name)
+  if @crews.has(party) { fail CrewRefusal.call_sign_taken }
+  if people >= crew.people { fail CrewRefusal.nobody_left }
+  @crews[name] = Crew { ..crew, people: crew.people - people }
+  @crews[party] = Crew { ..crew, people, pace, number: @crews_formed }
+  @crews_formed += 1
+}
+
+// A crew joins another, and gives up its call sign.
+pub fn Roster.merge(edit self, name: Str, into: Str) {
+  claim succeeds
+    == (name != into
+      and (old @crews).get(name) is some(a)
+      and (old @crews).get(into) is some(b)
+      and a.place == b.place
+      and a.people + b.people <= 99)
+  claim head_count(@crews) == head_count(old @crews)
+  claim if succeeds {
+    @crews[into].people == (old @crews)[name].people + (old @crews)[into].people
+  }
+
+  claim if succeeds {
+    @crews[into].place == (old @crews)[into].place and not @crews.has(name)
+  }
+
+  (joining, host) = (@crew(name), @crew(into))
+  if name == into or joining.place != host.place { fail CrewRefusal.not_together }
+  people = HeadCount.of(host.people + joining.people) else fail CrewRefusal.too_many
+  @crews.swap_remove(name)
+
+  // The faster pace and the older position leave room for all that either crew might have done.
+  @crews[into] = Crew {
+    ..host,
+    people,
+    pace: if joining.pace == :by_vehicle { joining.pace } else { host.pace },
+    placed_at: min(host.placed_at, joining.placed_at),
+  }
+}
