@@ -89,6 +89,17 @@ pub fn Route.may_use(self, section: Section, from: Place, to: Place, reach: Int)
   }
 }
 
+pub fn Route.sections(self, from: Place, to: Place, reach: Int) -> List<Section> {
+  Section.all.filter(section => @may_use(section, from, to, reach))
+}
+
+// The passages whose doors the crew has certainly gone through.
+pub fn Route.doors_passed(self, from: Place, to: Place) -> List<Section> {
+  known = if self is :unknown { Route.stated([]) } else { self }
+  if from == to and known == :stated([]) { return [] }
+  known.sections(from, to, 0).filter(section => section.is_passage())
+}
+
 // Whether there was time to go by way of this point.
 fn can_pass(point: Point, from: Place, to: Place, reach: Int) -> Bool {
   from.distance_to(point) + to.distance_to(point) <= reach

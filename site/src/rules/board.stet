@@ -1,0 +1,149 @@
+// The state of the tunnel, and what each report does to it.
+import ./crews { Roster, head_count }
+import ./reports { Report }
+import ./routes { Route }
+import ./sweeps { Mark, Sweeps }
+import ./tunnel { Place, Point, Section }
+
+// Equipment is recorded from when it's set down until it's picked up. Otherwise it's with a crew.
+pub data Item { name: Text, place: Place, left: Mark }
+
+// The doors at a passage's two ends are reported together.
+type Doors = open | shut(Moment)
+
+pub table Refusal | reason: Str {
+  broken_route    | "That route doesn't lead from the crew's last position."
+  not_at_section  | "A sweep has to begin where the crew was last reported."
+  outside         | "Equipment is only recorded inside the tunnel."
+  no_such_item    | "That equipment isn't recorded where the crew is."
+  no_doors        | "Only the passages have doors."
+  doors_unchanged | "Those doors are already recorded that way."
+}
+
+pub type Board {
+  pub readonly roster: Roster,
+  pub readonly sweeps: Sweeps,
+  pub readonly items: List<Item>,
+  // Doors that have stayed shut all night have no entry.
+  doors: Map<Section, Doors>,
+}
+  // No sweep holds while anyone or anything is recorded in its section.
+  claim every _, crew in @roster.crews { is_uncleared(crew.place, @sweeps) }
+  claim every item in @items { is_uncleared(item.place, @sweeps) }
+
+spec fn is_uncleared(place: Place, sweeps: Sweeps) -> Bool {
+  not (place is :within(section) and sweeps.holds(section))
+}
+
+pub fn Board.new() -> Board {
+  Board { roster: Roster(), sweeps: Sweeps(), items: [], doors: Map() }
+}
+
+pub fn Board.is_open(self, passage: Section) -> Bool { @doors.get(passage) == :open }
+
+pub fn Board.was_open_since(self, passage: Section, since: Moment) -> Bool {
+  match @doors.get(passage) {
+    some(:open) => true
+    some(:shut(at)) => at >= since
+    none => false
+  }
+}
+
+pub fn Board.is_empty_at(self, place: Place) -> Bool {
+  @roster.crews.all((_, crew) => crew.place != place) and @items.all(item => item.place != place)
+}
+
+// This is the only way to change a board.
+pub fn Board.apply(edit self, report: Report, now: Moment) {
+  claim if fails { identical(self, old self) }
+
+  // Nothing but a sweep of a section clears it.
+  claim every section: Section {
+    if @sweeps.holds(section) and not (old @sweeps).holds(section) {
+      report is :sweep(_, swept, _) and swept == section
+    }
+  }
+
+  // A position cancels the sweep of every section that its route may have used, and no other.
+  claim if succeeds and report is :position(name, to, route) {
+    crew = (old @roster).crews[name]
+    reach = crew.pace.reach(crew.placed_at, now)
+    @roster.crews[name].place == to and every section: Section {
+      @sweeps.holds(section)
+        == ((old @sweeps).holds(section) and not route.may_use(section, crew.place, to, reach))
+    }
+  }
+
+  // The number of people changes only when they're counted in or out.
+  claim if report is not (:count_in(..) | :count_out(_)) {
+    head_count(@roster.crews) == head_count((old @roster).crews)
+  }
+
+  // Equipment stays on the board until it's picked up.
+  claim every item in old @items {
+    @items.has(item)
+      or (report is :pick_up(name, taken)
+        and taken == item.name
+        and (old @roster).crews[name].place == item.place)
+  }
+
+  match report {
+    :count_in(crew, people, pace, portal) => @roster.count_in(crew, people, pace, portal, now)
+    :count_out(crew) => @roster.count_out(crew)
+    :split(crew, party, people, pace) => @roster.split(crew, party, people, pace)
+    :merge(crew, into) => @roster.merge(crew, into)
+    :position(crew, place, route) => @move(crew, place, route, now)
+    :sweep(crew, section, finish) => @sweep(crew, section, finish, now)
+    :set_down(crew, item) => @set_down(crew, item, now)
+    :pick_up(crew, item) => @pick_up(crew, item)
+    :doors(passage, are_open) => @set_doors(passage, are_open, now)
+    :remark(_) => {}
+  }
+}
+
+fn Board.move(edit self, name: Str, to: Place, route: Route, now: Moment) {
+  crew = @roster.crew(name)
+  if route is :stated(points) and not routes.connects(crew.place, points, to) {
+    fail Refusal.broken_route
+  }
+
+  used = route.sections(crew.place, to, crew.pace.reach(crew.placed_at, now))
+  @sweeps.cancel(used, Mark { crew: name, at: now }, route != :unknown)
+  @roster.place(name, to, now)
+
+  // Doors that a crew has gone through count as open until someone reports them shut.
+  for passage in route.doors_passed(crew.place, to) { @doors[passage] = :open }
+}
+
+// The crew has walked the section even if the board can't accept that it's clear.
+fn Board.sweep(edit self, name: Str, section: Section, finish: Point, now: Moment) {
+  claim if succeeds { @sweeps.holds(section) == @is_empty_at(:within(section)) }
+
+  if not can_sweep(@roster.crew(name).place, section, finish) { fail Refusal.not_at_section }
+  @roster.place(name, :at(finish), now)
+  if section.is_passage() { @doors[section] = :open }
+  if @is_empty_at(:within(section)) { @sweeps.grant(section, Mark { crew: name, at: now }) }
+}
+
+// A sweep finishes at one end of its section, and begins at the other or inside it.
+pub fn can_sweep(from: Place, section: Section, finish: Point) -> Bool {
+  section.ends_at(finish) and (from == :within(section) or from == :at(section.other_end(finish)))
+}
+
+fn Board.set_down(edit self, name: Str, item: Str, now: Moment) {
+  place = @roster.crew(name).place
+  if place.is_outside() { fail Refusal.outside }
+  @items.push(Item { name: item, place, left: Mark { crew: name, at: now } })
+}
+
+fn Board.pick_up(edit self, name: Str, item: Str) {
+  place = @roster.crew(name).place
+  found = @items.find_where(other => other.name == item and other.place == place)
+  @items.remove(found else fail Refusal.no_such_item)
+}
+
+fn Board.set_doors(edit self, passage: Section, are_open: Bool, now: Moment) {
+  if not passage.is_passage() { fail Refusal.no_doors }
+  if @is_open(passage) == are_open { fail Refusal.doors_unchanged }
+  @doors[passage] = if are_open { :open } else { :shut(now) }
+}

@@ -1,0 +1,19 @@
+// What the controller can be told over the radio. These are saved, and all else follows from them.
+import json { Json }
+import ./crews { HeadCount }
+import ./routes { Pace, Route }
+import ./tunnel { Place, Point, Section }
+
+pub type Report =
+  | count_in(crew: Text, people: HeadCount, pace: Pace, portal: Point)
+  | count_out(crew: Text)
+  | split(crew: Text, party: Text, people: HeadCount, pace: Pace)
+  | merge(crew: Text, into: Text)
+  | position(crew: Text, place: Place, route: Route)
+  | sweep(crew: Text, section: Section, finish: Point)
+  | set_down(crew: Text, item: Text)
+  | pick_up(crew: Text, item: Text)
+  | doors(passage: Section, are_open: Bool)
+  | remark(text: Text)
+
+pub Report is Json
