@@ -1,0 +1,109 @@
+// A night's log. The board is never saved, and is worked out afresh from the entries.
+import json { Json }
+import ./board { Board }
+import ./reopening
+import ./reports { Report }
+import ./tunnel { Section, Tube }
+
+// A mistaken entry is struck out and not erased, so that the supervisor sees it too.
+pub data Entry { at: Moment, report: Report, struck_at: Moment? = none }
+
+pub type Night {
+  pub readonly entries: List<Entry> = [],
+  pub controller: Text = "",
+  pub supervisor: Text = "",
+}
+
+pub Night is Json
+
+pub fn Night.new() -> Night { Night {} }
+
+// This is none only for a log that was damaged or edited by hand.
+pub fn Night.replay(self) -> Board? {
+  var board = Board()
+  for entry in @entries {
+    if entry.struck_at is none {
+      board.apply(entry.report, entry.at) catch _ { return none }
+    }
+  }
+
+  board
+}
+
+pub fn Night.board(self) -> Board { @replay() else panic("a log is checked when it's read") }
+
+pub fn Night.log(edit self, report: Report, now: Moment) {
+  claim @entries == if succeeds { old @entries + [Entry { at: now, report }] } else { old @entries }
+
+  var trial = @board()
+  trial.apply(report, now)
+  @entries.push(Entry { at: now, report })
+}
+
+// The position of the latest entry that hasn't been struck out.
+pub fn Night.last_standing(self) -> Size? {
+  @entries.find_last_where(entry => entry.struck_at is none)
+}
+
+// Later entries may depend on an earlier one, so only the last can be struck out.
+pub fn Night.strike(edit self, position: Size, now: Moment) -> Bool {
+  claim @entries.size == old @entries.size
+  claim every i in 0..@entries.size {
+    @entries[i]
+      == if result and i == position {
+        Entry { ..(old @entries)[i], struck_at: now }
+      } else {
+        (old @entries)[i]
+      }
+  }
+
+  if @last_standing() != position { return false }
+  @entries[position].struck_at = now
+  true
+}
+
+// What followed from an entry, beyond what its report says.
+pub data Outcome {
+  entry: Entry,
+  people_inside: Int,
+  canceled: List<Section>,
+  // Doors that a crew went through, which nobody had reported open.
+  left_open: List<Section>,
+  // A section that was swept while someone or something was recorded in it.
+  not_cleared: Section?,
+  became_clear: List<Tube>,
+  no_longer_clear: List<Tube>,
+}
+
+pub fn Night.outcomes(self) -> List<Outcome> {
+  var board = Board(), outcomes = List<Outcome>()
+  for entry in @entries {
+    before = copy board
+    if entry.struck_at is none {
+      board.apply(entry.report, entry.at) catch _ { panic("a log is checked when it's read") }
+    }
+
+    outcomes.push(compare(entry, before, board))
+  }
+
+  outcomes
+}
+
+fn compare(entry: Entry, before: Board, after: Board) -> Outcome {
+  opened = Section.all.filter(it => after.is_open(it) and not before.is_open(it))
+  was_clear = Tube.all.filter(tube => reopening.is_clear(before, tube))
+  is_clear = Tube.all.filter(tube => reopening.is_clear(after, tube))
+
+  Outcome {
+    entry,
+    people_inside: reopening.people_inside(after),
+    canceled: Section.all.filter(it => before.sweeps.holds(it) and not after.sweeps.holds(it)),
+    left_open: if entry.report is :doors(..) { [] } else { opened },
+    not_cleared: match entry.report {
+      :sweep(_, swept, _) if entry.struck_at is none and not after.sweeps.holds(swept) => swept
+      else => none
+    },
+    became_clear: is_clear.filter(tube => not was_clear.has(tube)),
+    no_longer_clear: was_clear.filter(tube => not is_clear.has(tube)),
+  }
+}

@@ -1,0 +1,39 @@
+import ./crews { CrewRefusal }
+import ./samples { at, canceled, full_sweep }
+
+fn swept_night() -> Night {
+  var night = Night()
+  for report in full_sweep() { night.log(report, at(0)) }
+  night.log(:count_in("Alpha", 4, :on_foot, :west), at(1))
+  night
+}
+
+fn last_outcome(night: Night) -> Outcome { night.outcomes().last() else panic("an empty log") }
+
+test "striking out a position brings back the sweeps that it canceled, and keeps the entry" {
+  var night = swept_night()
+  night.log(:position("Alpha", :at(:south_1), :stated([:west, :north_1, :south_1])), at(9))
+  outcome = last_outcome(night)
+  expect outcome.canceled == [:n1, :p1] and outcome.left_open == [:p1]
+  expect outcome.no_longer_clear == [:north, :south] and outcome.people_inside == 4
+
+  last = night.entries.size - 1
+  expect not night.strike(last - 1, at(10))
+  expect night.strike(last, at(10))
+  expect not night.strike(last, at(11))
+  expect canceled(night.board()).is_empty() and night.entries[last].struck_at == at(10)
+  expect last_outcome(night).canceled.is_empty()
+}
+
+test "a refused report isn't logged" {
+  var night = Night()
+  expect night.log(:count_out("Nobody"), at(0)) fails CrewRefusal.no_such_crew
+  expect night.entries.is_empty()
+}
+
+test "a saved night reads back, and one that has lost an entry doesn't replay" {
+  var night = swept_night()
+  expect json.try_decode<Night>(json.encode(night)) == night
+  night.entries.remove(0)
+  expect night.replay() is none
+}
