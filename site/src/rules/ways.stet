@@ -1,0 +1,68 @@
+// Whether a report can be taken at its word, or the controller should ask the crew about it first.
+import ./board { Board }
+import ./crews { Crew }
+import ./routes { Pace, Route }
+import ./tunnel { Place, Point, Section }
+
+// One way that a crew could have gone, with whatever speaks against it.
+pub data Way { points: List<Point>, meters: Int, is_too_far: Bool, shut_doors: List<Section> }
+
+pub fn Way.is_possible(self) -> Bool { not @is_too_far and @shut_doors.is_empty() }
+
+// The lists have the ways that are worth putting to the crew, with the shortest first.
+pub type Verdict = plain(Way) | ambiguous(List<Way>) | impossible(List<Way>)
+
+pub fn judge(board: Board, crew: Crew, to: Place, now: Moment) -> Verdict {
+  offered = worth_asking(all_ways(board, crew, to, now))
+  match offered.filter(way => way.is_possible()) {
+    [] => :impossible(offered)
+    // A detour isn't taken for granted, since a shortcut through shut doors is as likely.
+    [only] if only.meters == offered[0].meters => :plain(only)
+    else => :ambiguous(offered)
+  }
+}
+
+// A sweep is walked, whatever the crew drives. One that begins inside may have been nearly done.
+pub fn is_sweep_too_quick(crew: Crew, section: Section, now: Moment) -> Bool {
+  crew.place != :within(section) and section.meters() > Pace.on_foot.reach(crew.placed_at, now)
+}
+
+// Keeps the possible ways, and the likeliest explanations of a report that seems impossible.
+fn worth_asking(ways: [Way]) -> List<Way> {
+  shortest = ways[0].meters
+  shortest_without_doors = ways.first_where(way => way.shut_doors.is_empty())?.meters
+  ways.filter(way => {
+    stays_outside = way.points.size == 2 and way.meters == tunnel.pass_road_meters
+    way.is_possible()
+      or way.meters == shortest
+      or way.meters == shortest_without_doors
+      or stays_outside
+  })
+}
+
+// Every way that doesn't double back, with the shortest first. There's always at least one.
+fn all_ways(board: Board, crew: Crew, to: Place, now: Moment) -> List<Way> {
+  reach = crew.pace.reach(crew.placed_at, now)
+  ways = paths(crew.place, to).map(points => {
+    meters = routes.meters(points)
+    passed = Route.stated(points).doors_passed(crew.place, to)
+    shut_doors = passed.filter(passage => not board.was_open_since(passage, crew.placed_at))
+    Way { points, meters, is_too_far: meters > reach, shut_doors }
+  })
+
+  ways.sorted_by(way => (way.meters, way.shut_doors.size))
+}
+
+fn paths(from: Place, to: Place) -> List<List<Point>> {
+  if from == to { return [[]] }
+  starts = Point.all.filter(point => from.touches(point))
+  starts.flat_map(start => paths_onward([start], from, to))
+}
+
+fn paths_onward(so_far: List<Point>, from: Place, to: Place) -> List<List<Point>> {
+  here = so_far[so_far.size - 1]
+  if to.touches(here) { return [so_far] }
+  unvisited = Point.all.filter(point => not so_far.has(point) and not from.touches(point))
+  neighbors = unvisited.filter(point => routes.are_linked(here, point))
+  neighbors.flat_map(next => paths_onward(so_far + [next], from, to))
+}
