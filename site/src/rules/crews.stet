@@ -11,7 +11,7 @@ pub data Crew {
   pace: Pace,
   // When the crew last gave its position. Its other reports don't say where it is.
   placed_at: Moment,
-  // Crews are numbered as they form, which keeps their order and their colors steady.
+  // Crews are numbered as they form, which keeps them in a steady order.
   number: Int,
 }
 

@@ -1,0 +1,21 @@
+.page {
+  max-width: 1640px;
+  margin: 0 auto;
+  padding: 0 1rem 1rem;
+}
+
+header {
+  display: flex;
+  flex-wrap: wrap;
+  align-items: center;
+  gap: 0.5rem 1rem;
+  padding: 0.7rem 0;
+}
+
+header > :global(svg) { width: 30px; height: 30px; color: var(--ice) }
+hgroup { flex: 1 }
+h1 { margin: 0; font-size: 1.1rem; line-height: 1.2 }
+hgroup p { margin: 0; color: var(--muted-foreground); font-size: 0.8rem }
+.clock { font-size: 1.7rem; font-weight: 700 }
+
+.board, .desk { display: grid; gap: 12px; align-content: start; min-width: 0 }

@@ -1,0 +1,46 @@
+// The night that's on the board, which is saved in the browser and shared by its tabs.
+import json
+import storage
+import widgets/toasts
+import ./rules/board { Refusal }
+import ./rules/crews { CrewRefusal }
+import ./rules/night { Night }
+import ./rules/reports { Report }
+
+// The area :unsent is the one that outlasts a crash of the browser.
+live store = storage.slot("tonight", Night(), from_text: read_night, area: :unsent)
+
+var wall_time = Clock.now()
+
+pub live tonight = @store.value
+pub live state = @tonight.board()
+pub live now = @wall_time
+
+// Skipping an entry that doesn't replay could lose a crew, so the whole log counts as unreadable.
+fn read_night(text: Str) -> Night? {
+  saved = try json.try_decode<Night>(text)
+  if saved.replay() is none { none } else { saved }
+}
+
+task keep_time {
+  loop {
+    await sleep(1s)
+    @wall_time = Clock.now()
+  }
+}
+
+// Returns false, and tells the controller why, if the board refuses the report.
+pub fn log(report: Report) -> ignorable Bool {
+  at = Clock.now()
+  @store.change(it => it.log(report, at)) catch refusal {
+    reason = match refusal {
+      Refusal(it) => it.reason
+      CrewRefusal(it) => it.reason
+    }
+
+    toasts.show("Not logged. {reason}", kind: :error)
+    return false
+  }
+
+  true
+}

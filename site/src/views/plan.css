@@ -1,0 +1,119 @@
+.plan {
+  overflow: hidden;
+  border: 1px solid var(--edge);
+  border-radius: 12px;
+  background: var(--rock);
+}
+
+/* Across the tunnel are a margin, the north tube, the passages, the south tube and a margin. */
+.grid {
+  display: grid;
+  grid-template-columns: 92px repeat(4, minmax(0, 1fr) 54px) minmax(0, 1fr) 92px;
+  grid-template-rows: minmax(58px, auto) 50px minmax(92px, auto) 50px minmax(58px, auto);
+  padding: 0 14px 4px;
+}
+
+.grid > * { grid-area: var(--across) / var(--track) }
+.north { --across: 2 }
+.between, .doors { --across: 3 }
+.south { --across: 4 }
+
+.grid > .bore {
+  grid-area: var(--across) / 2 / auto / -2;
+  background: #070b11;
+  box-shadow: 0 0 0 2px #33445a;
+}
+
+.place, .doors {
+  display: flex;
+  flex-direction: column;
+  align-items: center;
+  justify-content: center;
+  gap: 0;
+  height: auto;
+  min-width: 0;
+  min-height: 0;
+  padding: 0;
+  line-height: 1.15;
+  white-space: normal;
+}
+
+.place:hover { border-color: var(--ice) }
+.place small, .doors small { color: inherit; font-size: 0.72rem; font-weight: 400 }
+
+.grid > .portal {
+  z-index: 1;
+  grid-row: 2 / 5;
+  justify-content: start;
+  margin: -14px 0;
+  padding: 18px 16px;
+  border: 2px solid #33445a;
+  border-radius: 46px 46px 8px 8px;
+  background: #121c29;
+  font-size: 0.8rem;
+  font-weight: 700;
+}
+
+.junction {
+  place-self: center;
+  width: 42px;
+  height: 42px;
+  border: 1px solid transparent;
+  border-radius: 50%;
+  background: radial-gradient(circle, #b4c4d6 0 4px, #1c2939 5px 13px, transparent 14px);
+}
+
+.section {
+  margin: 4px 0;
+  border: 1px solid var(--tone);
+  border-radius: 6px;
+  background: color-mix(in srgb, var(--tone) 18%, #070b11);
+  color: var(--tone);
+  transition: background-color 0.5s, box-shadow 0.5s;
+}
+
+.section.between { margin: 4px 0; padding: 0 4px }
+.unswept { --tone: var(--unswept); border-style: dashed; background: #0b1119; color: #a3b2c4 }
+.holds { --tone: var(--clear); box-shadow: 0 0 16px -4px var(--clear) }
+.entered { --tone: var(--entered); background: #a3271f; color: white }
+
+.in-doubt {
+  --tone: var(--doubt);
+  background: repeating-linear-gradient(135deg, #4a3610 0 7px, #1c160b 7px 14px);
+}
+
+.doors {
+  place-self: center start;
+  width: 40px;
+  height: 46px;
+  margin: 3px;
+  border-color: transparent;
+  background: none;
+  box-shadow: none;
+  color: #a3b2c4;
+}
+
+.doors:hover { border-color: var(--ice) }
+.doors[aria-pressed="true"] { background: var(--doubt); color: var(--night) }
+
+@media (max-width: 820px) {
+  .grid {
+    grid-template-columns: minmax(0, 1fr) 56px 84px 56px minmax(0, 1fr);
+    grid-template-rows: auto repeat(4, minmax(68px, auto) 44px) minmax(68px, auto) auto;
+    padding: 8px 2px 14px;
+  }
+
+  .grid > * { grid-area: var(--track) / var(--across) }
+  .grid > .bore { grid-area: 2 / var(--across) / -2 }
+
+  .grid > .portal {
+    grid-area: var(--track) / 2 / auto / 5;
+    justify-content: center;
+    margin: 0 -4px;
+    padding: 14px;
+    border-radius: 10px;
+  }
+
+  .section, .section.between { margin: 0 3px }
+  .doors { flex-direction: row; gap: 4px; place-self: start center; width: 72px; height: 32px }
+}

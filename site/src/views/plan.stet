@@ -1,0 +1,95 @@
+// The plan of the tunnel. It's a grid of real buttons, which plan.css turns upright on a phone.
+import icons { Icon }
+import ../logbook
+import ../rules/sweeps { Clearance }
+import ../rules/tunnel { Place, Point, Section, Tube }
+import ../wording
+import ./mountain { Mountain }
+import ./report_button { ReportButton }
+
+pub view Plan() {
+  <section class="plan" aria-label="Tunnel plan">
+    <Mountain/>
+    <div class="grid">
+      for tube in Tube.all { <div class="bore {tube.name}"></div> }
+      for point in Point.all { <PointButton point={point}/> }
+      for section in Section.all {
+        <SectionButton section={section}/>
+        if section.is_passage() { <DoorsButton passage={section}/> }
+      }
+    </div>
+  </section>
+}
+
+// The grid's tracks alternate between points and the sections that join them, from the west.
+fn track(place: Place) -> Int {
+  match place {
+    :at(point) => 2 * point.station + 1
+    :within(section) => section.start.station + section.end.station + 1
+  }
+}
+
+table side(tube: Tube?) -> Literal {
+  some(:north) => "north"
+  some(:south) => "south"
+  none         => "between"
+}
+
+view PointButton(point: Point) {
+  <ReportButton
+    class="place {side(point.tube)}"
+    class.portal={point.is_portal()}
+    class.junction={not point.is_portal()}
+    style.--track={track(:at(point))}
+    aria-label={point.label}
+  >
+    if point.is_portal() { {point.label} }
+  </ReportButton>
+}
+
+view SectionButton(section: Section) {
+  live clearance = logbook.state.sweeps.clearance(section)
+
+  <ReportButton
+    class="place section {side(section.tube)} {tone(@clearance)}"
+    style.--track={track(:within(section))}
+    aria-label={section.label}
+    aria-describedby="state-{section.name}"
+  >
+    <b>{section.label}</b>
+    <small id="state-{section.name}">{caption(@clearance)}</small>
+  </ReportButton>
+}
+
+table tone(clearance: Clearance) -> Literal {
+  :unswept     => "unswept"
+  :holds(_)    => "holds"
+  :entered(_)  => "entered"
+  :in_doubt(_) => "in-doubt"
+}
+
+fn caption(clearance: Clearance) -> Text {
+  match clearance {
+    :unswept => "not swept"
+    :holds(mark) => "swept {wording.clock(mark.at)}"
+    :entered(_) => "entered"
+    :in_doubt(_) => "in doubt"
+  }
+}
+
+view DoorsButton(passage: Section) {
+  live is_open = logbook.state.is_open(passage)
+
+  <ReportButton
+    class="doors"
+    style.--track={track(:within(passage)) + 1}
+    aria-label="{passage.label} doors open"
+    aria-pressed={@is_open}
+    on.press={logbook.log(:doors(passage, not @is_open))}
+  >
+    <Icon name={if @is_open { icons.door_open } else { icons.door_closed }}/>
+    <small>
+      if @is_open { "open" } else { "shut" }
+    </small>
+  </ReportButton>
+}

@@ -1,0 +1,17 @@
+// How the page puts times, places and counts into words.
+import locale
+import ./rules/tunnel { Place }
+
+// Radio logs use the 24-hour clock in any language.
+pub fn clock(at: Moment) -> Text {
+  local = at + (locale.utc_offset(at) else 0s)
+  minutes = local.ms().floor_div(60_000).floor_mod(24 * 60)
+  "{(minutes / 60).zero_pad(2)}:{(minutes % 60).zero_pad(2)}"
+}
+
+pub fn place_name(place: Place) -> Text {
+  match place {
+    :at(point) => point.label
+    :within(section) => section.label
+  }
+}
