@@ -2,7 +2,7 @@
 
 @palette { color: #7cc7ff; gray: cool }
 
-/* Green, red and amber only ever describe clearance. Blue marks the crew that's on the radio. */
+/* Green is clear, and red and amber need attention. Blue marks the crew that's on the radio. */
 :root {
   --font-size: 15px;
   --night: #0a0f16;

@@ -19,3 +19,8 @@ hgroup p { margin: 0; color: var(--muted-foreground); font-size: 0.8rem }
 .clock { font-size: 1.7rem; font-weight: 700 }
 
 .board, .desk { display: grid; gap: 12px; align-content: start; min-width: 0 }
+.radio { display: grid; grid-template-columns: 340px minmax(0, 1fr); gap: 12px }
+
+@media (max-width: 820px) {
+  .radio { grid-template-columns: minmax(0, 1fr) }
+}

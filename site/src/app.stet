@@ -2,6 +2,8 @@ import icons { Icon }
 import widgets/toasts
 import ./logbook
 import ./rules/tunnel
+import ./views/crew_list { CrewList }
+import ./views/pad { Pad }
 import ./views/plan { Plan }
 import ./wording
 
@@ -17,7 +19,10 @@ view Page() {
       <time class="clock">{wording.clock(logbook.now)}</time>
     </header>
     <main class="board">
-      <div class="desk"><Plan/></div>
+      <div class="desk">
+        <Plan/>
+        <div class="radio"><CrewList/><Pad/></div>
+      </div>
     </main>
     <toasts.ToastList/>
   </div>

@@ -15,3 +15,14 @@ pub fn place_name(place: Place) -> Text {
     :within(section) => section.label
   }
 }
+
+// Gives "in N2", "at P1 north" or "at the west portal".
+pub fn whereabouts(place: Place) -> Text {
+  match place {
+    :at(point) if point.is_portal() => "at the {point.label.lower_ascii()}"
+    :at(point) => "at {point.label}"
+    :within(section) => "in {section.label}"
+  }
+}
+
+pub fn people(count: Int) -> Text { count.with_noun("person", "people") }

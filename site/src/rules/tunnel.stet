@@ -54,6 +54,8 @@ pub table Section | label: Str | tube: Tube? | start: Point | end: Point {
 // Where a crew or a piece of equipment is. One that's within a section may be anywhere along it.
 pub type Place = at(Point) | within(Section)
 
+pub const places = Point.all.map(it => Place.at(it)) + Section.all.map(it => Place.within(it))
+
 pub Point is Json
 pub Section is Json
 pub Place is Json

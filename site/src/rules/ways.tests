@@ -39,9 +39,8 @@ test "from portal to portal there are both tubes and the pass road" {
 }
 
 test "any two places are joined, and only by ways that the board accepts" {
-  places = Point.all.map(it => Place.at(it)) + Section.all.map(it => Place.within(it))
-  for from in places {
-    for to in places {
+  for from in tunnel.places {
+    for to in tunnel.places {
       found = paths(from, to)
       expect not found.is_empty() and found.all(points => routes.connects(from, points, to))
     }

@@ -10,6 +10,7 @@
   display: grid;
   grid-template-columns: 92px repeat(4, minmax(0, 1fr) 54px) minmax(0, 1fr) 92px;
   grid-template-rows: minmax(58px, auto) 50px minmax(92px, auto) 50px minmax(58px, auto);
+  margin-top: -16px;
   padding: 0 14px 4px;
 }
 
@@ -44,8 +45,7 @@
 .grid > .portal {
   z-index: 1;
   grid-row: 2 / 5;
-  justify-content: start;
-  margin: -14px 0;
+  margin: -2px 0;
   padding: 18px 16px;
   border: 2px solid #33445a;
   border-radius: 46px 46px 8px 8px;
@@ -96,10 +96,22 @@
 .doors:hover { border-color: var(--ice) }
 .doors[aria-pressed="true"] { background: var(--doubt); color: var(--night) }
 
+.margin { z-index: 2; display: flex; flex-direction: column; align-items: center; gap: 3px; min-width: 0 }
+.margin.north, .margin.outside { --across: 1; justify-content: end; padding-bottom: 6px }
+.margin.south { --across: 5; padding-top: 6px }
+
+.margin.between:not(.outside) {
+  grid-column: calc(var(--track) - 1);
+  place-self: center end;
+  align-items: end;
+  padding: 4px;
+}
+
 @media (max-width: 820px) {
   .grid {
     grid-template-columns: minmax(0, 1fr) 56px 84px 56px minmax(0, 1fr);
     grid-template-rows: auto repeat(4, minmax(68px, auto) 44px) minmax(68px, auto) auto;
+    margin-top: 0;
     padding: 8px 2px 14px;
   }
 
@@ -108,12 +120,20 @@
 
   .grid > .portal {
     grid-area: var(--track) / 2 / auto / 5;
-    justify-content: center;
-    margin: 0 -4px;
+    margin: 0 -2px;
     padding: 14px;
     border-radius: 10px;
   }
 
   .section, .section.between { margin: 0 3px }
   .doors { flex-direction: row; gap: 4px; place-self: start center; width: 72px; height: 32px }
+  .margin.north, .margin.outside { justify-content: center; align-items: end; padding: 2px 5px 2px 0 }
+  .margin.south { justify-content: center; align-items: start; padding: 2px 0 2px 5px }
+
+  .margin.between:not(.outside) {
+    grid-area: calc(var(--track) - 1) / 3;
+    place-self: end stretch;
+    align-items: center;
+    margin-top: 36px;
+  }
 }

@@ -4,6 +4,7 @@ import ../logbook
 import ../rules/sweeps { Clearance }
 import ../rules/tunnel { Place, Point, Section, Tube }
 import ../wording
+import ./markers { Markers }
 import ./mountain { Mountain }
 import ./report_button { ReportButton }
 
@@ -16,6 +17,9 @@ pub view Plan() {
       for section in Section.all {
         <SectionButton section={section}/>
         if section.is_passage() { <DoorsButton passage={section}/> }
+      }
+      for i, place in tunnel.places key i {
+        if not logbook.state.is_empty_at(place) { <Margin place={place}/> }
       }
     </div>
   </section>
@@ -33,6 +37,24 @@ table side(tube: Tube?) -> Literal {
   some(:north) => "north"
   some(:south) => "south"
   none         => "between"
+}
+
+// Markers go beside their place, where they never cover something that has to be tapped.
+view Margin(place: Place) {
+  live tube = match place {
+    :at(point) => point.tube
+    :within(section) => section.tube
+  }
+
+  <div
+    class="margin {side(@tube)}"
+    class.outside={place.is_outside()}
+    style.--track={track(place)}
+    role="group"
+    aria-label="Recorded {wording.whereabouts(place)}"
+  >
+    <Markers place={place}/>
+  </div>
 }
 
 view PointButton(point: Point) {

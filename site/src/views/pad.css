@@ -1,0 +1,15 @@
+.pad { display: grid; gap: 10px; align-content: start; outline: none }
+ol { display: grid; gap: 4px; margin: 0; padding-inline-start: 1.3rem }
+
+.caller { display: flex; flex-wrap: wrap; align-items: center; gap: 0 10px; margin: 0; color: var(--ice) }
+.caller b { font-size: 1.25rem }
+.caller span { color: var(--foreground); font-size: 1rem; font-weight: 400 }
+
+.group { display: grid; grid-template-columns: 6.2rem minmax(0, 1fr) }
+.group h3 { line-height: 36px }
+.choices { display: flex; flex-wrap: wrap; align-items: center; gap: 6px 8px; min-height: 36px }
+
+@media (max-width: 820px) {
+  .group { grid-template-columns: minmax(0, 1fr) }
+  .group h3 { line-height: 2 }
+}

@@ -1,0 +1,51 @@
+// The reports that the crew on the radio can make from where it is.
+import icons { Icon }
+import ../desk
+import ../logbook
+import ../rules/crews { Crew }
+import ../wording
+import ./report_button { ReportButton }
+
+pub view Pad() {
+  <section class="panel pad" aria-label="Reports" tabindex="-1">
+    if desk.caller is some((name, crew)) {
+      <Reports key={name} name={name} crew={crew}/>
+    } else {
+      <Instructions/>
+    }
+  </section>
+}
+
+view Instructions() {
+  <h2 class="caption">"How to take a call"</h2>
+  <ol>
+    <li>"Count each crew in at a portal."</li>
+    <li>"Tap the crew that's calling, and then the place that it reports."</li>
+    <li>"Log its sweeps and equipment here, and tap doors on the plan."</li>
+  </ol>
+}
+
+view Reports(name: Str, crew: Crew) {
+  <h2 class="caller">
+    <Icon name={icons.radio}/>
+    <b>{name}</b>
+    <span>" {wording.people(crew.people)} {wording.whereabouts(crew.place)}"</span>
+  </h2>
+  <Group title="Crew"><CrewReports name={name} crew={crew}/></Group>
+}
+
+view Group(title: Str, children: view()) {
+  <div class="group" role="group" aria-label={title}>
+    <h3 class="caption">{title}</h3>
+    <div class="choices">children()</div>
+  </div>
+}
+
+view CrewReports(name: Str, crew: Crew) {
+  if crew.place.is_outside() {
+    <ReportButton on.press={logbook.log(:count_out(name))}>
+      <Icon name={icons.log_out}/>
+      "Count {crew.people} out"
+    </ReportButton>
+  }
+}
