@@ -1,10 +1,13 @@
 import icons { Icon }
 import widgets/toasts
+import widgets/tooltips
+import ./desk
 import ./logbook
 import ./rules/tunnel
 import ./views/crew_list { CrewList }
 import ./views/pad { Pad }
 import ./views/plan { Plan }
+import ./views/question { QuestionDialog }
 import ./wording
 
 // The board is used at night, so it's always dark.
@@ -24,6 +27,8 @@ view Page() {
         <div class="radio"><CrewList/><Pad/></div>
       </div>
     </main>
+    if desk.question is some(asked) { <QuestionDialog asked={asked}/> }
+    <tooltips.Tooltips/>
     <toasts.ToastList/>
   </div>
 }

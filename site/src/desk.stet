@@ -1,8 +1,21 @@
 // Which crew is on the radio, and how its reports reach the log.
+import widgets/toasts
 import ./logbook
 import ./rules/crews { Crew }
+import ./rules/reports { Report }
+import ./rules/tunnel { Place }
+import ./rules/ways { Way }
+
+pub type Doubt = which_way(Place, List<Way>) | impossible_jump(Place, List<Way>)
+
+// A report that waits for the crew's answer. It's logged at the time when it was heard.
+pub data Question { name: Text, crew: Crew, heard_at: Moment, doubt: Doubt }
 
 var chosen: Text? = none
+
+// The caller can't vouch for its route to the next place that's tapped.
+pub var is_unsure = false
+pub var question: Question? = none
 
 // This is none once the chosen crew has left the board. No other takes its place, since the next
 // tap would then be logged for a crew that nobody chose.
@@ -11,6 +24,48 @@ pub live caller: (Text, Crew)? = match @chosen {
   none => none
 }
 
-pub fn choose(name: Str) { @chosen = name }
+pub fn choose(name: Str) {
+  @chosen = name
+  @is_unsure = false
+}
 
 pub fn is_calling(name: Str) -> Bool { @chosen == name }
+
+pub fn set_unsure(to: Bool) { @is_unsure = to }
+
+pub fn report_position(to: Place) {
+  (name, crew) = copy (@caller else return toasts.show("First tap the crew that's calling."))
+  heard_at = logbook.read_clock()
+  doubt: Doubt = match ways.judge(logbook.state, crew, to, heard_at) {
+    :impossible(offered) => :impossible_jump(to, offered)
+    :plain(_) | :ambiguous(_) if @is_unsure => :which_way(to, [])
+    :ambiguous(offered) => :which_way(to, offered)
+    :plain(way) => {
+      logbook.log(:position(name, to, :stated(way.points)))
+      return
+    }
+  }
+
+  @question = Question { name, crew, heard_at, doubt }
+}
+
+pub fn answer(report: Report) {
+  asked = @question.take() else return
+  logbook.log_at(report, asked.heard_at)
+  @is_unsure = false
+}
+
+pub fn drop_question() { @question = none }
+
+// A question describes the board as it was when it was asked, and another tab may change that.
+task drop_stale_question {
+  restart on logbook.tonight.entries
+
+  if @question.take() is some(asked) {
+    toasts.show(
+      "The log changed in another tab. Enter {asked.name}'s report again.",
+      kind: :warning,
+      duration: 0s,
+    )
+  }
+}

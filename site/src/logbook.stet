@@ -29,9 +29,12 @@ task keep_time {
   }
 }
 
+pub fn read_clock() -> Moment { Clock.now() }
+
+pub fn log(report: Report) -> ignorable Bool { log_at(report, read_clock()) }
+
 // Returns false, and tells the controller why, if the board refuses the report.
-pub fn log(report: Report) -> ignorable Bool {
-  at = Clock.now()
+pub fn log_at(report: Report, at: Moment) -> ignorable Bool {
   @store.change(it => it.log(report, at)) catch refusal {
     reason = match refusal {
       Refusal(it) => it.reason

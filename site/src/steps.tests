@@ -1,5 +1,8 @@
 // What a controller does and reads, for the page tests to share.
-import test_tabs { BrowserTab, css }
+import json
+import test_tabs { BrowserTab, css, open_tab }
+import ./rules/night { Night }
+import ./rules/samples
 
 pub fn count_in(tab: BrowserTab, people: Int, portal: Str = "West portal") {
   tab.click("Count a crew in")
@@ -14,4 +17,22 @@ pub fn crew_rows(tab: BrowserTab) -> List<Text> { tab.texts(css(".crew")) }
 
 pub fn markers(tab: BrowserTab, place: Str) -> List<Text> {
   tab.texts(css("[aria-label='Recorded {place}'] .marker"))
+}
+
+pub fn answer(tab: BrowserTab, title: Str) { tab.click(css(".answer b", text: title)) }
+
+// The sections that the plan draws in this state.
+pub fn drawn_as(tab: BrowserTab, state: Str) -> Text {
+  tab.texts(css(".section.{state} b")).join(" ")
+}
+
+// Opens the page with every sweep holding, and Alpha's four people calling from the west portal.
+pub fn open_swept() -> BrowserTab {
+  var swept = Night()
+  for report in samples.full_sweep() { swept.log(report, samples.at(0)) }
+
+  tab = open_tab("/")
+  tab.store(:unsent, "tonight", json.encode(swept))
+  count_in(tab, 4)
+  tab
 }

@@ -1,6 +1,7 @@
 // How the page puts times, places and counts into words.
 import locale
-import ./rules/tunnel { Place }
+import ./rules/routes
+import ./rules/tunnel { Place, Point, Section }
 
 // Radio logs use the 24-hour clock in any language.
 pub fn clock(at: Moment) -> Text {
@@ -26,3 +27,23 @@ pub fn whereabouts(place: Place) -> Text {
 }
 
 pub fn people(count: Int) -> Text { count.with_noun("person", "people") }
+
+pub fn length(meters: Int) -> Text { "{meters.with_commas()} m" }
+
+pub fn time_taken(duration: Duration) -> Text {
+  if duration < 1m { "under a minute" } else { "{duration.ms() / 60_000} min" }
+}
+
+pub fn sections(listed: [Section]) -> Text { listed.map(section => section.label).join(", ") }
+
+// Names what a route goes through, in order, as in "N2 → P2 → S3".
+pub fn route(from: Place, points: [Point], to: Place) -> Text {
+  var legs = List<Text>()
+  if from is :within(first) { legs.push(first.label) }
+  for i in 1..points.size {
+    legs.push(routes.section_between(points[i - 1], points[i])?.label else "pass road")
+  }
+
+  if to is :within(last) and to != from { legs.push(last.label) }
+  legs.join(" → ")
+}

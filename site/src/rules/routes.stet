@@ -93,6 +93,15 @@ pub fn Route.sections(self, from: Place, to: Place, reach: Int) -> List<Section>
   Section.all.filter(section => @may_use(section, from, to, reach))
 }
 
+pub fn Route.takes_pass_road(self) -> Bool {
+  :stated(points) = self else return false
+  for i in 1..points.size {
+    if is_pass_road(points[i - 1], points[i]) { return true }
+  }
+
+  false
+}
+
 // The passages whose doors the crew has certainly gone through.
 pub fn Route.doors_passed(self, from: Place, to: Place) -> List<Section> {
   known = if self is :unknown { Route.stated([]) } else { self }

@@ -31,6 +31,7 @@ view Reports(name: Str, crew: Crew) {
     <b>{name}</b>
     <span>" {wording.people(crew.people)} {wording.whereabouts(crew.place)}"</span>
   </h2>
+  <Group title="Position"><PositionReports crew={crew}/></Group>
   <Group title="Crew"><CrewReports name={name} crew={crew}/></Group>
 }
 
@@ -39,6 +40,15 @@ view Group(title: Str, children: view()) {
     <h3 class="caption">{title}</h3>
     <div class="choices">children()</div>
   </div>
+}
+
+view PositionReports(crew: Crew) {
+  <span>"Tap it on the plan, or"</span>
+  <ReportButton on.press={desk.report_position(crew.place)}>"Still there"</ReportButton>
+  <label>
+    <input type="checkbox" checked={desk.is_unsure} on.change={desk.set_unsure(checked)}/>
+    "Unsure of their route"
+  </label>
 }
 
 view CrewReports(name: Str, crew: Crew) {

@@ -1,5 +1,6 @@
 // The plan of the tunnel. It's a grid of real buttons, which plan.css turns upright on a phone.
 import icons { Icon }
+import ../desk
 import ../logbook
 import ../rules/sweeps { Clearance }
 import ../rules/tunnel { Place, Point, Section, Tube }
@@ -64,6 +65,8 @@ view PointButton(point: Point) {
     class.junction={not point.is_portal()}
     style.--track={track(:at(point))}
     aria-label={point.label}
+    data-tip={if point.is_portal() { none } else { point.label }}
+    on.press={desk.report_position(:at(point))}
   >
     if point.is_portal() { {point.label} }
   </ReportButton>
@@ -77,6 +80,7 @@ view SectionButton(section: Section) {
     style.--track={track(:within(section))}
     aria-label={section.label}
     aria-describedby="state-{section.name}"
+    on.press={desk.report_position(:within(section))}
   >
     <b>{section.label}</b>
     <small id="state-{section.name}">{caption(@clearance)}</small>

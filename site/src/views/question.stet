@@ -1,0 +1,83 @@
+// Asks about a doubtful report, and shows what each answer would cost before it's given.
+import widgets/dialog
+import ../desk { Question }
+import ../logbook
+import ../rules/routes { Route }
+import ../rules/tunnel { Place }
+import ../rules/ways { Way }
+import ../wording
+import ./report_button { ReportButton }
+import ./sketch { Sketch }
+
+const ways_shown_at_first = 3
+
+pub view QuestionDialog(asked: Question) {
+  <dialog.AlertDialog class="question" aria-labelledby="doubt" on.close={desk.drop_question()}>
+    match asked.doubt {
+      :which_way(to, offered) => {
+        <h2 id="doubt">"Which way did {asked.name} go?"</h2>
+        <Answers asked={asked} to={to} offered={offered}/>
+      }
+      :impossible_jump(to, offered) => {
+        <h2 id="doubt" class="warning">"Is {asked.name} really {wording.whereabouts(to)}?"</h2>
+        <Answers asked={asked} to={to} offered={offered}>
+          " The board can't see how they got there. Ask them to say again, and if it's right, which way they went."
+        </Answers>
+      }
+    }
+    <footer>
+      <ReportButton autofocus on.press={desk.drop_question()}>"Don't log it"</ReportButton>
+    </footer>
+  </dialog.AlertDialog>
+}
+
+view Answers(asked: Question, to: Place, offered: [Way], children: view()) {
+  var shows_all = false
+
+  live shown = if @shows_all { offered.size } else { min(offered.size, ways_shown_at_first) }
+  live time_taken = wording.time_taken(asked.heard_at - asked.crew.placed_at)
+
+  <p>
+    "{asked.name} was {wording.whereabouts(asked.crew.place)} {@time_taken} ago, "
+    "and is now reported {wording.whereabouts(to)}."
+    children()
+  </p>
+  <div class="answers">
+    for i, way in offered[..@shown] key i {
+      <Answer asked={asked} to={to} route={:stated(way.points)}>
+        <b>"By {wording.route(asked.crew.place, way.points, to)}"</b>
+        if way.is_too_far {
+          <small class="warning">"{wording.length(way.meters)} is too far for {@time_taken}"</small>
+        }
+        if not way.shut_doors.is_empty() {
+          <small class="warning">"Doors recorded shut: {wording.sections(way.shut_doors)}"</small>
+        }
+      </Answer>
+    }
+    if @shown < offered.size {
+      <button class="ghost" on.click={@shows_all = true}>"Show all {offered.size} ways"</button>
+    }
+    <Answer asked={asked} to={to} route={:unknown}>
+      <b>"Route unknown"</b>
+      <small>"Counts everywhere that they might have been"</small>
+    </Answer>
+  </div>
+}
+
+view Answer(asked: Question, to: Place, route: Route, children: view()) {
+  live from = asked.crew.place
+  live used = route.sections(@from, to, asked.crew.pace.reach(asked.crew.placed_at, asked.heard_at))
+  live canceled = @used.filter(section => logbook.state.sweeps.holds(section))
+
+  <ReportButton class="answer" on.press={desk.answer(:position(asked.name, to, route))}>
+    <Sketch from={@from} to={to} used={@used} takes_pass_road={route.takes_pass_road()}/>
+    <div>
+      children()
+      if @canceled.is_empty() {
+        <small class="cost">"Cancels no sweeps"</small>
+      } else {
+        <small class="cost danger">"Cancels {wording.sections(@canceled)}"</small>
+      }
+    </div>
+  </ReportButton>
+}

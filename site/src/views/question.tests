@@ -1,0 +1,88 @@
+import test_tabs { css, open_tab, wait }
+import ../steps { answer, choose, count_in, crew_rows, drawn_as, markers, open_swept }
+
+with test_tabs
+
+test "a position with one possible route is logged at a tap, and cancels what it crossed" {
+  tab = open_swept()
+  wait(10m)
+  tab.click("N3")
+  expect markers(tab, "in N3") == ["Alpha 4"] and drawn_as(tab, "entered") == "N1 N2 N3"
+}
+
+test "an impossible jump changes nothing unless it's confirmed" {
+  tab = open_swept()
+  wait(2m)
+  tab.click("P3 south")
+  expect tab.is_visible("Is Alpha really at P3 south?")
+  expect tab.is_visible("1,500 m is too far for 2 min")
+  tab.press("enter")
+  expect markers(tab, "at the west portal") == ["Alpha 4"] and drawn_as(tab, "entered") == ""
+
+  tab.click("P3 south")
+  answer(tab, "Route unknown")
+  expect markers(tab, "at P3 south") == ["Alpha 4"] and drawn_as(tab, "holds") == ""
+}
+
+test "a confirmed way through shut doors leaves them open" {
+  tab = open_swept()
+  wait(5m)
+  tab.click("P1")
+  expect tab.texts(css(".answer b")) == ["By N1 → P1", "By S1 → P1", "Route unknown"]
+  expect tab.is_visible("Doors recorded shut: P1")
+  answer(tab, "By S1 → P1")
+  expect drawn_as(tab, "entered") == "S1 P1"
+  expect tab.texts(css(".doors")) == ["open", "shut", "shut", "shut"]
+}
+
+test "each answer says and draws what it would cancel" {
+  tab = open_swept()
+  wait(1h)
+  tab.click("East portal")
+  expect tab.texts(css(".cost"))[..3]
+    == ["Cancels N1, N2, N3, N4, N5", "Cancels S1, S2, S3, S4, S5", "Cancels no sweeps"]
+  expect tab.count(css(".answer:first-child .used")) == 5
+  expect tab.count(css(".answer:first-child .used.line-n3")) == 1 and tab.count(css(".road")) == 1
+  answer(tab, "By pass road")
+  expect tab.count(css(".section.holds")) == 14
+}
+
+test "an unknown route cancels what was shown, however long the answer takes" {
+  tab = open_swept()
+  wait(6m)
+  tab.click("Unsure of their route")
+  tab.click("P1 north")
+  expect tab.texts(css(".cost")) == ["Cancels N1, N2, S1, S2, P1"]
+  wait(20m)
+  answer(tab, "Route unknown")
+  expect drawn_as(tab, "in-doubt") == "N1 N2 S1 S2 P1"
+  expect not tab.is_checked("Unsure of their route")
+}
+
+test "a crew inside is flagged after half an hour, until it gives its position again" {
+  tab = open_swept()
+  tab.click("N1")
+  count_in(tab, 2)
+  wait(31m + 30s)
+  expect crew_rows(tab) == ["Alpha 4 in N1 31 min ago", "Bravo 2 at the west portal 09:00"]
+  choose(tab, "Alpha")
+  tab.click("Still there")
+  expect crew_rows(tab)[0] == "Alpha 4 in N1 09:31"
+}
+
+test "a tap with no crew chosen logs nothing" {
+  tab = open_swept()
+  tab.reload()
+  tab.click("N1")
+  expect tab.is_visible("First tap the crew that's calling.") and drawn_as(tab, "entered") == ""
+}
+
+test "a question is withdrawn when another tab logs something" {
+  tab = open_swept()
+  other = open_tab("/")
+  tab.click("N3")
+  choose(other, "Alpha")
+  other.click("S1")
+  expect tab.count(css(".answer")) == 0 and markers(tab, "in S1") == ["Alpha 4"]
+  expect tab.is_visible("The log changed in another tab. Enter Alpha's report again.")
+}
