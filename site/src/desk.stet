@@ -3,10 +3,14 @@ import widgets/toasts
 import ./logbook
 import ./rules/crews { Crew }
 import ./rules/reports { Report }
-import ./rules/tunnel { Place }
+import ./rules/tunnel { Place, Point, Section }
 import ./rules/ways { Way }
 
-pub type Doubt = which_way(Place, List<Way>) | impossible_jump(Place, List<Way>)
+pub type Doubt =
+  | which_way(Place, List<Way>)
+  | impossible_jump(Place, List<Way>)
+  | quick_sweep(Section, finish: Point)
+  | occupied_sweep(Section, finish: Point, occupants: List<Text>)
 
 // A report that waits for the crew's answer. It's logged at the time when it was heard.
 pub data Question { name: Text, crew: Crew, heard_at: Moment, doubt: Doubt }
@@ -25,8 +29,8 @@ pub live caller: (Text, Crew)? = match @chosen {
 }
 
 pub fn choose(name: Str) {
+  if @chosen != name { @is_unsure = false }
   @chosen = name
-  @is_unsure = false
 }
 
 pub fn is_calling(name: Str) -> Bool { @chosen == name }
@@ -47,6 +51,24 @@ pub fn report_position(to: Place) {
   }
 
   @question = Question { name, crew, heard_at, doubt }
+}
+
+pub fn report_sweep(section: Section, finish: Point) {
+  (name, crew) = copy (@caller else return)
+  heard_at = logbook.read_clock()
+  occupants = ways.overlooked_by(name, section, logbook.state)
+  if not occupants.is_empty() {
+    @question = Question {
+      name,
+      crew,
+      heard_at,
+      doubt: :occupied_sweep(section, finish, occupants),
+    }
+  } else if ways.is_sweep_too_quick(crew, section, heard_at) {
+    @question = Question { name, crew, heard_at, doubt: :quick_sweep(section, finish) }
+  } else {
+    logbook.log(:sweep(name, section, finish))
+  }
 }
 
 pub fn answer(report: Report) {

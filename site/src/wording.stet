@@ -36,6 +36,14 @@ pub fn time_taken(duration: Duration) -> Text {
 
 pub fn sections(listed: [Section]) -> Text { listed.map(section => section.label).join(", ") }
 
+pub fn heading(section: Section, finish: Point) -> Text {
+  if section.is_passage() {
+    if finish == section.end { "southbound" } else { "northbound" }
+  } else {
+    if finish == section.end { "eastbound" } else { "westbound" }
+  }
+}
+
 // Names what a route goes through, in order, as in "N2 → P2 → S3".
 pub fn route(from: Place, points: [Point], to: Place) -> Text {
   var legs = List<Text>()

@@ -1,5 +1,5 @@
 // Whether a report can be taken at its word, or the controller should ask the crew about it first.
-import ./board { Board }
+import ./board { Board, can_sweep }
 import ./crews { Crew }
 import ./routes { Pace, Route }
 import ./tunnel { Place, Point, Section }
@@ -20,6 +20,19 @@ pub fn judge(board: Board, crew: Crew, to: Place, now: Moment) -> Verdict {
     [only] if only.meters == offered[0].meters => :plain(only)
     else => :ambiguous(offered)
   }
+}
+
+// The sweeps that a crew can report from this place, each with the point where it would finish.
+pub fn sweeps_from(place: Place) -> List<(Section, Point)> {
+  both_ways = Section.all.flat_map(section => [(section, section.start), (section, section.end)])
+  both_ways.filter(((section, finish)) => can_sweep(place, section, finish))
+}
+
+// The other crews and the equipment that the sweeper should have come across.
+pub fn overlooked_by(sweeper: Str, section: Section, board: Board) -> List<Text> {
+  here = Place.within(section)
+  others = board.roster.crews.filter((name, crew) => name != sweeper and crew.place == here)
+  others.keys() + board.items.filter(item => item.place == here).map(item => item.name)
 }
 
 // A sweep is walked, whatever the crew drives. One that begins inside may have been nearly done.

@@ -9,6 +9,9 @@ ol { display: grid; gap: 4px; margin: 0; padding-inline-start: 1.3rem }
 .group h3 { line-height: 36px }
 .choices { display: flex; flex-wrap: wrap; align-items: center; gap: 6px 8px; min-height: 36px }
 
+.sweep { border-color: #2c7a56; background: #12291f; color: var(--clear) }
+.sweep:hover { border-color: var(--clear) }
+
 @media (max-width: 820px) {
   .group { grid-template-columns: minmax(0, 1fr) }
   .group h3 { line-height: 2 }

@@ -3,6 +3,7 @@ import icons { Icon }
 import ../desk
 import ../logbook
 import ../rules/crews { Crew }
+import ../rules/ways
 import ../wording
 import ./report_button { ReportButton }
 
@@ -32,7 +33,12 @@ view Reports(name: Str, crew: Crew) {
     <span>" {wording.people(crew.people)} {wording.whereabouts(crew.place)}"</span>
   </h2>
   <Group title="Position"><PositionReports crew={crew}/></Group>
-  <Group title="Crew"><CrewReports name={name} crew={crew}/></Group>
+  if desk.is_unsure {
+    <p class="warning">"Tap where {name} is now. Their other reports can follow."</p>
+  } else {
+    <Group title="Swept"><SweepReports crew={crew}/></Group>
+    <Group title="Crew"><CrewReports name={name} crew={crew}/></Group>
+  }
 }
 
 view Group(title: Str, children: view()) {
@@ -49,6 +55,15 @@ view PositionReports(crew: Crew) {
     <input type="checkbox" checked={desk.is_unsure} on.change={desk.set_unsure(checked)}/>
     "Unsure of their route"
   </label>
+}
+
+view SweepReports(crew: Crew) {
+  for (section, finish) in ways.sweeps_from(crew.place) key "{section.name} {finish.name}" {
+    <ReportButton class="sweep" on.press={desk.report_sweep(section, finish)}>
+      <Icon name={icons.flashlight}/>
+      "{section.label} {wording.heading(section, finish)}"
+    </ReportButton>
+  }
 }
 
 view CrewReports(name: Str, crew: Crew) {

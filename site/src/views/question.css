@@ -1,4 +1,5 @@
 .question { width: min(40rem, 100vw - 1rem); max-width: none }
+.question > :global(button) { width: 100%; min-height: 44px; background: var(--rock) }
 .answers { display: grid; gap: 8px }
 
 .answer {

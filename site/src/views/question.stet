@@ -24,6 +24,23 @@ pub view QuestionDialog(asked: Question) {
           " The board can't see how they got there. Ask them to say again, and if it's right, which way they went."
         </Answers>
       }
+      :quick_sweep(section, finish) => {
+        <h2 id="doubt" class="warning">"Did {asked.name} really walk all of {section.label}?"</h2>
+        <p>
+          "It's {wording.length(section.meters())} long, and they were at its other end "
+          "{wording.time_taken(asked.heard_at - asked.crew.placed_at)} ago."
+        </p>
+        <ReportButton on.press={desk.answer(:sweep(asked.name, section, finish))}>
+          "They confirm it: log the sweep"
+        </ReportButton>
+      }
+      :occupied_sweep(section, finish, occupants) => {
+        <h2 id="doubt" class="warning">"{section.label} can't be cleared"</h2>
+        <p>"Still recorded there: {occupants.join(", ")}. Ask {asked.name} what they saw."</p>
+        <ReportButton on.press={desk.answer(:sweep(asked.name, section, finish))}>
+          "Log the walk, without clearance"
+        </ReportButton>
+      }
     }
     <footer>
       <ReportButton autofocus on.press={desk.drop_question()}>"Don't log it"</ReportButton>
