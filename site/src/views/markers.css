@@ -29,6 +29,9 @@
 
 .marker[aria-pressed="true"] { background: var(--ice); box-shadow: 0 0 14px var(--ice) }
 
+.equipment { gap: 3px; padding: 0 4px; border-radius: 4px; background: var(--doubt); font-size: 0.75rem }
+.equipment :global(svg) { flex: none; width: 13px; height: 13px }
+
 @media (prefers-reduced-motion: no-preference) {
   .marker { animation: arrive 0.25s ease-out }
 }

@@ -1,4 +1,5 @@
 // The crews and equipment that are recorded at one place on the plan.
+import icons { Icon }
 import ../desk
 import ../logbook
 import ../rules/tunnel { Place }
@@ -16,5 +17,12 @@ pub view Markers(place: Place) {
       <span>{name}</span>
       <b>" {crew.people}"</b>
     </button>
+  }
+  for i, item in logbook.state.items key i {
+    if item.place != place { continue }
+    <div class="marker equipment" data-tip={item.name}>
+      <Icon name={icons.traffic_cone}/>
+      <span>{item.name}</span>
+    </div>
   }
 }

@@ -1,5 +1,5 @@
 import test_tabs { css, open_tab, wait }
-import ../steps { count_in, drawn_as, markers }
+import ../steps { choose, count_in, drawn_as, markers }
 
 with test_tabs
 
@@ -45,4 +45,42 @@ test "a crew that's unsure of its route has to give a position before it can swe
   expect tab.count(css(".sweep")) == 0
   count_in(tab, 3)
   expect tab.count(css(".sweep")) == 2
+}
+
+test "equipment stays where it was set down until a crew there picks it up" {
+  tab = open_tab("/")
+  count_in(tab, 2)
+  tab.click("S1")
+  tab.type("Equipment to set down", "  ")
+  expect tab.is_disabled("Set down")
+  tab.type("Equipment to set down", " Core drill ")
+  tab.press("enter")
+  expect markers(tab, "in S1") == ["Alpha 2", "Core drill"]
+  expect tab.value("Equipment to set down") == ""
+
+  tab.click("West portal")
+  expect markers(tab, "in S1") == ["Core drill"] and not tab.is_visible("Pick up Core drill")
+  tab.click("S1")
+  tab.click("Pick up Core drill")
+  expect markers(tab, "in S1") == ["Alpha 2"]
+}
+
+test "a crew splits, and can merge again only where both parties are" {
+  tab = open_tab("/")
+  count_in(tab, 5)
+  tab.click("N1")
+  tab.click("Split")
+  tab.type("People", "5")
+  expect tab.is_disabled("Split off") and tab.is_visible("At most 4 can go. Someone has to stay.")
+  tab.type("People", "2")
+  tab.click("Split off")
+  expect markers(tab, "in N1") == ["Alpha 3", "Bravo 2"]
+
+  tab.click("N2")
+  choose(tab, "Bravo")
+  expect not tab.is_visible("Join Alpha")
+  tab.click("N2")
+  tab.click("Join Alpha")
+  expect markers(tab, "in N2") == ["Alpha 5"]
+  expect tab.texts(css(".caller")) == ["Alpha 5 people in N2"]
 }
