@@ -17,10 +17,3 @@ hgroup { flex: 1 }
 h1 { margin: 0; font-size: 1.1rem; line-height: 1.2 }
 hgroup p { margin: 0; color: var(--muted-foreground); font-size: 0.8rem }
 .clock { font-size: 1.7rem; font-weight: 700 }
-
-.board, .desk { display: grid; gap: 12px; align-content: start; min-width: 0 }
-.radio { display: grid; grid-template-columns: 340px minmax(0, 1fr); gap: 12px }
-
-@media (max-width: 820px) {
-  .radio { grid-template-columns: minmax(0, 1fr) }
-}

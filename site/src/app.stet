@@ -4,9 +4,7 @@ import widgets/tooltips
 import ./desk
 import ./logbook
 import ./rules/tunnel
-import ./views/crew_list { CrewList }
-import ./views/pad { Pad }
-import ./views/plan { Plan }
+import ./views/board_screen { BoardScreen }
 import ./views/question { QuestionDialog }
 import ./wording
 
@@ -21,12 +19,7 @@ view Page() {
       </hgroup>
       <time class="clock">{wording.clock(logbook.now)}</time>
     </header>
-    <main class="board">
-      <div class="desk">
-        <Plan/>
-        <div class="radio"><CrewList/><Pad/></div>
-      </div>
-    </main>
+    <main><BoardScreen/></main>
     if desk.question is some(asked) { <QuestionDialog asked={asked}/> }
     <tooltips.Tooltips/>
     <toasts.ToastList/>

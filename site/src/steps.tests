@@ -36,3 +36,7 @@ pub fn open_swept() -> BrowserTab {
   count_in(tab, 4)
   tab
 }
+
+pub fn verdicts(tab: BrowserTab) -> List<Text> { tab.texts(css(".signal strong")) }
+
+pub fn blockers(tab: BrowserTab) -> List<Text> { tab.texts(css(".blockers li")) }
