@@ -17,3 +17,4 @@ hgroup { flex: 1 }
 h1 { margin: 0; font-size: 1.1rem; line-height: 1.2 }
 hgroup p { margin: 0; color: var(--muted-foreground); font-size: 0.8rem }
 .clock { font-size: 1.7rem; font-weight: 700 }
+.alert { margin: 0 0 12px }

@@ -1,4 +1,5 @@
 import icons { Icon }
+import widgets/dialog
 import widgets/toasts
 import widgets/tooltips
 import ./desk
@@ -19,9 +20,24 @@ view Page() {
       </hgroup>
       <time class="clock">{wording.clock(logbook.now)}</time>
     </header>
+    <StorageWarnings/>
     <main><BoardScreen/></main>
     if desk.question is some(asked) { <QuestionDialog asked={asked}/> }
+    <dialog.ConfirmDialog/>
     <tooltips.Tooltips/>
     <toasts.ToastList/>
   </div>
+}
+
+view StorageWarnings() {
+  if logbook.is_unreadable {
+    <p class="alert danger" role="alert">
+      "The saved log can't be read, so the board is starting empty. Call every crew, and ask where its people and equipment are."
+    </p>
+  }
+  if logbook.has_save_failed {
+    <p class="alert danger" role="alert">
+      "The latest entries couldn't be saved in this browser. Keep this tab open, and print the record."
+    </p>
+  }
 }

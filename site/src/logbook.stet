@@ -8,12 +8,18 @@ import ./rules/night { Night }
 import ./rules/reports { Report }
 
 // The area :unsent is the one that outlasts a crash of the browser.
-live store = storage.slot("tonight", Night(), from_text: read_night, area: :unsent)
+live store =
+  storage.slot("tonight", Night(), from_text: read_night, area: :unsent, shows_notice: false)
 
 var wall_time = Clock.now()
 
-pub live tonight = @store.value
+// If another tab saves something unreadable, the slot keeps its last value. That's out of date, and
+// mustn't go on showing a tube as clear.
+pub live tonight = if @store.is_unreadable { Night() } else { @store.value }
 pub live state = @tonight.board()
+pub live outcomes = @tonight.outcomes()
+pub live is_unreadable = @store.is_unreadable
+pub live has_save_failed = @store.has_failed
 pub live now = @wall_time
 
 // Skipping an entry that doesn't replay could lose a crew, so the whole log counts as unreadable.
@@ -33,8 +39,14 @@ pub fn read_clock() -> Moment { Clock.now() }
 
 pub fn log(report: Report) -> ignorable Bool { log_at(report, read_clock()) }
 
+pub fn strike(position: Size) -> Bool {
+  at = read_clock()
+  @store.change(it => it.strike(position, at))
+}
+
 // Returns false, and tells the controller why, if the board refuses the report.
 pub fn log_at(report: Report, at: Moment) -> ignorable Bool {
+  if @store.is_unreadable { @store.set(Night()) }
   @store.change(it => it.log(report, at)) catch refusal {
     reason = match refusal {
       Refusal(it) => it.reason

@@ -40,3 +40,5 @@ pub fn open_swept() -> BrowserTab {
 pub fn verdicts(tab: BrowserTab) -> List<Text> { tab.texts(css(".signal strong")) }
 
 pub fn blockers(tab: BrowserTab) -> List<Text> { tab.texts(css(".blockers li")) }
+
+pub fn latest(tab: BrowserTab) -> Text { tab.texts(css(".latest"))[0] }

@@ -3,7 +3,7 @@ import json { Json }
 import ./board { Board }
 import ./reopening
 import ./reports { Report }
-import ./tunnel { Section, Tube }
+import ./tunnel { Place, Section, Tube }
 
 // A mistaken entry is struck out and not erased, so that the supervisor sees it too.
 pub data Entry { at: Moment, report: Report, struck_at: Moment? = none }
@@ -65,6 +65,8 @@ pub fn Night.strike(edit self, position: Size, now: Moment) -> Bool {
 // What followed from an entry, beyond what its report says.
 pub data Outcome {
   entry: Entry,
+  // Where the caller was before the report.
+  from: Place?,
   people_inside: Int,
   canceled: List<Section>,
   // Doors that a crew went through, which nobody had reported open.
@@ -89,6 +91,12 @@ pub fn Night.outcomes(self) -> List<Outcome> {
   outcomes
 }
 
+// A struck entry may have followed others that were struck, so the board can't place its caller.
+fn place_of_caller(entry: Entry, board: Board) -> Place? {
+  if entry.struck_at is not none { return none }
+  board.roster.crews.get(try entry.report.caller())?.place
+}
+
 fn compare(entry: Entry, before: Board, after: Board) -> Outcome {
   opened = Section.all.filter(it => after.is_open(it) and not before.is_open(it))
   was_clear = Tube.all.filter(tube => reopening.is_clear(before, tube))
@@ -96,6 +104,7 @@ fn compare(entry: Entry, before: Board, after: Board) -> Outcome {
 
   Outcome {
     entry,
+    from: place_of_caller(entry, before),
     people_inside: reopening.people_inside(after),
     canceled: Section.all.filter(it => before.sweeps.holds(it) and not after.sweeps.holds(it)),
     left_open: if entry.report is :doors(..) { [] } else { opened },

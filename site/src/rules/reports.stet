@@ -17,3 +17,12 @@ pub type Report =
   | remark(text: Text)
 
 pub Report is Json
+
+// The call sign of the crew that the report is about.
+pub fn Report.caller(self) -> Text? {
+  match self {
+    :count_in(crew, ..) | :count_out(crew) | :split(crew, ..) | :merge(crew, _) => crew
+    :position(crew, ..) | :sweep(crew, ..) | :set_down(crew, _) | :pick_up(crew, _) => crew
+    :doors(..) | :remark(_) => none
+  }
+}

@@ -1,4 +1,5 @@
 import ./crew_list { CrewList }
+import ./latest { Latest }
 import ./pad { Pad }
 import ./plan { Plan }
 import ./status { Blockers, HeadCounts, Signals }
@@ -8,6 +9,7 @@ pub view BoardScreen() {
     <div class="verdicts"><Signals/></div>
     <div class="desk">
       <Plan/>
+      <Latest/>
       <div class="radio"><CrewList/><Pad/></div>
     </div>
     <div class="reasons">

@@ -1,0 +1,47 @@
+// How the log's entries read, on the board and in the printed record.
+import ./rules/night { Outcome }
+import ./rules/routes { Route }
+import ./rules/tunnel { Place }
+import ./wording { people, sections, whereabouts }
+
+pub fn report(outcome: Outcome) -> Text {
+  there = outcome.from.map(place => " {whereabouts(place)}") else ""
+  match outcome.entry.report {
+    :count_in(crew, count, pace, portal) =>
+      "{crew} counted in {whereabouts(:at(portal))}: {people(count)} {pace.label.lower_ascii()}."
+    :count_out(crew) => "{crew} counted out{there}."
+    :split(crew, party, count, _) => "{party} split off from {crew}{there} with {people(count)}."
+    :merge(crew, into) => "{crew} joined {into}{there}."
+    :position(crew, to, route) => position(crew, outcome.from else to, to, route)
+    :sweep(crew, section, finish) =>
+      "{crew} swept {section.label} {wording.heading(section, finish)}."
+    :set_down(crew, item) => "{crew} set down {item}{there}."
+    :pick_up(crew, item) => "{crew} picked up {item}{there}."
+    :doors(passage, true) => "{passage.label} doors opened."
+    :doors(passage, false) => "{passage.label} doors shut."
+    :remark(text) => "Remark: {text}"
+  }
+}
+
+fn position(crew: Str, from: Place, to: Place, route: Route) -> Text {
+  match route {
+    :unknown => "{crew} {whereabouts(to)}, route unknown."
+    :stated([]) => "{crew} still {whereabouts(to)}."
+    :stated(points) => "{crew} {whereabouts(to)}, by {wording.route(from, points, to)}."
+  }
+}
+
+pub fn effects(outcome: Outcome) -> Text {
+  if outcome.entry.struck_at is some(at) { return "Struck out at {wording.clock(at)}." }
+  var effects = List<Text>()
+  if not outcome.canceled.is_empty() { effects.push("Cancels {sections(outcome.canceled)}.") }
+  if outcome.not_cleared is some(section) {
+    effects.push("{section.label} not cleared: still occupied.")
+  }
+
+  for passage in outcome.left_open { effects.push("{passage.label} doors now open.") }
+  for tube in outcome.no_longer_clear { effects.push("{tube.label} no longer clear.") }
+  for tube in outcome.became_clear { effects.push("{tube.label} clear.") }
+
+  effects.join(" ")
+}
