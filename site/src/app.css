@@ -18,3 +18,9 @@ h1 { margin: 0; font-size: 1.1rem; line-height: 1.2 }
 hgroup p { margin: 0; color: var(--muted-foreground); font-size: 0.8rem }
 .clock { font-size: 1.7rem; font-weight: 700 }
 .alert { margin: 0 0 12px }
+main > :global([role="tabpanel"]) { margin: 0; padding: 0 }
+
+@media print {
+  .page { padding: 0 }
+  header { display: none }
+}

@@ -1,5 +1,6 @@
 import icons { Icon }
 import widgets/dialog
+import widgets/tabs
 import widgets/toasts
 import widgets/tooltips
 import ./desk
@@ -7,7 +8,15 @@ import ./logbook
 import ./rules/tunnel
 import ./views/board_screen { BoardScreen }
 import ./views/question { QuestionDialog }
+import ./views/record { RecordScreen }
 import ./wording
+
+table Screen | label: Str {
+  board      | "Board"
+  record     | "Record"
+}
+
+var screen = Screen.board
 
 // The board is used at night, so it's always dark.
 view Page() {
@@ -18,10 +27,26 @@ view Page() {
         <h1>"Tunnel Clearance Board"</h1>
         <p>"{tunnel.name}, night closure"</p>
       </hgroup>
+      <tabs.Tabs
+        id="screens"
+        aria-label="Screens"
+        items={Screen.all}
+        selected={@screen}
+        on.select={@screen = value}
+      >
+        view label(choice) { {choice.label} }
+      </tabs.Tabs>
       <time class="clock">{wording.clock(logbook.now)}</time>
     </header>
     <StorageWarnings/>
-    <main><BoardScreen/></main>
+    <main>
+      <tabs.Panel id="screens">
+        match @screen {
+          :board => <BoardScreen/>
+          :record => <RecordScreen/>
+        }
+      </tabs.Panel>
+    </main>
     if desk.question is some(asked) { <QuestionDialog asked={asked}/> }
     <dialog.ConfirmDialog/>
     <tooltips.Tooltips/>

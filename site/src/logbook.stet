@@ -44,6 +44,10 @@ pub fn strike(position: Size) -> Bool {
   @store.change(it => it.strike(position, at))
 }
 
+pub fn name_staff(take controller: Text, take supervisor: Text) {
+  @store.change(it => it.name_staff(controller, supervisor))
+}
+
 // Returns false, and tells the controller why, if the board refuses the report.
 pub fn log_at(report: Report, at: Moment) -> ignorable Bool {
   if @store.is_unreadable { @store.set(Night()) }

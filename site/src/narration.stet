@@ -27,6 +27,8 @@ fn position(crew: Str, from: Place, to: Place, route: Route) -> Text {
   match route {
     :unknown => "{crew} {whereabouts(to)}, route unknown."
     :stated([]) => "{crew} still {whereabouts(to)}."
+    // One point is just a step into or out of a section, which has no route worth telling.
+    :stated([_]) => "{crew} {whereabouts(to)}."
     :stated(points) => "{crew} {whereabouts(to)}, by {wording.route(from, points, to)}."
   }
 }

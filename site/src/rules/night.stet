@@ -10,13 +10,18 @@ pub data Entry { at: Moment, report: Report, struck_at: Moment? = none }
 
 pub type Night {
   pub readonly entries: List<Entry> = [],
-  pub controller: Text = "",
-  pub supervisor: Text = "",
+  pub readonly controller: Text = "",
+  pub readonly supervisor: Text = "",
 }
 
 pub Night is Json
 
 pub fn Night.new() -> Night { Night {} }
+
+pub fn Night.name_staff(edit self, controller: Str, supervisor: Str) {
+  @controller = controller
+  @supervisor = supervisor
+}
 
 // This is none only for a log that was damaged or edited by hand.
 pub fn Night.replay(self) -> Board? {

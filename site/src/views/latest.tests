@@ -6,7 +6,7 @@ with test_tabs
 test "a slip of the finger is struck out, once that's confirmed" {
   tab = open_swept()
   tab.click("N1")
-  expect latest(tab) == "09:00 Alpha in N1, by N1. Cancels N1. North tube no longer clear."
+  expect latest(tab) == "09:00 Alpha in N1. Cancels N1. North tube no longer clear."
   tab.click("Strike out")
   tab.click("Cancel")
   expect verdicts(tab) == ["Not clear", "Clear"]

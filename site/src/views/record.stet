@@ -1,0 +1,119 @@
+// The night's record, laid out as the sheet that the supervisor signs.
+import fields
+import icons { Icon }
+import locale
+import extra/data_table
+import ../logbook
+import ../narration
+import ../rules/night { Outcome }
+import ../rules/reopening
+import ../rules/sweeps { Clearance }
+import ../rules/tunnel { Section, Tube }
+import ../wording
+import ./status { Blockers, HeadCounts }
+
+pub view RecordScreen() {
+  <div class="tools">
+    <label>
+      "Controller"
+      <input
+        maxlength="60"
+        value={logbook.tonight.controller}
+        on.input={logbook.name_staff(value, logbook.tonight.supervisor)}
+      />
+    </label>
+    <label>
+      "Supervisor"
+      <input
+        maxlength="60"
+        value={logbook.tonight.supervisor}
+        on.input={logbook.name_staff(logbook.tonight.controller, value)}
+      />
+    </label>
+    <button class="primary" on.click={Window.print()}>
+      <Icon name={icons.printer}/>
+      "Print the record"
+    </button>
+  </div>
+  <article class="paper light">
+    <h2>"{tunnel.name}: clearance record"</h2>
+    <p class="period">
+      if logbook.tonight.entries.first() is some(first) { "From {dated(first.at)}. " }
+      "As it stood on {dated(logbook.now)}."
+    </p>
+    <div class="findings">
+      for tube in Tube.all {
+        is_clear = reopening.is_clear(logbook.state, tube)
+        <p class.clear={is_clear}>
+          "{tube.label}: "
+          <b>
+            if is_clear { "CLEAR" } else { "NOT CLEAR" }
+          </b>
+        </p>
+      }
+    </div>
+    <HeadCounts/>
+    <h3 class="caption">"Preventing reopening"</h3>
+    <Blockers/>
+    <h3 class="caption">"Sweeps"</h3>
+    <ul class="sweeps">
+      for section in Section.all {
+        <li><b>{section.label}</b>" {history(logbook.state.sweeps.clearance(section))}"</li>
+      }
+    </ul>
+    <h3 class="caption">"Radio log"</h3>
+    <RadioLog/>
+    <div class="signatures">
+      <p><b>"Controller"</b>" {logbook.tonight.controller}"</p>
+      <p><b>"Responsible supervisor"</b>" {logbook.tonight.supervisor}"</p>
+    </div>
+  </article>
+}
+
+fn dated(at: Moment) -> Text { "{locale.moment_date(at)} at {wording.clock(at)}" }
+
+fn history(clearance: Clearance) -> Text {
+  match clearance {
+    :unswept => "Not swept"
+    :holds(mark) => "Swept {wording.clock(mark.at)}, {mark.crew}"
+    :entered(mark) | :in_doubt(mark) => "Canceled {wording.clock(mark.at)}, {mark.crew}"
+  }
+}
+
+data LogRow { number: Int, time: Text, report: Text, effect: Text, inside: Int, is_struck: Bool }
+pub LogRow is fields.Fields
+
+fn log_row(number: Int, outcome: Outcome) -> LogRow {
+  LogRow {
+    number,
+    time: wording.clock(outcome.entry.at),
+    report: narration.report(outcome),
+    effect: narration.effects(outcome),
+    inside: outcome.people_inside,
+    is_struck: outcome.entry.struck_at is not none,
+  }
+}
+
+// It can't be sorted, searched or paged, so that what's printed is always the whole log, in order.
+view RadioLog() {
+  live rows = List.filled_by(logbook.outcomes.size, i => log_row(i + 1, logbook.outcomes[i]))
+  live columns = [
+    data_table.column("number", "No.", sortable: false),
+    data_table.column("time", "Time", sortable: false),
+    data_table.column("report", "Report", sortable: false, cell_class: "wrap"),
+    data_table.column("effect", "Effect", sortable: false, cell_class: "wrap"),
+    data_table.column("inside", "Inside", sortable: false),
+  ]
+  live one_page = data_table.Query { page_size: max(@rows.size, 1) }
+  live table = data_table.table(@rows, row => "{row.number}", @columns, @one_page)
+
+  <data_table.Table table={@table} label="Radio log" empty="Nothing has been logged." cards={false}>
+    view cell(row, field) {
+      if field == "report" and row.is_struck {
+        <del>{row.report}</del>
+      } else {
+        "{@table.cell_text(row, field)}"
+      }
+    }
+  </data_table.Table>
+}

@@ -1,0 +1,58 @@
+import test_tabs { BrowserTab, css, open_tab, wait }
+import ../steps { answer, blockers, count_in, open_swept }
+
+with test_tabs
+
+fn column(tab: BrowserTab, number: Int) -> List<Text> { tab.texts(css("td:nth-child({number})")) }
+
+test "the record has each entry, its effect and the number inside, with mistakes crossed out" {
+  tab = open_tab("/")
+  count_in(tab, 3)
+  wait(8m)
+  tab.click("N1 eastbound")
+  tab.click("P1 southbound")
+  tab.click("S2")
+  wait(1m)
+  tab.click("Strike out")
+  tab.click("Strike it out")
+  wait(5m)
+  tab.click("West portal")
+  answer(tab, "By P1 → N1")
+
+  tab.click("Record")
+  expect column(tab, 2) == ["09:00", "09:08", "09:08", "09:08", "09:14"]
+  expect column(tab, 3) == [
+    "Alpha counted in at the west portal: 3 people on foot.",
+    "Alpha swept N1 eastbound.",
+    "Alpha swept P1 southbound.",
+    "Alpha in S2.",
+    "Alpha at the west portal, by P1 → N1.",
+  ]
+  expect column(tab, 4).filter(it => it != "")
+    == ["P1 doors now open.", "Struck out at 09:09.", "Cancels N1, P1."]
+  expect column(tab, 5) == ["0", "3", "3", "3", "0"]
+  expect tab.texts(css("del")) == ["Alpha in S2."]
+}
+
+test "the printed record has the verdicts, the sweeps and the names, and no controls" {
+  tab = open_swept()
+  tab.click("S1")
+  tab.click("Record")
+  tab.type("Controller", "R. Caduff")
+  tab.type("Supervisor", "M. Imhof")
+  tab.reload()
+  tab.click("Record")
+  expect tab.is_visible("Print the record")
+
+  tab.set_printing(true)
+  expect not tab.is_visible("Print the record") and not tab.is_visible("Board")
+  expect tab.texts(css(".findings p")) == ["North tube: CLEAR", "South tube: NOT CLEAR"]
+  expect blockers(tab).size == 2
+  expect tab.texts(css(".sweeps li"))[4..6]
+    == ["N5 Swept 00:00, Sweeper", "S1 Canceled 09:00, Alpha"]
+  expect tab.texts(css(".signatures p"))
+    == ["Controller R. Caduff", "Responsible supervisor M. Imhof"]
+
+  // That's one more than a table's usual page.
+  expect column(tab, 1).size == 26
+}
