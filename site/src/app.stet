@@ -27,6 +27,7 @@ view Page() {
         <h1>"Tunnel Clearance Board"</h1>
         <p>"{tunnel.name}, night closure"</p>
       </hgroup>
+      <PracticeSwitch/>
       <tabs.Tabs
         id="screens"
         aria-label="Screens"
@@ -52,6 +53,23 @@ view Page() {
     <tooltips.Tooltips/>
     <toasts.ToastList/>
   </div>
+}
+
+view PracticeSwitch() {
+  if logbook.rehearsal is none {
+    <button
+      class="ghost small"
+      on.click={
+        desk.begin_practice()
+        @screen = :board
+      }
+    >
+      "Practice"
+    </button>
+  } else {
+    <span class="badge warning wide-only">"Practice, not the real tunnel"</span>
+    <button class="small" on.click={desk.end_practice()}>"Leave practice"</button>
+  }
 }
 
 view StorageWarnings() {

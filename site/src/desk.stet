@@ -2,6 +2,7 @@
 import widgets/toasts
 import ./logbook
 import ./rules/crews { Crew }
+import ./rules/practice_calls { calls }
 import ./rules/reports { Report }
 import ./rules/tunnel { Place, Point, Section }
 import ./rules/ways { Way }
@@ -90,4 +91,26 @@ task drop_stale_question {
       duration: 0s,
     )
   }
+}
+
+// The real night and the practice night may both have an Alpha, so switching drops the caller.
+pub fn begin_practice() {
+  logbook.begin_practice()
+  hang_up()
+}
+
+pub fn end_practice() {
+  logbook.end_practice()
+  hang_up()
+}
+
+pub fn skip_practice_to(count: Int) {
+  logbook.skip_practice_to(count)
+  hang_up()
+  @chosen = calls[..count].filter_map(call => call.report.caller()).last()
+}
+
+fn hang_up() {
+  @chosen = none
+  @is_unsure = false
 }

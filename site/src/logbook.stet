@@ -1,10 +1,14 @@
-// The night that's on the board, which is saved in the browser and shared by its tabs.
+// The night that's on the board, which is saved in the browser and shared by its tabs. A
+// practice night takes its place for a while, and is never saved.
 import json
+import locale
 import storage
+import time
 import widgets/toasts
 import ./rules/board { Refusal }
 import ./rules/crews { CrewRefusal }
 import ./rules/night { Night }
+import ./rules/practice { Practice }
 import ./rules/reports { Report }
 
 // The area :unsent is the one that outlasts a crash of the browser.
@@ -12,15 +16,18 @@ live store =
   storage.slot("tonight", Night(), from_text: read_night, area: :unsent, shows_notice: false)
 
 var wall_time = Clock.now()
+pub var rehearsal: Practice? = none
 
 // If another tab saves something unreadable, the slot keeps its last value. That's out of date, and
 // mustn't go on showing a tube as clear.
-pub live tonight = if @store.is_unreadable { Night() } else { @store.value }
+live real_night = if @store.is_unreadable { Night() } else { @store.value }
+
+pub live tonight = @rehearsal?.night else @real_night
 pub live state = @tonight.board()
 pub live outcomes = @tonight.outcomes()
 pub live is_unreadable = @store.is_unreadable
 pub live has_save_failed = @store.has_failed
-pub live now = @wall_time
+pub live now = @rehearsal?.now() else @wall_time
 
 // Skipping an entry that doesn't replay could lose a crew, so the whole log counts as unreadable.
 fn read_night(text: Str) -> Night? {
@@ -35,23 +42,28 @@ task keep_time {
   }
 }
 
-pub fn read_clock() -> Moment { Clock.now() }
+pub fn read_clock() -> Moment { @rehearsal?.now() else Clock.now() }
+
+fn change<R: Owned, E>(make_change: pure fn(edit Night) -> R fails E) -> R fails E {
+  if edit @rehearsal is some(session) { return make_change(edit session.night) }
+  if @store.is_unreadable { @store.set(Night()) }
+  @store.change(make_change)
+}
 
 pub fn log(report: Report) -> ignorable Bool { log_at(report, read_clock()) }
 
 pub fn strike(position: Size) -> Bool {
   at = read_clock()
-  @store.change(it => it.strike(position, at))
+  change(it => it.strike(position, at))
 }
 
 pub fn name_staff(take controller: Text, take supervisor: Text) {
-  @store.change(it => it.name_staff(controller, supervisor))
+  change(it => it.name_staff(controller, supervisor))
 }
 
 // Returns false, and tells the controller why, if the board refuses the report.
 pub fn log_at(report: Report, at: Moment) -> ignorable Bool {
-  if @store.is_unreadable { @store.set(Night()) }
-  @store.change(it => it.log(report, at)) catch refusal {
+  change(it => it.log(report, at)) catch refusal {
     reason = match refusal {
       Refusal(it) => it.reason
       CrewRefusal(it) => it.reason
@@ -63,3 +75,17 @@ pub fn log_at(report: Report, at: Moment) -> ignorable Bool {
 
   true
 }
+
+pub fn begin_practice() {
+  @rehearsal = Practice.after(0, this_evening() else Clock.now())
+}
+
+fn this_evening() -> Moment? {
+  locale.moment_at(try locale.local_date(Clock.now()), try time.TimeOfDay.of(22, 0, 0))
+}
+
+pub fn skip_practice_to(count: Int) {
+  @rehearsal = @rehearsal.map(session => Practice.after(count, session.began_at))
+}
+
+pub fn end_practice() { @rehearsal = none }

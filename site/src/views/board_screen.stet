@@ -1,16 +1,23 @@
+import ../logbook
 import ./crew_list { CrewList }
 import ./latest { Latest }
 import ./pad { Pad }
 import ./plan { Plan }
+import ./radio { Invitation, Radio }
 import ./status { Blockers, HeadCounts, Signals }
 
 pub view BoardScreen() {
+  if logbook.rehearsal is some(session) {
+    <Radio session={session}/>
+  } else if logbook.tonight.entries.is_empty() {
+    <Invitation/>
+  }
   <div class="board">
     <div class="verdicts"><Signals/></div>
     <div class="desk">
       <Plan/>
       <Latest/>
-      <div class="radio"><CrewList/><Pad/></div>
+      <div class="calls"><CrewList/><Pad/></div>
     </div>
     <div class="reasons">
       <section class="panel" aria-label="Head count"><HeadCounts/></section>

@@ -37,6 +37,9 @@ pub view RecordScreen() {
   </div>
   <article class="paper light">
     <h2>"{tunnel.name}: clearance record"</h2>
+    if logbook.rehearsal is not none {
+      <p class="danger"><b>"Practice only. This is not a real closure."</b></p>
+    }
     <p class="period">
       if logbook.tonight.entries.first() is some(first) { "From {dated(first.at)}. " }
       "As it stood on {dated(logbook.now)}."

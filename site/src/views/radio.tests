@@ -1,0 +1,77 @@
+import test_tabs { BrowserTab, css, open_tab }
+import ../rules/practice_calls { calls }
+import ../rules/reports { Report }
+import ../steps { choose, count_in, crew_rows, drawn_as, verdicts }
+import ../wording
+
+with test_tabs
+
+// Enters a report with the controls that a person would use.
+fn enter(tab: BrowserTab, report: Report) {
+  if report is not :count_in(..) and report.caller() is some(name) { choose(tab, name) }
+  match report {
+    :count_in(_, people, _, portal) => count_in(tab, people, portal: portal.label)
+    :count_out(_) => tab.click(css(".pad button", showing: " out"))
+    :split(_, _, people, _) => {
+      tab.click("Split")
+      tab.type("People", "{people}")
+      tab.click("Split off")
+    }
+    :merge(_, into) => tab.click("Join {into}")
+    :position(_, place, route) => {
+      if route == :unknown { tab.click("Unsure of their route") }
+      tab.click(wording.place_name(place))
+      if tab.count(css(".answer")) > 0 { tab.click(css(".answer:first-child")) }
+    }
+    :sweep(_, section, finish) => tab.click("{section.label} {wording.heading(section, finish)}")
+    :set_down(_, item) => {
+      tab.type("Equipment to set down", item)
+      tab.press("enter")
+    }
+    :pick_up(_, item) => tab.click("Pick up {item}")
+    :doors(passage, _) => tab.click("{passage.label} doors open")
+    :remark(_) => panic("the script has no remarks")
+  }
+}
+
+test "the whole practice night can be logged by hand, and the tubes clear only at its end" {
+  set_time_limit(120s)
+  tab = open_tab("/")
+  tab.click("Try a practice night")
+  for i, call in calls {
+    expect tab.is_visible("{i} of 39 calls")
+    expect verdicts(tab).map(it => it == "Clear") == [i >= 37, i >= 38]
+    enter(tab, call.report)
+  }
+
+  expect tab.is_visible("The radio falls quiet.") and tab.is_disabled("Log it for me")
+  expect tab.texts(css(".counts dd")) == ["7", "0", "0", "7"]
+  expect tab.texts(css(".clock")) == ["00:10"]
+}
+
+test "the slider winds the night, and the board gets back on the script after a wrong tap" {
+  tab = open_tab("/")
+  tab.click("Try a practice night")
+  tab.type("Calls logged", "19")
+  tab.click("N4")
+  expect tab.has_text(css(".tip"), "That isn't what was called.")
+  tab.click("Log it for me")
+  expect drawn_as(tab, "holds") == "N3 N4 P4"
+  expect drawn_as(tab, "in-doubt") == "N1 N2 P1" and drawn_as(tab, "entered") == "N5"
+}
+
+test "practice leaves the real night alone, and its record says what it is" {
+  tab = open_tab("/")
+  count_in(tab, 9)
+  tab.click("Practice")
+  tab.click("Log it for me")
+  tab.click("N1")
+  tab.click("Record")
+  tab.type("Controller", "Trainee")
+  expect tab.is_visible("Practice only. This is not a real closure.")
+
+  tab.click("Leave practice")
+  expect tab.value("Controller") == "" and tab.count(css("tbody tr")) == 1
+  tab.click("Board")
+  expect crew_rows(tab) == ["Alpha 9 at the west portal 09:00"] and tab.count(css(".caller")) == 0
+}
