@@ -58,7 +58,7 @@ view Page() {
 view PracticeSwitch() {
   if logbook.rehearsal is none {
     <button
-      class="ghost small"
+      class="small"
       on.click={
         desk.begin_practice()
         @screen = :board

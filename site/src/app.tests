@@ -1,4 +1,4 @@
-import test_tabs { css, open_blank_tab, open_tab, role, wait }
+import test_tabs { BrowserTab, css, open_blank_tab, open_tab, role, wait }
 import ./steps { count_in, crew_rows, open_swept, verdicts }
 
 with test_tabs
@@ -43,4 +43,42 @@ test "with the storage full, reports still count, and the controller is warned" 
   tab.click("S1")
   expect verdicts(tab) == ["Not clear", "Not clear"]
   expect tab.has_text(role(:alert), "couldn't be saved")
+}
+
+test "both screens fit a phone, a tablet and a laptop" {
+  set_time_limit(120s)
+  tab = open_tab("/")
+  tab.click("Try a practice night")
+  tab.type("Calls logged", "13")
+  for width in [360, 830, 1280] {
+    tab.resize(width, 800)
+    for name in ["Record", "Board"] {
+      tab.click(name)
+      expect not tab.overflows_horizontally(css("html"))
+    }
+  }
+}
+
+test "each marker is drawn beside its place, and each junction between its sections" {
+  set_time_limit(120s)
+  tab = open_tab("/")
+  tab.resize(1440, 900)
+  tab.click("Try a practice night")
+  tab.type("Calls logged", "13")
+  (alpha, junction) = (middle(tab, "Alpha, 2 people at P4 north"), middle(tab, "P4 north"))
+  (bravo, section) = (middle(tab, "Bravo, 3 people in S4"), middle(tab, "S4"))
+  expect (alpha.0 - junction.0).abs() < 2.0 and alpha.1 < junction.1
+  expect (bravo.0 - section.0).abs() < 2.0 and bravo.1 > section.1
+  expect middle(tab, "N4").0 < junction.0 < middle(tab, "N5").0
+  expect junction.1 < middle(tab, "P4").1 < section.1
+}
+
+fn middle(tab: BrowserTab, target: Str) -> (F64, F64) {
+  box = tab.bounding_box(target)
+  (box.x + box.width / 2.0, box.y + box.height / 2.0)
+}
+
+test "random use never breaks the page" {
+  set_time_limit(120s)
+  open_swept().run_random_steps(150)
 }

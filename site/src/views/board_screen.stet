@@ -9,7 +9,7 @@ import ./status { Blockers, HeadCounts, Signals }
 pub view BoardScreen() {
   if logbook.rehearsal is some(session) {
     <Radio session={session}/>
-  } else if logbook.tonight.entries.is_empty() {
+  } else if logbook.state.roster.counted_in == 0 {
     <Invitation/>
   }
   <div class="board">

@@ -17,7 +17,7 @@ pub view Mountain() {
     />
     <path
       fill="#202e3e"
-      d="M505 6l-14 52 22 52H330l62-50zM340 40l-8 34-60 36H190l60-28z"
+      d="M505 6l-14 52 16 44-62-30-53-12zM340 40l-8 34-52 26-30-18zM720 46l-6 26-30 18-19-26z"
       opacity="0.35"
     />
     <path fill="#d5e2ef" d="M505 6l48 30-24-4-10 12-14-16-18 14-6-11-34 3z"/>

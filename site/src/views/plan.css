@@ -109,7 +109,7 @@
 
 @media (max-width: 820px) {
   .grid {
-    grid-template-columns: minmax(0, 1fr) 56px 84px 56px minmax(0, 1fr);
+    grid-template-columns: minmax(0, 1fr) 54px 64px 54px minmax(0, 1fr);
     grid-template-rows: auto repeat(4, minmax(68px, auto) 44px) minmax(68px, auto) auto;
     margin-top: 0;
     padding: 8px 2px 14px;
@@ -126,7 +126,7 @@
   }
 
   .section, .section.between { margin: 0 3px }
-  .doors { flex-direction: row; gap: 4px; place-self: start center; width: 72px; height: 32px }
+  .doors { flex-direction: row; gap: 2px; place-self: start center; width: 54px; height: 32px }
   .margin.north, .margin.outside { justify-content: center; align-items: end; padding: 2px 5px 2px 0 }
   .margin.south { justify-content: center; align-items: start; padding: 2px 0 2px 5px }
 

@@ -2,7 +2,15 @@
 .tools { display: flex; flex-wrap: wrap; align-items: end; gap: 10px; padding: 8px 0 16px }
 .tools label { flex: 1 1 9rem }
 
-.paper { padding: clamp(1rem, 5vw, 3rem); border-radius: 4px; background: white; color: #141a22 }
+.paper {
+  --background: white;
+  padding: clamp(1rem, 5vw, 3rem);
+  border-radius: 4px;
+  background: white;
+  color: #141a22;
+  overflow-wrap: break-word;
+}
+
 h2 { margin: 0; font-size: 1.6rem }
 .period { margin: 4px 0 0; color: var(--muted-foreground) }
 
@@ -21,6 +29,7 @@ h3.caption { margin-top: 1.6rem; padding-bottom: 4px; border-bottom: 2px solid; 
   .sweeps { grid: repeat(5, auto) / auto-flow 1fr }
 }
 
+.paper :global(td.wrap) { overflow-wrap: anywhere }
 .paper :global(td) { height: auto; padding-block: 5px; vertical-align: top }
 
 .signatures { display: grid; grid-template-columns: 1fr 1fr; gap: 2rem; padding-top: 4rem; break-inside: avoid }
