@@ -11,6 +11,10 @@ import ./views/question { QuestionDialog }
 import ./views/record { RecordScreen }
 import ./wording
 
+claim before logbook.start_new_night() { dialog.confirm returned true }
+
+const longest_closure = 14h
+
 table Screen | label: Str {
   board      | "Board"
   record     | "Record"
@@ -40,6 +44,7 @@ view Page() {
       <time class="clock">{wording.clock(logbook.now)}</time>
     </header>
     <StorageWarnings/>
+    <OldLogWarning/>
     <main>
       <tabs.Panel id="screens">
         match @screen {
@@ -81,6 +86,16 @@ view StorageWarnings() {
   if logbook.has_save_failed {
     <p class="alert danger" role="alert">
       "The latest entries couldn't be saved in this browser. Keep this tab open, and print the record."
+    </p>
+  }
+}
+
+view OldLogWarning() {
+  first = logbook.tonight.entries.first() else return
+
+  if logbook.now - first.at > longest_closure {
+    <p class="alert warning">
+      "This log began on {wording.dated(first.at)}. If traffic has run since, its sweeps mean nothing: start a new night from the Record tab."
     </p>
   }
 }

@@ -76,6 +76,8 @@ pub fn log_at(report: Report, at: Moment) -> ignorable Bool {
   true
 }
 
+pub fn start_new_night() -> Bool { change(it => it.start_over()) }
+
 pub fn begin_practice() {
   @rehearsal = Practice.after(0, this_evening() else Clock.now())
 }

@@ -1,18 +1,19 @@
 // How the log's entries read, on the board and in the printed record.
-import ./rules/night { Outcome }
+import ./rules/night { Night, Outcome }
 import ./rules/routes { Route }
 import ./rules/tunnel { Place }
 import ./wording { people, sections, whereabouts }
 
 pub fn report(outcome: Outcome) -> Text {
-  there = outcome.from.map(place => " {whereabouts(place)}") else ""
+  there = outcome.caller.map(it => " {whereabouts(it.place)}") else ""
+  how_many = outcome.caller.map(it => ": {people(it.people)}") else ""
   match outcome.entry.report {
     :count_in(crew, count, pace, portal) =>
       "{crew} counted in {whereabouts(:at(portal))}: {people(count)} {pace.label.lower_ascii()}."
-    :count_out(crew) => "{crew} counted out{there}."
+    :count_out(crew) => "{crew} counted out{there}{how_many}."
     :split(crew, party, count, _) => "{party} split off from {crew}{there} with {people(count)}."
-    :merge(crew, into) => "{crew} joined {into}{there}."
-    :position(crew, to, route) => position(crew, outcome.from else to, to, route)
+    :merge(crew, into) => "{crew} joined {into}{there}{how_many}."
+    :position(crew, to, route) => position(crew, outcome.caller?.place else to, to, route)
     :sweep(crew, section, finish) =>
       "{crew} swept {section.label} {wording.heading(section, finish)}."
     :set_down(crew, item) => "{crew} set down {item}{there}."
@@ -46,4 +47,16 @@ pub fn effects(outcome: Outcome) -> Text {
   for tube in outcome.became_clear { effects.push("{tube.label} clear.") }
 
   effects.join(" ")
+}
+
+pub fn whole_log(night: Night) -> Text {
+  heading: List<Text> = [
+    "{tunnel.name}: radio log",
+    "Controller: {night.controller}",
+    "Supervisor: {night.supervisor}",
+    "",
+  ]
+
+  lines = night.outcomes().map(it => "{wording.dated(it.entry.at)}  {report(it)} {effects(it)}")
+  (heading + lines).join("\n")
 }

@@ -10,6 +10,8 @@ pub fn clock(at: Moment) -> Text {
   "{(minutes / 60).zero_pad(2)}:{(minutes % 60).zero_pad(2)}"
 }
 
+pub fn dated(at: Moment) -> Text { "{locale.moment_date(at)} at {clock(at)}" }
+
 pub fn place_name(place: Place) -> Text {
   match place {
     :at(point) => point.label

@@ -53,6 +53,8 @@ pub fn Board.is_empty_at(self, place: Place) -> Bool {
   @roster.crews.all((_, crew) => crew.place != place) and @items.all(item => item.place != place)
 }
 
+pub fn Board.is_deserted(self) -> Bool { @roster.crews.is_empty() and @items.is_empty() }
+
 // This is the only way to change a board.
 pub fn Board.apply(edit self, report: Report, now: Moment) {
   claim if fails { identical(self, old self) }

@@ -1,9 +1,10 @@
 // A night's log. The board is never saved, and is worked out afresh from the entries.
 import json { Json }
 import ./board { Board }
+import ./crews { Crew }
 import ./reopening
 import ./reports { Report }
-import ./tunnel { Place, Section, Tube }
+import ./tunnel { Section, Tube }
 
 // A mistaken entry is struck out and not erased, so that the supervisor sees it too.
 pub data Entry { at: Moment, report: Report, struck_at: Moment? = none }
@@ -67,11 +68,20 @@ pub fn Night.strike(edit self, position: Size, now: Moment) -> Bool {
   true
 }
 
+// Starting over would forget whoever and whatever is still recorded, so it waits until they've
+// gone.
+pub fn Night.start_over(edit self) -> Bool {
+  if not @board().is_deserted() { return false }
+  @entries.clear()
+  @name_staff("", "")
+  true
+}
+
 // What followed from an entry, beyond what its report says.
 pub data Outcome {
   entry: Entry,
-  // Where the caller was before the report.
-  from: Place?,
+  // The crew that called, as it was before the report.
+  caller: Crew?,
   people_inside: Int,
   canceled: List<Section>,
   // Doors that a crew went through, which nobody had reported open.
@@ -97,9 +107,9 @@ pub fn Night.outcomes(self) -> List<Outcome> {
 }
 
 // A struck entry may have followed others that were struck, so the board can't place its caller.
-fn place_of_caller(entry: Entry, board: Board) -> Place? {
+fn caller_of(entry: Entry, board: Board) -> Crew? {
   if entry.struck_at is not none { return none }
-  board.roster.crews.get(try entry.report.caller())?.place
+  board.roster.crews.get(try entry.report.caller())
 }
 
 fn compare(entry: Entry, before: Board, after: Board) -> Outcome {
@@ -109,7 +119,7 @@ fn compare(entry: Entry, before: Board, after: Board) -> Outcome {
 
   Outcome {
     entry,
-    from: place_of_caller(entry, before),
+    caller: caller_of(entry, before),
     people_inside: reopening.people_inside(after),
     canceled: Section.all.filter(it => before.sweeps.holds(it) and not after.sweeps.holds(it)),
     left_open: if entry.report is :doors(..) { [] } else { opened },

@@ -72,7 +72,7 @@ fn paths(from: Place, to: Place) -> List<List<Point>> {
   starts.flat_map(start => paths_onward([start], from, to))
 }
 
-fn paths_onward(so_far: List<Point>, from: Place, to: Place) -> List<List<Point>> {
+fn paths_onward(so_far: [Point], from: Place, to: Place) -> List<List<Point>> {
   here = so_far[so_far.size - 1]
   if to.touches(here) { return [so_far] }
   unvisited = Point.all.filter(point => not so_far.has(point) and not from.touches(point))

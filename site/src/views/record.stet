@@ -1,7 +1,6 @@
 // The night's record, laid out as the sheet that the supervisor signs.
 import fields
 import icons { Icon }
-import locale
 import extra/data_table
 import ../logbook
 import ../narration
@@ -10,6 +9,7 @@ import ../rules/reopening
 import ../rules/sweeps { Clearance }
 import ../rules/tunnel { Section, Tube }
 import ../wording
+import ./new_night { NewNightButton }
 import ./status { Blockers, HeadCounts }
 
 pub view RecordScreen() {
@@ -30,6 +30,7 @@ pub view RecordScreen() {
         on.input={logbook.name_staff(logbook.tonight.controller, value)}
       />
     </label>
+    if logbook.rehearsal is none { <NewNightButton/> }
     <button class="primary" on.click={Window.print()}>
       <Icon name={icons.printer}/>
       "Print the record"
@@ -41,8 +42,8 @@ pub view RecordScreen() {
       <p class="danger"><b>"Practice only. This is not a real closure."</b></p>
     }
     <p class="period">
-      if logbook.tonight.entries.first() is some(first) { "From {dated(first.at)}. " }
-      "As it stood on {dated(logbook.now)}."
+      if logbook.tonight.entries.first() is some(first) { "From {wording.dated(first.at)}. " }
+      "As it stood on {wording.dated(logbook.now)}."
     </p>
     <div class="findings">
       for tube in Tube.all {
@@ -72,8 +73,6 @@ pub view RecordScreen() {
     </div>
   </article>
 }
-
-fn dated(at: Moment) -> Text { "{locale.moment_date(at)} at {wording.clock(at)}" }
 
 fn history(clearance: Clearance) -> Text {
   match clearance {
