@@ -13,6 +13,7 @@ pub fn report(outcome: Outcome) -> Text {
     :count_out(crew) => "{crew} counted out{there}{how_many}."
     :split(crew, party, count, _) => "{party} split off from {crew}{there} with {people(count)}."
     :merge(crew, into) => "{crew} joined {into}{there}{how_many}."
+    :take_vehicle(crew) => "{crew} now has a vehicle."
     :position(crew, to, route) => position(crew, outcome.caller?.place else to, to, route)
     :sweep(crew, section, finish) =>
       "{crew} swept {section.label} {wording.heading(section, finish)}."

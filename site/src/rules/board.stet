@@ -94,6 +94,7 @@ pub fn Board.apply(edit self, report: Report, now: Moment) {
     :count_out(crew) => @roster.count_out(crew)
     :split(crew, party, people, pace) => @roster.split(crew, party, people, pace)
     :merge(crew, into) => @roster.merge(crew, into)
+    :take_vehicle(crew) => @roster.take_vehicle(crew)
     :position(crew, place, route) => @move(crew, place, route, now)
     :sweep(crew, section, finish) => @sweep(crew, section, finish, now)
     :set_down(crew, item) => @set_down(crew, item, now)

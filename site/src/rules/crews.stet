@@ -86,6 +86,12 @@ pub fn Roster.place(edit self, name: Str, place: Place, now: Moment) {
   @crews[name] = Crew { ..crew, place, placed_at: now }
 }
 
+// Nothing slows a crew down again. Its pace is only a limit, and a high one is on the safe side.
+pub fn Roster.take_vehicle(edit self, name: Str) {
+  crew = @crew(name)
+  @crews[name] = Crew { ..crew, pace: :by_vehicle }
+}
+
 // Some of a crew's people leave it, and form a party with a call sign of its own.
 pub fn Roster.split(edit self, name: Str, party: Str, people: HeadCount, pace: Pace) {
   claim succeeds

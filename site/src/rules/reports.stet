@@ -9,6 +9,7 @@ pub type Report =
   | count_out(crew: Text)
   | split(crew: Text, party: Text, people: HeadCount, pace: Pace)
   | merge(crew: Text, into: Text)
+  | take_vehicle(crew: Text)
   | position(crew: Text, place: Place, route: Route)
   | sweep(crew: Text, section: Section, finish: Point)
   | set_down(crew: Text, item: Text)
@@ -23,6 +24,7 @@ pub fn Report.caller(self) -> Text? {
   match self {
     :count_in(crew, ..) | :count_out(crew) | :split(crew, ..) | :merge(crew, _) => crew
     :position(crew, ..) | :sweep(crew, ..) | :set_down(crew, _) | :pick_up(crew, _) => crew
+    :take_vehicle(crew) => crew
     :doors(..) | :remark(_) => none
   }
 }

@@ -139,6 +139,12 @@ view CrewReports(name: Str, crew: Crew) {
       "Join {other}"
     </ReportButton>
   }
+  if crew.pace == :on_foot {
+    <ReportButton on.press={logbook.log(:take_vehicle(name))}>
+      <Icon name={icons.truck}/>
+      "Now has a vehicle"
+    </ReportButton>
+  }
   if crew.place.is_outside() {
     <ReportButton on.press={logbook.log(:count_out(name))}>
       <Icon name={icons.log_out}/>

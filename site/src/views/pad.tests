@@ -84,3 +84,14 @@ test "a crew splits, and can merge again only where both parties are" {
   expect markers(tab, "in N2") == ["Alpha 5"]
   expect tab.texts(css(".caller")) == ["Alpha 5 people in N2"]
 }
+
+test "a crew that takes a vehicle can go farther without being questioned" {
+  tab = open_tab("/")
+  count_in(tab, 2)
+  wait(2m)
+  tab.click("P3 north")
+  tab.click("Don't log it")
+  tab.click("Now has a vehicle")
+  tab.click("P3 north")
+  expect markers(tab, "at P3 north") == ["Alpha 2"]
+}

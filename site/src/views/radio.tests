@@ -30,7 +30,7 @@ fn enter(tab: BrowserTab, report: Report) {
     }
     :pick_up(_, item) => tab.click("Pick up {item}")
     :doors(passage, _) => tab.click("{passage.label} doors open")
-    :remark(_) => panic("the script has no remarks")
+    :remark(_) | :take_vehicle(_) => panic("the script has no such call")
   }
 }
 
