@@ -81,6 +81,16 @@ pub fn Board.apply(edit self, report: Report, now: Moment) {
     head_count(@roster.crews) == head_count((old @roster).crews)
   }
 
+  // A crew stays where it was recorded until a report from that crew says otherwise.
+  claim every name, crew in (old @roster).crews {
+    report.caller() == name or @roster.crews.get(name)?.place == crew.place
+  }
+
+  // Equipment that's set down is recorded where its crew is.
+  claim if succeeds and report is :set_down(name, left) {
+    @items.last() is some(item) and item.name == left and item.place == @roster.crews[name].place
+  }
+
   // Equipment stays on the board until it's picked up.
   claim every item in old @items {
     @items.has(item)

@@ -79,6 +79,10 @@ pub fn crosses(points: [Point], section: Section) -> Bool {
 
 // Whether a crew that went from one place to the other may have set foot in the section.
 pub fn Route.may_use(self, section: Section, from: Place, to: Place, reach: Int) -> Bool {
+  spec is_an_end = from == :within(section) or to == :within(section)
+  claim if is_an_end { result }
+  claim if self is :stated(walk) { result == (is_an_end or crosses(walk, section)) }
+
   if from == :within(section) or to == :within(section) { return true }
   match self {
     :stated(points) => crosses(points, section)
