@@ -6,7 +6,7 @@ import ./wording { people, sections, whereabouts }
 
 pub fn report(outcome: Outcome) -> Text {
   there = outcome.caller.map(it => " {whereabouts(it.place)}") else ""
-  how_many = outcome.caller.map(it => ": {people(it.people)}") else ""
+  how_many = outcome.caller.map(it => " with {people(it.people)}") else ""
   match outcome.entry.report {
     :count_in(crew, count, pace, portal) =>
       "{crew} counted in {whereabouts(:at(portal))}: {people(count)} {pace.label.lower_ascii()}."

@@ -5,7 +5,7 @@
 .reasons { grid-area: reasons; grid-template-rows: auto 1fr }
 .calls { grid-template-columns: 340px minmax(0, 1fr) }
 
-@media (max-width: 1260px) {
+@media (max-width: 1180px) {
   .board { grid-template: "verdicts" "desk" "reasons" / minmax(0, 1fr) }
 }
 

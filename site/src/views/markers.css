@@ -21,6 +21,7 @@
 .marker b {
   flex: none;
   min-width: 18px;
+  padding: 0 3px;
   border-radius: 9px;
   background: var(--night);
   color: white;

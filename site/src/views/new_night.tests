@@ -13,7 +13,8 @@ test "a new night starts unswept, once everyone has gone and the old log is down
 
   tab.click("Start a new night")
   tab.click("Clear the board")
-  expect tab.downloads()[0].body.contains("09:00  Alpha counted out at the west portal: 4 people.")
+  expect tab.downloads()[0].body
+    .contains("09:00  Alpha counted out at the west portal with 4 people.")
   tab.click("Board")
   expect verdicts(tab) == ["Not clear", "Not clear"]
 }

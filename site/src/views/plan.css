@@ -9,7 +9,7 @@
 .grid {
   display: grid;
   grid-template-columns: 92px repeat(4, minmax(0, 1fr) 54px) minmax(0, 1fr) 92px;
-  grid-template-rows: minmax(58px, auto) 50px minmax(92px, auto) 50px minmax(58px, auto);
+  grid-template-rows: minmax(58px, auto) 50px minmax(98px, auto) 50px minmax(58px, auto);
   margin-top: -16px;
   padding: 0 14px 4px;
 }
@@ -82,11 +82,15 @@
   background: repeating-linear-gradient(135deg, #4a3610 0 7px, #1c160b 7px 14px);
 }
 
+.place.current { box-shadow: 0 0 0 2px var(--ice) }
+
 .doors {
-  place-self: center start;
-  width: 40px;
-  height: 46px;
-  margin: 3px;
+  flex-direction: row;
+  gap: 3px;
+  place-self: start;
+  width: 58px;
+  height: 34px;
+  margin: 5px 3px;
   border-color: transparent;
   background: none;
   box-shadow: none;
@@ -102,15 +106,26 @@
 
 .margin.between:not(.outside) {
   grid-column: calc(var(--track) - 1);
-  place-self: center end;
+  position: relative;
+  place-self: end;
   align-items: end;
+  margin-top: 38px;
   padding: 4px;
+}
+
+/* A marker between two passages points at the one that it's in. */
+.margin.between:not(.outside)::after {
+  content: "";
+  position: absolute;
+  inset: auto -8px 10px auto;
+  border: 6px solid transparent;
+  border-left-color: #e6edf5;
 }
 
 @media (max-width: 820px) {
   .grid {
     grid-template-columns: minmax(0, 1fr) 54px 64px 54px minmax(0, 1fr);
-    grid-template-rows: auto repeat(4, minmax(68px, auto) 44px) minmax(68px, auto) auto;
+    grid-template-rows: auto repeat(4, minmax(68px, auto) 54px) minmax(68px, auto) auto;
     margin-top: 0;
     padding: 8px 2px 14px;
   }
@@ -126,7 +141,7 @@
   }
 
   .section, .section.between { margin: 0 3px }
-  .doors { flex-direction: row; gap: 2px; place-self: start center; width: 54px; height: 32px }
+  .doors { place-self: start center }
   .margin.north, .margin.outside { justify-content: center; align-items: end; padding: 2px 5px 2px 0 }
   .margin.south { justify-content: center; align-items: start; padding: 2px 0 2px 5px }
 
@@ -134,6 +149,8 @@
     grid-area: calc(var(--track) - 1) / 3;
     place-self: end stretch;
     align-items: center;
-    margin-top: 36px;
+    padding-inline: 2px;
   }
+
+  .margin.between:not(.outside)::after { inset: auto auto -8px; rotate: 90deg }
 }

@@ -61,6 +61,7 @@ view Margin(place: Place) {
 view PointButton(point: Point) {
   <ReportButton
     class="place {side(point.tube)}"
+    class.current={desk.caller?.1.place == Place.at(point)}
     class.portal={point.is_portal()}
     class.junction={not point.is_portal()}
     style.--track={track(:at(point))}
@@ -77,6 +78,7 @@ view SectionButton(section: Section) {
 
   <ReportButton
     class="place section {side(section.tube)} {tone(@clearance)}"
+    class.current={desk.caller?.1.place == Place.within(section)}
     style.--track={track(:within(section))}
     aria-label={section.label}
     aria-describedby="state-{section.name}"

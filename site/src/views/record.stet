@@ -109,7 +109,7 @@ view RadioLog() {
   live one_page = data_table.Query { page_size: max(@rows.size, 1) }
   live table = data_table.table(@rows, row => "{row.number}", @columns, @one_page)
 
-  <data_table.Table table={@table} label="Radio log" empty="Nothing has been logged." cards={false}>
+  <data_table.Table table={@table} label="Radio log" empty="Nothing has been logged.">
     view cell(row, field) {
       if field == "report" and row.is_struck {
         <del>{row.report}</del>

@@ -1,4 +1,7 @@
+import json
 import test_tabs { BrowserTab, css, open_tab, wait }
+import ../rules/night { Night }
+import ../rules/samples
 import ../steps { answer, blockers, count_in, open_swept }
 
 with test_tabs
@@ -55,4 +58,21 @@ test "the printed record has the verdicts, the sweeps and the names, and no cont
 
   // That's one more than a table's usual page.
   expect column(tab, 1).size == 26
+}
+
+test "a very busy night is recorded in full" {
+  set_time_limit(120s)
+  var busy = Night()
+
+  // A full sweep is 24 reports.
+  for _ in 0..25 {
+    for report in samples.full_sweep() { busy.log(report, samples.at(0)) }
+  }
+
+  tab = open_tab("/")
+  tab.store(:unsent, "tonight", json.encode(busy))
+  count_in(tab, 4)
+  tab.click("N1")
+  tab.click("Record")
+  expect column(tab, 1).size == 602 and column(tab, 3)[601] == "Alpha in N1."
 }
