@@ -38,6 +38,7 @@ fn position(crew: Str, from: Place, to: Place, route: Route) -> Text {
 pub fn effects(outcome: Outcome) -> Text {
   if outcome.entry.struck_at is some(at) { return "Struck out at {wording.clock(at)}." }
   var effects = List<Text>()
+  if outcome.is_too_quick { effects.push("Implausibly quick.") }
   if not outcome.canceled.is_empty() { effects.push("Cancels {sections(outcome.canceled)}.") }
   if outcome.not_cleared is some(section) {
     effects.push("{section.label} not cleared: still occupied.")

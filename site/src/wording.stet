@@ -12,13 +12,6 @@ pub fn clock(at: Moment) -> Text {
 
 pub fn dated(at: Moment) -> Text { "{locale.moment_date(at)} at {clock(at)}" }
 
-pub fn place_name(place: Place) -> Text {
-  match place {
-    :at(point) => point.label
-    :within(section) => section.label
-  }
-}
-
 // Gives "in N2", "at P1 north" or "at the west portal".
 pub fn whereabouts(place: Place) -> Text {
   match place {

@@ -4,7 +4,9 @@ import ./board { Board }
 import ./crews { Crew }
 import ./reopening
 import ./reports { Report }
+import ./routes
 import ./tunnel { Section, Tube }
+import ./ways
 
 // A mistaken entry is struck out and not erased, so that the supervisor sees it too.
 pub data Entry { at: Moment, report: Report, struck_at: Moment? = none }
@@ -88,6 +90,7 @@ pub data Outcome {
   left_open: List<Section>,
   // A section that was swept while someone or something was recorded in it.
   not_cleared: Section?,
+  is_too_quick: Bool,
   became_clear: List<Tube>,
   no_longer_clear: List<Tube>,
 }
@@ -112,6 +115,16 @@ fn caller_of(entry: Entry, board: Board) -> Crew? {
   board.roster.crews.get(try entry.report.caller())
 }
 
+fn is_too_quick(entry: Entry, crew: Crew) -> Bool {
+  reach = crew.pace.reach(crew.placed_at, entry.at)
+  match entry.report {
+    :position(_, _, :stated(points)) => routes.meters(points) > reach
+    :position(_, to, :unknown) => routes.is_out_of_reach(crew.place, to, reach)
+    :sweep(_, section, _) => ways.is_sweep_too_quick(crew, section, entry.at)
+    else => false
+  }
+}
+
 fn compare(entry: Entry, before: Board, after: Board) -> Outcome {
   opened = Section.all.filter(it => after.is_open(it) and not before.is_open(it))
   was_clear = Tube.all.filter(tube => reopening.is_clear(before, tube))
@@ -127,6 +140,7 @@ fn compare(entry: Entry, before: Board, after: Board) -> Outcome {
       :sweep(_, swept, _) if entry.struck_at is none and not after.sweeps.holds(swept) => swept
       else => none
     },
+    is_too_quick: caller_of(entry, before) is some(crew) and is_too_quick(entry, crew),
     became_clear: is_clear.filter(tube => not was_clear.has(tube)),
     no_longer_clear: was_clear.filter(tube => not is_clear.has(tube)),
   }

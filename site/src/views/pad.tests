@@ -1,5 +1,5 @@
 import test_tabs { css, open_tab, wait }
-import ../steps { choose, count_in, drawn_as, markers }
+import ../steps { choose, count_in, drawn_as, latest, markers }
 
 with test_tabs
 
@@ -24,6 +24,7 @@ test "a sweep that's quicker than walking needs confirming" {
   tab.click("N1 eastbound")
   tab.click("They confirm it: log the sweep")
   expect drawn_as(tab, "holds") == "N1"
+  expect latest(tab) == "09:00 Alpha swept N1 eastbound. Implausibly quick."
 }
 
 test "a sweep that overlooked another crew clears nothing" {
@@ -36,6 +37,7 @@ test "a sweep that overlooked another crew clears nothing" {
   expect tab.is_visible("Still recorded there: Alpha. Ask Bravo what they saw.")
   tab.click("Log the walk, without clearance")
   expect drawn_as(tab, "holds") == "" and markers(tab, "at P1 north") == ["Bravo 3"]
+  expect latest(tab) == "09:08 Bravo swept N1 eastbound. N1 not cleared: still occupied."
 }
 
 test "a crew that's unsure of its route has to give a position before it can sweep" {
@@ -56,6 +58,7 @@ test "equipment stays where it was set down until a crew there picks it up" {
   tab.type("Equipment to set down", " Core drill ")
   tab.press("enter")
   expect markers(tab, "in S1") == ["Alpha 2", "Core drill"]
+  expect latest(tab) == "09:00 Alpha set down Core drill in S1."
   expect tab.value("Equipment to set down") == ""
 
   tab.click("West portal")
@@ -75,6 +78,7 @@ test "a crew splits, and can merge again only where both parties are" {
   tab.type("People", "2")
   tab.click("Split off")
   expect markers(tab, "in N1") == ["Alpha 3", "Bravo 2"]
+  expect latest(tab) == "09:00 Bravo split off from Alpha in N1 with 2 people."
 
   tab.click("N2")
   choose(tab, "Bravo")
@@ -82,6 +86,7 @@ test "a crew splits, and can merge again only where both parties are" {
   tab.click("N2")
   tab.click("Join Alpha")
   expect markers(tab, "in N2") == ["Alpha 5"]
+  expect latest(tab) == "09:00 Bravo joined Alpha in N2 with 2 people."
   expect tab.texts(css(".caller")) == ["Alpha 5 people in N2"]
 }
 

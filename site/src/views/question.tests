@@ -22,6 +22,7 @@ test "an impossible jump changes nothing unless it's confirmed" {
   tab.click("P3 south")
   answer(tab, "Route unknown")
   expect markers(tab, "at P3 south") == ["Alpha 4"] and drawn_as(tab, "holds") == ""
+  expect tab.has_text(css(".latest"), "Alpha at P3 south, route unknown. Implausibly quick.")
 }
 
 test "a confirmed way through shut doors leaves them open" {

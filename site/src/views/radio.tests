@@ -20,7 +20,11 @@ fn enter(tab: BrowserTab, report: Report) {
     :merge(_, into) => tab.click("Join {into}")
     :position(_, place, route) => {
       if route == :unknown { tab.click("Unsure of their route") }
-      tab.click(wording.place_name(place))
+      match place {
+        :at(point) => tab.click(point.label)
+        :within(section) => tab.click(section.label)
+      }
+
       if tab.count(css(".answer")) > 0 { tab.click(css(".answer:first-child")) }
     }
     :sweep(_, section, finish) => tab.click("{section.label} {wording.heading(section, finish)}")
