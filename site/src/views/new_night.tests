@@ -39,3 +39,15 @@ test "last night's log comes with a warning" {
   wait(22h)
   expect open_tab("/").has_text(css(".alert"), "This log began on Mar 1, 2027 at 09:00.")
 }
+
+test "equipment that was left behind holds up a new night" {
+  tab = open_swept()
+  tab.click("N1")
+  tab.type("Equipment to set down", "Ladder")
+  tab.press("enter")
+  tab.click("West portal")
+  tab.click("Count 4 out")
+  tab.click("Record")
+  tab.click("Start a new night")
+  expect tab.is_visible("First pick up all the equipment, and count every crew out.")
+}

@@ -87,3 +87,27 @@ test "a question is withdrawn when another tab logs something" {
   expect tab.count(css(".answer")) == 0 and markers(tab, "in S1") == ["Alpha 4"]
   expect tab.is_visible("The log changed in another tab. Enter Alpha's report again.")
 }
+
+test "a vehicle with doors open has many ways, and the longer ones are a tap away" {
+  tab = open_tab("/")
+  tab.click("Count a crew in")
+  tab.type("People", "2")
+  tab.type("Traveling", "By vehicle")
+  tab.click("Count in")
+  tab.click("P2 doors open")
+  wait(5m)
+  tab.click("East portal")
+  expect tab.is_visible("Which way did Alpha go?") and tab.count(css(".answer")) == 4
+  tab.click("Show all 5 ways")
+  answer(tab, "By S1 → S2 → P2 → N3 → N4 → N5")
+  expect markers(tab, "at the east portal") == ["Alpha 2"]
+}
+
+test "an answer's sketch has north at the top and west on the left, as the plan does" {
+  tab = open_swept()
+  tab.click("S1")
+  tab.click("P4 north")
+  (from, to) = (css(".answer:first-child .from"), css(".answer:first-child .to"))
+  expect tab.attribute(from, "cx") == "30" and tab.attribute(from, "cy") == "49"
+  expect tab.attribute(to, "cx") == "170" and tab.attribute(to, "cy") == "22"
+}
