@@ -19,6 +19,8 @@ pub fn markers(tab: BrowserTab, place: Str) -> List<Text> {
   tab.texts(css("[aria-label='Recorded {place}'] .marker"))
 }
 
+pub fn answers(tab: BrowserTab) -> List<Text> { tab.texts(css(".answer b")) }
+
 pub fn answer(tab: BrowserTab, title: Str) { tab.click(css(".answer b", text: title)) }
 
 // The sections that the plan draws in this state.

@@ -1,5 +1,7 @@
 import test_tabs { css, open_tab, wait }
-import ../steps { answer, choose, count_in, crew_rows, drawn_as, markers, open_swept }
+import ../steps {
+  answer, answers, choose, count_in, crew_rows, drawn_as, latest, markers, open_swept, verdicts,
+}
 
 with test_tabs
 
@@ -110,4 +112,65 @@ test "an answer's sketch has north at the top and west on the left, as the plan 
   (from, to) = (css(".answer:first-child .from"), css(".answer:first-child .to"))
   expect tab.attribute(from, "cx") == "30" and tab.attribute(from, "cy") == "49"
   expect tab.attribute(to, "cx") == "170" and tab.attribute(to, "cy") == "22"
+}
+
+test "a crew that leaves a section may have gone round by its other end" {
+  (way, entered, doors, south) =
+    each(("By N1", "N1", "shut", "Clear"), ("By N1 → P1 → S1", "N1 S1 P1", "open", "Not clear"))
+  tab = open_swept()
+  wait(10m)
+  tab.click("N1")
+  tab.click("P1 doors open")
+  wait(10m)
+  tab.click("P1 doors open")
+  tab.click("West portal")
+  expect tab.is_visible("Which way did Alpha go?")
+  expect answers(tab) == ["By N1", "By N1 → P1 → S1", "Route unknown"]
+  answer(tab, way)
+  expect drawn_as(tab, "entered") == entered and tab.texts(css(".doors"))[0] == doors
+  expect verdicts(tab)[1] == south
+}
+
+test "a way round through doors that stayed shut isn't asked about" {
+  tab = open_swept()
+  wait(10m)
+  tab.click("N1")
+  wait(10m)
+  tab.click("West portal")
+  expect latest(tab) == "09:20 Alpha at the west portal." and verdicts(tab)[1] == "Clear"
+}
+
+test "a crew may have entered a section by its other end, if it had the time" {
+  (time, offered, entered) =
+    each((10m, "By N1, By S1 → P1 → N1, Route unknown", ""), (1m, "", "N1"))
+  tab = open_swept()
+  tab.click("P1 doors open")
+  wait(time)
+  tab.click("N1")
+  expect answers(tab).join(", ") == offered and drawn_as(tab, "entered") == entered
+}
+
+test "a crew may have gone round to the junction at the end of its own section" {
+  tab = open_swept()
+  wait(10m)
+  tab.click("N2")
+  tab.click("P1 doors open")
+  tab.click("P2 doors open")
+  wait(10m)
+  tab.click("P1 north")
+  expect answers(tab) == ["By N2", "By N2 → P2 → S2 → P1", "Route unknown"]
+  answer(tab, "By N2 → P2 → S2 → P1")
+  expect latest(tab) == "09:20 Alpha at P1 north, by N2 → P2 → S2 → P1. Cancels S2, P1, P2."
+}
+
+test "a crew that's still there is asked nothing, unless it's unsure of its route" {
+  tab = open_swept()
+  tab.click("N1")
+  tab.click("P1 doors open")
+  wait(20m)
+  tab.click("Still there")
+  expect latest(tab) == "09:20 Alpha still in N1."
+  tab.click("Unsure of their route")
+  tab.click("Still there")
+  expect answers(tab) == ["Route unknown"]
 }

@@ -24,8 +24,6 @@ fn enter(tab: BrowserTab, report: Report) {
         :at(point) => tab.click(point.label)
         :within(section) => tab.click(section.label)
       }
-
-      if tab.count(css(".answer")) > 0 { tab.click(css(".answer:first-child")) }
     }
     :sweep(_, section, finish) => tab.click("{section.label} {wording.heading(section, finish)}")
     :set_down(_, item) => {
@@ -46,6 +44,11 @@ test "the whole practice night can be logged by hand, and the tubes clear only a
     expect tab.is_visible("{i} of 39 calls")
     expect verdicts(tab).map(it => it == "Clear") == [i >= 37, i >= 38]
     enter(tab, call.report)
+
+    // A question comes just where the call's tip leads the trainee to expect one.
+    is_asked = tab.count(css(".answer")) > 0
+    expect is_asked == (call.tip.contains("asks which way") or call.tip.contains("Tick Unsure"))
+    if is_asked { tab.click(css(".answer:first-child")) }
   }
 
   expect tab.is_visible("The radio falls quiet.") and tab.is_disabled("Log it for me")
