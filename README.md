@@ -55,8 +55,10 @@ drawn or printed. Page tests read those back, and one logs the whole practice ni
   together, and count as open from when a crew uses them until they're reported shut.
 - A crew's reach is 2 m/s on foot or 12 m/s by vehicle, since its last position, plus a minute's
   grace. If it's confirmed beyond that by an unknown route, every sweep is canceled.
-- If just one route is possible and it's the shortest, it's logged without a question. For a crew
-  that may have wandered, first tick **Unsure of their route**.
+- A crew may leave a section by either end, and enter one by either end. Every way that doesn't
+  double back counts, even one that goes round to the other end of the crew's own section.
+- If just one way is possible and it's the shortest, it's logged without a question. So is **Still
+  there**. For a crew that may have wandered, first tick **Unsure of their route**.
 - A sweep counts from when it's reported. One past a recorded crew or piece of equipment moves the
   sweeper, and clears nothing.
 - The board knows only what it's told, so have crews call as they go in. One that's inside is

@@ -72,10 +72,19 @@ fn paths(from: Place, to: Place) -> List<List<Point>> {
   starts.flat_map(start => paths_onward([start], from, to))
 }
 
+// A way that has come to one end of a section may still go round, and enter it by the other.
 fn paths_onward(so_far: [Point], from: Place, to: Place) -> List<List<Point>> {
   here = so_far[so_far.size - 1]
-  if to.touches(here) { return [so_far] }
-  unvisited = Point.all.filter(point => not so_far.has(point) and not from.touches(point))
-  neighbors = unvisited.filter(point => routes.are_linked(here, point))
-  neighbors.flat_map(next => paths_onward(so_far + [next], from, to))
+  if to == :at(here) { return [so_far] }
+
+  // It would be doubling back to go right through the section that the crew starts or ends in.
+  onward = Point.all.filter(next => {
+    not so_far.has(next)
+      and routes.are_linked(here, next)
+      and not (from.touches(here) and from.touches(next))
+      and not (to.touches(here) and to.touches(next))
+  })
+
+  longer = onward.flat_map(next => paths_onward(so_far + [next], from, to))
+  if to.touches(here) { [so_far] + longer } else { longer }
 }
