@@ -1,4 +1,4 @@
-import test_tabs { css, open_tab, wait }
+import test_tabs { BrowserTab, css, open_tab, wait }
 import ../steps {
   answer, answers, choose, count_in, crew_rows, drawn_as, latest, markers, open_swept, verdicts,
 }
@@ -173,4 +173,97 @@ test "a crew that's still there is asked nothing, unless it's unsure of its rout
   tab.click("Unsure of their route")
   tab.click("Still there")
   expect answers(tab) == ["Route unknown"]
+}
+
+fn heading(tab: BrowserTab) -> Text { tab.texts(css("#doubt")).join("") }
+
+fn is_flagged(tab: BrowserTab) -> Bool { latest(tab).contains("Implausibly quick.") }
+
+// Alpha is counted in at the west portal at 09:00, and calls from N1 at once.
+fn open_in_n1() -> BrowserTab {
+  tab = open_swept()
+  tab.click("N1")
+  tab
+}
+
+test "a crew can't cross the tunnel in a minute by calling from each section" {
+  tab = open_in_n1()
+  for section in ["N2", "N3", "N4", "N5"] {
+    tab.click(section)
+    expect heading(tab) == "Is Alpha really in {section}?"
+    tab.click(css(".answer:first-child"))
+    expect is_flagged(tab)
+  }
+
+  tab.click("East portal")
+  expect heading(tab) == "Is Alpha really at the east portal?"
+  expect tab.is_visible("2,450 m is too far for under a minute")
+}
+
+test "the next section is questioned until there's been time to cross the first, still there or not" {
+  (time, question) = each((1m, "Is Alpha really in N2?"), (2m, ""))
+  calls_again = each(false, true)
+  tab = open_in_n1()
+  wait(1m)
+  if calls_again { tab.click("Still there") }
+  wait(time)
+  tab.click("N2")
+  expect heading(tab) == question and not is_flagged(tab)
+}
+
+test "a journey that's confirmed though too quick is flagged, and by an unknown route cancels all" {
+  (way, holding) = each(("By N1 → N2", 12), ("Route unknown", 0))
+  tab = open_in_n1()
+  wait(2m)
+  tab.click("N2")
+  expect tab.is_visible("480 m is too far for 2 min")
+  expect tab.texts(css(".cost")).last()
+    == "Cancels N2, N3, N4, N5, S1, S2, S3, S4, S5, P1, P2, P3, P4"
+  answer(tab, way)
+  expect is_flagged(tab) and tab.count(css(".section.holds")) == holding
+}
+
+test "the sections add up, with one minute's grace in all" {
+  (time, question) = each((4m, "Is Alpha really in N3?"), (5m, ""))
+  tab = open_in_n1()
+  wait(3m)
+  tab.click("N2")
+  wait(time)
+  tab.click("N3")
+  expect heading(tab) == question
+}
+
+test "a sweep from inside a section is questioned until there's been time to walk all of it" {
+  (time, question) = each((2m, "Did Alpha really walk all of N1?"), (3m, ""))
+  sweep = each("N1 eastbound", "N1 westbound")
+  tab = open_in_n1()
+  wait(time)
+  tab.click(sweep)
+  expect heading(tab) == question
+  if question != "" { tab.click("They confirm it: log the sweep") }
+  expect drawn_as(tab, "entered") == "" and is_flagged(tab) == (question != "")
+}
+
+test "a sweep can't finish a journey that's too quick" {
+  (time, question) = each((4m, "Did Alpha really walk all of N2?"), (5m, ""))
+  tab = open_in_n1()
+  wait(3m)
+  tab.click("N2")
+  wait(time)
+  tab.click("N2 eastbound")
+  expect heading(tab) == question
+}
+
+test "a crew can leave a section at once by the end that it came in by" {
+  tab = open_in_n1()
+  tab.click("West portal")
+  expect latest(tab) == "09:00 Alpha at the west portal."
+}
+
+test "a crew that calls late from a section may already be at its far end" {
+  tab = open_swept()
+  wait(10m)
+  tab.click("N1")
+  tab.click("P1 north")
+  expect latest(tab) == "09:10 Alpha at P1 north."
 }
