@@ -1,3 +1,5 @@
+import random
+import ./night { Night }
 import ./samples { at }
 
 fn walkers(place: Place) -> Crew {
@@ -122,4 +124,141 @@ test "a sweep is held to a walking pace" {
   drivers = Crew { ..walkers(:at(:west)), pace: :by_vehicle }
   expect is_sweep_too_quick(drivers, :n1, at(2)) and not is_sweep_too_quick(drivers, :n1, at(3))
   expect not is_sweep_too_quick(walkers(:within(:n1)), :n1, at(0))
+}
+
+// A plain model of a crew's speed. `trail` has every place since its last position at a portal or
+// junction, and is none while the crew is judged only from one call to the next.
+data Traveler {
+  name: Text = "Alpha",
+  place: Place = :at(:west),
+  speed: Int = 2,
+  called_minute: Int = 0,
+  trail: List<Place>? = [:at(:west)],
+  trail_minute: Int = 0,
+}
+
+fn covers(speed: Int, from_minute: Int, until_minute: Int) -> Int {
+  speed * 60 * (until_minute - from_minute + 1)
+}
+
+// A section counts in full unless the trail leaves it by the end that it came in by.
+fn trail_length(trail: [Place]) -> Int {
+  var total = length_of(trail)
+  for i in 2..trail.size {
+    if trail[i - 1] is :within(section) and trail[i - 2] == trail[i] { total -= section.meters() }
+  }
+
+  total
+}
+
+fn Traveler.is_too_far(self, walk: [Place], minute: Int) -> Bool {
+  if walk.size == 1 { return false }
+  length_of(walk) > covers(@speed, @called_minute, minute)
+    or (@trail is some(trail)
+      and trail_length(trail + walk[1..]) > covers(@speed, @trail_minute, minute))
+}
+
+fn Traveler.sweeps_too_quickly(self, section: Section, minute: Int) -> Bool {
+  if @place is :at(_) { return section.meters() > covers(2, @called_minute, minute) }
+  trail = @trail else return false
+  section.meters() > covers(2, @trail_minute, minute)
+    or trail_length(trail) + section.meters() > covers(@speed, @trail_minute, minute)
+}
+
+fn Traveler.follow(edit self, walk: [Place], minute: Int) {
+  @place = walk[walk.size - 1]
+  @called_minute = minute
+  @trail = @trail.map(trail => trail + walk[1..])
+  if @place is :at(_) {
+    @trail = [@place]
+    @trail_minute = minute
+  }
+}
+
+// The walk goes on until it's this many places on, or has nowhere new to go.
+fn wander(from: Place, hops: Int, edit dice: random.Rng) -> List<Place> {
+  var walk: List<Place> = [from]
+  for _ in 0..hops {
+    onward = tunnel.places.filter(it => are_adjacent(walk[walk.size - 1], it) and not walk.has(it))
+    if onward.is_empty() { break }
+    walk.push(onward[dice.below(onward.size)])
+  }
+
+  walk
+}
+
+test "a report is questioned and flagged just when the crew can't have been so quick" (seed: u64) {
+  var dice = random.new(seed), model = Traveler {}, minute = 0
+  var night = Night(), flags = List<Bool>()
+  for report in samples.full_sweep() { night.log(report, at(-60)) }
+  for passage in [Section.p1, :p2, :p3, :p4] { night.log(:doors(passage, true), at(0)) }
+  night.log(:count_in("Alpha", 99, :on_foot, :west), at(0))
+
+  for turn in 0..16 {
+    minute += dice.below(6)
+    (board, now) = (night.board(), at(minute))
+    crew = board.roster.crew(model.name)
+    walk = wander(crew.place, [0, 1, 2, 2, 2, 3, 4][dice.below(7)], edit dice)
+    to = walk[walk.size - 1]
+    possible = walks([crew.place], to).count(it => not model.is_too_far(it, minute))
+    match judge(board, crew, to, now) {
+      :impossible(_) => expect possible == 0
+      :plain(_) => expect possible == 1
+      :ambiguous(offered) => expect possible == offered.count(way => way.is_possible())
+    }
+
+    var is_too_quick = false
+    match dice.below(24) {
+      0 => {
+        night.log(:take_vehicle(model.name), now)
+        model.speed = 12
+      }
+      1 | 2 if crew.people > 1 => {
+        night.log(:split(model.name, "Party {turn}", crew.people / 2, :on_foot), now)
+        if dice.below(2) == 0 {
+          model = Traveler { ..model, name: "Party {turn}", speed: 2 }
+          if crew.place is :within(_) { model.trail = none }
+        }
+      }
+      3 if crew.people > 1 => {
+        night.log(:split(model.name, "Party {turn}", 1, :on_foot), now)
+        night.log(:merge("Party {turn}", model.name), now)
+        if crew.place is :within(_) { model.trail = none }
+      }
+      4..=6 => {
+        night.log(:position(model.name, to, :unknown), now)
+        reach = covers(model.speed, model.called_minute, minute)
+        is_too_quick = possible == 0
+        spared = Section.all.filter(it => {
+          board.sweeps.holds(it) and not Route.unknown.may_use(it, crew.place, to, reach)
+        })
+
+        after = night.board()
+        expect Section.all.filter(it => after.sweeps.holds(it))
+          == if is_too_quick { [] } else { spared }
+        if to != crew.place { model.trail = none }
+        model.follow(walk, minute)
+      }
+      7..=10 => {
+        choices = sweeps_from(crew.place)
+        (section, finish) = choices[dice.below(choices.size)]
+        is_too_quick = model.sweeps_too_quickly(section, minute)
+        expect is_sweep_too_quick(crew, section, now) == is_too_quick
+        night.log(:sweep(model.name, section, finish), now)
+        model.follow([crew.place, :at(finish)], minute)
+      }
+      else => {
+        night.log(:position(model.name, to, :stated(points_on(walk))), now)
+        is_too_quick = model.is_too_far(walk, minute)
+        model.follow(walk, minute)
+      }
+    }
+
+    flags.grow_by(night.entries.size - 1 - flags.size, false)
+    flags.push(is_too_quick)
+  }
+
+  // The sweeps that set the scene were all logged at once, so they're flagged too.
+  setup = samples.full_sweep().size
+  expect night.outcomes().map(outcome => outcome.is_too_quick)[setup..] == flags[setup..]
 }
