@@ -47,7 +47,33 @@ It's also proved that **Start a new night** acts only after a confirmation.
 
 The rest is **only tested**: which reports are questioned and which routes are offered, doors that
 count as open once used, rebuilding the board from the log, saving, a second tab, and all that's
-drawn or printed. Page tests read those back, and one logs the whole practice night by hand.
+drawn or printed. Page tests read those back, and one logs the whole practice night by hand. The
+ways between every two places are compared with a plain model, and so are the speed checks, on
+generated nights.
+
+## Calls from inside a section
+
+A crew in a section may be anywhere along it. So while it calls only from inside sections, it's
+measured from its last call, and also from its last position at a portal or junction, which may be a
+count-in or the end of a sweep.
+
+- Its stated routes since then add up. A section that it called from counts in full once it leaves
+  by the far end, and as nothing if it leaves by the end that it came in by.
+- A way is too far if it takes that total past the crew's reach since then, at its present pace,
+  with one minute's grace in all. **Still there** neither adds to the total nor restarts it, even
+  if the crew is unsure of its route.
+- If no way is left, the board asks as for any impossible jump. **Route unknown** cancels every
+  sweep if every way is too far, and otherwise what the crew could have reached since its last call.
+- A sweep from inside a section is questioned if the section's whole length is beyond walking reach
+  since then. It's also questioned if that length takes the total past the crew's reach. Those are
+  separate checks, so a crew's time in a vehicle isn't taken off its time for walking.
+- A report that's confirmed though too quick is flagged in the record. A saved night is judged by
+  the same rules when it's opened.
+
+**The limit:** a crew that came into its section by an unknown route, was formed there by a split,
+or has merged there, is measured only from its last call until it's next at a portal or junction.
+Until then, calls from one section after another can hide its speed, and a sweep from inside a
+section isn't timed.
 
 ## Where the brief was silent
 

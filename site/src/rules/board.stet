@@ -67,12 +67,14 @@ pub fn Board.apply(edit self, report: Report, now: Moment) {
   }
 
   // A position cancels the sweep of every section that its route may have used, and no other.
+  // An unknown route may have used any, if every way was too far.
   claim if succeeds and report is :position(name, to, route) {
     crew = (old @roster).crews[name]
     reach = crew.pace.reach(crew.placed_at, now)
+    is_unbounded = route is :unknown and crew.is_out_of_reach(to, now)
     @roster.crews[name].place == to and every section: Section {
-      @sweeps.holds(section)
-        == ((old @sweeps).holds(section) and not route.may_use(section, crew.place, to, reach))
+      may_be_used = is_unbounded or route.may_use(section, crew.place, to, reach)
+      @sweeps.holds(section) == ((old @sweeps).holds(section) and not may_be_used)
     }
   }
 
@@ -120,9 +122,9 @@ fn Board.move(edit self, name: Str, to: Place, route: Route, now: Moment) {
     fail Refusal.broken_route
   }
 
-  used = route.sections(crew.place, to, crew.pace.reach(crew.placed_at, now))
+  used = crew.sections_used(to, route, now)
   @sweeps.cancel(used, Mark { crew: name, at: now }, route != :unknown)
-  @roster.place(name, to, now)
+  @roster.place(name, to, now, journey: crew.journey_to(to, route))
 
   // Doors that a crew has gone through count as open until someone reports them shut.
   for passage in route.doors_passed(crew.place, to) { @doors[passage] = :open }

@@ -1,6 +1,7 @@
 // Who is on site. People come and go only at the portals, and are counted both ways.
-import ./routes { Pace }
-import ./tunnel { Place, Point }
+import ./journeys { Journey }
+import ./routes { Pace, Route }
+import ./tunnel { Place, Point, Section, distance }
 
 // A third digit is far likelier to be a slip of the finger than a crew.
 pub type HeadCount = Int where 1 <= it <= 99, "A crew has from 1 to 99 people."
@@ -13,6 +14,57 @@ pub data Crew {
   placed_at: Moment,
   // Crews are numbered as they form, which keeps them in a steady order.
   number: Int,
+  // Only a crew that's in a section has one, and only if it's known how all its people got there.
+  journey: Journey? = none,
+}
+
+// A length that a crew can't have covered since that moment.
+pub data Overrun { meters: Int, since: Moment }
+
+// Why the crew can't have gone by these points, if it can't. "Still there" is never too far.
+pub fn Crew.overrun(self, points: [Point], now: Moment) -> Overrun? {
+  // No way gets by that ends farther from the journey's start than the crew could have gone.
+  claim if result is none and @journey is some(journey) and points.last() is some(end) {
+    distance(journey.origin, end) <= @pace.reach(journey.began_at, now)
+  }
+
+  if not points.is_empty() {
+    proof routes.no_walk_beats_the_distance(points, 0)
+  }
+
+  @overrun_beyond(try points.first(), routes.meters(points), now)
+}
+
+// The same, for any way that leaves the crew's place at `exit` and then goes this far.
+fn Crew.overrun_beyond(self, exit: Point, meters: Int, now: Moment) -> Overrun? {
+  if meters > @pace.reach(@placed_at, now) { return Overrun { meters, since: @placed_at } }
+  journey = try @journey
+  total = journey.meters_to(exit) + meters
+  if total <= @pace.reach(journey.began_at, now) { return none }
+  Overrun { meters: total, since: journey.began_at }
+}
+
+// Whether every way there is too far.
+pub fn Crew.is_out_of_reach(self, to: Place, now: Moment) -> Bool {
+  to != @place and not Point.all.any(exit => {
+    @place.touches(exit) and @overrun_beyond(exit, to.distance_to(exit), now) is none
+  })
+}
+
+// The sections that the crew may have set foot in, on its way to a new position.
+pub fn Crew.sections_used(self, to: Place, route: Route, now: Moment) -> List<Section> {
+  if route is :unknown and @is_out_of_reach(to, now) { return Section.all }
+  route.sections(@place, to, @pace.reach(@placed_at, now))
+}
+
+pub fn Crew.journey_to(self, to: Place, route: Route) -> Journey? {
+  match (@place, route) {
+    _ if to is :at(_) => none
+    (:at(origin), :stated(points)) => Journey(origin, @placed_at).continued_by(points)
+    (:within(_), :stated(points)) => (try @journey).continued_by(points)
+    // Wherever a crew that's still there may have wandered, it has come at least as far.
+    (_, :unknown) => if to == @place { @journey } else { none }
+  }
 }
 
 pub table CrewRefusal | reason: Str {
@@ -81,9 +133,9 @@ pub fn Roster.count_out(edit self, name: Str) {
   @counted_out += crew.people
 }
 
-pub fn Roster.place(edit self, name: Str, place: Place, now: Moment) {
+pub fn Roster.place(edit self, name: Str, place: Place, now: Moment, journey: Journey? = none) {
   crew = @crew(name)
-  @crews[name] = Crew { ..crew, place, placed_at: now }
+  @crews[name] = Crew { ..crew, place, placed_at: now, journey }
 }
 
 // Nothing slows a crew down again. Its pace is only a limit, and a high one is on the safe side.
@@ -111,7 +163,7 @@ pub fn Roster.split(edit self, name: Str, party: Str, people: HeadCount, pace: P
   if @crews.has(party) { fail CrewRefusal.call_sign_taken }
   if people >= crew.people { fail CrewRefusal.nobody_left }
   @crews[name] = Crew { ..crew, people: crew.people - people }
-  @crews[party] = Crew { ..crew, people, pace, number: @crews_formed }
+  @crews[party] = Crew { ..crew, people, pace, number: @crews_formed, journey: none }
   @crews_formed += 1
 }
 
@@ -143,5 +195,6 @@ pub fn Roster.merge(edit self, name: Str, into: Str) {
     people,
     pace: if joining.pace == :by_vehicle { joining.pace } else { host.pace },
     placed_at: min(host.placed_at, joining.placed_at),
+    journey: none,
   }
 }

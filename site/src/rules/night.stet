@@ -4,7 +4,6 @@ import ./board { Board }
 import ./crews { Crew }
 import ./reopening
 import ./reports { Report }
-import ./routes
 import ./tunnel { Section, Tube }
 import ./ways
 
@@ -116,10 +115,9 @@ fn caller_of(entry: Entry, board: Board) -> Crew? {
 }
 
 fn is_too_quick(entry: Entry, crew: Crew) -> Bool {
-  reach = crew.pace.reach(crew.placed_at, entry.at)
   match entry.report {
-    :position(_, _, :stated(points)) => routes.meters(points) > reach
-    :position(_, to, :unknown) => routes.is_out_of_reach(crew.place, to, reach)
+    :position(_, _, :stated(points)) => crew.overrun(points, entry.at) is not none
+    :position(_, to, :unknown) => crew.is_out_of_reach(to, entry.at)
     :sweep(_, section, _) => ways.is_sweep_too_quick(crew, section, entry.at)
     else => false
   }

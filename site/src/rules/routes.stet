@@ -118,7 +118,7 @@ fn can_pass(point: Point, from: Place, to: Place, reach: Int) -> Bool {
   from.distance_to(point) + to.distance_to(point) <= reach
 }
 
-pub fn is_out_of_reach(from: Place, to: Place, reach: Int) -> Bool {
+fn is_out_of_reach(from: Place, to: Place, reach: Int) -> Bool {
   not Point.all.any(point => can_pass(point, from, to, reach))
 }
 
@@ -139,7 +139,7 @@ pub proof fn unknown_route_covers_every_walk(
   no_walk_beats_the_distance(walk, step)
 }
 
-proof fn no_walk_beats_the_distance(walk: [Point], step: Int) {
+pub proof fn no_walk_beats_the_distance(walk: [Point], step: Int) {
   require 0 <= step < walk.size
   claim distance(walk[0], walk[step]) + distance(walk[step], walk[walk.size - 1]) <= meters(walk)
 

@@ -1,13 +1,13 @@
 // Whether a report can be taken at its word, or the controller should ask the crew about it first.
 import ./board { Board, can_sweep }
-import ./crews { Crew }
+import ./crews { Crew, Overrun }
 import ./routes { Pace, Route }
 import ./tunnel { Place, Point, Section }
 
 // One way that a crew could have gone, with whatever speaks against it.
-pub data Way { points: List<Point>, meters: Int, is_too_far: Bool, shut_doors: List<Section> }
+pub data Way { points: List<Point>, meters: Int, overrun: Overrun?, shut_doors: List<Section> }
 
-pub fn Way.is_possible(self) -> Bool { not @is_too_far and @shut_doors.is_empty() }
+pub fn Way.is_possible(self) -> Bool { @overrun is none and @shut_doors.is_empty() }
 
 // The lists have the ways that are worth putting to the crew, with the shortest first.
 pub type Verdict = plain(Way) | ambiguous(List<Way>) | impossible(List<Way>)
@@ -35,9 +35,16 @@ pub fn overlooked_by(sweeper: Str, section: Section, board: Board) -> List<Text>
   others.keys() + board.items.filter(item => item.place == here).map(item => item.name)
 }
 
-// A sweep is walked, whatever the crew drives. One that begins inside may have been nearly done.
+// A sweep is walked, whatever the crew drives. One that's reported from inside its section is timed
+// from the start of the crew's journey, and there has to have been time to get there as well.
 pub fn is_sweep_too_quick(crew: Crew, section: Section, now: Moment) -> Bool {
-  crew.place != :within(section) and section.meters() > Pace.on_foot.reach(crew.placed_at, now)
+  if crew.place is :at(_) {
+    return section.meters() > Pace.on_foot.reach(crew.placed_at, now)
+  }
+
+  journey = crew.journey else return false
+  section.meters() > Pace.on_foot.reach(journey.began_at, now)
+    or journey.meters + section.meters() > crew.pace.reach(journey.began_at, now)
 }
 
 // Keeps the possible ways, and the likeliest explanations of a report that seems impossible.
@@ -55,12 +62,10 @@ fn worth_asking(ways: [Way]) -> List<Way> {
 
 // Every way that doesn't double back, with the shortest first. There's always at least one.
 fn all_ways(board: Board, crew: Crew, to: Place, now: Moment) -> List<Way> {
-  reach = crew.pace.reach(crew.placed_at, now)
   ways = paths(crew.place, to).map(points => {
-    meters = routes.meters(points)
     passed = Route.stated(points).doors_passed(crew.place, to)
     shut_doors = passed.filter(passage => not board.was_open_since(passage, crew.placed_at))
-    Way { points, meters, is_too_far: meters > reach, shut_doors }
+    Way { points, meters: routes.meters(points), overrun: crew.overrun(points, now), shut_doors }
   })
 
   ways.sorted_by(way => (way.meters, way.shut_doors.size))

@@ -80,13 +80,14 @@ test "a crew splits, and can merge again only where both parties are" {
   expect markers(tab, "in N1") == ["Alpha 3", "Bravo 2"]
   expect latest(tab) == "09:00 Bravo split off from Alpha in N1 with 2 people."
 
+  wait(3m)
   tab.click("N2")
   choose(tab, "Bravo")
   expect not tab.is_visible("Join Alpha")
   tab.click("N2")
   tab.click("Join Alpha")
   expect markers(tab, "in N2") == ["Alpha 5"]
-  expect latest(tab) == "09:00 Bravo joined Alpha in N2 with 2 people."
+  expect latest(tab) == "09:03 Bravo joined Alpha in N2 with 2 people."
   expect tab.texts(css(".caller")) == ["Alpha 5 people in N2"]
 }
 

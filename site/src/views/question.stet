@@ -27,8 +27,15 @@ pub view QuestionDialog(asked: Question) {
       :quick_sweep(section, finish) => {
         <h2 id="doubt" class="warning">"Did {asked.name} really walk all of {section.label}?"</h2>
         <p>
-          "It's {wording.length(section.meters())} long, and they were at its other end "
-          "{wording.time_taken(asked.heard_at - asked.crew.placed_at)} ago."
+          "It's {wording.length(section.meters())} long, and they were "
+          if asked.crew.journey is some(journey) {
+            "{wording.whereabouts(:at(journey.origin))} {time_since(journey.began_at, asked)} ago."
+            if journey.meters > 0 {
+              " They had {wording.length(journey.meters)} to go to reach it."
+            }
+          } else {
+            "at its other end {time_since(asked.crew.placed_at, asked)} ago."
+          }
         </p>
         <ReportButton on.press={desk.answer(:sweep(asked.name, section, finish))}>
           "They confirm it: log the sweep"
@@ -48,23 +55,29 @@ pub view QuestionDialog(asked: Question) {
   </dialog.AlertDialog>
 }
 
+fn time_since(then: Moment, asked: Question) -> Text { wording.time_taken(asked.heard_at - then) }
+
 view Answers(asked: Question, to: Place, offered: [Way], children: view()) {
   var shows_all = false
 
   live shown = if @shows_all { offered.size } else { min(offered.size, ways_shown_at_first) }
-  live time_taken = wording.time_taken(asked.heard_at - asked.crew.placed_at)
 
   <p>
-    "{asked.name} was {wording.whereabouts(asked.crew.place)} {@time_taken} ago, "
-    "and is now reported {wording.whereabouts(to)}."
+    "{asked.name} was {wording.whereabouts(asked.crew.place)} "
+    "{time_since(asked.crew.placed_at, asked)} ago, and is now reported {wording.whereabouts(to)}."
+    if asked.crew.journey is some(journey) and offered.any(way => way.overrun is not none) {
+      " They started out {wording.whereabouts(:at(journey.origin))} {time_since(journey.began_at, asked)} ago."
+    }
     children()
   </p>
   <div class="answers">
     for i, way in offered[..@shown] key i {
       <Answer asked={asked} to={to} route={:stated(way.points)}>
         <b>"By {wording.route(asked.crew.place, way.points, to)}"</b>
-        if way.is_too_far {
-          <small class="warning">"{wording.length(way.meters)} is too far for {@time_taken}"</small>
+        if way.overrun is some(overrun) {
+          <small class="warning">
+            "{wording.length(overrun.meters)} is too far for {time_since(overrun.since, asked)}"
+          </small>
         }
         if not way.shut_doors.is_empty() {
           <small class="warning">"Doors recorded shut: {wording.sections(way.shut_doors)}"</small>
@@ -82,12 +95,11 @@ view Answers(asked: Question, to: Place, offered: [Way], children: view()) {
 }
 
 view Answer(asked: Question, to: Place, route: Route, children: view()) {
-  live from = asked.crew.place
-  live used = route.sections(@from, to, asked.crew.pace.reach(asked.crew.placed_at, asked.heard_at))
+  live used = asked.crew.sections_used(to, route, asked.heard_at)
   live canceled = @used.filter(section => logbook.state.sweeps.holds(section))
 
   <ReportButton class="answer" on.press={desk.answer(:position(asked.name, to, route))}>
-    <Sketch from={@from} to={to} used={@used} takes_pass_road={route.takes_pass_road()}/>
+    <Sketch from={asked.crew.place} to={to} used={@used} takes_pass_road={route.takes_pass_road()}/>
     <div>
       children()
       if @canceled.is_empty() {

@@ -1,4 +1,7 @@
+import json
 import test_tabs { BrowserTab, css, open_tab, wait }
+import ../rules/night { Night }
+import ../rules/samples
 import ../steps {
   answer, answers, choose, count_in, crew_rows, drawn_as, latest, markers, open_swept, verdicts,
 }
@@ -266,4 +269,32 @@ test "a crew that calls late from a section may already be at its far end" {
   tab.click("N1")
   tab.click("P1 north")
   expect latest(tab) == "09:10 Alpha at P1 north."
+}
+
+test "a question about a journey says where and when it started" {
+  tab = open_in_n1()
+  wait(3m)
+  tab.click("N2")
+  wait(4m)
+  tab.click("N3")
+  expect tab.has_text(
+    css(".question"),
+    "Alpha was in N2 4 min ago, and is now reported in N3. They started out at the west portal 7 min ago.",
+  )
+  expect tab.is_visible("980 m is too far for 7 min")
+  tab.click("Don't log it")
+  tab.click("N2 eastbound")
+  expect tab.is_visible(
+    "It's 500 m long, and they were at the west portal 7 min ago. They had 480 m to go to reach it."
+  )
+}
+
+test "a saved night opens though it has a journey that was too quick, which is flagged" {
+  var saved = Night()
+  saved.log(:count_in("Alpha", 4, :on_foot, :west), samples.at(0))
+  saved.log(:position("Alpha", :within(:n1), :stated([:west])), samples.at(0))
+  saved.log(:position("Alpha", :within(:n2), :stated([:north_1])), samples.at(0))
+  tab = open_tab("/")
+  tab.store(:unsent, "tonight", json.encode(saved))
+  expect markers(tab, "in N2") == ["Alpha 4"] and is_flagged(tab)
 }
