@@ -126,6 +126,14 @@ test "a sweep is held to a walking pace" {
   expect not is_sweep_too_quick(walkers(:within(:n1)), :n1, at(0))
 }
 
+test "a crew that drove into a section has to walk it, but not the way there" {
+  var board = samples.swept_board()
+  board.apply(:take_vehicle("Alpha"), at(0))
+  board.apply(:position("Alpha", :within(:n3), :stated([:west, :north_1, :north_2])), at(1))
+  drivers = board.roster.crew("Alpha")
+  expect is_sweep_too_quick(drivers, :n3, at(3)) and not is_sweep_too_quick(drivers, :n3, at(4))
+}
+
 // A plain model of a crew's speed. `trail` has every place since its last position at a portal or
 // junction, and is none while the crew is judged only from one call to the next.
 data Traveler {
