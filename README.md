@@ -81,6 +81,8 @@ section isn't timed.
   together, and count as open from when a crew uses them until they're reported shut.
 - A crew's reach is 2 m/s on foot or 12 m/s by vehicle, since its last position, plus a minute's
   grace. If it's confirmed beyond that by an unknown route, every sweep is canceled.
+- A split doesn't say where it happened. So a party that leaves a vehicle on foot has the vehicle's
+  speed up to the split, and so does any crew that it joins or that splits from it.
 - A crew may leave a section by either end, and enter one by either end. Every way that doesn't
   double back counts, even one that goes round to the other end of the crew's own section.
 - If just one way is possible and it's the shortest, it's logged without a question. So is **Still

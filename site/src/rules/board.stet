@@ -70,7 +70,7 @@ pub fn Board.apply(edit self, report: Report, now: Moment) {
   // An unknown route may have used any, if every way was too far.
   claim if succeeds and report is :position(name, to, route) {
     crew = (old @roster).crews[name]
-    reach = crew.pace.reach(crew.placed_at, now)
+    reach = crew.reach(crew.placed_at, now)
     is_unbounded = route is :unknown and crew.is_out_of_reach(to, now)
     @roster.crews[name].place == to and every section: Section {
       may_be_used = is_unbounded or route.may_use(section, crew.place, to, reach)
@@ -104,7 +104,7 @@ pub fn Board.apply(edit self, report: Report, now: Moment) {
   match report {
     :count_in(crew, people, pace, portal) => @roster.count_in(crew, people, pace, portal, now)
     :count_out(crew) => @roster.count_out(crew)
-    :split(crew, party, people, pace) => @roster.split(crew, party, people, pace)
+    :split(crew, party, people, pace) => @roster.split(crew, party, people, pace, now)
     :merge(crew, into) => @roster.merge(crew, into)
     :take_vehicle(crew) => @roster.take_vehicle(crew)
     :position(crew, place, route) => @move(crew, place, route, now)

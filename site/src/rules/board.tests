@@ -58,3 +58,12 @@ test "a report that doesn't fit the board is refused" {
   expect board.apply(:doors(:n1, true), at(9)) fails Refusal.no_doors
   expect board.apply(:doors(:p1, false), at(9)) fails Refusal.doors_unchanged
 }
+
+// They were driven to P4 north in three minutes, looked into N5, and walked back.
+test "a party that got out of a vehicle may have been wherever the vehicle could take it" {
+  var board = swept_board()
+  board.apply(:take_vehicle("Alpha"), at(0))
+  board.apply(:split("Alpha", "Bravo", 2, :on_foot), at(3))
+  board.apply(:position("Bravo", :at(:north_1), :unknown), at(17))
+  expect not board.sweeps.holds(:n5)
+}

@@ -16,6 +16,18 @@ pub data Crew {
   number: Int,
   // Only a crew that's in a section has one, and only if it's known how all its people got there.
   journey: Journey? = none,
+  // When some of its people last split off from a crew that had a vehicle.
+  rode_until: Moment? = none,
+}
+
+// The farthest that any of the crew's people can have gone since then, in meters. A split doesn't
+// say where it happened, so those who left a vehicle may have been driven until they did.
+pub fn Crew.reach(self, since: Moment, now: Moment) -> Int {
+  unaided = @pace.reach(since, now)
+  ride_end = @rode_until else return unaided
+  if ride_end < since { return unaided }
+  until = min(ride_end, now)
+  unaided + (Pace.by_vehicle.reach(since, until) - @pace.reach(since, until))
 }
 
 // A length that a crew can't have covered since that moment.
@@ -25,7 +37,7 @@ pub data Overrun { meters: Int, since: Moment }
 pub fn Crew.overrun(self, points: [Point], now: Moment) -> Overrun? {
   // No way gets by that ends farther from the journey's start than the crew could have gone.
   claim if result is none and @journey is some(journey) and points.last() is some(end) {
-    distance(journey.origin, end) <= @pace.reach(journey.began_at, now)
+    distance(journey.origin, end) <= @reach(journey.began_at, now)
   }
 
   if not points.is_empty() {
@@ -37,10 +49,10 @@ pub fn Crew.overrun(self, points: [Point], now: Moment) -> Overrun? {
 
 // The same, for any way that leaves the crew's place at `exit` and then goes this far.
 fn Crew.overrun_beyond(self, exit: Point, meters: Int, now: Moment) -> Overrun? {
-  if meters > @pace.reach(@placed_at, now) { return Overrun { meters, since: @placed_at } }
+  if meters > @reach(@placed_at, now) { return Overrun { meters, since: @placed_at } }
   journey = try @journey
   total = journey.meters_to(exit) + meters
-  if total <= @pace.reach(journey.began_at, now) { return none }
+  if total <= @reach(journey.began_at, now) { return none }
   Overrun { meters: total, since: journey.began_at }
 }
 
@@ -54,7 +66,7 @@ pub fn Crew.is_out_of_reach(self, to: Place, now: Moment) -> Bool {
 // The sections that the crew may have set foot in, on its way to a new position.
 pub fn Crew.sections_used(self, to: Place, route: Route, now: Moment) -> List<Section> {
   if route is :unknown and @is_out_of_reach(to, now) { return Section.all }
-  route.sections(@place, to, @pace.reach(@placed_at, now))
+  route.sections(@place, to, @reach(@placed_at, now))
 }
 
 pub fn Crew.journey_to(self, to: Place, route: Route) -> Journey? {
@@ -145,7 +157,7 @@ pub fn Roster.take_vehicle(edit self, name: Str) {
 }
 
 // Some of a crew's people leave it, and form a party with a call sign of its own.
-pub fn Roster.split(edit self, name: Str, party: Str, people: HeadCount, pace: Pace) {
+pub fn Roster.split(edit self, name: Str, party: Str, people: HeadCount, pace: Pace, now: Moment) {
   claim succeeds
     == ((old @crews).get(name) is some(whole)
       and people < whole.people
@@ -163,7 +175,13 @@ pub fn Roster.split(edit self, name: Str, party: Str, people: HeadCount, pace: P
   if @crews.has(party) { fail CrewRefusal.call_sign_taken }
   if people >= crew.people { fail CrewRefusal.nobody_left }
   @crews[name] = Crew { ..crew, people: crew.people - people }
-  @crews[party] = Crew { ..crew, people, pace, number: @crews_formed, journey: none }
+  rode_until = if crew.pace == :by_vehicle {
+    some(max(now, crew.placed_at))
+  } else {
+    crew.rode_until
+  }
+
+  @crews[party] = Crew { ..crew, people, pace, number: @crews_formed, journey: none, rode_until }
   @crews_formed += 1
 }
 
@@ -189,12 +207,16 @@ pub fn Roster.merge(edit self, name: Str, into: Str) {
   people = HeadCount.of(host.people + joining.people) else fail CrewRefusal.too_many
   @crews.swap_remove(name)
 
-  // The faster pace and the older position leave room for all that either crew might have done.
+  // The faster pace, the older position and the later ride leave room for all that either crew
+  // might have done.
   @crews[into] = Crew {
     ..host,
     people,
     pace: if joining.pace == :by_vehicle { joining.pace } else { host.pace },
     placed_at: min(host.placed_at, joining.placed_at),
     journey: none,
+    rode_until: later(host.rode_until, joining.rode_until),
   }
 }
+
+fn later(a: Moment?, b: Moment?) -> Moment? { max(a else return b, b else return a) }

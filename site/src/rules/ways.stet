@@ -44,7 +44,7 @@ pub fn is_sweep_too_quick(crew: Crew, section: Section, now: Moment) -> Bool {
 
   journey = crew.journey else return false
   section.meters() > Pace.on_foot.reach(journey.began_at, now)
-    or journey.meters + section.meters() > crew.pace.reach(journey.began_at, now)
+    or journey.meters + section.meters() > crew.reach(journey.began_at, now)
 }
 
 // Keeps the possible ways, and the likeliest explanations of a report that seems impossible.

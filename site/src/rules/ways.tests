@@ -143,10 +143,22 @@ data Traveler {
   called_minute: Int = 0,
   trail: List<Place>? = [:at(:west)],
   trail_minute: Int = 0,
+  // When its people got out of a vehicle, if they ever did.
+  rode_until_minute: Int? = none,
 }
 
 fn covers(speed: Int, from_minute: Int, until_minute: Int) -> Int {
   speed * 60 * (until_minute - from_minute + 1)
+}
+
+// It adds up minute by minute, starting with the minute's grace.
+fn Traveler.covers(self, from_minute: Int, until_minute: Int) -> Int {
+  var total = 0
+  for minute in from_minute..=until_minute {
+    total += 60 * (if @rode_until_minute is some(last) and minute <= last { 12 } else { @speed })
+  }
+
+  total
 }
 
 // A section counts in full unless the trail leaves it by the end that it came in by.
@@ -161,16 +173,15 @@ fn trail_length(trail: [Place]) -> Int {
 
 fn Traveler.is_too_far(self, walk: [Place], minute: Int) -> Bool {
   if walk.size == 1 { return false }
-  length_of(walk) > covers(@speed, @called_minute, minute)
-    or (@trail is some(trail)
-      and trail_length(trail + walk[1..]) > covers(@speed, @trail_minute, minute))
+  length_of(walk) > @covers(@called_minute, minute)
+    or (@trail is some(trail) and trail_length(trail + walk[1..]) > @covers(@trail_minute, minute))
 }
 
 fn Traveler.sweeps_too_quickly(self, section: Section, minute: Int) -> Bool {
   if @place is :at(_) { return section.meters() > covers(2, @called_minute, minute) }
   trail = @trail else return false
   section.meters() > covers(2, @trail_minute, minute)
-    or trail_length(trail) + section.meters() > covers(@speed, @trail_minute, minute)
+    or trail_length(trail) + section.meters() > @covers(@trail_minute, minute)
 }
 
 fn Traveler.follow(edit self, walk: [Place], minute: Int) {
@@ -224,6 +235,7 @@ test "a report is questioned and flagged just when the crew can't have been so q
       1 | 2 if crew.people > 1 => {
         night.log(:split(model.name, "Party {turn}", crew.people / 2, :on_foot), now)
         if dice.below(2) == 0 {
+          if model.speed == 12 { model.rode_until_minute = minute }
           model = Traveler { ..model, name: "Party {turn}", speed: 2 }
           if crew.place is :within(_) { model.trail = none }
         }
@@ -235,7 +247,7 @@ test "a report is questioned and flagged just when the crew can't have been so q
       }
       4..=6 => {
         night.log(:position(model.name, to, :unknown), now)
-        reach = covers(model.speed, model.called_minute, minute)
+        reach = model.covers(model.called_minute, minute)
         is_too_quick = possible == 0
         spared = Section.all.filter(it => {
           board.sweeps.holds(it) and not Route.unknown.may_use(it, crew.place, to, reach)

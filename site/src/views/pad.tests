@@ -1,5 +1,5 @@
 import test_tabs { css, open_tab, wait }
-import ../steps { choose, count_in, drawn_as, latest, markers }
+import ../steps { answer, choose, count_in, drawn_as, latest, markers, open_swept }
 
 with test_tabs
 
@@ -100,4 +100,20 @@ test "a crew that takes a vehicle can go farther without being questioned" {
   tab.click("Now has a vehicle")
   tab.click("P3 north")
   expect markers(tab, "at P3 north") == ["Alpha 2"]
+}
+
+test "a party that was dropped off is believed, and its unknown route covers the drive" {
+  tab = open_swept()
+  tab.click("Now has a vehicle")
+  wait(3m)
+  tab.click("Split")
+  tab.type("People", "2")
+  tab.click("Split off")
+  wait(1m)
+  choose(tab, "Bravo")
+  tab.click("Unsure of their route")
+  tab.click("P2 north")
+  expect tab.is_visible("Which way did Bravo go?")
+  answer(tab, "Route unknown")
+  expect drawn_as(tab, "holds") == "N5 S5 P4"
 }
