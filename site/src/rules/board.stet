@@ -1,5 +1,5 @@
 // The state of the tunnel, and what each report does to it.
-import ./crews { Roster, head_count }
+import ./crews { Crew, Roster, head_count }
 import ./reports { Report }
 import ./routes { Route }
 import ./sweeps { Mark, Sweeps }
@@ -88,6 +88,15 @@ pub fn Board.apply(edit self, report: Report, now: Moment) {
     report.caller() == name or @roster.crews.get(name)?.place == crew.place
   }
 
+  // A report changes the crews that it names in just these ways, and leaves the others alone.
+  claim if succeeds {
+    is_crew_change(report, now, (old @roster).crews, @roster.crews)
+  }
+
+  claim every name: Text {
+    names_crew(report, name) or @roster.crews.get(name) == (old @roster).crews.get(name)
+  }
+
   // Equipment that's set down is recorded where its crew is.
   claim if succeeds and report is :set_down(name, left) {
     @items.last() is some(item) and item.name == left and item.place == @roster.crews[name].place
@@ -113,6 +122,68 @@ pub fn Board.apply(edit self, report: Report, now: Moment) {
     :pick_up(crew, item) => @pick_up(crew, item)
     :doors(passage, are_open) => @set_doors(passage, are_open, now)
     :remark(_) => {}
+  }
+}
+
+spec fn names_crew(report: Report, name: Text) -> Bool {
+  match report {
+    :count_in(crew, ..) | :count_out(crew) | :take_vehicle(crew) => name == crew
+    :position(crew, ..) | :sweep(crew, ..) => name == crew
+    :split(crew, other, ..) | :merge(crew, other) => name == crew or name == other
+    :set_down(..) | :pick_up(..) | :doors(..) | :remark(_) => false
+  }
+}
+
+// Only a count-in, a position or a sweep says where a crew is, and so restarts its clock.
+spec fn is_crew_change(
+  report: Report,
+  now: Moment,
+  before: Map<Text, Crew>,
+  after: Map<Text, Crew>,
+) -> Bool {
+  match report {
+    :count_in(name, people, pace, portal) => after.get(name) is some(crew)
+      and crew == Crew { people, place: :at(portal), pace, placed_at: now, number: crew.number }
+    :count_out(name) => before.get(name)?.place is some(:at(:west | :east)) and not after.has(name)
+    :position(name, place, _) => before.get(name) is some(was)
+      and after.get(name) is some(crew)
+      and crew == Crew { ..was, place, placed_at: now, journey: crew.journey }
+    :sweep(name, _, finish) => before.get(name) is some(was)
+      and after.get(name) == Crew { ..was, place: :at(finish), placed_at: now, journey: none }
+    :take_vehicle(name) => before.get(name) is some(was)
+      and after.get(name) == Crew { ..was, pace: :by_vehicle }
+    :split(name, party, people, pace) => before.get(name) is some(whole)
+      and after.get(name) is some(rest)
+      and after.get(party) is some(leaving)
+      and rest.people + people == whole.people
+      and rest == Crew { ..whole, people: rest.people }
+      and leaving == Crew {
+        people,
+        place: whole.place,
+        pace,
+        placed_at: whole.placed_at,
+        number: leaving.number,
+        rode_until: if whole.pace == :by_vehicle {
+          some(max(now, whole.placed_at))
+        } else {
+          whole.rode_until
+        },
+      }
+    :merge(name, into) => before.get(name) is some(joining)
+      and before.get(into) is some(host)
+      and after.get(into) is some(merged)
+      and not after.has(name)
+      and merged.people == joining.people + host.people
+      and merged.place == joining.place
+      and merged.place == host.place
+      and (merged.pace == :on_foot) == (joining.pace == :on_foot and host.pace == :on_foot)
+      and merged.placed_at == min(joining.placed_at, host.placed_at)
+      and merged.rode_until == match (joining.rode_until, host.rode_until) {
+        (some(a), some(b)) => some(max(a, b))
+        (only, none) | (none, only) => only
+      }
+      and merged.journey is none
+    :set_down(..) | :pick_up(..) | :doors(..) | :remark(_) => true
   }
 }
 

@@ -23,12 +23,25 @@ pub data Crew {
 // The farthest that any of the crew's people can have gone since then, in meters. A split doesn't
 // say where it happened, so those who left a vehicle may have been driven until they did.
 pub fn Crew.reach(self, since: Moment, now: Moment) -> Int {
+  claim @pace.reach(since, now) <= result <= Pace.by_vehicle.reach(since, now)
+  claim result == match @rode_until {
+    some(end) if @pace == :on_foot and end >= since => {
+      ride = Pace.by_vehicle.reach(since, min(end, now))
+      walk = Pace.on_foot.reach(since, now) - Pace.on_foot.reach(since, min(end, now))
+      ride + walk
+    }
+    else => @pace.reach(since, now)
+  }
+
   unaided = @pace.reach(since, now)
   ride_end = @rode_until else return unaided
   if ride_end < since { return unaided }
   until = min(ride_end, now)
   unaided + (Pace.by_vehicle.reach(since, until) - @pace.reach(since, until))
 }
+
+// How far its people may have strayed since they last gave a position.
+pub spec fn Crew.leeway(self, now: Moment) -> Int { @reach(@placed_at, now) }
 
 // A length that a crew can't have covered since that moment.
 pub data Overrun { meters: Int, since: Moment }
@@ -171,6 +184,17 @@ pub fn Roster.split(edit self, name: Str, party: Str, people: HeadCount, pace: P
     @crews[party].place == (old @crews)[name].place and @crews[name].place == @crews[party].place
   }
 
+  // Whatever the party's pace, it may be as far off as the whole crew could have got by now. From
+  // then on it goes at its own pace, give or take the second that's rounded off.
+  claim if succeeds {
+    every then: Moment {
+      gone_since = pace.reach(now, then) - pace.reach(now, now)
+      then < now
+        or (old @crews)[name].placed_at > now
+        or @crews[party].leeway(then) >= (old @crews)[name].leeway(now) + gone_since
+    }
+  }
+
   crew = @crew(name)
   if @crews.has(party) { fail CrewRefusal.call_sign_taken }
   if people >= crew.people { fail CrewRefusal.nobody_left }
@@ -200,6 +224,14 @@ pub fn Roster.merge(edit self, name: Str, into: Str) {
 
   claim if succeeds {
     @crews[into].place == (old @crews)[into].place and not @crews.has(name)
+  }
+
+  // The merged crew may have gone as far as either of the two.
+  claim if succeeds {
+    every then: Moment {
+      @crews[into].leeway(then)
+        >= max((old @crews)[name].leeway(then), (old @crews)[into].leeway(then))
+    }
   }
 
   (joining, host) = (@crew(name), @crew(into))

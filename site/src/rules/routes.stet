@@ -20,6 +20,14 @@ const grace_seconds = 60
 
 // The farthest that a crew can have gone between two reports, in meters.
 pub fn Pace.reach(self, from: Moment, until: Moment) -> Int {
+  // The figures are README.md's, and are written out so that a slip in the table is caught.
+  spec speed = if self == :on_foot { 2 } else { 12 }
+  spec micros = max(until.micros() - from.micros(), 0)
+  claim result == speed * (micros / 1_000_000 + 60)
+
+  // Nobody who keeps to that speed gets beyond it, even with 59 seconds' start.
+  claim result * 1_000_000 >= speed * (micros + 59_000_000)
+
   seconds = max((until - from).ms() / 1000, 0)
   @meters_a_second * (seconds + grace_seconds)
 }
