@@ -36,12 +36,23 @@ spec fn is_uncleared(place: Place, sweeps: Sweeps) -> Bool {
 }
 
 pub fn Board.new() -> Board {
+  claim result.is_deserted() and result.roster.counted_in == 0
+  claim every section: Section {
+    not result.sweeps.holds(section) and not result.is_open(section)
+  }
+
   Board { roster: Roster(), sweeps: Sweeps(), items: [], doors: Map() }
 }
 
-pub fn Board.is_open(self, passage: Section) -> Bool { @doors.get(passage) == :open }
+pub fn Board.is_open(self, passage: Section) -> Bool {
+  claim result == (@doors.get(passage) is some(:open))
+
+  @doors.get(passage) == :open
+}
 
 pub fn Board.was_open_since(self, passage: Section, since: Moment) -> Bool {
+  claim result == (@is_open(passage) or (@doors.get(passage) is some(:shut(at)) and since <= at))
+
   match @doors.get(passage) {
     some(:open) => true
     some(:shut(at)) => at >= since
@@ -53,7 +64,12 @@ pub fn Board.is_empty_at(self, place: Place) -> Bool {
   @roster.crews.all((_, crew) => crew.place != place) and @items.all(item => item.place != place)
 }
 
-pub fn Board.is_deserted(self) -> Bool { @roster.crews.is_empty() and @items.is_empty() }
+pub fn Board.is_deserted(self) -> Bool {
+  claim result == (@roster.crews.size == 0 and @items.size == 0)
+  claim if result { @roster.counted_out == @roster.counted_in }
+
+  @roster.crews.is_empty() and @items.is_empty()
+}
 
 // This is the only way to change a board.
 pub fn Board.apply(edit self, report: Report, now: Moment) {
@@ -63,6 +79,27 @@ pub fn Board.apply(edit self, report: Report, now: Moment) {
   claim every section: Section {
     if @sweeps.holds(section) and not (old @sweeps).holds(section) {
       report is :sweep(_, swept, _) and swept == section
+    }
+  }
+
+  // A sweep clears its section unless someone or something else is recorded there.
+  claim if succeeds and report is :sweep(name, section, _) {
+    spec is_occupied = (any other, crew in (old @roster).crews {
+      other != name and crew.place == :within(section)
+    }) or any item in old @items { item.place == :within(section) }
+
+    if is_occupied {
+      not @sweeps.holds(section)
+    } else {
+      @sweeps.clearance(section) == :holds(Mark { crew: name, at: now })
+    }
+  }
+
+  // Nothing but a position cancels a sweep.
+  claim if report is not :position(..) {
+    every section: Section {
+      (report is :sweep(_, swept, _) and swept == section and @sweeps.holds(section))
+        or @sweeps.clearance(section) == (old @sweeps).clearance(section)
     }
   }
 
@@ -83,11 +120,6 @@ pub fn Board.apply(edit self, report: Report, now: Moment) {
     head_count(@roster.crews) == head_count((old @roster).crews)
   }
 
-  // A crew stays where it was recorded until a report from that crew says otherwise.
-  claim every name, crew in (old @roster).crews {
-    report.caller() == name or @roster.crews.get(name)?.place == crew.place
-  }
-
   // A report changes the crews that it names in just these ways, and leaves the others alone.
   claim if succeeds {
     is_crew_change(report, now, (old @roster).crews, @roster.crews)
@@ -95,6 +127,11 @@ pub fn Board.apply(edit self, report: Report, now: Moment) {
 
   claim every name: Text {
     names_crew(report, name) or @roster.crews.get(name) == (old @roster).crews.get(name)
+  }
+
+  // A crew stays where it was recorded until a report from that crew says otherwise.
+  claim every name, crew in (old @roster).crews {
+    report.caller() == name or @roster.crews.get(name)?.place == crew.place
   }
 
   // Equipment that's set down is recorded where its crew is.
@@ -108,6 +145,25 @@ pub fn Board.apply(edit self, report: Report, now: Moment) {
       or (report is :pick_up(name, taken)
         and taken == item.name
         and (old @roster).crews[name].place == item.place)
+  }
+
+  // Doors change only by their own report, or when a crew uses them.
+  claim if succeeds {
+    every section: Section {
+      @doors.get(section) == match report {
+        :doors(passage, true) if passage == section => some(Doors.open)
+        :doors(passage, false) if passage == section => some(Doors.shut(now))
+        :sweep(_, swept, _) if swept == section and section.is_passage() => some(Doors.open)
+        :position(name, to, route)
+          if route.passes_doors(section, (old @roster).crews[name].place, to) => some(Doors.open)
+        else => (old @doors).get(section)
+      }
+    }
+  }
+
+  // Whatever else is reported, open doors keep a tube closed until someone says that they're shut.
+  claim every section: Section {
+    if (old self).is_open(section) and not @is_open(section) { report == :doors(section, false) }
   }
 
   match report {
@@ -188,6 +244,17 @@ spec fn is_crew_change(
 }
 
 fn Board.move(edit self, name: Str, to: Place, route: Route, now: Moment) {
+  claim if succeeds {
+    every section: Section {
+      @doors.get(section)
+        == if route.passes_doors(section, (old @roster).crews[name].place, to) {
+          some(Doors.open)
+        } else {
+          (old @doors).get(section)
+        }
+    }
+  }
+
   crew = @roster.crew(name)
   if route is :stated(points) and not routes.connects(crew.place, points, to) {
     fail Refusal.broken_route
@@ -198,7 +265,16 @@ fn Board.move(edit self, name: Str, to: Place, route: Route, now: Moment) {
   @roster.place(name, to, now, journey: crew.journey_to(to, route))
 
   // Doors that a crew has gone through count as open until someone reports them shut.
-  for passage in route.doors_passed(crew.place, to) { @doors[passage] = :open }
+  open_all(edit @doors, route.doors_passed(crew.place, to))
+}
+
+fn open_all(edit doors: Map<Section, Doors>, passages: [Section]) {
+  claim every section: Section {
+    doors.get(section)
+      == if passages.has(section) { some(Doors.open) } else { (old doors).get(section) }
+  }
+
+  for passage in passages { doors[passage] = :open }
 }
 
 // The crew has walked the section even if the board can't accept that it's clear.

@@ -78,6 +78,11 @@ pub fn Crew.is_out_of_reach(self, to: Place, now: Moment) -> Bool {
 
 // The sections that the crew may have set foot in, on its way to a new position.
 pub fn Crew.sections_used(self, to: Place, route: Route, now: Moment) -> List<Section> {
+  spec is_unbounded = route is :unknown and @is_out_of_reach(to, now)
+  claim every section: Section {
+    result.has(section) == (is_unbounded or route.may_use(section, @place, to, @leeway(now)))
+  }
+
   if route is :unknown and @is_out_of_reach(to, now) { return Section.all }
   route.sections(@place, to, @reach(@placed_at, now))
 }

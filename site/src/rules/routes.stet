@@ -59,6 +59,15 @@ pub fn meters(points: [Point]) -> Int {
 
 // Whether the points lead from one place to the other without a gap. They may double back.
 pub fn connects(from: Place, points: [Point], to: Place) -> Bool {
+  claim result
+    == if points.is_empty() {
+      from == to
+    } else {
+      from.touches(points[0])
+        and to.touches(points[points.size - 1])
+        and every i in 1..points.size { are_linked(points[i - 1], points[i]) }
+    }
+
   if points.is_empty() { return from == to }
   from.touches(points[0]) and to.touches(points[points.size - 1]) and is_unbroken(points)
 }
@@ -116,9 +125,20 @@ pub fn Route.takes_pass_road(self) -> Bool {
 
 // The passages whose doors the crew has certainly gone through.
 pub fn Route.doors_passed(self, from: Place, to: Place) -> List<Section> {
+  claim every section: Section { result.has(section) == @passes_doors(section, from, to) }
+
   known = if self is :unknown { Route.stated([]) } else { self }
   if from == to and known == :stated([]) { return [] }
   known.sections(from, to, 0).filter(section => section.is_passage())
+}
+
+// A crew uses a passage's doors as it goes in, out or through, but not while it's still there.
+pub spec fn Route.passes_doors(self, section: Section, from: Place, to: Place) -> Bool {
+  is_an_end = from == :within(section) or to == :within(section)
+  section is :p1 | :p2 | :p3 | :p4 and match self {
+    :stated(walk) => (is_an_end and (from != to or walk.size > 0)) or crosses(walk, section)
+    :unknown => is_an_end and from != to
+  }
 }
 
 // Whether there was time to go by way of this point.
