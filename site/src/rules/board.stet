@@ -73,6 +73,7 @@ pub fn Board.is_deserted(self) -> Bool {
 
 // This is the only way to change a board.
 pub fn Board.apply(edit self, report: Report, now: Moment) {
+  claim succeeds == (old self).accepts(report)
   claim if fails { identical(self, old self) }
 
   // Nothing but a sweep of a section clears it.
@@ -120,6 +121,14 @@ pub fn Board.apply(edit self, report: Report, now: Moment) {
     head_count(@roster.crews) == head_count((old @roster).crews)
   }
 
+  // The totals on the record grow by just those who come or go.
+  claim if succeeds {
+    spec arriving = if report is :count_in(_, people, ..) { people } else { 0 }
+    spec leaving = if report is :count_out(name) { (old @roster).crews[name].people } else { 0 }
+    @roster.counted_in == (old @roster).counted_in + arriving
+      and @roster.counted_out == (old @roster).counted_out + leaving
+  }
+
   // A report changes the crews that it names in just these ways, and leaves the others alone.
   claim if succeeds {
     is_crew_change(report, now, (old @roster).crews, @roster.crews)
@@ -145,6 +154,20 @@ pub fn Board.apply(edit self, report: Report, now: Moment) {
       or (report is :pick_up(name, taken)
         and taken == item.name
         and (old @roster).crews[name].place == item.place)
+  }
+
+  // Equipment comes and goes a piece at a time, even if two pieces are just alike.
+  claim if succeeds {
+    match report {
+      :set_down(..) =>
+        @items.size == (old @items).size + 1 and @items[..@items.size - 1] == old @items
+      :pick_up(name, taken) => any i, item in old @items {
+        item.name == taken
+          and item.place == @roster.crews[name].place
+          and @items == (old @items)[..i] + (old @items)[i + 1..]
+      }
+      else => @items == old @items
+    }
   }
 
   // Doors change only by their own report, or when a crew uses them.
@@ -178,6 +201,36 @@ pub fn Board.apply(edit self, report: Report, now: Moment) {
     :pick_up(crew, item) => @pick_up(crew, item)
     :doors(passage, are_open) => @set_doors(passage, are_open, now)
     :remark(_) => {}
+  }
+}
+
+// Every other report is refused. Speed plays no part, since a crew may confirm any jump.
+pub spec fn Board.accepts(self, report: Report) -> Bool {
+  crews = @roster.crews
+  match report {
+    :count_in(name, _, _, portal) => portal is :west | :east and not crews.has(name)
+    :count_out(name) => crews.get(name)?.place is some(:at(:west | :east))
+    :split(name, party, people, _) =>
+      crews.get(name) is some(whole) and people < whole.people and not crews.has(party)
+    :merge(name, into) => name != into
+      and crews.get(name) is some(joining)
+      and crews.get(into) is some(host)
+      and joining.place == host.place
+      and joining.people + host.people <= 99
+    :take_vehicle(name) | :position(name, _, :unknown) => crews.has(name)
+    :position(name, to, :stated(points)) =>
+      crews.get(name) is some(crew) and routes.connects(crew.place, points, to)
+    :sweep(name, section, finish) => match crews.get(name)?.place {
+      some(:at(start)) => (start, finish) == (section.start, section.end)
+        or (finish, start) == (section.start, section.end)
+      some(:within(here)) => here == section and (finish == section.start or finish == section.end)
+      none => false
+    }
+    :set_down(name, _) => crews.get(name) is some(crew) and crew.place is not :at(:west | :east)
+    :pick_up(name, taken) => crews.get(name) is some(crew)
+      and any item in @items { item.name == taken and item.place == crew.place }
+    :doors(passage, are_open) => passage is :p1 | :p2 | :p3 | :p4 and @is_open(passage) != are_open
+    :remark(_) => true
   }
 }
 
