@@ -30,6 +30,12 @@ pub type Board {
   // No sweep holds while anyone or anything is recorded in its section.
   claim every _, crew in @roster.crews { is_uncleared(crew.place, @sweeps) }
   claim every item in @items { is_uncleared(item.place, @sweeps) }
+  // A journey has always come to one end of the section that its crew is in.
+  claim every _, crew in @roster.crews {
+    if crew.journey is some(journey) {
+      crew.place is :within(section) and section.ends_at(journey.reached)
+    }
+  }
 
 spec fn is_uncleared(place: Place, sweeps: Sweeps) -> Bool {
   not (place is :within(section) and sweeps.holds(section))
@@ -254,9 +260,10 @@ spec fn is_crew_change(
     :count_in(name, people, pace, portal) => after.get(name) is some(crew)
       and crew == Crew { people, place: :at(portal), pace, placed_at: now, number: crew.number }
     :count_out(name) => before.get(name)?.place is some(:at(:west | :east)) and not after.has(name)
-    :position(name, place, _) => before.get(name) is some(was)
+    :position(name, place, route) => before.get(name) is some(was)
       and after.get(name) is some(crew)
       and crew == Crew { ..was, place, placed_at: now, journey: crew.journey }
+      and was.is_next_journey(crew.journey, place, route)
     :sweep(name, _, finish) => before.get(name) is some(was)
       and after.get(name) == Crew { ..was, place: :at(finish), placed_at: now, journey: none }
     :take_vehicle(name) => before.get(name) is some(was)

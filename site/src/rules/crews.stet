@@ -87,6 +87,29 @@ pub fn Crew.sections_used(self, to: Place, route: Route, now: Moment) -> List<Se
   route.sections(@place, to, @reach(@placed_at, now))
 }
 
+// How a position starts, keeps, extends or ends a journey, as README.md has it.
+pub spec fn Crew.is_next_journey(self, next: Journey?, to: Place, route: Route) -> Bool {
+  if to is :at(_) { return next is none }
+  :stated(points) = route else return next == if to == @place { @journey } else { none }
+  end = points.last() else return next == @journey
+  (origin, began_at) = match (@place, @journey) {
+    (:at(point), _) => (point, @placed_at)
+    (_, some(so_far)) => (so_far.origin, so_far.began_at)
+    else => return next is none
+  }
+
+  next is some(journey)
+    and (journey.origin, journey.began_at, journey.reached) == (origin, began_at, end)
+    and journey.meters == @meters_behind(points[0]) + routes.length(points)
+}
+
+// How far the crew has come when it leaves its place at `exit`. The section that it's in counts in
+// full unless it leaves by the end that it came in by.
+spec fn Crew.meters_behind(self, exit: Point) -> Int {
+  (some(journey), :within(section)) = (@journey, @place) else return 0
+  journey.meters + (if exit == journey.reached { 0 } else { section.meters() })
+}
+
 pub fn Crew.journey_to(self, to: Place, route: Route) -> Journey? {
   match (@place, route) {
     _ if to is :at(_) => none

@@ -51,7 +51,18 @@ fn leg_meters(a: Point, b: Point) -> Int {
 }
 
 // The length of a walk from its first point to its last.
+pub spec fn length(walk: [Point]) -> Int {
+  claim result >= 0
+
+  if walk.size < 2 { return 0 }
+  (a, b) = (walk[walk.size - 2], walk[walk.size - 1])
+  leg = if (a, b) is (:west, :east) | (:east, :west) { 7000 } else { distance(a, b) }
+  length(walk[..walk.size - 1]) + leg
+}
+
 pub fn meters(points: [Point]) -> Int {
+  claim result == length(points)
+
   if points.size < 2 { return 0 }
   last = points.size - 1
   meters(points[..last]) + leg_meters(points[last - 1], points[last])
@@ -160,7 +171,7 @@ pub proof fn unknown_route_covers_every_walk(
   step: Int,
   section: Section,
 ) {
-  require connects(from, walk, to) and meters(walk) <= reach
+  require connects(from, walk, to) and length(walk) <= reach
   require 0 <= step < walk.size and section.ends_at(walk[step])
   claim Route.unknown.may_use(section, from, to, reach)
 
@@ -169,7 +180,7 @@ pub proof fn unknown_route_covers_every_walk(
 
 pub proof fn no_walk_beats_the_distance(walk: [Point], step: Int) {
   require 0 <= step < walk.size
-  claim distance(walk[0], walk[step]) + distance(walk[step], walk[walk.size - 1]) <= meters(walk)
+  claim distance(walk[0], walk[step]) + distance(walk[step], walk[walk.size - 1]) <= length(walk)
 
   last = walk.size - 1
   if last > 0 {
