@@ -30,12 +30,6 @@ pub type Board {
   // No sweep holds while anyone or anything is recorded in its section.
   claim every _, crew in @roster.crews { is_uncleared(crew.place, @sweeps) }
   claim every item in @items { is_uncleared(item.place, @sweeps) }
-  // A journey has always come to one end of the section that its crew is in.
-  claim every _, crew in @roster.crews {
-    if crew.journey is some(journey) {
-      crew.place is :within(section) and section.ends_at(journey.reached)
-    }
-  }
 
 spec fn is_uncleared(place: Place, sweeps: Sweeps) -> Bool {
   not (place is :within(section) and sweeps.holds(section))
@@ -115,10 +109,22 @@ pub fn Board.apply(edit self, report: Report, now: Moment) {
   claim if succeeds and report is :position(name, to, route) {
     crew = (old @roster).crews[name]
     reach = crew.reach(crew.placed_at, now)
-    is_unbounded = route is :unknown and crew.is_out_of_reach(to, now)
+    is_unbounded = route is :unknown and crew.is_every_way_too_far(to, now)
     @roster.crews[name].place == to and every section: Section {
       may_be_used = is_unbounded or route.may_use(section, crew.place, to, reach)
       @sweeps.holds(section) == ((old @sweeps).holds(section) and not may_be_used)
+    }
+  }
+
+  // No sweep outlasts an unknown route if the crew had time to get to its section on the way.
+  claim if succeeds and report is :position(name, to, :unknown) {
+    crew = (old @roster).crews[name]
+    every walk: List<Point> {
+      if routes.leads(crew.place, walk, to) and routes.length(walk) <= crew.leeway(now) {
+        every point in walk {
+          every section: Section { not (section.ends_at(point) and @sweeps.holds(section)) }
+        }
+      }
     }
   }
 
@@ -225,7 +231,7 @@ pub spec fn Board.accepts(self, report: Report) -> Bool {
       and joining.people + host.people <= 99
     :take_vehicle(name) | :position(name, _, :unknown) => crews.has(name)
     :position(name, to, :stated(points)) =>
-      crews.get(name) is some(crew) and routes.connects(crew.place, points, to)
+      crews.get(name) is some(crew) and routes.leads(crew.place, points, to)
     :sweep(name, section, finish) => match crews.get(name)?.place {
       some(:at(start)) => (start, finish) == (section.start, section.end)
         or (finish, start) == (section.start, section.end)
@@ -313,6 +319,10 @@ fn Board.move(edit self, name: Str, to: Place, route: Route, now: Moment) {
           (old @doors).get(section)
         }
     }
+  }
+
+  claim if succeeds {
+    is_crew_change(:position(name, to, route), now, (old @roster).crews, @roster.crews)
   }
 
   crew = @roster.crew(name)

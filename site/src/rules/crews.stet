@@ -18,6 +18,12 @@ pub data Crew {
   journey: Journey? = none,
   // When some of its people last split off from a crew that had a vehicle.
   rode_until: Moment? = none,
+} where has_come_to(place, journey)
+
+// A journey has always come to one end of the section that its crew is in.
+fn has_come_to(place: Place, journey: Journey?) -> Bool {
+  so_far = journey else return true
+  place is :within(section) and section.ends_at(so_far.reached)
 }
 
 // The farthest that any of the crew's people can have gone since then, in meters. A split doesn't
@@ -46,8 +52,24 @@ pub spec fn Crew.leeway(self, now: Moment) -> Int { @reach(@placed_at, now) }
 // A length that a crew can't have covered since that moment.
 pub data Overrun { meters: Int, since: Moment }
 
+// A way is too far if it's beyond the crew's reach since its last call, or takes its journey beyond
+// its reach since that began.
+pub spec fn Crew.is_too_far(self, walk: [Point], now: Moment) -> Bool {
+  walk.size > 0 and @is_too_far_beyond(walk[0], routes.length(walk), now)
+}
+
+spec fn Crew.is_too_far_beyond(self, exit: Point, meters: Int, now: Moment) -> Bool {
+  opaque
+  meters > @leeway(now)
+    or (@journey is some(journey) and @meters_behind(exit) + meters > @reach(journey.began_at, now))
+}
+
 // Why the crew can't have gone by these points, if it can't. "Still there" is never too far.
 pub fn Crew.overrun(self, points: [Point], now: Moment) -> Overrun? {
+  claim if points.is_empty() or @place.touches(points[0]) {
+    (result is not none) == @is_too_far(points, now)
+  }
+
   // No way gets by that ends farther from the journey's start than the crew could have gone.
   claim if result is none and @journey is some(journey) and points.last() is some(end) {
     distance(journey.origin, end) <= @reach(journey.began_at, now)
@@ -62,6 +84,10 @@ pub fn Crew.overrun(self, points: [Point], now: Moment) -> Overrun? {
 
 // The same, for any way that leaves the crew's place at `exit` and then goes this far.
 fn Crew.overrun_beyond(self, exit: Point, meters: Int, now: Moment) -> Overrun? {
+  claim if @place.touches(exit) {
+    (result is not none) == @is_too_far_beyond(exit, meters, now)
+  }
+
   if meters > @reach(@placed_at, now) { return Overrun { meters, since: @placed_at } }
   journey = try @journey
   total = journey.meters_to(exit) + meters
@@ -69,16 +95,58 @@ fn Crew.overrun_beyond(self, exit: Point, meters: Int, now: Moment) -> Overrun? 
   Overrun { meters: total, since: journey.began_at }
 }
 
-// Whether every way there is too far.
+// That's through any doors, and whether or not it doubles back.
+pub spec fn Crew.is_every_way_too_far(self, to: Place, now: Moment) -> Bool {
+  opaque
+  every walk: List<Point> {
+    if routes.leads(@place, walk, to) { @is_too_far(walk, now) }
+  }
+}
+
 pub fn Crew.is_out_of_reach(self, to: Place, now: Moment) -> Bool {
+  claim result == @is_every_way_too_far(to, now)
+
+  proof the_shortest_ways_decide(self, to, now)
+
   to != @place and not Point.all.any(exit => {
     @place.touches(exit) and @overrun_beyond(exit, to.distance_to(exit), now) is none
   })
 }
 
+proof fn the_shortest_ways_decide(crew: Crew, to: Place, now: Moment) {
+  spec is_each_too_far = every exit: Point {
+    if crew.place.touches(exit) { crew.is_too_far_beyond(exit, to.distance_to(exit), now) }
+  }
+
+  claim crew.is_every_way_too_far(to, now) == (to != crew.place and is_each_too_far)
+
+  unfold crew.is_every_way_too_far(to, now)
+  if to == crew.place {
+    prove routes.leads(crew.place, [], to) and not crew.is_too_far([], now)
+  } else if is_each_too_far {
+    prove every walk: List<Point> {
+      if routes.leads(crew.place, walk, to) { crew.is_too_far(walk, now) }
+    } by {
+      routes.no_walk_beats_the_distance(walk, 0)
+      prove to.distance_to(walk[0]) <= routes.length(walk)
+      prove crew.is_too_far_beyond(walk[0], to.distance_to(walk[0]), now)
+      unfold crew.is_too_far_beyond(walk[0], to.distance_to(walk[0]), now)
+      unfold crew.is_too_far_beyond(walk[0], routes.length(walk), now)
+    }
+  } else {
+    prove every exit: Point {
+      if crew.place.touches(exit) and crew.is_every_way_too_far(to, now) {
+        crew.is_too_far_beyond(exit, to.distance_to(exit), now)
+      }
+    } by {
+      routes.has_shortest_walk(crew.place, exit, to)
+    }
+  }
+}
+
 // The sections that the crew may have set foot in, on its way to a new position.
 pub fn Crew.sections_used(self, to: Place, route: Route, now: Moment) -> List<Section> {
-  spec is_unbounded = route is :unknown and @is_out_of_reach(to, now)
+  spec is_unbounded = route is :unknown and @is_every_way_too_far(to, now)
   claim every section: Section {
     result.has(section) == (is_unbounded or route.may_use(section, @place, to, @leeway(now)))
   }
@@ -89,6 +157,7 @@ pub fn Crew.sections_used(self, to: Place, route: Route, now: Moment) -> List<Se
 
 // How a position starts, keeps, extends or ends a journey, as README.md has it.
 pub spec fn Crew.is_next_journey(self, next: Journey?, to: Place, route: Route) -> Bool {
+  opaque
   if to is :at(_) { return next is none }
   :stated(points) = route else return next == if to == @place { @journey } else { none }
   end = points.last() else return next == @journey
@@ -111,6 +180,12 @@ spec fn Crew.meters_behind(self, exit: Point) -> Int {
 }
 
 pub fn Crew.journey_to(self, to: Place, route: Route) -> Journey? {
+  claim if route is :stated(points) and routes.leads(@place, points, to) {
+    @is_next_journey(result, to, route)
+  }
+
+  claim if route is :unknown { @is_next_journey(result, to, route) }
+
   match (@place, route) {
     _ if to is :at(_) => none
     (:at(origin), :stated(points)) => Journey(origin, @placed_at).continued_by(points)
@@ -187,6 +262,8 @@ pub fn Roster.count_out(edit self, name: Str) {
 }
 
 pub fn Roster.place(edit self, name: Str, place: Place, now: Moment, journey: Journey? = none) {
+  proved require has_come_to(place, journey)
+
   crew = @crew(name)
   @crews[name] = Crew { ..crew, place, placed_at: now, journey }
 }

@@ -69,15 +69,15 @@ pub fn meters(points: [Point]) -> Int {
 }
 
 // Whether the points lead from one place to the other without a gap. They may double back.
+pub spec fn leads(from: Place, walk: [Point], to: Place) -> Bool {
+  if walk.is_empty() { return from == to }
+  from.touches(walk[0])
+    and to.touches(walk[walk.size - 1])
+    and every i in 1..walk.size { are_linked(walk[i - 1], walk[i]) }
+}
+
 pub fn connects(from: Place, points: [Point], to: Place) -> Bool {
-  claim result
-    == if points.is_empty() {
-      from == to
-    } else {
-      from.touches(points[0])
-        and to.touches(points[points.size - 1])
-        and every i in 1..points.size { are_linked(points[i - 1], points[i]) }
-    }
+  claim result == leads(from, points, to)
 
   if points.is_empty() { return from == to }
   from.touches(points[0]) and to.touches(points[points.size - 1]) and is_unbroken(points)
@@ -171,11 +171,34 @@ pub proof fn unknown_route_covers_every_walk(
   step: Int,
   section: Section,
 ) {
-  require connects(from, walk, to) and length(walk) <= reach
+  require leads(from, walk, to) and length(walk) <= reach
   require 0 <= step < walk.size and section.ends_at(walk[step])
+
+  about leads(from, walk, to), walk[step], Route.unknown.may_use(section, from, to, reach)
   claim Route.unknown.may_use(section, from, to, reach)
 
   no_walk_beats_the_distance(walk, step)
+}
+
+// If the crew had time to come at all, an unknown route covers no section but those that it had
+// time to get to on the way.
+pub proof fn unknown_route_spares_the_rest(
+  from: Place,
+  walk: [Point],
+  to: Place,
+  reach: Int,
+  section: Section,
+) {
+  require walk.size > 0 and leads(from, walk, to) and length(walk) <= reach
+  require from != :within(section) and to != :within(section)
+  require Route.unknown.may_use(section, from, to, reach)
+  claim any end: Point {
+    section.ends_at(end) and from.distance_to(end) + to.distance_to(end) <= reach
+  }
+
+  no_walk_beats_the_distance(walk, 0)
+  prove can_pass(walk[0], from, to, reach)
+  prove can_pass(section.start, from, to, reach) or can_pass(section.end, from, to, reach)
 }
 
 pub proof fn no_walk_beats_the_distance(walk: [Point], step: Int) {
@@ -186,4 +209,51 @@ pub proof fn no_walk_beats_the_distance(walk: [Point], step: Int) {
   if last > 0 {
     no_walk_beats_the_distance(walk[..last], min(step, last - 1))
   }
+}
+
+// No distance is an underestimate either: there's a walk of just that length.
+spec fn shortest_walk(from: Point, to: Point) -> [Point] {
+  decreases distance(from, to)
+  claim 1 <= result.size <= 1 + distance(from, to)
+  claim leads(:at(from), result, :at(to)) and length(result) == distance(from, to)
+
+  if from == to { return [to] }
+  shortest_walk(from, step_back(from, to)) + [to]
+}
+
+// The point before `to` on a shortest walk.
+spec fn step_back(from: Point, to: Point) -> Point {
+  opaque
+
+  claim if from != to {
+    are_linked(result, to)
+      and not is_pass_road(result, to)
+      and distance(result, to) > 0
+      and distance(from, result) + distance(result, to) == distance(from, to)
+  }
+
+  Point.all.first_where(point => {
+    are_linked(point, to)
+      and not is_pass_road(point, to)
+      and distance(from, point) + distance(point, to) == distance(from, to)
+  }) else from
+}
+
+pub proof fn has_shortest_walk(from: Place, exit: Point, to: Place) {
+  require from.touches(exit)
+  claim any walk: List<Point> {
+    walk.first() == exit and leads(from, walk, to) and length(walk) == to.distance_to(exit)
+  }
+
+  entry = match to {
+    :at(point) => point
+    :within(section) => if distance(section.start, exit) <= distance(section.end, exit) {
+      section.start
+    } else {
+      section.end
+    }
+  }
+
+  walk = shortest_walk(exit, entry)
+  prove walk.first() == exit and leads(from, walk, to) and length(walk) == to.distance_to(exit)
 }
