@@ -115,6 +115,10 @@ test "a crew that had two possible ways is asked, and offered them all" (
       :ambiguous(offered) => {
         taken = offered.filter(way => way.is_possible()).map(way => way.points)
         expect taken.size == possible.size and possible.all(walk => taken.has(points_on(walk)))
+
+        // A crew with just one possible way is asked only if that's a detour.
+        shortest = walks([from], to).map(walk => length_of(walk)).min()
+        expect possible.size >= 2 or (possible is [only] and length_of(only) != shortest)
       }
     }
   }
