@@ -85,11 +85,7 @@ pub fn Board.apply(edit self, report: Report, now: Moment) {
 
   // A sweep clears its section unless someone or something else is recorded there.
   claim if succeeds and report is :sweep(name, section, _) {
-    spec is_occupied = (any other, crew in (old @roster).crews {
-      other != name and crew.place == :within(section)
-    }) or any item in old @items { item.place == :within(section) }
-
-    if is_occupied {
+    if (old self).has_others_in(section, name) {
       not @sweeps.holds(section)
     } else {
       @sweeps.clearance(section) == :holds(Mark { crew: name, at: now })
@@ -244,6 +240,11 @@ pub spec fn Board.accepts(self, report: Report) -> Bool {
     :doors(passage, are_open) => passage is :p1 | :p2 | :p3 | :p4 and @is_open(passage) != are_open
     :remark(_) => true
   }
+}
+
+pub spec fn Board.has_others_in(self, section: Section, sweeper: Str) -> Bool {
+  has_crew = any name, crew in @roster.crews { name != sweeper and crew.place == :within(section) }
+  has_crew or any item in @items { item.place == :within(section) }
 }
 
 spec fn names_crew(report: Report, name: Text) -> Bool {

@@ -98,5 +98,9 @@ pub proof fn nobody_is_shut_in(board: Board) {
 }
 
 pub fn people_inside(board: Board) -> Int {
+  claim result == board.roster.crews.values()
+    .sum(crew => if crew.place is :at(:west | :east) { 0 } else { crew.people })
+  claim (result == 0) == every _, crew in board.roster.crews { crew.place is :at(:west | :east) }
+
   board.roster.crews.values().sum(crew => if crew.place.is_outside() { 0 } else { crew.people })
 }

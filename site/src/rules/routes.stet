@@ -43,6 +43,12 @@ fn joins(section: Section, a: Point, b: Point) -> Bool {
 pub fn is_pass_road(a: Point, b: Point) -> Bool { a != b and a.is_portal() and b.is_portal() }
 
 pub fn are_linked(a: Point, b: Point) -> Bool {
+  spec is_section = any section: Section {
+    (a, b) == (section.start, section.end) or (b, a) == (section.start, section.end)
+  }
+
+  claim result == (is_section or (a, b) is (:west, :east) | (:east, :west))
+
   is_pass_road(a, b) or Section.all.any(section => joins(section, a, b))
 }
 

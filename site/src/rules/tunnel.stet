@@ -90,8 +90,25 @@ claim every place: Place {
     != (place.is_part_of(:north) or place.is_part_of(:south))
 }
 
+// The claims about a clear tube rest on `is_part_of`, so this spells out what each tube has.
+claim every section: Section {
+  section.is_part_of(:north) == (section is not (:s1 | :s2 | :s3 | :s4 | :s5))
+    and section.is_part_of(:south) == (section is not (:n1 | :n2 | :n3 | :n4 | :n5))
+    and every tube: Tube {
+      Place.within(section).is_part_of(tube) == section.is_part_of(tube)
+    }
+}
+
+claim every point: Point {
+  Place.at(point).is_part_of(:north) == (point is :north_1 | :north_2 | :north_3 | :north_4)
+    and Place.at(point).is_part_of(:south) == (point is :south_1 | :south_2 | :south_3 | :south_4)
+}
+
 // Whether someone at this place may be standing at the point.
 pub fn Place.touches(self, point: Point) -> Bool {
+  claim result
+    == (self == :at(point) or (self is :within(it) and (point == it.start or point == it.end)))
+
   match self {
     :at(here) => here == point
     :within(section) => section.ends_at(point)

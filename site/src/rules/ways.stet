@@ -4,6 +4,8 @@ import ./crews { Crew, Overrun }
 import ./routes { Pace, Route }
 import ./tunnel { Place, Point, Section }
 
+part proofs/ways
+
 // One way that a crew could have gone, with whatever speaks against it.
 pub data Way { points: List<Point>, meters: Int, overrun: Overrun?, shut_doors: List<Section> }
 
@@ -92,12 +94,21 @@ pub fn judge(board: Board, crew: Crew, to: Place, now: Moment) -> Verdict {
 
 // The sweeps that a crew can report from this place, each with the point where it would finish.
 pub fn sweeps_from(place: Place) -> List<(Section, Point)> {
+  claim every section: Section {
+    every finish: Point {
+      result.has((section, finish)) == can_sweep(place, section, finish)
+    }
+  }
+
   both_ways = Section.all.flat_map(section => [(section, section.start), (section, section.end)])
   both_ways.filter(((section, finish)) => can_sweep(place, section, finish))
 }
 
 // The other crews and the equipment that the sweeper should have come across.
 pub fn overlooked_by(sweeper: Str, section: Section, board: Board) -> List<Text> {
+  // So there's a warning just when Board.apply wouldn't clear the section.
+  claim result.is_empty() == not board.has_others_in(section, sweeper)
+
   here = Place.within(section)
   others = board.roster.crews.filter((name, crew) => name != sweeper and crew.place == here)
   others.keys() + board.items.filter(item => item.place == here).map(item => item.name)
@@ -106,6 +117,17 @@ pub fn overlooked_by(sweeper: Str, section: Section, board: Board) -> List<Text>
 // A sweep is walked, whatever the crew drives. One that's reported from inside its section is timed
 // from the start of the crew's journey, and there has to have been time to get there as well.
 pub fn is_sweep_too_quick(crew: Crew, section: Section, now: Moment) -> Bool {
+  claim result == match (crew.place, crew.journey) {
+    (:at(_), _) => section.meters() > Pace.on_foot.reach(crew.placed_at, now)
+    (:within(_), some(journey)) => section.meters() > Pace.on_foot.reach(journey.began_at, now)
+      or journey.meters + section.meters() > crew.reach(journey.began_at, now)
+    (:within(_), none) => false
+  }
+
+  // A stray tap can't clear a stretch of a tube within two minutes of a portal or junction.
+  spec began_at = if crew.place is :at(_) { some(crew.placed_at) } else { crew.journey?.began_at }
+  claim if began_at is some(began) and now - began <= 2m and not section.is_passage() { result }
+
   if crew.place is :at(_) {
     return section.meters() > Pace.on_foot.reach(crew.placed_at, now)
   }
@@ -161,36 +183,65 @@ fn describe(points: [Point], board: Board, crew: Crew, to: Place, now: Moment) -
 }
 
 fn paths(from: Place, to: Place) -> List<List<Point>> {
-  claim every walk: List<Point> { result.has(walk) == is_way(from, walk, to) }
+  claim every walk in result { is_way(from, walk, to) }
+  claim every walk: List<Point> {
+    if is_way(from, walk, to) { result.has(walk) }
+  }
 
   if from == to { return [[]] }
+  prove every point: Point {
+    if from.touches(point) { is_begun(from, [point], to) }
+  }
+
+  prove every walk: List<Point> {
+    if is_way(from, walk, to) {
+      walk.size > 0 and from.touches(walk[0]) and starts_with(walk, [walk[0]])
+    }
+  }
+
   starts = Point.all.filter(point => from.touches(point))
   starts.flat_map(start => paths_onward([start], from, to))
 }
 
 // A way that has come to one end of a section may still go round, and enter it by the other.
 fn paths_onward(so_far: [Point], from: Place, to: Place) -> List<List<Point>> {
-  proved require from != to and so_far.size > 0
-  proved require routes.leads(from, so_far, :at(so_far[so_far.size - 1]))
-    and never_turns_back(from, so_far, to)
+  proved require so_far.size > 0 and is_begun(from, so_far, to)
   claim every walk in result { is_way(from, walk, to) }
   claim every walk: List<Point> {
-    if is_way(from, walk, to) and walk.size >= so_far.size and walk[..so_far.size] == so_far {
-      result.has(walk)
+    if is_way(from, walk, to) and starts_with(walk, so_far) { result.has(walk) }
+  }
+
+  proof a_way_grows_by_steps(from, so_far, to)
+  here = so_far[so_far.size - 1]
+  if to == :at(here) { return [so_far] }
+  onward = Point.all.filter(next => can_go_on(so_far, next, from, to))
+  prove every next: Point { onward.has(next) == is_next_step(so_far, next, from, to) }
+  longer = onward.flat_map(next => paths_onward(so_far + [next], from, to))
+  prove every walk in longer { is_way(from, walk, to) }
+  prove every next in onward {
+    every walk: List<Point> {
+      if is_way(from, walk, to) and starts_with(walk, so_far + [next]) { longer.has(walk) }
     }
   }
 
-  here = so_far[so_far.size - 1]
-  if to == :at(here) { return [so_far] }
+  prove every walk: List<Point> {
+    if is_way(from, walk, to) and starts_with(walk, so_far) and walk.size > so_far.size {
+      longer.has(walk)
+    }
+  } by {
+    prove onward.has(walk[so_far.size]) and starts_with(walk, so_far + [walk[so_far.size]])
+  }
 
-  // It would be doubling back to go right through the section that the crew starts or ends in.
-  onward = Point.all.filter(next => {
-    not so_far.has(next)
-      and routes.are_linked(here, next)
-      and not (from.touches(here) and from.touches(next))
-      and not (to.touches(here) and to.touches(next))
-  })
-
-  longer = onward.flat_map(next => paths_onward(so_far + [next], from, to))
   if to.touches(here) { [so_far] + longer } else { longer }
+}
+
+// It would be doubling back to go right through the section that the crew starts or ends in.
+fn can_go_on(so_far: [Point], next: Point, from: Place, to: Place) -> Bool {
+  claim result == is_next_step(so_far, next, from, to)
+
+  here = so_far[so_far.size - 1]
+  not so_far.has(next)
+    and routes.are_linked(here, next)
+    and not (from.touches(here) and from.touches(next))
+    and not (to.touches(here) and to.touches(next))
 }
