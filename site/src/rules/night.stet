@@ -7,6 +7,8 @@ import ./reports { Report }
 import ./tunnel { Section, Tube }
 import ./ways
 
+part proofs/night
+
 // A mistaken entry is struck out and not erased, so that the supervisor sees it too.
 pub data Entry { at: Moment, report: Report, struck_at: Moment? = none }
 
@@ -14,6 +16,29 @@ pub type Night {
   pub readonly entries: List<Entry> = [],
   pub readonly controller: Text = "",
   pub readonly supervisor: Text = "",
+}
+  // Only a new night erases or rewrites an entry, and one that's struck out stays so.
+  claim every method except [start_over] { keeps((old self).entries, @entries) }
+
+spec fn keeps(before: [Entry], after: [Entry]) -> Bool {
+  before.size <= after.size and every i, entry in before {
+    after[i] == entry
+      or (entry.struck_at is none and Entry { ..after[i], struck_at: none } == entry)
+  }
+}
+
+// The board that comes of applying each entry that stands, in order, if none of them is refused.
+spec fn replayed(entries: [Entry]) -> Board? {
+  entry = entries.last() else return Board()
+  before = try replayed(entries[..entries.size - 1])
+  if entry.struck_at is none { applied(before, entry.report, entry.at) } else { before }
+}
+
+// A claim can't call Board.apply, which edits its board, so it calls this.
+fn applied(board: Board, report: Report, at: Moment) -> Board? {
+  var after = copy board
+  after.apply(report, at) catch _ { return none }
+  after
 }
 
 pub Night is Json
@@ -27,8 +52,12 @@ pub fn Night.name_staff(edit self, controller: Str, supervisor: Str) {
 
 // This is none only for a log that was damaged or edited by hand.
 pub fn Night.replay(self) -> Board? {
+  claim identical(result, replayed(@entries))
+
   var board = Board()
-  for entry in @entries {
+  for i, entry in @entries {
+    invariant identical(some(board), replayed(@entries[..i]))
+
     if entry.struck_at is none {
       board.apply(entry.report, entry.at) catch _ { return none }
     }
@@ -37,10 +66,18 @@ pub fn Night.replay(self) -> Board? {
   board
 }
 
-pub fn Night.board(self) -> Board { @replay() else panic("a log is checked when it's read") }
+pub fn Night.board(self) -> Board {
+  claim identical(some(result), replayed(@entries))
+
+  @replay() else panic("a log is checked when it's read")
+}
 
 pub fn Night.log(edit self, report: Report, now: Moment) {
   claim @entries == if succeeds { old @entries + [Entry { at: now, report }] } else { old @entries }
+
+  // A report is logged just if the board accepts it, so the log still replays.
+  claim replayed(old @entries) is some(board) and succeeds == board.accepts(report)
+  claim replayed(@entries) is not none
 
   var trial = @board()
   trial.apply(report, now)
@@ -64,14 +101,33 @@ pub fn Night.strike(edit self, position: Size, now: Moment) -> Bool {
       }
   }
 
+  claim result
+    == (position < (old @entries).size and every i in position..(old @entries).size {
+      ((old @entries)[i].struck_at is none) == (i == position)
+    })
+
+  // The board goes back to just what it was before that entry.
+  claim if result and replayed(old @entries) is not none {
+    replayed(@entries) is not none
+      and identical(replayed(@entries), replayed((old @entries)[..position]))
+  }
+
   if @last_standing() != position { return false }
+  proof each_start_replays(@entries, position)
+  spec earlier = @entries[..position]
   @entries[position].struck_at = now
+  prove @entries[..position] == earlier
+  proof struck_entries_change_nothing(@entries, position)
   true
 }
 
 // Starting over would forget whoever and whatever is still recorded, so it waits until they've
 // gone.
 pub fn Night.start_over(edit self) -> Bool {
+  claim replayed(old @entries) is some(board)
+    and result == (board.roster.crews.size == 0 and board.items.size == 0)
+  claim if result { self == Night {} } else { identical(self, old self) }
+
   if not @board().is_deserted() { return false }
   @entries.clear()
   @name_staff("", "")
@@ -95,6 +151,9 @@ pub data Outcome {
 }
 
 pub fn Night.outcomes(self) -> List<Outcome> {
+  // The record has every entry, in order, whether or not it stands.
+  claim result.map(outcome => outcome.entry) == @entries
+
   var board = Board(), outcomes = List<Outcome>()
   for entry in @entries {
     before = copy board
