@@ -7,7 +7,7 @@ import time
 import widgets/toasts
 import ./rules/board { Refusal }
 import ./rules/crews { CrewRefusal }
-import ./rules/night { Night }
+import ./rules/night { Entry, Night }
 import ./rules/practice { Practice }
 import ./rules/reports { Report }
 
@@ -52,9 +52,10 @@ fn change<R: Owned, E>(make_change: pure fn(edit Night) -> R fails E) -> R fails
 
 pub fn log(report: Report) -> ignorable Bool { log_at(report, read_clock()) }
 
-pub fn strike(position: Size) -> Bool {
+// Another tab may have started a new night, which has some other entry in that position.
+pub fn strike(position: Size, entry: Entry) -> Bool {
   at = read_clock()
-  change(it => it.strike(position, at))
+  change(it => it.entries.get(position) == entry and it.strike(position, at))
 }
 
 pub fn name_staff(take controller: Text, take supervisor: Text) {

@@ -39,6 +39,7 @@ action ask_to_strike() {
   skip if running
 
   last = logbook.tonight.last_standing() else return
+  entry = copy logbook.tonight.entries[last]
   detail = "“{narration.report(logbook.outcomes[last])}” will no longer count. It stays in the record, crossed out."
   if not await dialog.confirm(
     "Strike out the last entry?",
@@ -48,7 +49,7 @@ action ask_to_strike() {
     return
   }
 
-  if not logbook.strike(last) {
+  if not logbook.strike(last, entry) {
     toasts.show("The log changed in another tab, so nothing was struck out.", kind: :warning)
   }
 }

@@ -1,5 +1,5 @@
 import test_tabs { css, open_tab }
-import ../steps { latest, open_swept, verdicts }
+import ../steps { count_in, latest, open_swept, verdicts }
 
 with test_tabs
 
@@ -25,6 +25,21 @@ test "an entry from another tab isn't struck out in place of the one that was as
   expect latest(tab)
     == "09:00 P1 doors opened. North tube no longer clear. South tube no longer clear."
   expect tab.count(css(".crew")) == 1
+}
+
+test "nor is the entry in the same position of a night that another tab has started since" {
+  tab = open_tab("/")
+  other = open_tab("/")
+  tab.click("P1 doors open")
+  tab.click("Strike out")
+  other.click("Record")
+  other.click("Start a new night")
+  other.click("Clear the board")
+  other.click("Board")
+  count_in(other, 4)
+  tab.click("Strike it out")
+  expect latest(tab) == "09:00 Alpha counted in at the west portal: 4 people on foot."
+  expect tab.is_visible("The log changed in another tab, so nothing was struck out.")
 }
 
 test "a remark is logged as it was typed" {
