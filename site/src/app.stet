@@ -5,6 +5,7 @@ import widgets/toasts
 import widgets/tooltips
 import ./desk
 import ./logbook
+import ./rules/night { Night }
 import ./rules/tunnel
 import ./views/board_screen { BoardScreen }
 import ./views/question { QuestionDialog }
@@ -12,6 +13,7 @@ import ./views/record { RecordScreen }
 import ./wording
 
 claim before logbook.start_new_night() { dialog.confirm returned true }
+claim before Night.start_over(_) { dialog.confirm returned true }
 
 const longest_closure = 14h
 
