@@ -1,5 +1,5 @@
 import test_tabs { BrowserTab, css, open_blank_tab, open_tab, role, wait }
-import ./steps { count_in, crew_rows, open_swept, verdicts }
+import ./steps { choose, count_in, crew_rows, open_swept, verdicts }
 
 with test_tabs
 
@@ -43,6 +43,35 @@ test "with the storage full, reports still count, and the controller is warned" 
   tab.click("S1")
   expect verdicts(tab) == ["Not clear", "Not clear"]
   expect tab.has_text(role(:alert), "couldn't be saved")
+}
+
+test "two tabs with forms open at once lose nobody, and can't count one crew in twice" {
+  tabs = [open_tab("/"), open_tab("/")]
+  for i, tab in tabs {
+    tab.click("Count a crew in")
+    tab.type("People", "{i + 3}")
+  }
+
+  tabs[0].click("Count in")
+  expect tabs[1].is_disabled("Count in")
+  tabs[1].type("Call sign", "Bravo")
+  tabs[1].click("Count in")
+
+  // Both start to split three people off Bravo's four, and the second tab gets there first.
+  choose(tabs[0], "Bravo")
+  for tab in tabs {
+    tab.click("Split")
+    tab.type("People", "3")
+  }
+
+  tabs[1].click("Split off")
+  tabs[0].type("Call sign", "Delta")
+  expect tabs[0].is_disabled("Split off")
+  for tab in tabs {
+    tab.reload()
+    expect crew_rows(tab).map(row => row.cut_text(" at ").0) == ["Alpha 3", "Bravo 1", "Charlie 3"]
+    expect tab.texts(css(".counts dd")) == ["7", "0", "7", "0"]
+  }
 }
 
 test "both screens fit a phone, a tablet and a laptop" {

@@ -37,3 +37,17 @@ test "a saved night reads back, and one that has lost an entry doesn't replay" {
   night.entries.remove(0)
   expect night.replay() is none
 }
+
+test "every kind of report reads back as it was saved, struck out or not" (
+  reports: List<(Report, u32, Bool)>,
+  controller: Text,
+  supervisor: Text,
+) {
+  entries = reports.map(((report, ms, is_struck)) => {
+    heard_at = at(0) + 1ms * Int(ms)
+    Entry { at: heard_at, report, struck_at: if is_struck { heard_at + 1s } else { none } }
+  })
+
+  night = Night { entries, controller, supervisor }
+  expect json.try_decode<Night>(json.encode(night)) == night
+}
