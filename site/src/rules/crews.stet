@@ -3,6 +3,8 @@ import ./journeys { Journey }
 import ./routes { Pace, Route }
 import ./tunnel { Place, Point, Section, distance }
 
+part proofs/crews
+
 // A third digit is far likelier to be a slip of the finger than a crew.
 pub type HeadCount = Int where 1 <= it <= 99, "A crew has from 1 to 99 people."
 
@@ -111,37 +113,6 @@ pub fn Crew.is_out_of_reach(self, to: Place, now: Moment) -> Bool {
   to != @place and not Point.all.any(exit => {
     @place.touches(exit) and @overrun_beyond(exit, to.distance_to(exit), now) is none
   })
-}
-
-proof fn the_shortest_ways_decide(crew: Crew, to: Place, now: Moment) {
-  spec is_each_too_far = every exit: Point {
-    if crew.place.touches(exit) { crew.is_too_far_beyond(exit, to.distance_to(exit), now) }
-  }
-
-  claim crew.is_every_way_too_far(to, now) == (to != crew.place and is_each_too_far)
-
-  unfold crew.is_every_way_too_far(to, now)
-  if to == crew.place {
-    prove routes.leads(crew.place, [], to) and not crew.is_too_far([], now)
-  } else if is_each_too_far {
-    prove every walk: List<Point> {
-      if routes.leads(crew.place, walk, to) { crew.is_too_far(walk, now) }
-    } by {
-      routes.no_walk_beats_the_distance(walk, 0)
-      prove to.distance_to(walk[0]) <= routes.length(walk)
-      prove crew.is_too_far_beyond(walk[0], to.distance_to(walk[0]), now)
-      unfold crew.is_too_far_beyond(walk[0], to.distance_to(walk[0]), now)
-      unfold crew.is_too_far_beyond(walk[0], routes.length(walk), now)
-    }
-  } else {
-    prove every exit: Point {
-      if crew.place.touches(exit) and crew.is_every_way_too_far(to, now) {
-        crew.is_too_far_beyond(exit, to.distance_to(exit), now)
-      }
-    } by {
-      routes.has_shortest_walk(crew.place, exit, to)
-    }
-  }
 }
 
 // The sections that the crew may have set foot in, on its way to a new position.

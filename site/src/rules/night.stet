@@ -113,10 +113,7 @@ pub fn Night.strike(edit self, position: Size, now: Moment) -> Bool {
   }
 
   if @last_standing() != position { return false }
-  proof each_start_replays(@entries, position)
-  spec earlier = @entries[..position]
   @entries[position].struck_at = now
-  prove @entries[..position] == earlier
   proof struck_entries_change_nothing(@entries, position)
   true
 }

@@ -189,16 +189,6 @@ fn paths(from: Place, to: Place) -> List<List<Point>> {
   }
 
   if from == to { return [[]] }
-  prove every point: Point {
-    if from.touches(point) { is_begun(from, [point], to) }
-  }
-
-  prove every walk: List<Point> {
-    if is_way(from, walk, to) {
-      walk.size > 0 and from.touches(walk[0]) and starts_with(walk, [walk[0]])
-    }
-  }
-
   starts = Point.all.filter(point => from.touches(point))
   starts.flat_map(start => paths_onward([start], from, to))
 }
@@ -215,7 +205,6 @@ fn paths_onward(so_far: [Point], from: Place, to: Place) -> List<List<Point>> {
   here = so_far[so_far.size - 1]
   if to == :at(here) { return [so_far] }
   onward = Point.all.filter(next => can_go_on(so_far, next, from, to))
-  prove every next: Point { onward.has(next) == is_next_step(so_far, next, from, to) }
   longer = onward.flat_map(next => paths_onward(so_far + [next], from, to))
   prove every walk in longer { is_way(from, walk, to) }
   prove every next in onward {
