@@ -178,6 +178,15 @@ test "a crew that's still there is asked nothing, unless it's unsure of its rout
   expect answers(tab) == ["Route unknown"]
 }
 
+test "a crew stays unsure of its route if it's tapped again" {
+  tab = open_swept()
+  wait(10m)
+  tab.click("Unsure of their route")
+  choose(tab, "Alpha")
+  tab.click("N1")
+  expect answers(tab) == ["Route unknown"]
+}
+
 fn heading(tab: BrowserTab) -> Text { tab.texts(css("#doubt")).join("") }
 
 fn is_flagged(tab: BrowserTab) -> Bool { latest(tab).contains("Implausibly quick.") }

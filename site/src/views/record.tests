@@ -60,6 +60,30 @@ test "the printed record has the verdicts, the sweeps and the names, and no cont
   expect column(tab, 1).size == 26
 }
 
+fn findings(tab: BrowserTab) -> List<Text> {
+  tab.click("Record")
+  found = tab.texts(css(".findings p"))
+  tab.click("Board")
+  found
+}
+
+test "the record isn't clear with people, equipment or open doors, though every sweep holds" {
+  tab = open_swept()
+  tab.click("P3 doors open")
+  expect findings(tab) == ["North tube: NOT CLEAR", "South tube: NOT CLEAR"]
+  tab.click("P3 doors open")
+  wait(8m)
+  tab.click("N1 eastbound")
+  expect findings(tab) == ["North tube: NOT CLEAR", "South tube: CLEAR"]
+
+  tab.type("Equipment to set down", "Cones")
+  tab.press("enter")
+  wait(8m)
+  tab.click("N1 westbound")
+  expect tab.count(css(".section.holds")) == 14
+  expect findings(tab) == ["North tube: NOT CLEAR", "South tube: CLEAR"]
+}
+
 test "a very busy night is recorded in full" {
   set_time_limit(120s)
   var busy = Night()
