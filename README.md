@@ -29,27 +29,55 @@ The log is saved in this browser, and shared by its tabs.
 These are **proved** of the code in `site/src/rules`, for every call that returns.
 
 - **Entering a swept section cancels its clearance.** A position cancels the sections that its
-  stated route starts in, crosses and ends in, and no others. Only a sweep of a section clears it,
-  and no sweep holds with a crew or equipment recorded in its section.
+  stated route starts in, crosses and ends in, and no others. No other report cancels a sweep. Only
+  a sweep of a section clears it, and does so unless another crew or equipment is recorded there.
+  No sweep holds with a crew or equipment recorded in its section.
 - **An unknown route cancels every section that it might have used.** That covers any walk within
-  the crew's reach, through any doors, however it doubles back. Working out the reach from the
-  time and the pace is only tested, and so are the tunnel's lengths.
+  the crew's reach, through any doors, however it doubles back. If every way is too far, it cancels
+  every sweep.
+- **A crew's reach follows from its pace and the time,** by the figures below. Only a count-in, a
+  position or a sweep restarts its clock, and no split, merger or vehicle takes away distance that
+  its people might already have gone. Each report starts, keeps, extends or ends its journey as
+  "Calls from inside a section" says.
+- **A doubtful report is never judged plain.** A way is possible if it doesn't double back, isn't
+  too far, and uses only doors that were recorded open at some time since the crew's last position.
+  Every possible way is offered, and a position is called impossible exactly when there's none. It's
+  plain only if there's just one, and no way is shorter. A sweep is judged too quick by the rules
+  below, and overlooks something exactly when it would clear nothing.
 - **Splits and mergers keep the exact head count.** Everyone who was counted in is in a crew or was
-  counted out, and a crew can only be counted out at a portal.
+  counted out, and a crew can only be counted in or out at a portal.
 - **A tube is never clear with people or equipment recorded inside.** It's clear exactly when it and
   the passages are empty and swept, and their doors are shut. The list of what prevents reopening
   has every such obstacle, and nothing else.
-- **Nothing drops off the board.** A crew moves only by its own report, and equipment stays until a
-  crew in the same place picks it up. A refused report changes nothing, and neither logging nor
-  striking out erases an entry.
+- **Doors change only by their own report, or open when a crew uses them.** That's on a sweep of
+  their passage, a stated route through it, or a move into or out of it.
+- **Nothing drops off the board.** A crew moves only by its own position or sweep, and equipment
+  stays until a crew in the same place picks it up, a piece at a time. Every report that fits the
+  board is accepted, and any other changes nothing.
+- **The board is what the entries that stand make it,** applied in order. Only the last of those can
+  be struck out, which takes the board back to just before it. The record has every entry. Only a
+  new night erases any, and that starts only if no crew or equipment is left.
 
-It's also proved that **Start a new night** acts only after a confirmation.
+It's also proved that nothing on the page starts a new night without a confirmation. That rests on
+Stet's experimental model of pages.
 
-The rest is **only tested**: which reports are questioned and which routes are offered, doors that
-count as open once used, rebuilding the board from the log, saving, a second tab, and all that's
-drawn or printed. Page tests read those back, and one logs the whole practice night by hand. The
-ways between every two places are compared with a plain model, and so are the speed checks, on
-generated nights.
+### Where the proofs stop
+
+- They believe the reports, the clock, the two top speeds and the tunnel's lengths. If the clock is
+  set back, a crew's reach can be too short, and an unknown route can cancel too little.
+- They stop at the page. That it passes the rules the right crew and time, asks when they say so,
+  and draws or prints their answers is **only tested**. Page tests read those back, and one logs the
+  whole practice night by hand.
+- Also **only tested** are that a single shortest way is logged without a question, which impossible
+  ways are offered and the reasons shown for them, each entry's effects and flags in the record,
+  saving, and a second tab. A browser has no lock on its storage, so if two tabs save within a few
+  milliseconds, one entry may be lost.
+- A saved log is **checked as it's opened**. If it doesn't replay, the board starts empty, with a
+  warning.
+
+In case a rule and its claim share a mistake, the ways between every two places are compared with a
+plain model, and so are the speed checks, on generated nights. In two more tests crews really wander
+about, in one of them also driving, splitting and merging, and no sweep may hold where they trod.
 
 ## Calls from inside a section
 
