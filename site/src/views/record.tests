@@ -37,6 +37,16 @@ test "the record has each entry, its effect and the number inside, with mistakes
   expect tab.texts(css("del")) == ["Alpha in S2."]
 }
 
+test "a position that was struck out keeps the route that was logged" {
+  tab = open_swept()
+  wait(10m)
+  tab.click("N3")
+  tab.click("Strike out")
+  tab.click("Strike it out")
+  tab.click("Record")
+  expect tab.texts(css("del")) == ["Alpha in N3, by N1 → N2 → N3."]
+}
+
 test "the printed record has the verdicts, the sweeps and the names, and no controls" {
   tab = open_swept()
   tab.click("S1")
