@@ -14,7 +14,7 @@ pub fn report(outcome: Outcome) -> Text {
     :split(crew, party, count, _) => "{party} split off from {crew}{there} with {people(count)}."
     :merge(crew, into) => "{crew} joined {into}{there}{how_many}."
     :take_vehicle(crew) => "{crew} now has a vehicle."
-    :position(crew, to, route) => position(crew, outcome.caller?.place else to, to, route)
+    :position(crew, to, route) => position(crew, outcome.caller?.place, to, route)
     :sweep(crew, section, finish) =>
       "{crew} swept {section.label} {wording.heading(section, finish)}."
     :set_down(crew, item) => "{crew} set down {item}{there}."
@@ -25,13 +25,15 @@ pub fn report(outcome: Outcome) -> Text {
   }
 }
 
-fn position(crew: Str, from: Place, to: Place, route: Route) -> Text {
+// A struck entry has no `from`, so its route is told from the first point that the crew passed.
+fn position(crew: Str, from: Place?, to: Place, route: Route) -> Text {
   match route {
     :unknown => "{crew} {whereabouts(to)}, route unknown."
     :stated([]) => "{crew} still {whereabouts(to)}."
     // One point is just a step into or out of a section, which has no route worth telling.
     :stated([_]) => "{crew} {whereabouts(to)}."
-    :stated(points) => "{crew} {whereabouts(to)}, by {wording.route(from, points, to)}."
+    :stated(points) =>
+      "{crew} {whereabouts(to)}, by {wording.route(from else :at(points[0]), points, to)}."
   }
 }
 
