@@ -187,6 +187,20 @@ test "a crew stays unsure of its route if it's tapped again" {
   expect answers(tab) == ["Route unknown"]
 }
 
+test "a crew stays unsure of its route while another crew's call is taken" {
+  tab = open_swept()
+  count_in(tab, 2)
+  wait(20m)
+  choose(tab, "Alpha")
+  tab.click("Unsure of their route")
+  choose(tab, "Bravo")
+  tab.click("Still there")
+  expect latest(tab) == "09:20 Bravo still at the west portal."
+  choose(tab, "Alpha")
+  tab.click("Still there")
+  expect answers(tab) == ["Route unknown"]
+}
+
 fn heading(tab: BrowserTab) -> Text { tab.texts(css("#doubt")).join("") }
 
 fn is_flagged(tab: BrowserTab) -> Bool { latest(tab).contains("Implausibly quick.") }
