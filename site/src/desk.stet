@@ -18,8 +18,10 @@ pub data Question { name: Text, crew: Crew, heard_at: Moment, doubt: Doubt }
 
 var chosen: Text? = none
 
-// The caller can't vouch for its route to the next place that's tapped.
-pub var is_unsure = false
+// These crews can't vouch for their route to the next place that's tapped for them.
+var unsure = Set<Text>()
+pub live is_unsure = @chosen is some(name) and @unsure.has(name)
+
 pub var question: Question? = none
 
 // This is none once the chosen crew has left the board. No other takes its place, since the next
@@ -29,14 +31,13 @@ pub live caller: (Text, Crew)? = match @chosen {
   none => none
 }
 
-pub fn choose(name: Str) {
-  if @chosen != name { @is_unsure = false }
-  @chosen = name
-}
+pub fn choose(name: Str) { @chosen = name }
 
 pub fn is_calling(name: Str) -> Bool { @chosen == name }
 
-pub fn set_unsure(to: Bool) { @is_unsure = to }
+pub fn set_unsure(name: Str, to: Bool) {
+  if to { @unsure.add(name) } else { @unsure.swap_remove(name) }
+}
 
 pub fn report_position(to: Place) {
   (name, crew) = copy (@caller else return toasts.show("First tap the crew that's calling."))
@@ -75,7 +76,7 @@ pub fn report_sweep(section: Section, finish: Point) {
 pub fn answer(report: Report) {
   asked = @question.take() else return
   logbook.log_at(report, asked.heard_at)
-  @is_unsure = false
+  set_unsure(asked.name, false)
 }
 
 pub fn drop_question() { @question = none }
@@ -112,5 +113,5 @@ pub fn skip_practice_to(count: Int) {
 
 fn hang_up() {
   @chosen = none
-  @is_unsure = false
+  @unsure.clear()
 }

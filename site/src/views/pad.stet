@@ -40,7 +40,7 @@ view Reports(name: Str, crew: Crew) {
     <b>{name}</b>
     <span>" {wording.people(crew.people)} {wording.whereabouts(crew.place)}"</span>
   </h2>
-  <Group title="Position"><PositionReports crew={crew}/></Group>
+  <Group title="Position"><PositionReports name={name} crew={crew}/></Group>
   if desk.is_unsure {
     <p class="warning">"Tap where {name} is now. Their other reports can follow."</p>
   } else {
@@ -59,11 +59,11 @@ view Group(title: Str, children: view()) {
   </div>
 }
 
-view PositionReports(crew: Crew) {
+view PositionReports(name: Str, crew: Crew) {
   <span>"Tap it on the plan, or"</span>
   <ReportButton on.press={desk.report_position(crew.place)}>"Still there"</ReportButton>
   <label>
-    <input type="checkbox" checked={desk.is_unsure} on.change={desk.set_unsure(checked)}/>
+    <input type="checkbox" checked={desk.is_unsure} on.change={desk.set_unsure(name, checked)}/>
     "Unsure of their route"
   </label>
 }
