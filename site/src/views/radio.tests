@@ -82,3 +82,14 @@ test "practice leaves the real night alone, and its record says what it is" {
   tab.click("Board")
   expect crew_rows(tab) == ["Alpha 9 at the west portal 09:00"] and tab.count(css(".caller")) == 0
 }
+
+test "on a phone, a practice night's Clear can't be taken for the real tunnel's" {
+  tab = open_tab("/")
+  tab.resize(390, 800)
+  count_in(tab, 9)
+  tab.click("N1")
+  expect not tab.is_visible("Practice, not the real tunnel")
+  tab.click("Practice")
+  tab.type("Calls logged", "39")
+  expect verdicts(tab) == ["Clear", "Clear"] and tab.is_visible("Practice, not the real tunnel")
+}
