@@ -93,3 +93,22 @@ test "on a phone, a practice night's Clear can't be taken for the real tunnel's"
   tab.type("Calls logged", "39")
   expect verdicts(tab) == ["Clear", "Clear"] and tab.is_visible("Practice, not the real tunnel")
 }
+
+test "wherever a practice night's verdicts show, so does the fact that it's practice" {
+  set_time_limit(120s)
+  tab = open_tab("/")
+  tab.click("Practice")
+  for (screen, label) in [
+    ("Board", "Practice, not the real tunnel"),
+    ("Record", "Practice only. This is not a real closure."),
+  ] {
+    tab.click(screen)
+    for width in [1280, 830, 360] {
+      tab.resize(width, 800)
+      for is_printing in [true, false] {
+        tab.set_printing(is_printing)
+        expect tab.is_visible(label)
+      }
+    }
+  }
+}
