@@ -74,7 +74,6 @@ view PracticeSwitch() {
       "Practice"
     </button>
   } else {
-    <span class="badge warning wide-only">"Practice, not the real tunnel"</span>
     <button class="small" on.click={desk.end_practice()}>"Leave practice"</button>
   }
 }

@@ -1,4 +1,5 @@
 .signals { display: grid; grid-template-columns: 1fr 1fr; gap: 12px }
+.signals .badge { grid-column: span 2; justify-content: center; width: auto }
 
 .signal {
   --lamp: var(--entered);

@@ -8,6 +8,9 @@ import ../wording
 
 pub view Signals() {
   <section class="signals" aria-label="Clearance" aria-live="polite">
+    if logbook.rehearsal is not none {
+      <span class="badge warning">"Practice, not the real tunnel"</span>
+    }
     for tube in Tube.all { <Signal tube={tube}/> }
   </section>
 }
