@@ -45,6 +45,17 @@ test "with the storage full, reports still count, and the controller is warned" 
   expect tab.has_text(role(:alert), "couldn't be saved")
 }
 
+test "the browser asks before a tab is left, just while it has entries that aren't saved" {
+  (is_full_at_last, messages) = each((true, "Leave site?"), (false, ""))
+  tab = open_swept()
+  tab.set_storage_full(true)
+  tab.click("N1")
+  tab.set_storage_full(is_full_at_last)
+  tab.click("Still there")
+  tab.reload()
+  expect tab.browser_messages().join(" ") == messages
+}
+
 test "two tabs with forms open at once lose nobody, and can't count one crew in twice" {
   tabs = [open_tab("/"), open_tab("/")]
   for i, tab in tabs {
