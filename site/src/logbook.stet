@@ -2,6 +2,7 @@
 // practice night takes its place for a while, and is never saved.
 import json
 import locale
+import router
 import storage
 import time
 import widgets/toasts
@@ -33,6 +34,12 @@ pub live now = @rehearsal?.now() else @wall_time
 fn read_night(text: Str) -> Night? {
   saved = try json.try_decode<Night>(text)
   if saved.replay() is none { none } else { saved }
+}
+
+task guard_unsaved_entries {
+  run while @has_save_failed
+
+  await router.ask_before_leaving("The latest entries aren't saved. Leave, and lose them?")
 }
 
 task keep_time {
