@@ -1,5 +1,5 @@
 import test_tabs { BrowserTab, css, open_blank_tab, open_tab, role, wait }
-import ./steps { choose, count_in, crew_rows, open_swept, verdicts }
+import ./steps { choose, count_in, crew_rows, latest, open_swept, verdicts }
 
 with test_tabs
 
@@ -34,6 +34,16 @@ test "a saved log that doesn't replay is reported, and nothing shows clear" {
   count_in(tab, 1)
   expect crew_rows(tab) == ["Alpha 1 at the west portal 09:00"]
   expect verdicts(tab) == ["Not clear", "Not clear"]
+}
+
+test "typing a name doesn't hide that the saved log was lost" {
+  tab = open_swept()
+  tab.click("N1")
+  tab.store(:unsent, "tonight", "\{")
+  tab.click("Record")
+  tab.type("Controller", "R. Caduff")
+  tab.click("Board")
+  expect latest(tab).contains("The saved log couldn't be read")
 }
 
 test "with the storage full, reports still count, and the controller is warned" {
