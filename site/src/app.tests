@@ -46,6 +46,32 @@ test "typing a name doesn't hide that the saved log was lost" {
   expect latest(tab).contains("The saved log couldn't be read")
 }
 
+test "whatever is done first after a log is lost, the record begins by saying so" {
+  first_step = each("count in", "doors", "remark", "name")
+  tab = open_swept()
+  tab.store(:unsent, "tonight", "\{")
+  match first_step {
+    "count in" => count_in(tab, 1)
+    "doors" => tab.click("P1 doors open")
+    "remark" => {
+      tab.click("Add a remark")
+      tab.type("Remark", "Calling everyone")
+      tab.click("Log it")
+    }
+    else => {
+      tab.click("Record")
+      tab.type("Supervisor", "M. Imhof")
+    }
+  }
+
+  tab.reload()
+  tab.click("Record")
+  reports = tab.texts(css("td:nth-child(3)"))
+  expect reports.first()
+    == "Remark: The saved log couldn't be read, so anything that was logged before this is missing."
+  expect reports.size == if first_step == "name" { 1 } else { 2 }
+}
+
 test "with the storage full, reports still count, and the controller is warned" {
   tab = open_swept()
   tab.set_storage_full(true)
