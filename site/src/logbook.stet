@@ -53,8 +53,16 @@ pub fn read_clock() -> Moment { @rehearsal?.now() else Clock.now() }
 
 fn change<R: Owned, E>(make_change: pure fn(edit Night) -> R fails E) -> R fails E {
   if edit @rehearsal is some(session) { return make_change(edit session.night) }
-  if @store.is_unreadable { @store.set(Night()) }
+  if @store.is_unreadable { @store.set(after_lost_log(Clock.now())) }
   @store.change(make_change)
+}
+
+// The warning goes at the next save, so the log that's saved has to say what's missing.
+fn after_lost_log(at: Moment) -> Night {
+  var fresh = Night()
+  remark = "The saved log couldn't be read, so anything that was logged before this is missing."
+  fresh.log(:remark(remark), at) catch _ { panic("a remark is never refused") }
+  fresh
 }
 
 pub fn log(report: Report) -> ignorable Bool { log_at(report, read_clock()) }
