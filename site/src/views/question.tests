@@ -226,6 +226,22 @@ test "a crew can't cross the tunnel in a minute by calling from each section" {
   expect tab.is_visible("2,450 m is too far for under a minute")
 }
 
+test "nor can a crew that has been working in the first section for a while" {
+  tab = open_in_n1()
+  wait(25m)
+  tab.click("Still there")
+  tab.click("N2")
+  expect heading(tab) == ""
+  tab.click("N2 eastbound")
+  expect heading(tab) == "Did Alpha really walk all of N2?"
+  expect tab.is_visible("It's 500 m long, and they were in N1 under a minute ago.")
+  tab.click("Don't log it")
+  tab.click("N3")
+  expect heading(tab) == "Is Alpha really in N3?"
+  expect tab.has_text(css(".question"), "They started out in N1 under a minute ago.")
+  expect tab.is_visible("500 m is too far for under a minute")
+}
+
 test "the next section is questioned until there's been time to cross the first, still there or not" {
   (time, question) = each((1m, "Is Alpha really in N2?"), (2m, ""))
   calls_again = each(false, true)
