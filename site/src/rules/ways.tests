@@ -138,15 +138,17 @@ test "a crew that drove into a section has to walk it, but not the way there" {
   expect is_sweep_too_quick(drivers, :n3, at(3)) and not is_sweep_too_quick(drivers, :n3, at(4))
 }
 
-// A plain model of a crew's speed. `trail` has every place since its last position at a portal or
-// junction, and is none while the crew is judged only from one call to the next.
+// Every place that a crew has been since one of its calls.
+data Trail { minute: Int, places: List<Place> }
+
+// A plain model of a crew's speed. It has a trail from each of its calls, back to its last position
+// at a portal or junction, and has none while it's judged only from one call to the next.
 data Traveler {
   name: Text = "Alpha",
   place: Place = :at(:west),
   speed: Int = 2,
   called_minute: Int = 0,
-  trail: List<Place>? = [:at(:west)],
-  trail_minute: Int = 0,
+  trails: List<Trail> = [Trail { minute: 0, places: [:at(:west)] }],
   // When its people got out of a vehicle, if they ever did.
   rode_until_minute: Int? = none,
 }
@@ -178,24 +180,23 @@ fn trail_length(trail: [Place]) -> Int {
 fn Traveler.is_too_far(self, walk: [Place], minute: Int) -> Bool {
   if walk.size == 1 { return false }
   length_of(walk) > @covers(@called_minute, minute)
-    or (@trail is some(trail) and trail_length(trail + walk[1..]) > @covers(@trail_minute, minute))
+    or @trails.any(it => trail_length(it.places + walk[1..]) > @covers(it.minute, minute))
 }
 
 fn Traveler.sweeps_too_quickly(self, section: Section, minute: Int) -> Bool {
-  if @place is :at(_) { return section.meters() > covers(2, @called_minute, minute) }
-  trail = @trail else return false
-  section.meters() > covers(2, @trail_minute, minute)
-    or trail_length(trail) + section.meters() > @covers(@trail_minute, minute)
+  // The sweep may have begun before a call from inside its section.
+  @trails.filter(it => it.places != [:within(section)]).any(it => {
+    section.meters() > covers(2, it.minute, minute)
+      or trail_length(it.places) + section.meters() > @covers(it.minute, minute)
+  })
 }
 
 fn Traveler.follow(edit self, walk: [Place], minute: Int) {
   @place = walk[walk.size - 1]
   @called_minute = minute
-  @trail = @trail.map(trail => trail + walk[1..])
-  if @place is :at(_) {
-    @trail = [@place]
-    @trail_minute = minute
-  }
+  for edit trail in @trails { trail.places.extend(walk[1..]) }
+  if @place is :at(_) { @trails.clear() } else if @trails.is_empty() { return }
+  @trails.push(Trail { minute, places: [@place] })
 }
 
 // The walk goes on until it's this many places on, or has nowhere new to go.
@@ -218,7 +219,7 @@ test "a report is questioned and flagged just when the crew can't have been so q
   night.log(:count_in("Alpha", 99, :on_foot, :west), at(0))
 
   for turn in 0..16 {
-    minute += dice.below(6)
+    minute += if dice.below(8) == 0 { 20 } else { dice.below(6) }
     (board, now) = (night.board(), at(minute))
     crew = board.roster.crew(model.name)
     walk = wander(crew.place, [0, 1, 2, 2, 2, 3, 4][dice.below(7)], edit dice)
@@ -241,13 +242,13 @@ test "a report is questioned and flagged just when the crew can't have been so q
         if dice.below(2) == 0 {
           if model.speed == 12 { model.rode_until_minute = minute }
           model = Traveler { ..model, name: "Party {turn}", speed: 2 }
-          if crew.place is :within(_) { model.trail = none }
+          if crew.place is :within(_) { model.trails.clear() }
         }
       }
       3 if crew.people > 1 => {
         night.log(:split(model.name, "Party {turn}", 1, :on_foot), now)
         night.log(:merge("Party {turn}", model.name), now)
-        if crew.place is :within(_) { model.trail = none }
+        if crew.place is :within(_) { model.trails.clear() }
       }
       4..=6 => {
         night.log(:position(model.name, to, :unknown), now)
@@ -260,7 +261,7 @@ test "a report is questioned and flagged just when the crew can't have been so q
         after = night.board()
         expect Section.all.filter(it => after.sweeps.holds(it))
           == if is_too_quick { [] } else { spared }
-        if to != crew.place { model.trail = none }
+        if to != crew.place { model.trails.clear() }
         model.follow(walk, minute)
       }
       7..=10 => {
