@@ -37,7 +37,7 @@ These are **proved** of the code in `site/src/rules`, for every call that return
   every sweep.
 - **A crew's reach follows from its pace and the time,** by the figures below. Only a count-in, a
   position or a sweep restarts its clock, and no split, merger or vehicle takes away distance that
-  its people might already have gone. Each report starts, keeps, extends or ends its journey as
+  its people might already have gone. Each report starts, keeps, extends or ends its journeys as
   "Calls from inside a section" says.
 - **A doubtful report is never judged plain.** A way is possible if it doesn't double back, isn't
   too far, and uses only doors that were recorded open at some time since the crew's last position.
@@ -82,19 +82,20 @@ about, in one of them also driving, splitting and merging, and no sweep may hold
 ## Calls from inside a section
 
 A crew in a section may be anywhere along it. So while it calls only from inside sections, it's
-measured from its last call, and also from its last position at a portal or junction, which may be a
-count-in or the end of a sweep.
+measured from each of those calls, and also from its last position at a portal or junction, which
+may be a count-in or the end of a sweep. What it has done since one of them is a journey.
 
-- Its stated routes since then add up. A section that it called from counts in full once it leaves
-  by the far end, and as nothing if it leaves by the end that it came in by.
-- A way is too far if it takes that total past the crew's reach since then, at its present pace,
-  with one minute's grace in all. **Still there** neither adds to the total nor restarts it, even
-  if the crew is unsure of its route.
+- A journey's stated routes add up. A section that the crew called from on the way counts in full
+  once it leaves by the far end, and as nothing if it leaves by the end that it came in by.
+- A way is too far if it takes a journey past the crew's reach since that began, at its present
+  pace, with one minute's grace in all. **Still there** neither adds to a journey nor restarts it,
+  even if the crew is unsure of its route.
 - If no way is left, the board asks as for any impossible jump. **Route unknown** cancels every
   sweep if every way is too far, and otherwise what the crew could have reached since its last call.
 - A sweep from inside a section is questioned if the section's whole length is beyond walking reach
-  since then. It's also questioned if that length takes the total past the crew's reach. Those are
-  separate checks, so a crew's time in a vehicle isn't taken off its time for walking.
+  since a journey began outside it. It's also questioned if that length takes a journey past the
+  crew's reach. Those are separate checks, so a crew's time in a vehicle isn't taken off its time
+  for walking.
 - A report that's confirmed though too quick is flagged in the record. A saved night is judged by
   the same rules when it's opened.
 

@@ -2,6 +2,7 @@
 import widgets/toasts
 import ./logbook
 import ./rules/crews { Crew }
+import ./rules/journeys { Journey }
 import ./rules/practice_calls { calls }
 import ./rules/reports { Report }
 import ./rules/tunnel { Place, Point, Section }
@@ -10,7 +11,7 @@ import ./rules/ways { Way }
 pub type Doubt =
   | which_way(Place, List<Way>)
   | impossible_jump(Place, List<Way>)
-  | quick_sweep(Section, finish: Point)
+  | quick_sweep(Section, finish: Point, Journey)
   | occupied_sweep(Section, finish: Point, occupants: List<Text>)
 
 // A report that waits for the crew's answer. It's logged at the time when it was heard.
@@ -66,8 +67,8 @@ pub fn report_sweep(section: Section, finish: Point) {
       heard_at,
       doubt: :occupied_sweep(section, finish, occupants),
     }
-  } else if ways.is_sweep_too_quick(crew, section, heard_at) {
-    @question = Question { name, crew, heard_at, doubt: :quick_sweep(section, finish) }
+  } else if ways.sweep_overrun(crew, section, heard_at) is some(journey) {
+    @question = Question { name, crew, heard_at, doubt: :quick_sweep(section, finish, journey) }
   } else {
     logbook.log(:sweep(name, section, finish))
   }

@@ -269,10 +269,10 @@ spec fn is_crew_change(
     :count_out(name) => before.get(name)?.place is some(:at(:west | :east)) and not after.has(name)
     :position(name, place, route) => before.get(name) is some(was)
       and after.get(name) is some(crew)
-      and crew == Crew { ..was, place, placed_at: now, journey: crew.journey }
-      and was.is_next_journey(crew.journey, place, route)
+      and crew == Crew { ..was, place, placed_at: now, journeys: crew.journeys }
+      and was.are_next_journeys(crew.journeys, place, route)
     :sweep(name, _, finish) => before.get(name) is some(was)
-      and after.get(name) == Crew { ..was, place: :at(finish), placed_at: now, journey: none }
+      and after.get(name) == Crew { ..was, place: :at(finish), placed_at: now, journeys: [] }
     :take_vehicle(name) => before.get(name) is some(was)
       and after.get(name) == Crew { ..was, pace: :by_vehicle }
     :split(name, party, people, pace) => before.get(name) is some(whole)
@@ -305,7 +305,7 @@ spec fn is_crew_change(
         (some(a), some(b)) => some(max(a, b))
         (only, none) | (none, only) => only
       }
-      and merged.journey is none
+      and merged.journeys.is_empty()
     :set_down(..) | :pick_up(..) | :doors(..) | :remark(_) => true
   }
 }
@@ -333,7 +333,7 @@ fn Board.move(edit self, name: Str, to: Place, route: Route, now: Moment) {
 
   used = crew.sections_used(to, route, now)
   @sweeps.cancel(used, Mark { crew: name, at: now }, route != :unknown)
-  @roster.place(name, to, now, journey: crew.journey_to(to, route))
+  @roster.place(name, to, now, journeys: crew.journeys_to(to, route))
 
   // Doors that a crew has gone through count as open until someone reports them shut.
   open_all(edit @doors, route.doors_passed(crew.place, to))

@@ -16,16 +16,16 @@ pub data Crew {
   placed_at: Moment,
   // Crews are numbered as they form, which keeps them in a steady order.
   number: Int,
-  // Only a crew that's in a section has one, and only if it's known how all its people got there.
-  journey: Journey? = none,
+  // A crew in a section has one from each place that it has called from, back to its last portal
+  // or junction, if it's known how all its people got there.
+  journeys: List<Journey> = [],
   // When some of its people last split off from a crew that had a vehicle.
   rode_until: Moment? = none,
-} where has_come_to(place, journey)
+} where have_come_to(place, journeys)
 
 // A journey has always come to one end of the section that its crew is in.
-fn has_come_to(place: Place, journey: Journey?) -> Bool {
-  so_far = journey else return true
-  place is :within(section) and section.ends_at(so_far.reached)
+fn have_come_to(place: Place, journeys: [Journey]) -> Bool {
+  journeys.all(journey => place is :within(section) and section.ends_at(journey.reached))
 }
 
 // The farthest that any of the crew's people can have gone since then, in meters. A split doesn't
@@ -51,10 +51,10 @@ pub fn Crew.reach(self, since: Moment, now: Moment) -> Int {
 // How far its people may have strayed since they last gave a position.
 pub spec fn Crew.leeway(self, now: Moment) -> Int { @reach(@placed_at, now) }
 
-// A length that a crew can't have covered since that moment.
-pub data Overrun { meters: Int, since: Moment }
+// A length that a crew can't have covered since it was at that place.
+pub data Overrun { meters: Int, from: Place, since: Moment }
 
-// A way is too far if it's beyond the crew's reach since its last call, or takes its journey beyond
+// A way is too far if it's beyond the crew's reach since its last call, or takes a journey beyond
 // its reach since that began.
 pub spec fn Crew.is_too_far(self, walk: [Point], now: Moment) -> Bool {
   walk.size > 0 and @is_too_far_beyond(walk[0], routes.length(walk), now)
@@ -62,8 +62,9 @@ pub spec fn Crew.is_too_far(self, walk: [Point], now: Moment) -> Bool {
 
 spec fn Crew.is_too_far_beyond(self, exit: Point, meters: Int, now: Moment) -> Bool {
   opaque
-  meters > @leeway(now)
-    or (@journey is some(journey) and @meters_behind(exit) + meters > @reach(journey.began_at, now))
+  meters > @leeway(now) or any journey in @journeys {
+    @meters_behind(journey, exit) + meters > @reach(journey.began_at, now)
+  }
 }
 
 // Why the crew can't have gone by these points, if it can't. "Still there" is never too far.
@@ -72,9 +73,9 @@ pub fn Crew.overrun(self, points: [Point], now: Moment) -> Overrun? {
     (result is not none) == @is_too_far(points, now)
   }
 
-  // No way gets by that ends farther from the journey's start than the crew could have gone.
-  claim if result is none and @journey is some(journey) and points.last() is some(end) {
-    distance(journey.origin, end) <= @reach(journey.began_at, now)
+  // No way gets by that ends farther from a journey's start than the crew could have gone.
+  claim if result is none and points.last() is some(end) {
+    every journey in @journeys { journey.origin.distance_to(end) <= @reach(journey.began_at, now) }
   }
 
   if not points.is_empty() {
@@ -90,11 +91,9 @@ fn Crew.overrun_beyond(self, exit: Point, meters: Int, now: Moment) -> Overrun? 
     (result is not none) == @is_too_far_beyond(exit, meters, now)
   }
 
-  if meters > @reach(@placed_at, now) { return Overrun { meters, since: @placed_at } }
-  journey = try @journey
-  total = journey.meters_to(exit) + meters
-  if total <= @reach(journey.began_at, now) { return none }
-  Overrun { meters: total, since: journey.began_at }
+  if meters > @reach(@placed_at, now) { return Overrun { meters, from: @place, since: @placed_at } }
+  rushed = try @journeys.first_where(it => it.meters_to(exit) + meters > @reach(it.began_at, now))
+  Overrun { meters: rushed.meters_to(exit) + meters, from: rushed.origin, since: rushed.began_at }
 }
 
 // That's through any doors, and whether or not it doubles back.
@@ -126,43 +125,46 @@ pub fn Crew.sections_used(self, to: Place, route: Route, now: Moment) -> List<Se
   route.sections(@place, to, @reach(@placed_at, now))
 }
 
-// How a position starts, keeps, extends or ends a journey, as README.md has it.
-pub spec fn Crew.is_next_journey(self, next: Journey?, to: Place, route: Route) -> Bool {
+// How a position starts, keeps, extends or ends journeys, as README.md has it.
+pub spec fn Crew.are_next_journeys(self, next: [Journey], to: Place, route: Route) -> Bool {
   opaque
-  if to is :at(_) { return next is none }
-  :stated(points) = route else return next == if to == @place { @journey } else { none }
-  end = points.last() else return next == @journey
-  (origin, began_at) = match (@place, @journey) {
-    (:at(point), _) => (point, @placed_at)
-    (_, some(so_far)) => (so_far.origin, so_far.began_at)
-    else => return next is none
-  }
+  if to is :at(_) { return next.is_empty() }
+  :stated(points) = route else return if to == @place { next == @journeys } else { next.is_empty() }
+  end = points.last() else return next == @journeys
+  if @place is :within(_) and @journeys.is_empty() { return next.is_empty() }
 
-  next is some(journey)
-    and (journey.origin, journey.began_at, journey.reached) == (origin, began_at, end)
-    and journey.meters == @meters_behind(points[0]) + routes.length(points)
+  // Each goes on, and another begins at the call before this one.
+  next.size == @journeys.size + 1 and every i, journey in next {
+    journey.reached == end and match @journeys.get(i) {
+      some(so_far) => (journey.origin, journey.began_at) == (so_far.origin, so_far.began_at)
+        and journey.meters == @meters_behind(so_far, points[0]) + routes.length(points)
+      none => (journey.origin, journey.began_at) == (@place, @placed_at)
+        and journey.meters == routes.length(points)
+    }
+  }
 }
 
 // How far the crew has come when it leaves its place at `exit`. The section that it's in counts in
 // full unless it leaves by the end that it came in by.
-spec fn Crew.meters_behind(self, exit: Point) -> Int {
-  (some(journey), :within(section)) = (@journey, @place) else return 0
+spec fn Crew.meters_behind(self, journey: Journey, exit: Point) -> Int {
+  :within(section) = @place else return journey.meters
   journey.meters + (if exit == journey.reached { 0 } else { section.meters() })
 }
 
-pub fn Crew.journey_to(self, to: Place, route: Route) -> Journey? {
+pub fn Crew.journeys_to(self, to: Place, route: Route) -> List<Journey> {
   claim if route is :stated(points) and routes.leads(@place, points, to) {
-    @is_next_journey(result, to, route)
+    @are_next_journeys(result, to, route) and have_come_to(to, result)
   }
 
-  claim if route is :unknown { @is_next_journey(result, to, route) }
+  claim if route is :unknown { @are_next_journeys(result, to, route) and have_come_to(to, result) }
 
-  match (@place, route) {
-    _ if to is :at(_) => none
-    (:at(origin), :stated(points)) => Journey(origin, @placed_at).continued_by(points)
-    (:within(_), :stated(points)) => (try @journey).continued_by(points)
+  match route {
+    _ if to is :at(_) => []
     // Wherever a crew that's still there may have wandered, it has come at least as far.
-    (_, :unknown) => if to == @place { @journey } else { none }
+    :unknown | :stated([]) => if to == @place { @journeys } else { [] }
+    _ if @place is :within(_) and @journeys.is_empty() => []
+    :stated(points) =>
+      (@journeys + [Journey(@place, @placed_at, points[0])]).map(it => it.continued_by(points))
   }
 }
 
@@ -232,11 +234,11 @@ pub fn Roster.count_out(edit self, name: Str) {
   @counted_out += crew.people
 }
 
-pub fn Roster.place(edit self, name: Str, place: Place, now: Moment, journey: Journey? = none) {
-  proved require has_come_to(place, journey)
+pub fn Roster.place(edit self, name: Str, place: Place, now: Moment, journeys: [Journey] = []) {
+  proved require have_come_to(place, journeys)
 
   crew = @crew(name)
-  @crews[name] = Crew { ..crew, place, placed_at: now, journey }
+  @crews[name] = Crew { ..crew, place, placed_at: now, journeys }
 }
 
 // Nothing slows a crew down again. Its pace is only a limit, and a high one is on the safe side.
@@ -281,7 +283,7 @@ pub fn Roster.split(edit self, name: Str, party: Str, people: HeadCount, pace: P
     crew.rode_until
   }
 
-  @crews[party] = Crew { ..crew, people, pace, number: @crews_formed, journey: none, rode_until }
+  @crews[party] = Crew { ..crew, people, pace, number: @crews_formed, journeys: [], rode_until }
   @crews_formed += 1
 }
 
@@ -322,7 +324,7 @@ pub fn Roster.merge(edit self, name: Str, into: Str) {
     people,
     pace: if joining.pace == :by_vehicle { joining.pace } else { host.pace },
     placed_at: min(host.placed_at, joining.placed_at),
-    journey: none,
+    journeys: [],
     rode_until: later(host.rode_until, joining.rode_until),
   }
 }

@@ -1,21 +1,22 @@
-// A call from inside a section doesn't say how far along it the crew is. So a crew that calls only
-// from sections is also measured from its last position at a portal or junction.
+// A call from inside a section doesn't say how far along it the crew is, so its speed can't be
+// judged one call at a time. A journey is what it has done since one of its earlier calls.
 import ./routes
-import ./tunnel { Point, distance }
+import ./tunnel { Place, Point, distance }
 
 // `meters` is the length of the stated routes from `origin` to `reached`, which is the end that the
 // crew came into its section by.
 pub type Journey {
-  pub readonly origin: Point,
+  pub readonly origin: Place,
   pub readonly began_at: Moment,
   pub readonly reached: Point,
   pub readonly meters: Int,
 }
   // However many calls it's told in, a journey is never shorter than the shortest way.
-  claim @meters >= distance(@origin, @reached)
+  claim @meters >= @origin.distance_to(@reached)
 
-pub fn Journey.new(origin: Point, began_at: Moment) -> Journey {
-  Journey { origin, began_at, reached: origin, meters: 0 }
+// A crew that calls from a section may already be at the end that it leaves by.
+pub fn Journey.new(origin: Place, began_at: Moment, exit: Point) -> Journey {
+  Journey { origin, began_at, reached: exit, meters: origin.distance_to(exit) }
 }
 
 // A section counts in full if the crew leaves it by the far end, and otherwise as nothing.

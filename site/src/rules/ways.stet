@@ -1,6 +1,7 @@
 // Whether a report can be taken at its word, or the controller should ask the crew about it first.
 import ./board { Board, can_sweep }
 import ./crews { Crew, Overrun }
+import ./journeys { Journey }
 import ./routes { Pace, Route }
 import ./tunnel { Place, Point, Section }
 
@@ -115,26 +116,34 @@ pub fn overlooked_by(sweeper: Str, section: Section, board: Board) -> List<Text>
 }
 
 // A sweep is walked, whatever the crew drives. One that's reported from inside its section is timed
-// from the start of the crew's journey, and there has to have been time to get there as well.
-pub fn is_sweep_too_quick(crew: Crew, section: Section, now: Moment) -> Bool {
-  claim result == match (crew.place, crew.journey) {
-    (:at(_), _) => section.meters() > Pace.on_foot.reach(crew.placed_at, now)
-    (:within(_), some(journey)) => section.meters() > Pace.on_foot.reach(journey.began_at, now)
+// from the start of each of the crew's journeys, and there has to have been time to get there too.
+// The result is a journey that leaves too little time for the sweep.
+pub fn sweep_overrun(crew: Crew, section: Section, now: Moment) -> Journey? {
+  spec is_too_soon =
+    crew.place is :at(_) and section.meters() > Pace.on_foot.reach(crew.placed_at, now)
+  claim (result is not none)
+    == (is_too_soon or any journey in crew.journeys {
+      section.meters() > Pace.on_foot.reach(journey.began_at, now)
+        or journey.meters + section.meters() > crew.reach(journey.began_at, now)
+    })
+
+  // A stray tap can't clear a stretch of a tube within two minutes of a call from outside it.
+  spec has_just_come = (crew.place is :at(_) and now - crew.placed_at <= 2m)
+    or any journey in crew.journeys { now - journey.began_at <= 2m }
+  claim if has_just_come and not section.is_passage() { result is not none }
+
+  if crew.place is :at(start) and section.meters() > Pace.on_foot.reach(crew.placed_at, now) {
+    return Journey(crew.place, crew.placed_at, start)
+  }
+
+  crew.journeys.first_where(journey => {
+    section.meters() > Pace.on_foot.reach(journey.began_at, now)
       or journey.meters + section.meters() > crew.reach(journey.began_at, now)
-    (:within(_), none) => false
-  }
+  })
+}
 
-  // A stray tap can't clear a stretch of a tube within two minutes of a portal or junction.
-  spec began_at = if crew.place is :at(_) { some(crew.placed_at) } else { crew.journey?.began_at }
-  claim if began_at is some(began) and now - began <= 2m and not section.is_passage() { result }
-
-  if crew.place is :at(_) {
-    return section.meters() > Pace.on_foot.reach(crew.placed_at, now)
-  }
-
-  journey = crew.journey else return false
-  section.meters() > Pace.on_foot.reach(journey.began_at, now)
-    or journey.meters + section.meters() > crew.reach(journey.began_at, now)
+pub fn is_sweep_too_quick(crew: Crew, section: Section, now: Moment) -> Bool {
+  sweep_overrun(crew, section, now) is not none
 }
 
 // Keeps the possible ways, and the likeliest explanations of a report that seems impossible.

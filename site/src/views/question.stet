@@ -24,17 +24,17 @@ pub view QuestionDialog(asked: Question) {
           " The board can't see how they got there. Ask them to say again, and if it's right, which way they went."
         </Answers>
       }
-      :quick_sweep(section, finish) => {
+      :quick_sweep(section, finish, journey) => {
         <h2 id="doubt" class="warning">"Did {asked.name} really walk all of {section.label}?"</h2>
         <p>
           "It's {wording.length(section.meters())} long, and they were "
-          if asked.crew.journey is some(journey) {
-            "{wording.whereabouts(:at(journey.origin))} {time_since(journey.began_at, asked)} ago."
+          if asked.crew.place is :within(_) {
+            "{wording.whereabouts(journey.origin)} {time_since(journey.began_at, asked)} ago."
             if journey.meters > 0 {
               " They had {wording.length(journey.meters)} to go to reach it."
             }
           } else {
-            "at its other end {time_since(asked.crew.placed_at, asked)} ago."
+            "at its other end {time_since(journey.began_at, asked)} ago."
           }
         </p>
         <ReportButton on.press={desk.answer(:sweep(asked.name, section, finish))}>
@@ -65,8 +65,9 @@ view Answers(asked: Question, to: Place, offered: [Way], children: view()) {
   <p>
     "{asked.name} was {wording.whereabouts(asked.crew.place)} "
     "{time_since(asked.crew.placed_at, asked)} ago, and is now reported {wording.whereabouts(to)}."
-    if asked.crew.journey is some(journey) and offered.any(way => way.overrun is not none) {
-      " They started out {wording.whereabouts(:at(journey.origin))} {time_since(journey.began_at, asked)} ago."
+    if offered.filter_map(way => way.overrun).first() is some(overrun)
+        and (overrun.from, overrun.since) != (asked.crew.place, asked.crew.placed_at) {
+      " They started out {wording.whereabouts(overrun.from)} {time_since(overrun.since, asked)} ago."
     }
     children()
   </p>
