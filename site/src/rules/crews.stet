@@ -75,7 +75,9 @@ pub fn Crew.overrun(self, points: [Point], now: Moment) -> Overrun? {
 
   // No way gets by that ends farther from a journey's start than the crew could have gone.
   claim if result is none and points.last() is some(end) {
-    every journey in @journeys { journey.origin.distance_to(end) <= @reach(journey.began_at, now) }
+    every journey in @journeys {
+      journey.origin.distance_to(end) <= @reach(journey.began_at, now)
+    }
   }
 
   if not points.is_empty() {
@@ -156,7 +158,9 @@ pub fn Crew.journeys_to(self, to: Place, route: Route) -> List<Journey> {
     @are_next_journeys(result, to, route) and have_come_to(to, result)
   }
 
-  claim if route is :unknown { @are_next_journeys(result, to, route) and have_come_to(to, result) }
+  claim if route is :unknown {
+    @are_next_journeys(result, to, route) and have_come_to(to, result)
+  }
 
   match route {
     _ if to is :at(_) => []

@@ -91,6 +91,22 @@ test "a crew splits, and can merge again only where both parties are" {
   expect tab.texts(css(".caller")) == ["Alpha 5 people in N2"]
 }
 
+test "a crew that has just arrived doesn't gain time by joining one that has been waiting" {
+  (joining, host) = each(("Alpha", "Bravo"), ("Bravo", "Alpha"))
+  tab = open_tab("/")
+  count_in(tab, 4)
+  wait(15m)
+  count_in(tab, 2)
+  choose(tab, joining)
+  tab.click("Join {host}")
+  tab.click("P3 north")
+  expect tab.is_visible("Is {host} really at P3 north?")
+  expect tab.has_text(css(".question"), "They started out at the west portal under a minute ago.")
+  tab.click("Don't log it")
+  tab.click("N1 eastbound")
+  expect tab.is_visible("It's 480 m long, and they were at its other end under a minute ago.")
+}
+
 test "a crew that takes a vehicle can go farther without being questioned" {
   tab = open_tab("/")
   count_in(tab, 2)
