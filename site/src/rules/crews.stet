@@ -316,6 +316,18 @@ pub fn Roster.merge(edit self, name: Str, into: Str) {
     }
   }
 
+  // But at a portal or junction it gains no time. A way is too far for it if either of the two was
+  // there too recently to have gone that way at the merged crew's speed.
+  claim if succeeds and @crews[into].place is :at(here) {
+    spec latest = max((old @crews)[name].placed_at, (old @crews)[into].placed_at)
+    every then: Moment {
+      every meters: Int {
+        meters <= @crews[into].reach(latest, then)
+          or @crews[into].is_too_far_beyond(here, meters, then)
+      }
+    }
+  }
+
   (joining, host) = (@crew(name), @crew(into))
   if name == into or joining.place != host.place { fail CrewRefusal.not_together }
   people = HeadCount.of(host.people + joining.people) else fail CrewRefusal.too_many

@@ -216,7 +216,7 @@ test "a report is questioned and flagged just when the crew can't have been so q
   var night = Night(), flags = List<Bool>()
   for report in samples.full_sweep() { night.log(report, at(-60)) }
   for passage in [Section.p1, :p2, :p3, :p4] { night.log(:doors(passage, true), at(0)) }
-  night.log(:count_in("Alpha", 99, :on_foot, :west), at(0))
+  night.log(:count_in("Alpha", 80, :on_foot, :west), at(0))
 
   for turn in 0..16 {
     minute += if dice.below(8) == 0 { 20 } else { dice.below(6) }
@@ -249,6 +249,27 @@ test "a report is questioned and flagged just when the crew can't have been so q
         night.log(:split(model.name, "Party {turn}", 1, :on_foot), now)
         night.log(:merge("Party {turn}", model.name), now)
         if crew.place is :within(_) { model.trails.clear() }
+      }
+      // It merges with a crew that has only just come to the same place.
+      11..=13 => {
+        newcomer = "Newcomer {turn}"
+        night.log(:count_in(newcomer, 1, :on_foot, :west), now)
+        flags.grow_by(night.entries.size - flags.size, false)
+        night.log(:position(newcomer, crew.place, :unknown), now)
+        flags.push(crew.place.distance_to(:west) > covers(2, minute, minute))
+        (joining, host) = if turn % 2 == 0 {
+          (newcomer, model.name)
+        } else {
+          (model.name, newcomer)
+        }
+
+        night.log(:merge(joining, host), now)
+        model.name = host
+        model.trails = if crew.place is :at(_) {
+          [Trail { minute, places: [crew.place] }]
+        } else {
+          []
+        }
       }
       4..=6 => {
         night.log(:position(model.name, to, :unknown), now)
