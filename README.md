@@ -37,7 +37,7 @@ These are **proved** of the code in `site/src/rules`, for every call that return
   every sweep.
 - **A crew's reach follows from its pace and the time,** by the figures below. Only a count-in, a
   position or a sweep restarts its clock, and no split, merger or vehicle takes away distance that
-  its people might already have gone. Each report starts, keeps, extends or ends its journeys as
+  its people might already have gone. A merger at a portal or junction gains it no time. Each report starts, keeps, extends or ends its journeys as
   "Calls from inside a section" says.
 - **A doubtful report is never judged plain.** A way is possible if it doesn't double back, isn't
   too far, and uses only doors that were recorded open at some time since the crew's last position.
@@ -112,6 +112,9 @@ section isn't timed.
   grace. If it's confirmed beyond that by an unknown route, every sweep is canceled.
 - A split doesn't say where it happened. So a party that leaves a vehicle on foot has the vehicle's
   speed up to the split, and so does any crew that it joins or that splits from it.
+- A merged crew may have strayed as far as either of the two, so an unknown route counts from the
+  older position. If it merged at a portal or junction, its ways and sweeps are timed from the newer
+  one, and so are those of a party that splits from it there.
 - A crew may leave a section by either end, and enter one by either end. Every way that doesn't
   double back counts, even one that goes round to the other end of the crew's own section.
 - If just one way is possible and it's the shortest, it's logged without a question. So is **Still

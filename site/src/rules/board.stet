@@ -286,6 +286,7 @@ spec fn is_crew_change(
         pace,
         placed_at: whole.placed_at,
         number: leaving.number,
+        journeys: if whole.place is :at(_) { whole.journeys } else { [] },
         rode_until: if whole.pace == :by_vehicle {
           some(max(now, whole.placed_at))
         } else {
@@ -305,7 +306,13 @@ spec fn is_crew_change(
         (some(a), some(b)) => some(max(a, b))
         (only, none) | (none, only) => only
       }
-      and merged.journeys.is_empty()
+      and if merged.place is :at(_) {
+        merged.journeys is [journey]
+          and (journey.origin, journey.meters) == (merged.place, 0)
+          and journey.began_at == max(joining.last_seen_at(), host.last_seen_at())
+      } else {
+        merged.journeys.is_empty()
+      }
     :set_down(..) | :pick_up(..) | :doors(..) | :remark(_) => true
   }
 }

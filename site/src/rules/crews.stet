@@ -17,15 +17,24 @@ pub data Crew {
   // Crews are numbered as they form, which keeps them in a steady order.
   number: Int,
   // A crew in a section has one from each place that it has called from, back to its last portal
-  // or junction, if it's known how all its people got there.
+  // or junction, if it's known how all its people got there. A crew that has merged at a portal or
+  // junction has one from when the last of its people were there.
   journeys: List<Journey> = [],
   // When some of its people last split off from a crew that had a vehicle.
   rode_until: Moment? = none,
 } where have_come_to(place, journeys)
 
-// A journey has always come to one end of the section that its crew is in.
+// A journey has always come to the crew's point, or to one end of the section that it's in.
 fn have_come_to(place: Place, journeys: [Journey]) -> Bool {
-  journeys.all(journey => place is :within(section) and section.ends_at(journey.reached))
+  journeys.all(journey => place.touches(journey.reached))
+}
+
+// The latest time at which any of the crew's people are known to have been at its point.
+pub fn Crew.last_seen_at(self) -> Moment {
+  claim result >= @placed_at and every journey in @journeys { result >= journey.began_at }
+  claim result == @placed_at or any journey in @journeys { result == journey.began_at }
+
+  max(@placed_at, @journeys.map(journey => journey.began_at).max() else @placed_at)
 }
 
 // The farthest that any of the crew's people can have gone since then, in meters. A split doesn't
@@ -287,7 +296,8 @@ pub fn Roster.split(edit self, name: Str, party: Str, people: HeadCount, pace: P
     crew.rode_until
   }
 
-  @crews[party] = Crew { ..crew, people, pace, number: @crews_formed, journeys: [], rode_until }
+  journeys: List<Journey> = if crew.place is :at(_) { crew.journeys } else { [] }
+  @crews[party] = Crew { ..crew, people, pace, number: @crews_formed, journeys, rode_until }
   @crews_formed += 1
 }
 
@@ -319,7 +329,7 @@ pub fn Roster.merge(edit self, name: Str, into: Str) {
   // But at a portal or junction it gains no time. A way is too far for it if either of the two was
   // there too recently to have gone that way at the merged crew's speed.
   claim if succeeds and @crews[into].place is :at(here) {
-    spec latest = max((old @crews)[name].placed_at, (old @crews)[into].placed_at)
+    spec latest = max((old @crews)[name].last_seen_at(), (old @crews)[into].last_seen_at())
     every then: Moment {
       every meters: Int {
         meters <= @crews[into].reach(latest, then)
@@ -334,13 +344,16 @@ pub fn Roster.merge(edit self, name: Str, into: Str) {
   @crews.swap_remove(name)
 
   // The faster pace, the older position and the later ride leave room for all that either crew
-  // might have done.
+  // might have done. The journey holds them to what both can do.
   @crews[into] = Crew {
     ..host,
     people,
     pace: if joining.pace == :by_vehicle { joining.pace } else { host.pace },
     placed_at: min(host.placed_at, joining.placed_at),
-    journeys: [],
+    journeys: match host.place {
+      :at(here) => [Journey(host.place, max(host.last_seen_at(), joining.last_seen_at()), here)]
+      :within(_) => []
+    },
     rode_until: later(host.rode_until, joining.rode_until),
   }
 }

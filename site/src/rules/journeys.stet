@@ -1,5 +1,6 @@
 // A call from inside a section doesn't say how far along it the crew is, so its speed can't be
-// judged one call at a time. A journey is what it has done since one of its earlier calls.
+// judged one call at a time. A journey is what it has done since one of its earlier calls, or
+// since the last call from either of two crews that have merged.
 import ./routes
 import ./tunnel { Place, Point, distance }
 
