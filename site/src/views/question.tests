@@ -337,3 +337,18 @@ test "a saved night opens though it has a journey that was too quick, which is f
   tab.store(:unsent, "tonight", json.encode(saved))
   expect markers(tab, "in N2") == ["Alpha 4"] and is_flagged(tab)
 }
+
+// The page's clock is half an hour behind the log, as if it had been put back from 09:30 or later.
+test "once the clock is set back, a crew is asked its way, and an unknown route cancels all" {
+  var saved = Night()
+  for report in samples.full_sweep() { saved.log(report, samples.at(0)) }
+  saved.log(:count_in("Alpha", 4, :on_foot, :west), Clock.now() + 30m)
+  tab = open_tab("/")
+  tab.store(:unsent, "tonight", json.encode(saved))
+  choose(tab, "Alpha")
+  tab.click("N1")
+  expect heading(tab) == "Which way did Alpha go?"
+  expect tab.has_text(css(".question"), "The clock has been set back")
+  answer(tab, "Route unknown")
+  expect drawn_as(tab, "holds") == ""
+}
