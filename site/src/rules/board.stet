@@ -124,6 +124,13 @@ pub fn Board.apply(edit self, report: Report, now: Moment) {
     }
   }
 
+  // Nor does any if the clock has gone back past the crew's last position, since it may then have
+  // had any amount of time.
+  claim if succeeds and report is :position(name, _, :unknown) {
+    now >= (old @roster).crews[name].placed_at
+      or every section: Section { not @sweeps.holds(section) }
+  }
+
   // The number of people changes only when they're counted in or out.
   claim if report is not (:count_in(..) | :count_out(_)) {
     head_count(@roster.crews) == head_count((old @roster).crews)

@@ -81,6 +81,9 @@ pub fn judge(board: Board, crew: Crew, to: Place, now: Moment) -> Verdict {
     }
   }
 
+  // No move is taken for granted if the clock has gone back past the crew's last position.
+  claim if now < crew.placed_at and to != crew.place { result is not :plain(_) }
+
   // "Still there" is never questioned.
   claim if to == crew.place { result is :plain(way) and way.points.is_empty() }
 
