@@ -33,8 +33,8 @@ These are **proved** of the code in `site/src/rules`, for every call that return
   a sweep of a section clears it, and does so unless another crew or equipment is recorded there.
   No sweep holds with a crew or equipment recorded in its section.
 - **An unknown route cancels every section that it might have used.** That covers any walk within
-  the crew's reach, through any doors, however it doubles back. If every way is too far, it cancels
-  every sweep.
+  the crew's reach, through any doors, however it doubles back. If every way is too far, or the
+  clock has gone back past the crew's last position, it cancels every sweep.
 - **A crew's reach follows from its pace and the time,** by the figures below. Only a count-in, a
   position or a sweep restarts its clock, and no split, merger or vehicle takes away distance that
   its people might already have gone. A merger at a portal or junction gains it no time. Each report starts, keeps, extends or ends its journeys as
@@ -42,7 +42,7 @@ These are **proved** of the code in `site/src/rules`, for every call that return
 - **A doubtful report is never judged plain.** A way is possible if it doesn't double back, isn't
   too far, and uses only doors that were recorded open at some time since the crew's last position.
   Every possible way is offered, and a position is called impossible exactly when there's none. It's
-  plain only if there's just one, and no way is shorter. A sweep is judged too quick by the rules
+  plain only if there's just one, no way is shorter, and, for a move, the clock hasn't gone back past the crew's last position. A sweep is judged too quick by the rules
   below, and overlooks something exactly when it would clear nothing.
 - **Splits and mergers keep the exact head count.** Everyone who was counted in is in a crew or was
   counted out, and a crew can only be counted in or out at a portal.
@@ -64,7 +64,8 @@ Stet's experimental model of pages.
 ### Where the proofs stop
 
 - They believe the reports, the clock, the two top speeds and the tunnel's lengths. If the clock is
-  set back, a crew's reach can be too short, and an unknown route can cancel too little.
+  set back by less than a crew's silence, that goes unnoticed, and its unknown route can cancel too
+  little. If it's set forward, an impossible jump can go unquestioned.
 - They stop at the page. That it passes the rules the right crew and time, asks when they say so,
   and draws or prints their answers is **only tested**. Page tests read those back, and one logs the
   whole practice night by hand.

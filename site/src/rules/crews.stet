@@ -29,13 +29,16 @@ fn have_come_to(place: Place, journeys: [Journey]) -> Bool {
   journeys.all(journey => place.touches(journey.reached))
 }
 
-// The latest time at which any of the crew's people are known to have been at its point.
+// The latest position from any of the crew's people, as far as the board remembers.
 pub fn Crew.last_seen_at(self) -> Moment {
   claim result >= @placed_at and every journey in @journeys { result >= journey.began_at }
   claim result == @placed_at or any journey in @journeys { result == journey.began_at }
 
   max(@placed_at, @journeys.map(journey => journey.began_at).max() else @placed_at)
 }
+
+// If so, there's no telling how long the crew has had.
+pub fn Crew.is_ahead_of_clock(self, now: Moment) -> Bool { now < @last_seen_at() }
 
 // The farthest that any of the crew's people can have gone since then, in meters. A split doesn't
 // say where it happened, so those who left a vehicle may have been driven until they did.
@@ -127,12 +130,12 @@ pub fn Crew.is_out_of_reach(self, to: Place, now: Moment) -> Bool {
 
 // The sections that the crew may have set foot in, on its way to a new position.
 pub fn Crew.sections_used(self, to: Place, route: Route, now: Moment) -> List<Section> {
-  spec is_unbounded = route is :unknown and @is_every_way_too_far(to, now)
+  spec is_unbounded = route is :unknown and (now < @last_seen_at() or @is_every_way_too_far(to, now))
   claim every section: Section {
     result.has(section) == (is_unbounded or route.may_use(section, @place, to, @leeway(now)))
   }
 
-  if route is :unknown and @is_out_of_reach(to, now) { return Section.all }
+  if route is :unknown and (@is_ahead_of_clock(now) or @is_out_of_reach(to, now)) { return Section.all }
   route.sections(@place, to, @reach(@placed_at, now))
 }
 

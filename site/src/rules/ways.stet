@@ -90,6 +90,7 @@ pub fn judge(board: Board, crew: Crew, to: Place, now: Moment) -> Verdict {
   offered = worth_asking(all_ways(board, crew, to, now))
   match offered.filter(way => way.is_possible()) {
     [] => :impossible(offered)
+    _ if to != crew.place and crew.is_ahead_of_clock(now) => :ambiguous(offered)
     // A detour isn't taken for granted, since a shortcut through shut doors is as likely.
     [only] if only.meters == offered[0].meters => :plain(only)
     else => :ambiguous(offered)

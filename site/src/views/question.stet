@@ -69,6 +69,9 @@ view Answers(asked: Question, to: Place, offered: [Way], children: view()) {
         and (overrun.from, overrun.since) != (asked.crew.place, asked.crew.placed_at) {
       " They started out {wording.whereabouts(overrun.from)} {time_since(overrun.since, asked)} ago."
     }
+    if asked.crew.is_ahead_of_clock(asked.heard_at) {
+      " The clock has been set back, so they may have had much longer."
+    }
     children()
   </p>
   <div class="answers">
