@@ -10,6 +10,24 @@ Grauhorn Tunnel is made up, and this isn't a certified safety system.
     stet run --watch    # serves the page
     stet prove --thorough && stet test --thorough --scripts
 
+## Open questions for the owner
+
+1. **Should the limit under "Calls from inside a section" stay?** A crew that steps into N1, splits
+   and merges again can clear N1 in the same second, with no question and no flag. Its journeys
+   could be kept through a split or a merger, at the cost of more questions.
+2. **Should a sweep hold if another crew went in and out while it was being walked?** It does, since
+   it counts from when it's reported. The board could question it, or count it from its start.
+3. **Should picking up a van give a crew a vehicle's speed?** Equipment is only a name, so until
+   **Now has a vehicle** is pressed, the crew's unknown route cancels only what it could walk to.
+4. **Should only one tab be able to log?** If two save within a few milliseconds, one entry is lost
+   with no warning. And a tab whose save has failed, which it warns of, no longer shows what the
+   others log. Either can leave a tube Clear with a crew inside. The other remedy is
+   `storage.records`, with a new saved layout.
+5. **Should the board keep a clock of its own?** It uses the device's, so that the record agrees
+   with it. "Where the proofs stop" says what happens if that's changed in the night.
+6. **Should the log say when traffic returns?** It can't today, so the tubes stay Clear until a new
+   night is started, with a warning only 14 hours after the first entry.
+
 ## Using it
 
 **Try a practice night** plays 39 radio calls that you can log yourself, step through or wind with a
@@ -22,7 +40,8 @@ slider. It leaves the real log alone. On a real night:
 4. **Strike out** takes back the last entry, which stays in the record, crossed out.
 5. On the **Record** tab, print the record, and then start a new night.
 
-The log is saved in this browser, and shared by its tabs.
+The log is saved in this browser, and shared by its tabs. If a save fails, the board says so, and
+the browser asks before the tab is closed or reloaded.
 
 ## The rules that it keeps
 
@@ -37,13 +56,14 @@ These are **proved** of the code in `site/src/rules`, for every call that return
   clock has gone back past the crew's last position, it cancels every sweep.
 - **A crew's reach follows from its pace and the time,** by the figures below. Only a count-in, a
   position or a sweep restarts its clock, and no split, merger or vehicle takes away distance that
-  its people might already have gone. A merger at a portal or junction gains it no time. Each report starts, keeps, extends or ends its journeys as
-  "Calls from inside a section" says.
+  its people might already have gone. A merger at a portal or junction gains it no time. Each report
+  starts, keeps, extends or ends its journeys as "Calls from inside a section" says.
 - **A doubtful report is never judged plain.** A way is possible if it doesn't double back, isn't
   too far, and uses only doors that were recorded open at some time since the crew's last position.
   Every possible way is offered, and a position is called impossible exactly when there's none. It's
-  plain only if there's just one, no way is shorter, and, for a move, the clock hasn't gone back past the crew's last position. A sweep is judged too quick by the rules
-  below, and overlooks something exactly when it would clear nothing.
+  plain only if there's just one, and no way is shorter. No move is plain if the clock has gone back
+  past the crew's last position. A sweep is judged too quick by the rules below, and overlooks
+  something exactly when it would clear nothing.
 - **Splits and mergers keep the exact head count.** Everyone who was counted in is in a crew or was
   counted out, and a crew can only be counted in or out at a portal.
 - **A tube is never clear with people or equipment recorded inside.** It's clear exactly when it and
@@ -58,8 +78,9 @@ These are **proved** of the code in `site/src/rules`, for every call that return
   be struck out, which takes the board back to just before it. The record has every entry. Only a
   new night erases any, and that starts only if no crew or equipment is left.
 
-It's also proved that nothing on the page starts a new night without a confirmation. That rests on
-Stet's experimental model of pages.
+It's also proved that the page never calls for a new night without a confirmation. That rests on
+Stet's experimental model of pages, and doesn't cover code that writes to the storage directly, as
+the page does to replace a log that it can't read.
 
 ### Where the proofs stop
 
@@ -71,10 +92,9 @@ Stet's experimental model of pages.
   whole practice night by hand.
 - Also **only tested** are that a single shortest way is logged without a question, which impossible
   ways are offered and the reasons shown for them, each entry's effects and flags in the record,
-  saving, and a second tab. A browser has no lock on its storage, so if two tabs save within a few
-  milliseconds, one entry may be lost.
+  saving, and a second tab, which can lose an entry (question 4).
 - A saved log is **checked as it's opened**. If it doesn't replay, the board starts empty, with a
-  warning.
+  warning, and the log that replaces it begins with a remark that says so.
 
 In case a rule and its claim share a mistake, the ways between every two places are compared with a
 plain model, and so are the speed checks, on generated nights. In two more tests crews really wander
@@ -119,12 +139,15 @@ section isn't timed.
 - A crew may leave a section by either end, and enter one by either end. Every way that doesn't
   double back counts, even one that goes round to the other end of the crew's own section.
 - If just one way is possible and it's the shortest, it's logged without a question. So is **Still
-  there**. For a crew that may have wandered, first tick **Unsure of their route**.
+  there**. For a crew that may have wandered, first tick **Unsure of their route**. The tick stays
+  with that crew until its position is logged, but isn't saved or shared with other tabs.
 - A sweep counts from when it's reported. One past a recorded crew or piece of equipment moves the
   sweeper, and clears nothing.
 - The board knows only what it's told, so have crews call as they go in. One that's inside is
   flagged after 30 minutes without a position, but silence cancels nothing.
 - A crew has at most 99 people. A new night waits until every crew and piece of equipment has gone.
+- The record doesn't say where a struck-out report's crew was, so a route in one starts at the first
+  portal or junction that it passed.
 - The tunnel's layout is fixed.
 
 ## Stet's parts

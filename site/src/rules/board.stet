@@ -105,7 +105,8 @@ pub fn Board.apply(edit self, report: Report, now: Moment) {
   claim if succeeds and report is :position(name, to, route) {
     crew = (old @roster).crews[name]
     reach = crew.reach(crew.placed_at, now)
-    is_unbounded = route is :unknown and (now < crew.last_seen_at() or crew.is_every_way_too_far(to, now))
+    is_unbounded =
+      route is :unknown and (now < crew.last_seen_at() or crew.is_every_way_too_far(to, now))
     @roster.crews[name].place == to and every section: Section {
       may_be_used = is_unbounded or route.may_use(section, crew.place, to, reach)
       @sweeps.holds(section) == ((old @sweeps).holds(section) and not may_be_used)

@@ -37,7 +37,7 @@ pub fn Crew.last_seen_at(self) -> Moment {
   max(@placed_at, @journeys.map(journey => journey.began_at).max() else @placed_at)
 }
 
-// If so, there's no telling how long the crew has had.
+// The clock has been set back, so there's no telling how long the crew has had.
 pub fn Crew.is_ahead_of_clock(self, now: Moment) -> Bool { now < @last_seen_at() }
 
 // The farthest that any of the crew's people can have gone since then, in meters. A split doesn't
@@ -130,12 +130,16 @@ pub fn Crew.is_out_of_reach(self, to: Place, now: Moment) -> Bool {
 
 // The sections that the crew may have set foot in, on its way to a new position.
 pub fn Crew.sections_used(self, to: Place, route: Route, now: Moment) -> List<Section> {
-  spec is_unbounded = route is :unknown and (now < @last_seen_at() or @is_every_way_too_far(to, now))
+  spec is_unbounded =
+    route is :unknown and (now < @last_seen_at() or @is_every_way_too_far(to, now))
   claim every section: Section {
     result.has(section) == (is_unbounded or route.may_use(section, @place, to, @leeway(now)))
   }
 
-  if route is :unknown and (@is_ahead_of_clock(now) or @is_out_of_reach(to, now)) { return Section.all }
+  if route is :unknown and (@is_ahead_of_clock(now) or @is_out_of_reach(to, now)) {
+    return Section.all
+  }
+
   route.sections(@place, to, @reach(@placed_at, now))
 }
 

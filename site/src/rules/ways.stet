@@ -131,7 +131,8 @@ pub fn sweep_overrun(crew: Crew, section: Section, now: Moment) -> Journey? {
         or journey.meters + section.meters() > crew.reach(journey.began_at, now)
     })
 
-  // A stray tap can't clear a stretch of a tube within two minutes of a call from outside it.
+  // A stray tap can't clear a stretch of a tube within two minutes of a portal or junction, or of
+  // the start of a journey.
   spec has_just_come = (crew.place is :at(_) and now - crew.placed_at <= 2m)
     or any journey in crew.journeys { now - journey.began_at <= 2m }
   claim if has_just_come and not section.is_passage() { result is not none }
