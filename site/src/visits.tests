@@ -1,0 +1,108 @@
+// Drawn nights of several crews, compared with a plain model of who went into a section after its
+// sweep began. The model keeps nothing as it goes, and reads back through the log at each sweep.
+import random
+import ./narration
+import ./rules/board { Board }
+import ./rules/night { Night }
+import ./rules/reports { Report }
+import ./rules/samples { at }
+import ./rules/sweeps { Mark }
+import ./rules/tunnel { Place, Section }
+import ./rules/ways
+
+// An entry that stands, with the board as it was just before.
+data Logged { report: Report, at: Moment, before: Board }
+
+// The entry at which a sweep of the section by this crew would have begun.
+fn sweep_start(log: [Logged], name: Str, section: Section) -> Int {
+  last = log.size - 1
+  match log[last].report {
+    :count_in(crew, ..) | :sweep(crew, ..) if crew == name => last
+    :position(crew, place, _) if crew == name and place != :within(section) => last
+    :split(crew, party, ..) if party == name => sweep_start(log[..last], crew, section)
+    :merge(crew, into) if into == name => {
+      (a, b) = (sweep_start(log[..last], crew, section), sweep_start(log[..last], into, section))
+      if log[last].before.roster.crew(into).place is :at(_) { max(a, b) } else { min(a, b) }
+    }
+    else => sweep_start(log[..last], name, section)
+  }
+}
+
+fn latest_visitor(log: [Logged], name: Str, section: Section) -> Mark? {
+  // A call sign that was in use before the sweeper took it was another crew's.
+  var is_formed = true
+  for entry in reverse log[sweep_start(log, name, section) + 1..] {
+    if entry.report is :split(_, party, ..) | :count_in(party, ..) and party == name {
+      is_formed = false
+    }
+
+    :position(crew, to, route) = entry.report else continue
+    used = entry.before.roster.crew(crew).sections_used(to, route, entry.at)
+    if used.has(section) and not (crew == name and is_formed) { return Mark { crew, at: entry.at } }
+  }
+
+  none
+}
+
+// Crews keep near the west portal, so that they often meet.
+const near: List<Place> = [
+  :at(:west), :at(:west), :within(:n1), :within(:n1), :at(:north_1), :within(:n2), :within(:s1),
+]
+
+const names: List<Text> = ["Alpha", "Bravo", "Charlie"]
+
+// The board may refuse it.
+fn draw_report(board: Board, now: Moment, edit dice: random.Rng) -> Report {
+  (name, other) = (names[dice.below(3)], names[dice.below(3)])
+  crew = board.roster.crews.get(name) else return :count_in(name, 16, :on_foot, :west)
+  to = near[dice.below(near.size)]
+  match dice.below(16) {
+    0 => :count_out(name)
+    1..=2 => :split(name, other, max(crew.people / 2, 1), :on_foot)
+    3..=6 => :merge(other, name)
+    7 => :position(name, to, :unknown)
+    8..=10 => {
+      choices = ways.sweeps_from(crew.place)
+      (section, finish) = choices[dice.below(choices.size)]
+      :sweep(name, section, finish)
+    }
+    else => match ways.judge(board, crew, to, now) {
+      :plain(way) => :position(name, to, :stated(way.points))
+      :ambiguous(all) | :impossible(all) => :position(name, to, :stated(all[0].points))
+    }
+  }
+}
+
+test "a sweep is flagged just if another crew may have been in its section after it began" (
+  seed: u64,
+) {
+  var dice = random.new(seed), night = Night(), log = List<Logged>(), minute = 0
+  var expected = List<Text>()
+  for _ in 0..40 {
+    // Entries often share a time, and now and then the clock is set back.
+    minute += if dice.below(20) == 0 { -9 } else { dice.below(3) }
+    (before, now) = (night.board(), at(minute))
+    report = draw_report(before, now, edit dice)
+    night.log(report, now) catch _ { continue }
+    if dice.below(12) == 0 {
+      expect night.strike(night.entries.size - 1, now)
+      expected.push("")
+      continue
+    }
+
+    var flag = ""
+    if report is :sweep(name, section, _) and night.board().sweeps.holds(section) {
+      if latest_visitor(log, name, section) is some(mark) {
+        flag = "{mark.crew} may have been in {section.label}"
+      }
+    }
+
+    expected.push(flag)
+    log.push(Logged { report, at: now, before })
+  }
+
+  for i, outcome in night.outcomes() {
+    effects = narration.effects(outcome)
+    expect effects.contains(expected[i]) and effects.contains("may have") == (expected[i] != "")
+  }
+}
