@@ -15,8 +15,6 @@ Grauhorn Tunnel is made up, and this isn't a certified safety system.
 1. **Should the limit under "Calls from inside a section" stay?** A crew that steps into N1, splits
    and merges again can clear N1 in the same second, with no question and no flag. Its journeys
    could be kept through a split or a merger, at the cost of more questions.
-2. **Should a sweep hold if another crew went in and out while it was being walked?** It does, since
-   it counts from when it's reported. The board could question it, or count it from its start.
 3. **Should picking up a van give a crew a vehicle's speed?** Equipment is only a name, so until
    **Now has a vehicle** is pressed, the crew's unknown route cancels only what it could walk to.
 4. **Should only one tab be able to log?** If two save within a few milliseconds, one entry is lost
@@ -64,6 +62,11 @@ These are **proved** of the code in `site/src/rules`, for every call that return
   plain only if there's just one, and no way is shorter. No move is plain if the clock has gone back
   past the crew's last position. A sweep is judged too quick by the rules below, and overlooks
   something exactly when it would clear nothing.
+- **No sweep is judged plain if another crew may have been in its section after it began,** as
+  "Another crew behind the sweeper" says. Every position is remembered, with just the sections whose
+  sweeps it would cancel, and the verdict names the latest that counts. An occupied section comes
+  first, and otherwise the verdict has each reason that there is. The route that's logged for a walk
+  without clearance uses that section and no other.
 - **Splits and mergers keep the exact head count.** Everyone who was counted in is in a crew or was
   counted out, and a crew can only be counted in or out at a portal.
 - **A tube is never clear with people or equipment recorded inside.** It's clear exactly when it and
@@ -97,8 +100,28 @@ the page does to replace a log that it can't read.
   warning, and the log that replaces it begins with a remark that says so.
 
 In case a rule and its claim share a mistake, the ways between every two places are compared with a
-plain model, and so are the speed checks, on generated nights. In two more tests crews really wander
-about, in one of them also driving, splitting and merging, and no sweep may hold where they trod.
+plain model. So are the speed checks, and who went in behind a sweeper, on generated nights. In two
+more tests crews really wander about, in one of them also driving, splitting and merging, and no
+sweep may hold where they trod.
+
+## Another crew behind the sweeper
+
+A sweep begins at the sweeper's last position outside that section, which may be a count-in or the
+end of a sweep. A party inherits its crew's. A crew that merged at a portal or junction counts from
+the newer of the two, and one that merged in a section from the older.
+
+The sweep is questioned if another crew's position, logged after that, used the section or might
+have, by the rule for canceling sweeps. That goes by the order of the log, and not by the clock. It
+includes the crew that a party split from, and one that has since merged or been counted out, even
+if the sweeper now has its call sign. Another crew's sweep doesn't count.
+
+The question names the latest such crew and its time, and also says if the sweep is too quick. The
+question for an occupied section comes first, and takes its place.
+
+- **If it's confirmed,** the sweep holds, and is flagged in the record. A saved night keeps its
+  sweeps, and gains the flags.
+- **A walk without clearance** is logged as a position at the sweep's end, by way of that section.
+  So the section isn't clear, and the walk counts against any other crew that's sweeping it.
 
 ## Calls from inside a section
 
@@ -141,8 +164,7 @@ section isn't timed.
 - If just one way is possible and it's the shortest, it's logged without a question. So is **Still
   there**. For a crew that may have wandered, first tick **Unsure of their route**. The tick stays
   with that crew until its position is logged, but isn't saved or shared with other tabs.
-- A sweep counts from when it's reported. One past a recorded crew or piece of equipment moves the
-  sweeper, and clears nothing.
+- A sweep past a recorded crew or piece of equipment moves the sweeper, and clears nothing.
 - The board knows only what it's told, so have crews call as they go in. One that's inside is
   flagged after 30 minutes without a position, but silence cancels nothing.
 - A crew has at most 99 people. A new night waits until every crew and piece of equipment has gone.

@@ -5,13 +5,14 @@ import ./rules/crews { Crew }
 import ./rules/journeys { Journey }
 import ./rules/practice_calls { calls }
 import ./rules/reports { Report }
+import ./rules/sweeps { Mark }
 import ./rules/tunnel { Place, Point, Section }
 import ./rules/ways { Way }
 
 pub type Doubt =
   | which_way(Place, List<Way>)
   | impossible_jump(Place, List<Way>)
-  | quick_sweep(Section, finish: Point, Journey)
+  | doubtful_sweep(Section, finish: Point, visitor: Mark?, rushed: Journey?)
   | occupied_sweep(Section, finish: Point, occupants: List<Text>)
 
 // A report that waits for the crew's answer. It's logged at the time when it was heard.
@@ -59,19 +60,16 @@ pub fn report_position(to: Place) {
 pub fn report_sweep(section: Section, finish: Point) {
   (name, crew) = copy (@caller else return)
   heard_at = logbook.read_clock()
-  occupants = ways.overlooked_by(name, section, logbook.state)
-  if not occupants.is_empty() {
-    @question = Question {
-      name,
-      crew,
-      heard_at,
-      doubt: :occupied_sweep(section, finish, occupants),
+  doubt: Doubt = match ways.judge_sweep(logbook.state, name, crew, section, heard_at) {
+    :occupied(occupants) => :occupied_sweep(section, finish, occupants)
+    :doubtful(visitor, rushed) => :doubtful_sweep(section, finish, visitor, rushed)
+    :plain => {
+      logbook.log(:sweep(name, section, finish))
+      return
     }
-  } else if ways.sweep_overrun(crew, section, heard_at) is some(journey) {
-    @question = Question { name, crew, heard_at, doubt: :quick_sweep(section, finish, journey) }
-  } else {
-    logbook.log(:sweep(name, section, finish))
   }
+
+  @question = Question { name, crew, heard_at, doubt }
 }
 
 pub fn answer(report: Report) {

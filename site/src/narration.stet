@@ -41,6 +41,10 @@ pub fn effects(outcome: Outcome) -> Text {
   if outcome.entry.struck_at is some(at) { return "Struck out at {wording.clock(at)}." }
   var effects = List<Text>()
   if outcome.is_too_quick { effects.push("Implausibly quick.") }
+  if outcome.visitor is some(mark) and outcome.entry.report is :sweep(_, section, _) {
+    effects.push("{wording.visit(mark, section)}, after the sweep began.")
+  }
+
   if not outcome.canceled.is_empty() { effects.push("Cancels {sections(outcome.canceled)}.") }
   if outcome.not_cleared is some(section) {
     effects.push("{section.label} not cleared: still occupied.")

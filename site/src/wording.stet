@@ -1,6 +1,7 @@
 // How the page puts times, places and counts into words.
 import locale
 import ./rules/routes
+import ./rules/sweeps { Mark }
 import ./rules/tunnel { Place, Point, Section }
 
 // Radio logs use the 24-hour clock in any language.
@@ -30,6 +31,10 @@ pub fn time_taken(duration: Duration) -> Text {
 }
 
 pub fn sections(listed: [Section]) -> Text { listed.map(section => section.label).join(", ") }
+
+pub fn visit(mark: Mark, section: Section) -> Text {
+  "{mark.crew} may have been in {section.label} until {clock(mark.at)}"
+}
 
 pub fn heading(section: Section, finish: Point) -> Text {
   if section.is_passage() {

@@ -4,6 +4,7 @@ import ./reports { Report }
 import ./routes { Route }
 import ./sweeps { Mark, Sweeps }
 import ./tunnel { Place, Point, Section }
+import ./visits { Turn, Visit }
 
 // Equipment is recorded from when it's set down until it's picked up. Otherwise it's with a crew.
 pub data Item { name: Text, place: Place, left: Mark }
@@ -24,24 +25,29 @@ pub type Board {
   pub readonly roster: Roster,
   pub readonly sweeps: Sweeps,
   pub readonly items: List<Item>,
+  pub readonly visits: List<Visit>,
   // Doors that have stayed shut all night have no entry.
   doors: Map<Section, Doors>,
 }
   // No sweep holds while anyone or anything is recorded in its section.
   claim every _, crew in @roster.crews { is_uncleared(crew.place, @sweeps) }
   claim every item in @items { is_uncleared(item.place, @sweeps) }
+  // The visits are in the order that they were logged.
+  claim every i, visit in @visits {
+    visit.turn <= @roster.last_turn and every earlier in 0..i { @visits[earlier].turn < visit.turn }
+  }
 
 spec fn is_uncleared(place: Place, sweeps: Sweeps) -> Bool {
   not (place is :within(section) and sweeps.holds(section))
 }
 
 pub fn Board.new() -> Board {
-  claim result.is_deserted() and result.roster.counted_in == 0
+  claim result.visits.is_empty() and result.is_deserted() and result.roster.counted_in == 0
   claim every section: Section {
     not result.sweeps.holds(section) and not result.is_open(section)
   }
 
-  Board { roster: Roster(), sweeps: Sweeps(), items: [], doors: Map() }
+  Board { roster: Roster(), sweeps: Sweeps(), items: [], visits: [], doors: Map() }
 }
 
 pub fn Board.is_open(self, passage: Section) -> Bool {
@@ -130,6 +136,32 @@ pub fn Board.apply(edit self, report: Report, now: Moment) {
   claim if succeeds and report is :position(name, _, :unknown) {
     now >= (old @roster).crews[name].placed_at
       or every section: Section { not @sweeps.holds(section) }
+  }
+
+  // Each position is remembered, with just the sections whose sweeps it would cancel. Nothing else
+  // is, and none is forgotten.
+  claim if succeeds and report is :position(name, to, route) {
+    crew = (old @roster).crews[name]
+    @visits.last() is some(visit)
+      and @visits[..@visits.size - 1] == old @visits
+      and (visit.turn, visit.crew_number) == (@roster.last_turn, crew.number)
+      and visit.mark == Mark { crew: name, at: now }
+      and every section: Section {
+        visit.sections.has(section) == crew.may_have_used(section, to, route, now)
+      }
+  } else {
+    @visits == old @visits
+  }
+
+  claim if succeeds {
+    @roster.last_turn
+      == (old @roster).last_turn
+        + (if report is :count_in(..) | :position(..) | :sweep(..) { 1 } else { 0 })
+  }
+
+  // A sweep begins at the crew's last position outside that section, or where it's inherited from.
+  claim if succeeds {
+    every section: Section { is_sweep_start_change(report, section, old @roster, @roster) }
   }
 
   // The number of people changes only when they're counted in or out.
@@ -273,14 +305,18 @@ spec fn is_crew_change(
 ) -> Bool {
   match report {
     :count_in(name, people, pace, portal) => after.get(name) is some(crew)
-      and crew == Crew { people, place: :at(portal), pace, placed_at: now, number: crew.number }
+      and without_turns(crew)
+        == Crew { people, place: :at(portal), pace, placed_at: now, number: crew.number }
     :count_out(name) => before.get(name)?.place is some(:at(:west | :east)) and not after.has(name)
     :position(name, place, route) => before.get(name) is some(was)
       and after.get(name) is some(crew)
-      and crew == Crew { ..was, place, placed_at: now, journeys: crew.journeys }
+      and without_turns(crew)
+        == Crew { ..without_turns(was), place, placed_at: now, journeys: crew.journeys }
       and was.are_next_journeys(crew.journeys, place, route)
     :sweep(name, _, finish) => before.get(name) is some(was)
-      and after.get(name) == Crew { ..was, place: :at(finish), placed_at: now, journeys: [] }
+      and after.get(name) is some(crew)
+      and without_turns(crew)
+        == Crew { ..without_turns(was), place: :at(finish), placed_at: now, journeys: [] }
     :take_vehicle(name) => before.get(name) is some(was)
       and after.get(name) == Crew { ..was, pace: :by_vehicle }
     :split(name, party, people, pace) => before.get(name) is some(whole)
@@ -288,7 +324,7 @@ spec fn is_crew_change(
       and after.get(party) is some(leaving)
       and rest.people + people == whole.people
       and rest == Crew { ..whole, people: rest.people }
-      and leaving == Crew {
+      and without_turns(leaving) == Crew {
         people,
         place: whole.place,
         pace,
@@ -308,6 +344,7 @@ spec fn is_crew_change(
       and merged.people == joining.people + host.people
       and merged.place == joining.place
       and merged.place == host.place
+      and merged.number == host.number
       and (merged.pace == :on_foot) == (joining.pace == :on_foot and host.pace == :on_foot)
       and merged.placed_at == min(joining.placed_at, host.placed_at)
       and merged.rode_until == match (joining.rode_until, host.rode_until) {
@@ -323,6 +360,33 @@ spec fn is_crew_change(
       }
     :set_down(..) | :pick_up(..) | :doors(..) | :remark(_) => true
   }
+}
+
+// The turns are left to `is_sweep_start_change`.
+spec fn without_turns(crew: Crew) -> Crew { Crew { ..crew, placed_turn: 0, outside_turn: 0 } }
+
+spec fn is_sweep_start_change(
+  report: Report,
+  section: Section,
+  before: Roster,
+  after: Roster,
+) -> Bool {
+  match report {
+    :count_in(name, ..) | :sweep(name, ..) => start_of(name, section, after) == after.last_turn
+    :position(name, to, _) => start_of(name, section, after)
+      == if to == :within(section) { start_of(name, section, before) } else { after.last_turn }
+    :split(name, party, ..) => start_of(party, section, after) == start_of(name, section, before)
+    :merge(name, into) => start_of(name, section, before) is some(a)
+      and start_of(into, section, before) is some(b)
+      and start_of(into, section, after)
+        == if after.crews.get(into)?.place is some(:at(_)) { max(a, b) } else { min(a, b) }
+    else => true
+  }
+}
+
+spec fn start_of(name: Str, section: Section, roster: Roster) -> Turn? {
+  crew = try roster.crews.get(name)
+  crew.sweep_start(section)
 }
 
 fn Board.move(edit self, name: Str, to: Place, route: Route, now: Moment) {
@@ -347,8 +411,10 @@ fn Board.move(edit self, name: Str, to: Place, route: Route, now: Moment) {
   }
 
   used = crew.sections_used(to, route, now)
-  @sweeps.cancel(used, Mark { crew: name, at: now }, route != :unknown)
+  mark = Mark { crew: name, at: now }
+  @sweeps.cancel(used, mark, route != :unknown)
   @roster.place(name, to, now, journeys: crew.journeys_to(to, route))
+  @visits.push(Visit { turn: @roster.last_turn, crew_number: crew.number, mark, sections: used })
 
   // Doors that a crew has gone through count as open until someone reports them shut.
   open_all(edit @doors, route.doors_passed(crew.place, to))

@@ -2,6 +2,7 @@
 import ./journeys { Journey }
 import ./routes { Pace, Route }
 import ./tunnel { Place, Point, Section, distance }
+import ./visits { Turn }
 
 part proofs/crews
 
@@ -22,6 +23,9 @@ pub data Crew {
   journeys: List<Journey> = [],
   // When some of its people last split off from a crew that had a vehicle.
   rode_until: Moment? = none,
+  // The turn of its last position, and of its last one outside any section that it's in now.
+  placed_turn: Turn = 0,
+  outside_turn: Turn = 0,
 } where have_come_to(place, journeys)
 
 // A journey has always come to the crew's point, or to one end of the section that it's in.
@@ -35,6 +39,11 @@ pub fn Crew.last_seen_at(self) -> Moment {
   claim result == @placed_at or any journey in @journeys { result == journey.began_at }
 
   max(@placed_at, @journeys.map(journey => journey.began_at).max() else @placed_at)
+}
+
+// A sweep begins at the crew's last position outside that section.
+pub fn Crew.sweep_start(self, section: Section) -> Turn {
+  if @place == :within(section) { @outside_turn } else { @placed_turn }
 }
 
 // The clock has been set back, so there's no telling how long the crew has had.
@@ -128,12 +137,21 @@ pub fn Crew.is_out_of_reach(self, to: Place, now: Moment) -> Bool {
   })
 }
 
+pub spec fn Crew.may_have_used(
+  self,
+  section: Section,
+  to: Place,
+  route: Route,
+  now: Moment,
+) -> Bool {
+  is_unbounded = route is :unknown and (now < @last_seen_at() or @is_every_way_too_far(to, now))
+  is_unbounded or route.may_use(section, @place, to, @leeway(now))
+}
+
 // The sections that the crew may have set foot in, on its way to a new position.
 pub fn Crew.sections_used(self, to: Place, route: Route, now: Moment) -> List<Section> {
-  spec is_unbounded =
-    route is :unknown and (now < @last_seen_at() or @is_every_way_too_far(to, now))
   claim every section: Section {
-    result.has(section) == (is_unbounded or route.may_use(section, @place, to, @leeway(now)))
+    result.has(section) == @may_have_used(section, to, route, now)
   }
 
   if route is :unknown and (@is_ahead_of_clock(now) or @is_out_of_reach(to, now)) {
@@ -202,14 +220,17 @@ pub type Roster {
   pub readonly counted_in: Int,
   pub readonly counted_out: Int,
   crews_formed: Int,
+  pub readonly last_turn: Turn,
 }
   // Everyone who was counted in is either in a crew or was counted out.
   claim @counted_in == head_count(@crews) + @counted_out
+  // Whatever is logged next comes after the start of every crew's sweep.
+  claim every _, crew in @crews { crew.outside_turn <= crew.placed_turn <= @last_turn }
 
 pub spec fn head_count(crews: Map<Text, Crew>) -> Int { crews.values().sum(crew => crew.people) }
 
 pub fn Roster.new() -> Roster {
-  Roster { crews: Map(), counted_in: 0, counted_out: 0, crews_formed: 0 }
+  Roster { crews: Map(), counted_in: 0, counted_out: 0, crews_formed: 0, last_turn: 0 }
 }
 
 pub fn Roster.on_site(self) -> Int {
@@ -237,7 +258,17 @@ pub fn Roster.count_in(
 
   if @crews.has(name) { fail CrewRefusal.call_sign_taken }
   if not portal.is_portal() { fail CrewRefusal.not_at_portal }
-  @crews[name] = Crew { people, place: :at(portal), pace, placed_at: now, number: @crews_formed }
+  @last_turn += 1
+  @crews[name] = Crew {
+    people,
+    place: :at(portal),
+    pace,
+    placed_at: now,
+    number: @crews_formed,
+    placed_turn: @last_turn,
+    outside_turn: @last_turn,
+  }
+
   @crews_formed += 1
   @counted_in += people
 }
@@ -258,7 +289,16 @@ pub fn Roster.place(edit self, name: Str, place: Place, now: Moment, journeys: [
   proved require have_come_to(place, journeys)
 
   crew = @crew(name)
-  @crews[name] = Crew { ..crew, place, placed_at: now, journeys }
+  @last_turn += 1
+  outside_turn = if place is :within(section) { crew.sweep_start(section) } else { @last_turn }
+  @crews[name] = Crew {
+    ..crew,
+    place,
+    placed_at: now,
+    journeys,
+    placed_turn: @last_turn,
+    outside_turn,
+  }
 }
 
 // Nothing slows a crew down again. Its pace is only a limit, and a high one is on the safe side.
@@ -362,7 +402,15 @@ pub fn Roster.merge(edit self, name: Str, into: Str) {
       :within(_) => []
     },
     rode_until: later(host.rode_until, joining.rode_until),
+    placed_turn: merged_turn(host.place, host.placed_turn, joining.placed_turn),
+    outside_turn: merged_turn(host.place, host.outside_turn, joining.outside_turn),
   }
+}
+
+// Two crews set out together from a portal or junction. In a section, either may be partway through
+// its sweep.
+fn merged_turn(place: Place, a: Turn, b: Turn) -> Turn {
+  if place is :at(_) { max(a, b) } else { min(a, b) }
 }
 
 fn later(a: Moment?, b: Moment?) -> Moment? { max(a else return b, b else return a) }

@@ -4,6 +4,7 @@ import ./board { Board }
 import ./crews { Crew }
 import ./reopening
 import ./reports { Report }
+import ./sweeps { Mark }
 import ./tunnel { Section, Tube }
 import ./ways
 
@@ -143,6 +144,8 @@ pub data Outcome {
   // A section that was swept while someone or something was recorded in it.
   not_cleared: Section?,
   is_too_quick: Bool,
+  // The last other crew that may have been in a section while it was swept, if the sweep holds.
+  visitor: Mark?,
   became_clear: List<Tube>,
   no_longer_clear: List<Tube>,
 }
@@ -152,14 +155,7 @@ pub fn Night.outcomes(self) -> List<Outcome> {
   claim result.map(outcome => outcome.entry) == @entries
 
   var board = Board(), outcomes = List<Outcome>()
-  for entry in @entries {
-    before = copy board
-    if entry.struck_at is none {
-      board.apply(entry.report, entry.at) catch _ { panic("a log is checked when it's read") }
-    }
-
-    outcomes.push(compare(entry, before, board))
-  }
+  for entry in @entries { outcomes.push(play(entry, edit board)) }
 
   outcomes
 }
@@ -179,22 +175,40 @@ fn is_too_quick(entry: Entry, crew: Crew) -> Bool {
   }
 }
 
-fn compare(entry: Entry, before: Board, after: Board) -> Outcome {
-  opened = Section.all.filter(it => after.is_open(it) and not before.is_open(it))
-  was_clear = Tube.all.filter(tube => reopening.is_clear(before, tube))
-  is_clear = Tube.all.filter(tube => reopening.is_clear(after, tube))
+// It notes what it needs before the board changes, since a board grows too large to copy each time.
+fn play(entry: Entry, edit board: Board) -> Outcome {
+  claim result.entry == entry
+
+  caller = caller_of(entry, board)
+  was_held = Section.all.filter(it => board.sweeps.holds(it))
+  was_shut = Section.all.filter(it => not board.is_open(it))
+  was_clear = Tube.all.filter(tube => reopening.is_clear(board, tube))
+  if entry.struck_at is none {
+    board.apply(entry.report, entry.at) catch _ { panic("a log is checked when it's read") }
+  }
+
+  is_clear = Tube.all.filter(tube => reopening.is_clear(board, tube))
 
   Outcome {
     entry,
-    caller: caller_of(entry, before),
-    people_inside: reopening.people_inside(after),
-    canceled: Section.all.filter(it => before.sweeps.holds(it) and not after.sweeps.holds(it)),
-    left_open: if entry.report is :doors(..) { [] } else { opened },
+    caller,
+    people_inside: reopening.people_inside(board),
+    canceled: was_held.filter(it => not board.sweeps.holds(it)),
+    left_open: if entry.report is :doors(..) {
+      []
+    } else {
+      was_shut.filter(it => board.is_open(it))
+    },
     not_cleared: match entry.report {
-      :sweep(_, swept, _) if entry.struck_at is none and not after.sweeps.holds(swept) => swept
+      :sweep(_, swept, _) if entry.struck_at is none and not board.sweeps.holds(swept) => swept
       else => none
     },
-    is_too_quick: caller_of(entry, before) is some(crew) and is_too_quick(entry, crew),
+    is_too_quick: caller is some(crew) and is_too_quick(entry, crew),
+    visitor: match (entry.report, caller) {
+      (:sweep(_, swept, _), some(crew)) if board.sweeps.holds(swept) =>
+        ways.last_visitor(board, crew, swept)
+      else => none
+    },
     became_clear: is_clear.filter(tube => not was_clear.has(tube)),
     no_longer_clear: was_clear.filter(tube => not is_clear.has(tube)),
   }

@@ -3,7 +3,9 @@ import ./board { Board, can_sweep }
 import ./crews { Crew, Overrun }
 import ./journeys { Journey }
 import ./routes { Pace, Route }
+import ./sweeps { Mark }
 import ./tunnel { Place, Point, Section }
+import ./visits { Visit }
 
 part proofs/ways
 
@@ -109,8 +111,77 @@ pub fn sweeps_from(place: Place) -> List<(Section, Point)> {
   both_ways.filter(((section, finish)) => can_sweep(place, section, finish))
 }
 
+pub type SweepVerdict = plain | occupied(List<Text>) | doubtful(visitor: Mark?, rushed: Journey?)
+
+pub fn judge_sweep(
+  board: Board,
+  name: Str,
+  crew: Crew,
+  section: Section,
+  now: Moment,
+) -> SweepVerdict {
+  // No sweep is taken at its word if another crew may have been in its section since it began.
+  claim if result is :plain {
+    every visit in board.visits { not interrupts(visit, crew, section) }
+  }
+
+  // An occupied section comes first. Otherwise one question gives every reason that there is.
+  claim (result is :occupied(_)) == board.has_others_in(section, name)
+  spec reasons = (last_visitor(board, crew, section), sweep_overrun(crew, section, now))
+  claim if result is :plain { reasons is (none, none) }
+  claim if result is :doubtful(visitor, rushed) {
+    reasons == (visitor, rushed) and reasons is not (none, none)
+  }
+
+  occupants = overlooked_by(name, section, board)
+  if not occupants.is_empty() { return :occupied(occupants) }
+  match (last_visitor(board, crew, section), sweep_overrun(crew, section, now)) {
+    (none, none) => :plain
+    (visitor, rushed) => :doubtful(visitor, rushed)
+  }
+}
+
+// The latest other crew that may have been in the section since this one's sweep of it began.
+pub fn last_visitor(board: Board, sweeper: Crew, section: Section) -> Mark? {
+  claim (result is none) == every visit in board.visits { not interrupts(visit, sweeper, section) }
+  claim if result is some(mark) {
+    any i, visit in board.visits {
+      visit.mark == mark
+        and interrupts(visit, sweeper, section)
+        and every later in i + 1..board.visits.size {
+          not interrupts(board.visits[later], sweeper, section)
+        }
+    }
+  }
+
+  for visit in reverse board.visits {
+    if visit.turn <= sweeper.sweep_start(section) { break }
+    if visit.crew_number != sweeper.number and visit.sections.has(section) { return visit.mark }
+  }
+
+  none
+}
+
+spec fn interrupts(visit: Visit, sweeper: Crew, section: Section) -> Bool {
+  visit.crew_number != sweeper.number
+    and visit.sections.has(section)
+    and visit.turn > sweeper.sweep_start(section)
+}
+
+// The route of a crew that walked a section, and can't say that it's clear.
+pub fn walk_through(from: Place, section: Section, finish: Point) -> Route {
+  // The board accepts it wherever it would the sweep, and it cancels that section's sweep alone.
+  claim if can_sweep(from, section, finish) {
+    result is :stated(points) and routes.leads(from, points, :at(finish)) and every other: Section {
+      result.may_use(other, from, :at(finish), 0) == (other == section)
+    }
+  }
+
+  :stated(if from is :at(start) { [start, finish] } else { [finish] })
+}
+
 // The other crews and the equipment that the sweeper should have come across.
-pub fn overlooked_by(sweeper: Str, section: Section, board: Board) -> List<Text> {
+fn overlooked_by(sweeper: Str, section: Section, board: Board) -> List<Text> {
   // So there's a warning just when Board.apply wouldn't clear the section.
   claim result.is_empty() == not board.has_others_in(section, sweeper)
 

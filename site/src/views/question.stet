@@ -2,8 +2,9 @@
 import widgets/dialog
 import ../desk { Question }
 import ../logbook
+import ../rules/journeys { Journey }
 import ../rules/routes { Route }
-import ../rules/tunnel { Place }
+import ../rules/tunnel { Place, Section }
 import ../rules/ways { Way }
 import ../wording
 import ./report_button { ReportButton }
@@ -24,22 +25,29 @@ pub view QuestionDialog(asked: Question) {
           " The board can't see how they got there. Ask them to say again, and if it's right, which way they went."
         </Answers>
       }
-      :quick_sweep(section, finish, journey) => {
-        <h2 id="doubt" class="warning">"Did {asked.name} really walk all of {section.label}?"</h2>
-        <p>
-          "It's {wording.length(section.meters())} long, and they were "
-          if asked.crew.place is :within(_) {
-            "{wording.whereabouts(journey.origin)} {time_since(journey.began_at, asked)} ago."
-            if journey.meters > 0 {
-              " They had {wording.length(journey.meters)} to go to reach it."
-            }
-          } else {
-            "at its other end {time_since(journey.began_at, asked)} ago."
-          }
-        </p>
+      :doubtful_sweep(section, finish, visitor, rushed) => {
+        after = visitor.map(mark => " after {wording.clock(mark.at)}") else ""
+        <h2 id="doubt" class="warning">
+          "Did {asked.name} really walk all of {section.label}{after}?"
+        </h2>
+        if visitor is some(mark) {
+          <p>
+            "{wording.visit(mark, section)}, after {asked.name}'s sweep began. "
+            "Ask whether the whole section was walked after that."
+          </p>
+        }
+        if rushed is some(journey) {
+          <TooQuick asked={asked} section={section} journey={journey}/>
+        }
         <ReportButton on.press={desk.answer(:sweep(asked.name, section, finish))}>
           "They confirm it: log the sweep"
         </ReportButton>
+        if visitor is not none {
+          route = ways.walk_through(asked.crew.place, section, finish)
+          <ReportButton on.press={desk.answer(:position(asked.name, :at(finish), route))}>
+            "Log the walk, without clearance"
+          </ReportButton>
+        }
       }
       :occupied_sweep(section, finish, occupants) => {
         <h2 id="doubt" class="warning">"{section.label} can't be cleared"</h2>
@@ -56,6 +64,20 @@ pub view QuestionDialog(asked: Question) {
 }
 
 fn time_since(then: Moment, asked: Question) -> Text { wording.time_taken(asked.heard_at - then) }
+
+view TooQuick(asked: Question, section: Section, journey: Journey) {
+  <p>
+    "It's {wording.length(section.meters())} long, and they were "
+    if asked.crew.place is :within(_) {
+      "{wording.whereabouts(journey.origin)} {time_since(journey.began_at, asked)} ago."
+      if journey.meters > 0 {
+        " They had {wording.length(journey.meters)} to go to reach it."
+      }
+    } else {
+      "at its other end {time_since(journey.began_at, asked)} ago."
+    }
+  </p>
+}
 
 view Answers(asked: Question, to: Place, offered: [Way], children: view()) {
   var shows_all = false

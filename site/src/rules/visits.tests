@@ -1,14 +1,12 @@
 // Drawn nights of several crews, compared with a plain model of who went into a section after its
 // sweep began. The model keeps nothing as it goes, and reads back through the log at each sweep.
 import random
-import ./narration
-import ./rules/board { Board }
-import ./rules/night { Night }
-import ./rules/reports { Report }
-import ./rules/samples { at }
-import ./rules/sweeps { Mark }
-import ./rules/tunnel { Place, Section }
-import ./rules/ways
+import ./board { Board }
+import ./night { Night }
+import ./reports { Report }
+import ./samples { at }
+import ./tunnel { Place }
+import ./ways
 
 // An entry that stands, with the board as it was just before.
 data Logged { report: Report, at: Moment, before: Board }
@@ -73,11 +71,11 @@ fn draw_report(board: Board, now: Moment, edit dice: random.Rng) -> Report {
   }
 }
 
-test "a sweep is flagged just if another crew may have been in its section after it began" (
+test "a sweep is questioned and flagged just if another crew may have been in its section after it began" (
   seed: u64,
 ) {
   var dice = random.new(seed), night = Night(), log = List<Logged>(), minute = 0
-  var expected = List<Text>()
+  var expected = List<Mark?>()
   for _ in 0..40 {
     // Entries often share a time, and now and then the clock is set back.
     minute += if dice.below(20) == 0 { -9 } else { dice.below(3) }
@@ -86,23 +84,22 @@ test "a sweep is flagged just if another crew may have been in its section after
     night.log(report, now) catch _ { continue }
     if dice.below(12) == 0 {
       expect night.strike(night.entries.size - 1, now)
-      expected.push("")
+      expected.push(none)
       continue
     }
 
-    var flag = ""
+    var visitor: Mark? = none
     if report is :sweep(name, section, _) and night.board().sweeps.holds(section) {
-      if latest_visitor(log, name, section) is some(mark) {
-        flag = "{mark.crew} may have been in {section.label}"
+      visitor = latest_visitor(log, name, section)
+      match ways.judge_sweep(before, name, before.roster.crew(name), section, now) {
+        :doubtful(named, _) => expect named == visitor
+        verdict => expect verdict is :plain and visitor is none
       }
     }
 
-    expected.push(flag)
+    expected.push(visitor)
     log.push(Logged { report, at: now, before })
   }
 
-  for i, outcome in night.outcomes() {
-    effects = narration.effects(outcome)
-    expect effects.contains(expected[i]) and effects.contains("may have") == (expected[i] != "")
-  }
+  expect night.outcomes().map(outcome => outcome.visitor) == expected
 }
