@@ -1,0 +1,107 @@
+// Tabs that share a log, when one of them can't save.
+import test_tabs { BrowserTab, css, open_tab, role, wait }
+import ./steps { blockers, choose, count_in, latest, markers, open_swept, verdicts }
+
+with test_tabs
+
+const reason = "This tab is out of date Another tab has saved changes that it lacks both"
+
+// Both tubes are Clear in two tabs, and the first has failed to save Bravo's count-in. Alpha is
+// calling in the second.
+fn open_after_failed_save() -> (BrowserTab, BrowserTab) {
+  (first, second) = (open_swept(), open_tab("/"))
+  first.set_storage_full(true)
+  count_in(first, 2, portal: "East portal")
+  first.set_storage_full(false)
+  choose(second, "Alpha")
+  (first, second)
+}
+
+fn reports(tab: BrowserTab) -> List<Text> { tab.texts(css("td:nth-child(3)")) }
+
+test "a tab that couldn't save is out of date once another has, and shows no tube clear" {
+  (first, second) = open_after_failed_save()
+  expect first.has_text(role(:alert), "couldn't be saved")
+  expect not first.has_text(role(:alert), "out of date") and verdicts(first) == ["Clear", "Clear"]
+
+  second.click("N1")
+  expect verdicts(first) == ["Not clear", "Not clear"] and blockers(first) == [reason]
+  expect first.has_text(role(:alert), "This tab is out of date.")
+  expect not first.has_text(css("main"), "the tunnel is empty")
+
+  first.click("Record")
+  first.set_printing(true)
+  expect first.texts(css(".findings p")) == ["North tube: NOT CLEAR", "South tube: NOT CLEAR"]
+  expect blockers(first) == [reason] and not first.has_text(css("main"), "the tunnel is empty")
+  expect reports(first).last() == "Bravo counted in at the east portal: 2 people on foot."
+  expect markers(open_tab("/"), "in N1") == ["Alpha 4"]
+}
+
+test "a tab that's out of date keeps logging, but neither overwrites the log nor announces a clear" {
+  (first, second) = open_after_failed_save()
+  first.click("Record")
+  expect first.has_text(css("table"), "North tube clear.")
+  second.click("N1")
+  expect not first.has_text(css("table"), "tube clear.")
+
+  first.click("Board")
+  for _ in 0..2 { first.click("P1 doors open") }
+  expect latest(first) == "09:00 P1 doors shut." and verdicts(first) == ["Not clear", "Not clear"]
+  expect latest(open_tab("/")).starts_with("09:00 Alpha in N1.")
+}
+
+test "a tab that's out of date can't start a new night, even if it has already asked to" {
+  (first, second) = (open_swept(), open_tab("/"))
+  first.set_storage_full(true)
+  first.click("Count 4 out")
+  first.set_storage_full(false)
+  first.click("Record")
+  first.click("Start a new night")
+  choose(second, "Alpha")
+  second.click("N1")
+  first.click("Clear the board")
+  expect reports(first).last() == "Alpha counted out at the west portal with 4 people."
+  expect first.is_disabled("Start a new night") and first.downloads().is_empty()
+}
+
+test "a practice night still clears in a tab that's out of date, which the real night doesn't" {
+  (first, second) = open_after_failed_save()
+  second.click("N1")
+  first.click("Practice")
+  first.type("Calls logged", "39")
+  expect verdicts(first) == ["Clear", "Clear"] and first.has_text(role(:alert), "out of date")
+  first.click("Leave practice")
+  expect verdicts(first) == ["Not clear", "Not clear"]
+}
+
+test "a tab that couldn't replace an unreadable log keeps its entries, and overwrites nobody's" {
+  (first, second) = (open_swept(), open_tab("/"))
+  first.store(:unsent, "tonight", "\{")
+  first.set_storage_full(true)
+  count_in(first, 2, portal: "East portal")
+  first.set_storage_full(false)
+  count_in(second, 4)
+  second.click("N1")
+  first.click("P1 doors open")
+  expect markers(open_tab("/"), "in N1") == ["Alpha 4"]
+  expect markers(first, "at the east portal") == ["Alpha 2"] and blockers(first).has(reason)
+}
+
+// A frozen tab isn't told of another's save.
+test "a tab that missed a save stops showing clear within a second" {
+  has_unsaved_entries = each(false, true)
+  tab = open_swept()
+  saved = tab.stored(:unsent, "tonight") else panic("nothing was saved")
+  tab.click("P1 doors open")
+  newer = tab.stored(:unsent, "tonight")
+  tab.store(:unsent, "tonight", saved)
+  tab.set_storage_full(has_unsaved_entries)
+  count_in(tab, 2)
+  tab.set_storage_full(false)
+  expect verdicts(tab) == ["Clear", "Clear"]
+
+  tab.store(:unsent, "tonight", newer, is_heard: false)
+  wait(1s)
+  expect verdicts(tab) == ["Not clear", "Not clear"]
+  expect blockers(tab) == if has_unsaved_entries { [reason] } else { ["P1 doors are open both"] }
+}
