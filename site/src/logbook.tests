@@ -1,4 +1,5 @@
 // Tabs that share a log, when one of them can't save.
+import random
 import test_tabs { BrowserTab, css, open_tab, role, wait }
 import ./steps { blockers, choose, count_in, latest, markers, open_swept, verdicts }
 
@@ -104,4 +105,46 @@ test "a tab that missed a save stops showing clear within a second" {
   wait(1s)
   expect verdicts(tab) == ["Not clear", "Not clear"]
   expect blockers(tab) == if has_unsaved_entries { [reason] } else { ["P1 doors are open both"] }
+}
+
+// A plain model of a tab, as the remarks that it holds.
+data Holder { tab: BrowserTab, remarks: List<Text>, has_unsaved: Bool = false }
+
+fn saved_remarks(tab: BrowserTab) -> List<Text> {
+  saved = json.decode<Night>(tab.stored(:unsent, "tonight") else panic("nothing was saved"))
+  saved.entries.filter_map(entry => if entry.report is :remark(text) { text } else { none })
+}
+
+// Remarks change no verdict, so all that can close a tube here is a tab's being behind.
+test "of several tabs whose saves sometimes fail, just those that lack nothing saved show clear" {
+  set_time_limit(120s)
+  var dice = random.new(1), saved = List<Text>()
+  var holders = [open_swept(), open_tab("/"), open_tab("/")].map(tab => Holder { tab, remarks: [] })
+  for turn in 0..50 {
+    edit holder = holders[dice.below(3)]
+    if dice.below(4) == 0 {
+      holder.tab.close()
+      holder = Holder { tab: open_tab("/"), remarks: saved }
+    } else {
+      is_full = dice.below(3) == 0
+      holder.tab.set_storage_full(is_full)
+      holder.tab.click("Add a remark")
+      holder.tab.type("Remark", "Call {turn}")
+      holder.tab.click("Log it")
+      holder.remarks.push("Call {turn}")
+      holder.has_unsaved = is_full or not saved.all(it => holder.remarks.has(it))
+      if not holder.has_unsaved { saved = holder.remarks }
+    }
+
+    expect saved_remarks(holder.tab) == saved
+    for edit other in holders {
+      if not other.has_unsaved { other.remarks = saved }
+      is_behind = not saved.all(it => other.remarks.has(it))
+      expect verdicts(other.tab) == List.filled(2, if is_behind { "Not clear" } else { "Clear" })
+      expect blockers(other.tab) == if is_behind { [reason] } else { [] }
+      if other.remarks.last() is some(remark) {
+        expect latest(other.tab) == "09:00 Remark: {remark}"
+      }
+    }
+  }
 }
