@@ -39,7 +39,13 @@ slider. It leaves the real log alone. On a real night:
 5. On the **Record** tab, print the record, and then start a new night.
 
 The log is saved in this browser, and shared by its tabs. If a save fails, the board says so, and
-the browser asks before the tab is closed or reloaded.
+the browser asks before the tab is closed or reloaded. That alone changes no verdict.
+
+If another tab then saves anything, the tab with unsaved entries says that it's **out of date**. It
+shows neither tube Clear, and gives that as a reason on the board and the record, whose entries no
+longer say that a tube became clear. Its own entries stay there to be read and printed, and are
+never saved over the other's. It can't start a new night, though a practice night works as usual.
+A tab that was frozen, and missed a save, finds that out within a second.
 
 ## The rules that it keeps
 
@@ -95,7 +101,7 @@ the page does to replace a log that it can't read.
   whole practice night by hand.
 - Also **only tested** are that a single shortest way is logged without a question, which impossible
   ways are offered and the reasons shown for them, each entry's effects and flags in the record,
-  saving, and a second tab, which can lose an entry (question 4).
+  saving, and all that's said above of several tabs.
 - A saved log is **checked as it's opened**. If it doesn't replay, the board starts empty, with a
   warning, and the log that replaces it begins with a remark that says so.
 

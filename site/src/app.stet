@@ -84,7 +84,11 @@ view StorageWarnings() {
       "The saved log can't be read, so the board is starting empty. Call every crew, and ask where its people and equipment are."
     </p>
   }
-  if logbook.has_save_failed {
+  if logbook.is_out_of_date {
+    <p class="alert danger" role="alert">
+      "This tab is out of date. Its latest entries couldn't be saved, and another tab has since saved changes that it lacks. Print its record, and then log what's missing in a new tab."
+    </p>
+  } else if logbook.has_save_failed {
     <p class="alert danger" role="alert">
       "The latest entries couldn't be saved in this browser. Keep this tab open, and print the record."
     </p>

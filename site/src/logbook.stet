@@ -8,27 +8,58 @@ import time
 import widgets/toasts
 import ./rules/board { Refusal }
 import ./rules/crews { CrewRefusal }
-import ./rules/night { Entry, Night }
+import ./rules/night { Entry, Night, Outcome }
 import ./rules/practice { Practice }
+import ./rules/reopening
 import ./rules/reports { Report }
+import ./rules/tunnel { Tube }
+
+const log_key = "tonight"
 
 // The area :unsent is the one that outlasts a crash of the browser.
 live store =
-  storage.slot("tonight", Night(), from_text: read_night, area: :unsent, shows_notice: false)
+  storage.slot(log_key, Night(), from_text: read_night, area: :unsent, shows_notice: false)
+
+// Once a save has failed, the slot keeps this tab's entries and takes in no other's. It saves again
+// only if the storage still has the text that they were added to.
+var built_on: Text? = none
+pub var is_out_of_date = false
+live other_tabs = storage.watch(log_key, on.outside_change: check_saved_log())
 
 var wall_time = Clock.now()
 pub var rehearsal: Practice? = none
 
 // If another tab saves something unreadable, the slot keeps its last value. That's out of date, and
-// mustn't go on showing a tube as clear.
-live real_night = if @store.is_unreadable { Night() } else { @store.value }
+// mustn't go on showing a tube as clear. After a failed save, though, the value is this tab's own.
+live real_night = if @store.is_unreadable and not @store.has_failed {
+  Night()
+} else {
+  @store.value
+}
 
 pub live tonight = @rehearsal?.night else @real_night
 pub live state = @tonight.board()
-pub live outcomes = @tonight.outcomes()
+
+// An entry's effects would otherwise announce a tube as clear.
+pub live outcomes = if @is_board_behind {
+  @tonight.outcomes().map(outcome => Outcome { ..outcome, became_clear: [] })
+} else {
+  @tonight.outcomes()
+}
+
 pub live is_unreadable = @store.is_unreadable
 pub live has_save_failed = @store.has_failed
 pub live now = @rehearsal?.now() else @wall_time
+
+// The night that's on the board lacks something that's saved, so it can't call a tube clear.
+pub live is_board_behind = @is_out_of_date and @rehearsal is none
+
+pub fn is_clear(tube: Tube) -> Bool { not @is_board_behind and reopening.is_clear(@state, tube) }
+
+fn check_saved_log() {
+  @store.read_again()
+  @is_out_of_date = @store.has_failed and Storage.get(:unsent, log_key) != @built_on
+}
 
 // Skipping an entry that doesn't replay could lose a crew, so the whole log counts as unreadable.
 fn read_night(text: Str) -> Night? {
@@ -46,6 +77,9 @@ task keep_time {
   loop {
     await sleep(1s)
     @wall_time = Clock.now()
+
+    // A tab that was frozen hasn't been told of what the others saved.
+    check_saved_log()
   }
 }
 
@@ -53,7 +87,13 @@ pub fn read_clock() -> Moment { @rehearsal?.now() else Clock.now() }
 
 fn change<R: Owned, E>(make_change: pure fn(edit Night) -> R fails E) -> R fails E {
   if edit @rehearsal is some(session) { return make_change(edit session.night) }
-  if @store.is_unreadable { @store.set(after_lost_log(Clock.now())) }
+  check_saved_log()
+  if not @store.has_failed {
+    // `set` replaces whatever is saved, so it's only for a log that has just been found unreadable.
+    if @store.is_unreadable { @store.set(after_lost_log(Clock.now())) }
+    @built_on = Storage.get(:unsent, log_key)
+  }
+
   @store.change(make_change)
 }
 

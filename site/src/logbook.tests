@@ -88,6 +88,17 @@ test "a tab that couldn't replace an unreadable log keeps its entries, and overw
   expect markers(first, "at the east portal") == ["Alpha 2"] and blockers(first).has(reason)
 }
 
+test "the log that replaces an unreadable one is saved whole once there's room" {
+  tab = open_swept()
+  tab.store(:unsent, "tonight", "\{")
+  tab.set_storage_full(true)
+  count_in(tab, 2)
+  tab.set_storage_full(false)
+  tab.click("N1")
+  expect tab.count(role(:alert)) == 0
+  expect markers(open_tab("/"), "in N1") == ["Alpha 2"] and saved_remarks(tab).size == 1
+}
+
 // A frozen tab isn't told of another's save.
 test "a tab that missed a save stops showing clear within a second" {
   has_unsaved_entries = each(false, true)

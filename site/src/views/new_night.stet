@@ -7,7 +7,10 @@ import ../logbook
 import ../narration
 
 pub view NewNightButton() {
-  <button disabled={logbook.tonight.entries.is_empty()} on.click={ask_for_new_night()}>
+  <button
+    disabled={logbook.tonight.entries.is_empty() or logbook.is_out_of_date}
+    on.click={ask_for_new_night()}
+  >
     "Start a new night"
   </button>
 }
@@ -24,6 +27,11 @@ action ask_for_new_night() {
     is_destructive: true,
   ) {
     return
+  }
+
+  // Another tab may have saved while the question was open.
+  if logbook.is_out_of_date {
+    return toasts.show("This tab is out of date, so nothing was cleared.", kind: :warning)
   }
 
   day = locale.local_date(Clock.now()).map(date => "-{date}") else ""

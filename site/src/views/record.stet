@@ -5,7 +5,6 @@ import extra/data_table
 import ../logbook
 import ../narration
 import ../rules/night { Outcome }
-import ../rules/reopening
 import ../rules/sweeps { Clearance }
 import ../rules/tunnel { Section, Tube }
 import ../wording
@@ -47,7 +46,7 @@ pub view RecordScreen() {
     </p>
     <div class="findings">
       for tube in Tube.all {
-        is_clear = reopening.is_clear(logbook.state, tube)
+        is_clear = logbook.is_clear(tube)
         <p class.clear={is_clear}>
           "{tube.label}: "
           <b>

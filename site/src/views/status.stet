@@ -17,7 +17,7 @@ pub view Signals() {
 
 // It's drawn as the lane signal that hangs over a tunnel's mouth.
 view Signal(tube: Tube) {
-  live is_clear = reopening.is_clear(logbook.state, tube)
+  live is_clear = logbook.is_clear(tube)
   live needed = Section.all.filter(section => section.is_part_of(tube))
   live held = @needed.count(section => logbook.state.sweeps.holds(section))
 
@@ -27,7 +27,13 @@ view Signal(tube: Tube) {
     <strong>
       if @is_clear { "Clear" } else { "Not clear" }
     </strong>
-    <small>"{@held} of {@needed.size} sweeps hold"</small>
+    <small>
+      if logbook.is_board_behind {
+        "Tab out of date"
+      } else {
+        "{@held} of {@needed.size} sweeps hold"
+      }
+    </small>
   </div>
 }
 
@@ -49,12 +55,21 @@ pub view Blockers() {
   // These share one line, or at dusk they'd bury everything else.
   live never_swept = Section.all.filter(section => @blockers.has(:needs_sweep(section, :unswept)))
 
-  if @blockers.is_empty() {
+  if @blockers.is_empty() and not logbook.is_board_behind {
     <p class="success">
       "Nothing. Every sweep holds, every door is shut, and the tunnel is empty."
     </p>
   }
   <ul class="blockers">
+    if logbook.is_board_behind {
+      <Line
+        title="This tab is out of date"
+        detail="Another tab has saved changes that it lacks"
+        tubes={Tube.all}
+      >
+        <Icon class="danger" name={icons.triangle_alert}/>
+      </Line>
+    }
     for i, blocker in @blockers key i { <BlockerLine blocker={blocker}/> }
     if not @never_swept.is_empty() {
       <Line
