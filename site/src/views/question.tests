@@ -352,3 +352,43 @@ test "once the clock is set back, a crew is asked its way, and an unknown route 
   answer(tab, "Route unknown")
   expect drawn_as(tab, "holds") == ""
 }
+
+fn split_off_two(tab: BrowserTab) {
+  tab.click("Split")
+  tab.type("People", "2")
+  tab.click("Split off")
+}
+
+test "a crew can't hide a quick sweep by splitting and merging in the section" {
+  (time, question) = each((0m, "Did Alpha really walk all of N1?"), (3m, ""))
+  tab = open_in_n1()
+  split_off_two(tab)
+  choose(tab, "Bravo")
+  tab.click("Join Alpha")
+  wait(time)
+  tab.click("N1 eastbound")
+  expect heading(tab) == question
+  expect drawn_as(tab, "entered") == if question == "" { "" } else { "N1" }
+}
+
+test "a party that's formed in a section is measured from its crew's calls" {
+  tab = open_in_n1()
+  split_off_two(tab)
+  choose(tab, "Bravo")
+  tab.click("P1 north")
+  expect heading(tab) == "Is Bravo really at P1 north?"
+  expect tab.is_visible("480 m is too far for under a minute")
+}
+
+test "a crew that merged in a section is measured from the calls of both" {
+  (joining, host) = each(("Bravo", "Alpha"), ("Alpha", "Bravo"))
+  tab = open_in_n1()
+  wait(25m)
+  count_in(tab, 2)
+  tab.click("N1")
+  choose(tab, joining)
+  tab.click("Join {host}")
+  tab.click("P2 north")
+  expect heading(tab) == "Is {host} really at P2 north?"
+  expect tab.is_visible("980 m is too far for under a minute")
+}
