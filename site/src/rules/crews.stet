@@ -88,6 +88,18 @@ spec fn Crew.is_too_far_beyond(self, exit: Point, meters: Int, now: Moment) -> B
   }
 }
 
+// Whatever would be too far for the other crew, at this one's speed, is too far for this one.
+spec fn Crew.gains_no_time_on(self, other: Crew) -> Bool {
+  as_fast = Crew { ..other, pace: @pace, rode_until: @rode_until }
+  every then: Moment {
+    every exit: Point {
+      every meters: Int {
+        if as_fast.is_too_far_beyond(exit, meters, then) { @is_too_far_beyond(exit, meters, then) }
+      }
+    }
+  }
+}
+
 // Why the crew can't have gone by these points, if it can't. "Still there" is never too far.
 pub fn Crew.overrun(self, points: [Point], now: Moment) -> Overrun? {
   claim if points.is_empty() or @place.touches(points[0]) {
@@ -333,6 +345,11 @@ pub fn Roster.split(edit self, name: Str, party: Str, people: HeadCount, pace: P
     }
   }
 
+  // But neither of the two gains any time.
+  claim if succeeds {
+    @crews[party].gains_no_time_on((old @crews)[name]) and @crews[name].gains_no_time_on((old @crews)[name])
+  }
+
   crew = @crew(name)
   if @crews.has(party) { fail CrewRefusal.call_sign_taken }
   if people >= crew.people { fail CrewRefusal.nobody_left }
@@ -373,8 +390,13 @@ pub fn Roster.merge(edit self, name: Str, into: Str) {
     }
   }
 
-  // But at a portal or junction it gains no time. A way is too far for it if either of the two was
-  // there too recently to have gone that way at the merged crew's speed.
+  // But it gains no time on either, wherever they merge.
+  claim if succeeds {
+    @crews[into].gains_no_time_on((old @crews)[name]) and @crews[into].gains_no_time_on((old @crews)[into])
+  }
+
+  // At a portal or junction, a way is too far for it if either of the two was there too recently to
+  // have gone that way at the merged crew's speed.
   claim if succeeds and @crews[into].place is :at(here) {
     spec latest = max((old @crews)[name].last_seen_at(), (old @crews)[into].last_seen_at())
     every then: Moment {

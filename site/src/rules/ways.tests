@@ -142,12 +142,13 @@ test "a crew that drove into a section has to walk it, but not the way there" {
 data Trail { minute: Int, places: List<Place> }
 
 // A plain model of a crew's speed. It has a trail from each of its calls, back to its last position
-// at a portal or junction, and has none while it's judged only from one call to the next.
+// at a portal or junction, and has none if it came into its section by an unknown route.
 data Traveler {
   name: Text = "Alpha",
   place: Place = :at(:west),
   speed: Int = 2,
-  called_minute: Int = 0,
+  // The last call of each crew that has merged into it since, and its own.
+  called_minutes: List<Int> = [0],
   trails: List<Trail> = [Trail { minute: 0, places: [:at(:west)] }],
   // When its people got out of a vehicle, if they ever did.
   rode_until_minute: Int? = none,
@@ -179,7 +180,7 @@ fn trail_length(trail: [Place]) -> Int {
 
 fn Traveler.is_too_far(self, walk: [Place], minute: Int) -> Bool {
   if walk.size == 1 { return false }
-  length_of(walk) > @covers(@called_minute, minute)
+  @called_minutes.any(it => length_of(walk) > @covers(it, minute))
     or @trails.any(it => trail_length(it.places + walk[1..]) > @covers(it.minute, minute))
 }
 
@@ -193,10 +194,17 @@ fn Traveler.sweeps_too_quickly(self, section: Section, minute: Int) -> Bool {
 
 fn Traveler.follow(edit self, walk: [Place], minute: Int) {
   @place = walk[walk.size - 1]
-  @called_minute = minute
+  @called_minutes = [minute]
   for edit trail in @trails { trail.places.extend(walk[1..]) }
   if @place is :at(_) { @trails.clear() } else if @trails.is_empty() { return }
   @trails.push(Trail { minute, places: [@place] })
+}
+
+fn Traveler.join(edit self, other: Traveler) {
+  @called_minutes += other.called_minutes
+  @trails += other.trails
+  if @trails.is_empty() { return }
+  @trails += @called_minutes.map(minute => Trail { minute, places: [@place] })
 }
 
 // The walk goes on until it's this many places on, or has nowhere new to go.
@@ -242,38 +250,49 @@ test "a report is questioned and flagged just when the crew can't have been so q
         if dice.below(2) == 0 {
           if model.speed == 12 { model.rode_until_minute = minute }
           model = Traveler { ..model, name: "Party {turn}", speed: 2 }
-          if crew.place is :within(_) { model.trails.clear() }
         }
       }
       3 if crew.people > 1 => {
         night.log(:split(model.name, "Party {turn}", 1, :on_foot), now)
         night.log(:merge("Party {turn}", model.name), now)
-        if crew.place is :within(_) { model.trails.clear() }
       }
-      // It merges with a crew that has only just come to the same place.
-      11..=13 => {
-        newcomer = "Newcomer {turn}"
-        night.log(:count_in(newcomer, 1, :on_foot, :west), now)
+      // It merges with a crew that has come to the same place, often only just, by any route.
+      11..=14 => {
+        arrived = minute - [0, 0, 2, 15][dice.below(4)]
+        set_out = arrived - dice.below(12)
+        var newcomer = Traveler {
+          name: "Newcomer {turn}",
+          called_minutes: [set_out],
+          trails: [Trail { minute: set_out, places: [:at(:west)] }],
+        }
+
+        night.log(:count_in(newcomer.name, 1, :on_foot, :west), at(set_out))
         flags.grow_by(night.entries.size - flags.size, false)
-        night.log(:position(newcomer, crew.place, :unknown), now)
-        flags.push(crew.place.distance_to(:west) > covers(2, minute, minute))
-        (joining, host) = if turn % 2 == 0 {
-          (newcomer, model.name)
+        ways_in = walks([:at(:west)], crew.place).sorted_by(it => length_of(it))
+        way_in = ways_in[dice.below(min(ways_in.size, 3))]
+        if dice.below(3) == 0 {
+          night.log(:position(newcomer.name, crew.place, :unknown), at(arrived))
+          flags.push(newcomer.is_too_far(ways_in[0], arrived))
+          newcomer.trails.clear()
         } else {
-          (model.name, newcomer)
+          night.log(:position(newcomer.name, crew.place, :stated(points_on(way_in))), at(arrived))
+          flags.push(newcomer.is_too_far(way_in, arrived))
+        }
+
+        newcomer.follow(way_in, arrived)
+        (joining, host) = if turn % 2 == 0 {
+          (newcomer.name, model.name)
+        } else {
+          (model.name, newcomer.name)
         }
 
         night.log(:merge(joining, host), now)
         model.name = host
-        model.trails = if crew.place is :at(_) {
-          [Trail { minute, places: [crew.place] }]
-        } else {
-          []
-        }
+        model.join(newcomer)
       }
       4..=6 => {
         night.log(:position(model.name, to, :unknown), now)
-        reach = model.covers(model.called_minute, minute)
+        reach = model.covers(model.called_minutes.min() else panic("it has called"), minute)
         is_too_quick = possible == 0
         spared = Section.all.filter(it => {
           board.sweeps.holds(it) and not Route.unknown.may_use(it, crew.place, to, reach)
