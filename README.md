@@ -12,9 +12,6 @@ Grauhorn Tunnel is made up, and this isn't a certified safety system.
 
 ## Open questions for the owner
 
-1. **Should the limit under "Calls from inside a section" stay?** A crew that steps into N1, splits
-   and merges again can clear N1 in the same second, with no question and no flag. Its journeys
-   could be kept through a split or a merger, at the cost of more questions.
 3. **Should picking up a van give a crew a vehicle's speed?** Equipment is only a name, so until
    **Now has a vehicle** is pressed, the crew's unknown route cancels only what it could walk to.
 4. **Should only one tab be able to log?** If two save within a few milliseconds, one entry is lost
@@ -60,8 +57,11 @@ These are **proved** of the code in `site/src/rules`, for every call that return
   clock has gone back past the crew's last position, it cancels every sweep.
 - **A crew's reach follows from its pace and the time,** by the figures below. Only a count-in, a
   position or a sweep restarts its clock, and no split, merger or vehicle takes away distance that
-  its people might already have gone. A merger at a portal or junction gains it no time. Each report
-  starts, keeps, extends or ends its journeys as "Calls from inside a section" says.
+  its people might already have gone. Each report starts, keeps, extends or ends its journeys as
+  "Calls from inside a section" says.
+- **No split or merger gains anyone time.** A way that would have been too far for a crew, at the
+  speed that its people have afterwards, is still too far for them. They keep each last call, and the
+  longest journey from each earlier one, which are what their sweeps are timed by.
 - **A doubtful report is never judged plain.** A way is possible if it doesn't double back, isn't
   too far, and uses only doors that were recorded open at some time since the crew's last position.
   Every possible way is offered, and a position is called impossible exactly when there's none. It's
@@ -146,13 +146,15 @@ may be a count-in or the end of a sweep. What it has done since one of them is a
   since a journey began outside it. It's also questioned if that length takes a journey past the
   crew's reach. Those are separate checks, so a crew's time in a vehicle isn't taken off its time
   for walking.
+- A party is measured from every call that its crew was measured from, and a merged crew from those
+  of both, each one's last call included. That's at its present pace.
 - A report that's confirmed though too quick is flagged in the record. A saved night is judged by
   the same rules when it's opened.
 
-**The limit:** a crew that came into its section by an unknown route, was formed there by a split,
-or has merged there, is measured only from its last call until it's next at a portal or junction.
-Until then, calls from one section after another can hide its speed, and a sweep from inside a
-section isn't timed.
+**The limit:** a crew that came into its section by an unknown route is measured only from its last
+call until it's next at a portal or junction, or merges with a crew that has journeys. So is a party
+that splits from it. Until then, calls from one section after another can hide its speed, and a
+sweep from inside a section isn't timed.
 
 ## Where the brief was silent
 
@@ -163,8 +165,7 @@ section isn't timed.
 - A split doesn't say where it happened. So a party that leaves a vehicle on foot has the vehicle's
   speed up to the split, and so does any crew that it joins or that splits from it.
 - A merged crew may have strayed as far as either of the two, so an unknown route counts from the
-  older position. If it merged at a portal or junction, its ways and sweeps are timed from the newer
-  one, and so are those of a party that splits from it there.
+  older position. So does the time in which a door may have been open for it.
 - A crew may leave a section by either end, and enter one by either end. Every way that doesn't
   double back counts, even one that goes round to the other end of the crew's own section.
 - If just one way is possible and it's the shortest, it's logged without a question. So is **Still

@@ -305,18 +305,34 @@ spec fn is_crew_change(
 ) -> Bool {
   match report {
     :count_in(name, people, pace, portal) => after.get(name) is some(crew)
-      and without_turns(crew)
-        == Crew { people, place: :at(portal), pace, placed_at: now, number: crew.number }
+      and without_turns(crew) == Crew {
+        people,
+        place: :at(portal),
+        pace,
+        placed_at: now,
+        timed_from: now,
+        number: crew.number,
+      }
     :count_out(name) => before.get(name)?.place is some(:at(:west | :east)) and not after.has(name)
     :position(name, place, route) => before.get(name) is some(was)
       and after.get(name) is some(crew)
-      and without_turns(crew)
-        == Crew { ..without_turns(was), place, placed_at: now, journeys: crew.journeys }
+      and without_turns(crew) == Crew {
+        ..without_turns(was),
+        place,
+        placed_at: now,
+        timed_from: now,
+        journeys: crew.journeys,
+      }
       and was.are_next_journeys(crew.journeys, place, route)
     :sweep(name, _, finish) => before.get(name) is some(was)
       and after.get(name) is some(crew)
-      and without_turns(crew)
-        == Crew { ..without_turns(was), place: :at(finish), placed_at: now, journeys: [] }
+      and without_turns(crew) == Crew {
+        ..without_turns(was),
+        place: :at(finish),
+        placed_at: now,
+        timed_from: now,
+        journeys: [],
+      }
     :take_vehicle(name) => before.get(name) is some(was)
       and after.get(name) == Crew { ..was, pace: :by_vehicle }
     :split(name, party, people, pace) => before.get(name) is some(whole)
@@ -329,8 +345,9 @@ spec fn is_crew_change(
         place: whole.place,
         pace,
         placed_at: whole.placed_at,
+        timed_from: whole.timed_from,
         number: leaving.number,
-        journeys: if whole.place is :at(_) { whole.journeys } else { [] },
+        journeys: whole.journeys,
         rode_until: if whole.pace == :by_vehicle {
           some(max(now, whole.placed_at))
         } else {
@@ -351,13 +368,10 @@ spec fn is_crew_change(
         (some(a), some(b)) => some(max(a, b))
         (only, none) | (none, only) => only
       }
-      and if merged.place is :at(_) {
-        merged.journeys is [journey]
-          and (journey.origin, journey.meters) == (merged.place, 0)
-          and journey.began_at == max(joining.last_seen_at(), host.last_seen_at())
-      } else {
-        merged.journeys.is_empty()
-      }
+      and merged.timed_from == max(joining.timed_from, host.timed_from)
+      and merged.journeys.all(it => joining.journeys.has(it) or host.journeys.has(it))
+      and joining.journeys.all(it => it.is_covered_by(merged.journeys))
+      and host.journeys.all(it => it.is_covered_by(merged.journeys))
     :set_down(..) | :pick_up(..) | :doors(..) | :remark(_) => true
   }
 }

@@ -67,3 +67,15 @@ test "a party that got out of a vehicle may have been wherever the vehicle could
   board.apply(:position("Bravo", :at(:north_1), :unknown), at(17))
   expect not board.sweeps.holds(:n5)
 }
+
+test "a crew that keeps splitting and merging has one journey from each call, the longest" {
+  var board = swept_board()
+  board.apply(:position("Alpha", :within(:n1), :stated([:west])), at(0))
+  for round in 1..=40 {
+    board.apply(:split("Alpha", "Bravo", 2, :on_foot), at(round))
+    board.apply(:position("Bravo", :within(:n1), :stated([:west, :south_1, :west])), at(round))
+    board.apply(:merge("Bravo", "Alpha"), at(round))
+    kept = board.roster.crew("Alpha").journeys
+    expect kept.size == round + 1 and kept[0].meters == round * 960
+  }
+}

@@ -15,18 +15,19 @@ pub data Crew {
   pace: Pace,
   // When the crew last gave its position. Its other reports don't say where it is.
   placed_at: Moment,
+  // That's the older position if two crews have merged since, and this is the newer.
+  timed_from: Moment,
   // Crews are numbered as they form, which keeps them in a steady order.
   number: Int,
   // A crew in a section has one from each place that it has called from, back to its last portal
-  // or junction, if it's known how all its people got there. A crew that has merged at a portal or
-  // junction has one from when the last of its people were there.
+  // or junction, unless it came by an unknown route. They're kept through splits and mergers.
   journeys: List<Journey> = [],
   // When some of its people last split off from a crew that had a vehicle.
   rode_until: Moment? = none,
   // The turn of its last position, and of its last one outside any section that it's in now.
   placed_turn: Turn = 0,
   outside_turn: Turn = 0,
-} where have_come_to(place, journeys)
+} where placed_at <= timed_from and have_come_to(place, journeys)
 
 // A journey has always come to the crew's point, or to one end of the section that it's in.
 fn have_come_to(place: Place, journeys: [Journey]) -> Bool {
@@ -35,10 +36,10 @@ fn have_come_to(place: Place, journeys: [Journey]) -> Bool {
 
 // The latest position from any of the crew's people, as far as the board remembers.
 pub fn Crew.last_seen_at(self) -> Moment {
-  claim result >= @placed_at and every journey in @journeys { result >= journey.began_at }
-  claim result == @placed_at or any journey in @journeys { result == journey.began_at }
+  claim result >= @timed_from and every journey in @journeys { result >= journey.began_at }
+  claim result == @timed_from or any journey in @journeys { result == journey.began_at }
 
-  max(@placed_at, @journeys.map(journey => journey.began_at).max() else @placed_at)
+  max(@timed_from, @journeys.map(journey => journey.began_at).max() else @timed_from)
 }
 
 // A sweep begins at the crew's last position outside that section.
@@ -75,21 +76,22 @@ pub spec fn Crew.leeway(self, now: Moment) -> Int { @reach(@placed_at, now) }
 // A length that a crew can't have covered since it was at that place.
 pub data Overrun { meters: Int, from: Place, since: Moment }
 
-// A way is too far if it's beyond the crew's reach since its last call, or takes a journey beyond
-// its reach since that began.
+// A way is too far if it's beyond the crew's reach since its last call, or that of either crew that
+// has merged since, or takes a journey beyond its reach since that began.
 pub spec fn Crew.is_too_far(self, walk: [Point], now: Moment) -> Bool {
   walk.size > 0 and @is_too_far_beyond(walk[0], routes.length(walk), now)
 }
 
 spec fn Crew.is_too_far_beyond(self, exit: Point, meters: Int, now: Moment) -> Bool {
   opaque
-  meters > @leeway(now) or any journey in @journeys {
+  meters > @leeway(now) or meters > @reach(@timed_from, now) or any journey in @journeys {
     @meters_behind(journey, exit) + meters > @reach(journey.began_at, now)
   }
 }
 
 // Whatever would be too far for the other crew, at this one's speed, is too far for this one.
 spec fn Crew.gains_no_time_on(self, other: Crew) -> Bool {
+  opaque
   as_fast = Crew { ..other, pace: @pace, rode_until: @rode_until }
   every then: Moment {
     every exit: Point {
@@ -127,8 +129,14 @@ fn Crew.overrun_beyond(self, exit: Point, meters: Int, now: Moment) -> Overrun? 
   }
 
   if meters > @reach(@placed_at, now) { return Overrun { meters, from: @place, since: @placed_at } }
-  rushed = try @journeys.first_where(it => it.meters_to(exit) + meters > @reach(it.began_at, now))
-  Overrun { meters: rushed.meters_to(exit) + meters, from: rushed.origin, since: rushed.began_at }
+  found = @journeys.first_where(it => it.meters_to(exit) + meters > @reach(it.began_at, now))
+  if found is some(rushed) {
+    total = rushed.meters_to(exit) + meters
+    return Overrun { meters: total, from: rushed.origin, since: rushed.began_at }
+  }
+
+  if meters <= @reach(@timed_from, now) { return none }
+  Overrun { meters, from: @place, since: @timed_from }
 }
 
 // That's through any doors, and whether or not it doubles back.
@@ -186,7 +194,7 @@ pub spec fn Crew.are_next_journeys(self, next: [Journey], to: Place, route: Rout
     journey.reached == end and match @journeys.get(i) {
       some(so_far) => (journey.origin, journey.began_at) == (so_far.origin, so_far.began_at)
         and journey.meters == @meters_behind(so_far, points[0]) + routes.length(points)
-      none => (journey.origin, journey.began_at) == (@place, @placed_at)
+      none => (journey.origin, journey.began_at) == (@place, @timed_from)
         and journey.meters == routes.length(points)
     }
   }
@@ -214,7 +222,7 @@ pub fn Crew.journeys_to(self, to: Place, route: Route) -> List<Journey> {
     :unknown | :stated([]) => if to == @place { @journeys } else { [] }
     _ if @place is :within(_) and @journeys.is_empty() => []
     :stated(points) =>
-      (@journeys + [Journey(@place, @placed_at, points[0])]).map(it => it.continued_by(points))
+      (@journeys + [Journey(@place, @timed_from, points[0])]).map(it => it.continued_by(points))
   }
 }
 
@@ -276,6 +284,7 @@ pub fn Roster.count_in(
     place: :at(portal),
     pace,
     placed_at: now,
+    timed_from: now,
     number: @crews_formed,
     placed_turn: @last_turn,
     outside_turn: @last_turn,
@@ -307,6 +316,7 @@ pub fn Roster.place(edit self, name: Str, place: Place, now: Moment, journeys: [
     ..crew,
     place,
     placed_at: now,
+    timed_from: now,
     journeys,
     placed_turn: @last_turn,
     outside_turn,
@@ -347,12 +357,14 @@ pub fn Roster.split(edit self, name: Str, party: Str, people: HeadCount, pace: P
 
   // But neither of the two gains any time.
   claim if succeeds {
-    @crews[party].gains_no_time_on((old @crews)[name]) and @crews[name].gains_no_time_on((old @crews)[name])
+    @crews[party].gains_no_time_on((old @crews)[name])
+      and @crews[name].gains_no_time_on((old @crews)[name])
   }
 
   crew = @crew(name)
   if @crews.has(party) { fail CrewRefusal.call_sign_taken }
   if people >= crew.people { fail CrewRefusal.nobody_left }
+  spec whole = crew
   @crews[name] = Crew { ..crew, people: crew.people - people }
   rode_until = if crew.pace == :by_vehicle {
     some(max(now, crew.placed_at))
@@ -360,9 +372,10 @@ pub fn Roster.split(edit self, name: Str, party: Str, people: HeadCount, pace: P
     crew.rode_until
   }
 
-  journeys: List<Journey> = if crew.place is :at(_) { crew.journeys } else { [] }
-  @crews[party] = Crew { ..crew, people, pace, number: @crews_formed, journeys, rode_until }
+  @crews[party] = Crew { ..crew, people, pace, number: @crews_formed, rode_until }
   @crews_formed += 1
+  proof keeping_every_call_gains_no_time(@crews[name], whole)
+  proof keeping_every_call_gains_no_time(@crews[party], whole)
 }
 
 // A crew joins another, and gives up its call sign.
@@ -392,7 +405,8 @@ pub fn Roster.merge(edit self, name: Str, into: Str) {
 
   // But it gains no time on either, wherever they merge.
   claim if succeeds {
-    @crews[into].gains_no_time_on((old @crews)[name]) and @crews[into].gains_no_time_on((old @crews)[into])
+    @crews[into].gains_no_time_on((old @crews)[name])
+      and @crews[into].gains_no_time_on((old @crews)[into])
   }
 
   // At a portal or junction, a way is too far for it if either of the two was there too recently to
@@ -410,23 +424,25 @@ pub fn Roster.merge(edit self, name: Str, into: Str) {
   (joining, host) = (@crew(name), @crew(into))
   if name == into or joining.place != host.place { fail CrewRefusal.not_together }
   people = HeadCount.of(host.people + joining.people) else fail CrewRefusal.too_many
+  spec both = (host, joining)
   @crews.swap_remove(name)
 
   // The faster pace, the older position and the later ride leave room for all that either crew
-  // might have done. The journey holds them to what both can do.
+  // might have done. The newer position and the journeys hold them to what both can do.
   @crews[into] = Crew {
     ..host,
     people,
     pace: if joining.pace == :by_vehicle { joining.pace } else { host.pace },
     placed_at: min(host.placed_at, joining.placed_at),
-    journeys: match host.place {
-      :at(here) => [Journey(host.place, max(host.last_seen_at(), joining.last_seen_at()), here)]
-      :within(_) => []
-    },
+    timed_from: max(host.timed_from, joining.timed_from),
+    journeys: journeys.longest_of(host.journeys + joining.journeys),
     rode_until: later(host.rode_until, joining.rode_until),
     placed_turn: merged_turn(host.place, host.placed_turn, joining.placed_turn),
     outside_turn: merged_turn(host.place, host.outside_turn, joining.outside_turn),
   }
+
+  proof keeping_every_call_gains_no_time(@crews[into], both.0)
+  proof keeping_every_call_gains_no_time(@crews[into], both.1)
 }
 
 // Two crews set out together from a portal or junction. In a section, either may be partway through

@@ -1,6 +1,6 @@
 // A call from inside a section doesn't say how far along it the crew is, so its speed can't be
 // judged one call at a time. A journey is what it has done since one of its earlier calls, or
-// since the last call from either of two crews that have merged.
+// one from a crew that it has split from or merged with.
 import ./routes
 import ./tunnel { Place, Point, distance }
 
@@ -31,4 +31,30 @@ pub fn Journey.continued_by(self, points: [Point]) -> Journey {
     reached: points[points.size - 1],
     meters: @meters_to(points[0]) + routes.meters(points),
   }
+}
+
+fn Journey.has_ends_of(self, other: Journey) -> Bool {
+  (@origin, @began_at, @reached) == (other.origin, other.began_at, other.reached)
+}
+
+// Whatever makes the journey too quick makes one of these too quick.
+pub spec fn Journey.is_covered_by(self, others: [Journey]) -> Bool {
+  any other in others { other.has_ends_of(self) and other.meters >= @meters }
+}
+
+// Two crews that split earlier have journeys from the same calls. Only the longer can matter, and
+// keeping both would multiply them at each merger.
+pub fn longest_of(all: [Journey]) -> List<Journey> {
+  claim every journey in result { all.has(journey) }
+  claim every journey in all { journey.is_covered_by(result) }
+
+  var kept = List<Journey>()
+  for journey in all {
+    match kept.find_where(other => other.has_ends_of(journey)) {
+      some(i) => if journey.meters > kept[i].meters { kept[i] = journey }
+      none => kept.push(journey)
+    }
+  }
+
+  kept
 }

@@ -195,7 +195,7 @@ fn overlooked_by(sweeper: Str, section: Section, board: Board) -> List<Text> {
 // The result is a journey that leaves too little time for the sweep.
 pub fn sweep_overrun(crew: Crew, section: Section, now: Moment) -> Journey? {
   spec is_too_soon =
-    crew.place is :at(_) and section.meters() > Pace.on_foot.reach(crew.placed_at, now)
+    crew.place is :at(_) and section.meters() > Pace.on_foot.reach(crew.timed_from, now)
   claim (result is not none)
     == (is_too_soon or any journey in crew.journeys {
       section.meters() > Pace.on_foot.reach(journey.began_at, now)
@@ -204,12 +204,12 @@ pub fn sweep_overrun(crew: Crew, section: Section, now: Moment) -> Journey? {
 
   // A stray tap can't clear a stretch of a tube within two minutes of a portal or junction, or of
   // the start of a journey.
-  spec has_just_come = (crew.place is :at(_) and now - crew.placed_at <= 2m)
+  spec has_just_come = (crew.place is :at(_) and now - crew.timed_from <= 2m)
     or any journey in crew.journeys { now - journey.began_at <= 2m }
   claim if has_just_come and not section.is_passage() { result is not none }
 
-  if crew.place is :at(start) and section.meters() > Pace.on_foot.reach(crew.placed_at, now) {
-    return Journey(crew.place, crew.placed_at, start)
+  if crew.place is :at(start) and section.meters() > Pace.on_foot.reach(crew.timed_from, now) {
+    return Journey(crew.place, crew.timed_from, start)
   }
 
   crew.journeys.first_where(journey => {

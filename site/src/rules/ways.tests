@@ -3,7 +3,7 @@ import ./night { Night }
 import ./samples { at }
 
 fn walkers(place: Place) -> Crew {
-  Crew { people: 2, place, pace: :on_foot, placed_at: at(0), number: 0 }
+  Crew { people: 2, place, pace: :on_foot, placed_at: at(0), timed_from: at(0), number: 0 }
 }
 
 fn summary(verdict: Verdict) -> (Text, List<Int>) {

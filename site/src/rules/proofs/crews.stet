@@ -1,4 +1,5 @@
-// Why it's enough to try the shortest way from each exit of a crew's place.
+// Why it's enough to try the shortest way from each exit of a crew's place, and why a split or a
+// merger gains no time.
 part of crews
 
 proof fn the_shortest_ways_decide(crew: Crew, to: Place, now: Moment) {
@@ -24,6 +25,20 @@ proof fn the_shortest_ways_decide(crew: Crew, to: Place, now: Moment) {
       }
     } by {
       routes.has_shortest_walk(crew.place, exit, to)
+    }
+  }
+}
+
+proof fn keeping_every_call_gains_no_time(crew: Crew, earlier: Crew) {
+  require crew.place == earlier.place and crew.timed_from >= earlier.timed_from
+  require every journey in earlier.journeys { journey.is_covered_by(crew.journeys) }
+  claim crew.gains_no_time_on(earlier)
+  claim if crew.place is :at(here) {
+    every then: Moment {
+      every meters: Int {
+        meters <= crew.reach(earlier.last_seen_at(), then)
+          or crew.is_too_far_beyond(here, meters, then)
+      }
     }
   }
 }
