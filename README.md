@@ -10,19 +10,6 @@ Grauhorn Tunnel is made up, and this isn't a certified safety system.
     stet run --watch    # serves the page
     stet prove --thorough && stet test --thorough --scripts
 
-## Open questions for the owner
-
-3. **Should picking up a van give a crew a vehicle's speed?** Equipment is only a name, so until
-   **Now has a vehicle** is pressed, the crew's unknown route cancels only what it could walk to.
-4. **Should only one tab be able to log?** If two save within a few milliseconds, one entry is lost
-   with no warning. And a tab whose save has failed, which it warns of, no longer shows what the
-   others log. Either can leave a tube Clear with a crew inside. The other remedy is
-   `storage.records`, with a new saved layout.
-5. **Should the board keep a clock of its own?** It uses the device's, so that the record agrees
-   with it. "Where the proofs stop" says what happens if that's changed in the night.
-6. **Should the log say when traffic returns?** It can't today, so the tubes stay Clear until a new
-   night is started, with a warning only 14 hours after the first entry.
-
 ## Using it
 
 **Try a practice night** plays 39 radio calls that you can log yourself, step through or wind with a
@@ -43,6 +30,14 @@ shows neither tube Clear, and gives that as a reason on the board and the record
 longer say that a tube became clear. Its own entries stay there to be read and printed, and are
 never saved over the other's. It can't start a new night, though a practice night works as usual.
 A tab that was frozen, and missed a save, finds that out within a second.
+
+## Limits
+
+- Equipment is only a name, so picking up a van changes no pace. Press **Now has a vehicle** too.
+- The board uses the device's clock. "Where the proofs stop" says what happens if that's changed.
+- Saves from two tabs within milliseconds can lose an entry, and no tab sees another's unsaved ones.
+- The log doesn't yet say when traffic returns. So the tubes stay Clear until a new night is
+  started, with a warning 14 hours after the first entry.
 
 ## The rules that it keeps
 
