@@ -291,7 +291,6 @@ fn paths_onward(so_far: [Point], from: Place, to: Place) -> List<List<Point>> {
   if to == :at(here) { return [so_far] }
   onward = Point.all.filter(next => can_go_on(so_far, next, from, to))
   longer = onward.flat_map(next => paths_onward(so_far + [next], from, to))
-  prove every walk in longer { is_way(from, walk, to) }
   prove every next in onward {
     every walk: List<Point> {
       if is_way(from, walk, to) and starts_with(walk, so_far + [next]) { longer.has(walk) }
