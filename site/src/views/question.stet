@@ -30,15 +30,15 @@ pub view QuestionDialog(asked: Question) {
         <h2 id="doubt" class="warning">
           "Did {asked.name} really walk all of {section.label}{after}?"
         </h2>
-        if visitor is some(mark) {
-          <p>
-            "{wording.visit(mark, section)}, after {asked.name}'s sweep began. "
+        <p>
+          if rushed is some(journey) {
+            <TooQuick asked={asked} section={section} journey={journey}/>
+          }
+          if visitor is some(mark) {
+            " {wording.visit(mark, section)}, after {asked.name}'s sweep began. "
             "Ask whether the whole section was walked after that."
-          </p>
-        }
-        if rushed is some(journey) {
-          <TooQuick asked={asked} section={section} journey={journey}/>
-        }
+          }
+        </p>
         <ReportButton on.press={desk.answer(:sweep(asked.name, section, finish))}>
           "They confirm it: log the sweep"
         </ReportButton>
@@ -66,17 +66,13 @@ pub view QuestionDialog(asked: Question) {
 fn time_since(then: Moment, asked: Question) -> Text { wording.time_taken(asked.heard_at - then) }
 
 view TooQuick(asked: Question, section: Section, journey: Journey) {
-  <p>
-    "It's {wording.length(section.meters())} long, and they were "
-    if asked.crew.place is :within(_) {
-      "{wording.whereabouts(journey.origin)} {time_since(journey.began_at, asked)} ago."
-      if journey.meters > 0 {
-        " They had {wording.length(journey.meters)} to go to reach it."
-      }
-    } else {
-      "at its other end {time_since(journey.began_at, asked)} ago."
-    }
-  </p>
+  "It's {wording.length(section.meters())} long, and they were "
+  if asked.crew.place is :within(_) {
+    "{wording.whereabouts(journey.origin)} {time_since(journey.began_at, asked)} ago."
+    if journey.meters > 0 { " They had {wording.length(journey.meters)} to go to reach it." }
+  } else {
+    "at its other end {time_since(journey.began_at, asked)} ago."
+  }
 }
 
 view Answers(asked: Question, to: Place, offered: [Way], children: view()) {

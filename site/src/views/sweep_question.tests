@@ -131,8 +131,8 @@ test "one question gives both reasons if the sweep is also too quick" {
   tab.click("West portal")
   choose(tab, "Alpha")
   tab.click("N1 eastbound")
-  expect question(tab)
-    == "{about_bravo("09:00")} It's 480 m long, and they were at its other end under a minute ago."
+  expect question(tab) == about_bravo("09:00")
+    .replace("? ", "? It's 480 m long, and they were at its other end under a minute ago. ")
   tab.click(confirm)
   expect latest(tab)
     == "09:00 Alpha swept N1 eastbound. Implausibly quick. Bravo may have been in N1 until 09:00, after the sweep began."
