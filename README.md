@@ -55,8 +55,8 @@ These are **proved** of the code in `site/src/rules`, for every call that return
   its people might already have gone. Each report starts, keeps, extends or ends its journeys as
   "Calls from inside a section" says.
 - **No split or merger gains anyone time.** A way that would have been too far for a crew, at the
-  speed that its people have afterwards, is still too far for them. They keep each last call, and the
-  longest journey from each earlier one, which are what their sweeps are timed by.
+  speed that its people have afterwards, is still too far for them. They keep the newer last call,
+  and the longest journey from each earlier one, which are what their sweeps are timed by.
 - **A doubtful report is never judged plain.** A way is possible if it doesn't double back, isn't
   too far, and uses only doors that were recorded open at some time since the crew's last position.
   Every possible way is offered, and a position is called impossible exactly when there's none. It's

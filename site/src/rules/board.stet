@@ -36,13 +36,15 @@ pub type Board {
   claim every i, visit in @visits {
     visit.turn <= @roster.last_turn and every earlier in 0..i { @visits[earlier].turn < visit.turn }
   }
+  claim every visit in @visits { visit.crew_number < @roster.crews_formed }
 
 spec fn is_uncleared(place: Place, sweeps: Sweeps) -> Bool {
   not (place is :within(section) and sweeps.holds(section))
 }
 
 pub fn Board.new() -> Board {
-  claim result.visits.is_empty() and result.is_deserted() and result.roster.counted_in == 0
+  claim result.is_deserted() and result.roster.counted_in == 0
+  claim result.visits.is_empty()
   claim every section: Section {
     not result.sweeps.holds(section) and not result.is_open(section)
   }
@@ -153,15 +155,18 @@ pub fn Board.apply(edit self, report: Report, now: Moment) {
     @visits == old @visits
   }
 
+  // A new crew is never taken for another, past or present, whatever its call sign.
+  claim if succeeds and report is :count_in(name, ..) | :split(_, name, ..) {
+    number = @roster.crews[name].number
+    @visits.all(visit => visit.crew_number != number)
+      and every _, other in (old @roster).crews { other.number != number }
+  }
+
+  // Each count-in, position and sweep has a turn of its own.
   claim if succeeds {
     @roster.last_turn
       == (old @roster).last_turn
         + (if report is :count_in(..) | :position(..) | :sweep(..) { 1 } else { 0 })
-  }
-
-  // A sweep begins at the crew's last position outside that section, or where it's inherited from.
-  claim if succeeds {
-    every section: Section { is_sweep_start_change(report, section, old @roster, @roster) }
   }
 
   // The number of people changes only when they're counted in or out.
@@ -179,7 +184,7 @@ pub fn Board.apply(edit self, report: Report, now: Moment) {
 
   // A report changes the crews that it names in just these ways, and leaves the others alone.
   claim if succeeds {
-    is_crew_change(report, now, (old @roster).crews, @roster.crews)
+    is_crew_change(report, now, @roster.last_turn, (old @roster).crews, @roster.crews)
   }
 
   claim every name: Text {
@@ -300,38 +305,44 @@ spec fn names_crew(report: Report, name: Text) -> Bool {
 spec fn is_crew_change(
   report: Report,
   now: Moment,
+  turn: Turn,
   before: Map<Text, Crew>,
   after: Map<Text, Crew>,
 ) -> Bool {
   match report {
     :count_in(name, people, pace, portal) => after.get(name) is some(crew)
-      and without_turns(crew) == Crew {
+      and crew == Crew {
         people,
         place: :at(portal),
         pace,
         placed_at: now,
         timed_from: now,
         number: crew.number,
+        placed_turn: turn,
+        outside_turn: turn,
       }
     :count_out(name) => before.get(name)?.place is some(:at(:west | :east)) and not after.has(name)
     :position(name, place, route) => before.get(name) is some(was)
       and after.get(name) is some(crew)
-      and without_turns(crew) == Crew {
-        ..without_turns(was),
+      and crew == Crew {
+        ..was,
         place,
         placed_at: now,
         timed_from: now,
         journeys: crew.journeys,
+        placed_turn: turn,
+        outside_turn: if place is :within(section) { was.sweep_start(section) } else { turn },
       }
       and was.are_next_journeys(crew.journeys, place, route)
     :sweep(name, _, finish) => before.get(name) is some(was)
-      and after.get(name) is some(crew)
-      and without_turns(crew) == Crew {
-        ..without_turns(was),
+      and after.get(name) == Crew {
+        ..was,
         place: :at(finish),
         placed_at: now,
         timed_from: now,
         journeys: [],
+        placed_turn: turn,
+        outside_turn: turn,
       }
     :take_vehicle(name) => before.get(name) is some(was)
       and after.get(name) == Crew { ..was, pace: :by_vehicle }
@@ -340,7 +351,7 @@ spec fn is_crew_change(
       and after.get(party) is some(leaving)
       and rest.people + people == whole.people
       and rest == Crew { ..whole, people: rest.people }
-      and without_turns(leaving) == Crew {
+      and leaving == Crew {
         people,
         place: whole.place,
         pace,
@@ -348,6 +359,8 @@ spec fn is_crew_change(
         timed_from: whole.timed_from,
         number: leaving.number,
         journeys: whole.journeys,
+        placed_turn: whole.placed_turn,
+        outside_turn: whole.outside_turn,
         rode_until: if whole.pace == :by_vehicle {
           some(max(now, whole.placed_at))
         } else {
@@ -368,39 +381,18 @@ spec fn is_crew_change(
         (some(a), some(b)) => some(max(a, b))
         (only, none) | (none, only) => only
       }
+      and (merged.placed_turn, merged.outside_turn)
+        == if merged.place is :at(_) {
+          (max(joining.placed_turn, host.placed_turn), max(joining.outside_turn, host.outside_turn))
+        } else {
+          (min(joining.placed_turn, host.placed_turn), min(joining.outside_turn, host.outside_turn))
+        }
       and merged.timed_from == max(joining.timed_from, host.timed_from)
       and merged.journeys.all(it => joining.journeys.has(it) or host.journeys.has(it))
       and joining.journeys.all(it => it.is_covered_by(merged.journeys))
       and host.journeys.all(it => it.is_covered_by(merged.journeys))
     :set_down(..) | :pick_up(..) | :doors(..) | :remark(_) => true
   }
-}
-
-// The turns are left to `is_sweep_start_change`.
-spec fn without_turns(crew: Crew) -> Crew { Crew { ..crew, placed_turn: 0, outside_turn: 0 } }
-
-spec fn is_sweep_start_change(
-  report: Report,
-  section: Section,
-  before: Roster,
-  after: Roster,
-) -> Bool {
-  match report {
-    :count_in(name, ..) | :sweep(name, ..) => start_of(name, section, after) == after.last_turn
-    :position(name, to, _) => start_of(name, section, after)
-      == if to == :within(section) { start_of(name, section, before) } else { after.last_turn }
-    :split(name, party, ..) => start_of(party, section, after) == start_of(name, section, before)
-    :merge(name, into) => start_of(name, section, before) is some(a)
-      and start_of(into, section, before) is some(b)
-      and start_of(into, section, after)
-        == if after.crews.get(into)?.place is some(:at(_)) { max(a, b) } else { min(a, b) }
-    else => true
-  }
-}
-
-spec fn start_of(name: Str, section: Section, roster: Roster) -> Turn? {
-  crew = try roster.crews.get(name)
-  crew.sweep_start(section)
 }
 
 fn Board.move(edit self, name: Str, to: Place, route: Route, now: Moment) {
@@ -416,7 +408,13 @@ fn Board.move(edit self, name: Str, to: Place, route: Route, now: Moment) {
   }
 
   claim if succeeds {
-    is_crew_change(:position(name, to, route), now, (old @roster).crews, @roster.crews)
+    is_crew_change(
+      :position(name, to, route),
+      now,
+      @roster.last_turn,
+      (old @roster).crews,
+      @roster.crews,
+    )
   }
 
   crew = @roster.crew(name)
@@ -446,6 +444,15 @@ fn open_all(edit doors: Map<Section, Doors>, passages: [Section]) {
 // The crew has walked the section even if the board can't accept that it's clear.
 fn Board.sweep(edit self, name: Str, section: Section, finish: Point, now: Moment) {
   claim if succeeds { @sweeps.holds(section) == @is_empty_at(:within(section)) }
+  claim if succeeds {
+    is_crew_change(
+      :sweep(name, section, finish),
+      now,
+      @roster.last_turn,
+      (old @roster).crews,
+      @roster.crews,
+    )
+  }
 
   if not can_sweep(@roster.crew(name).place, section, finish) { fail Refusal.not_at_section }
   @roster.place(name, :at(finish), now)

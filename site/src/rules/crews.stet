@@ -17,7 +17,7 @@ pub data Crew {
   placed_at: Moment,
   // That's the older position if two crews have merged since, and this is the newer.
   timed_from: Moment,
-  // Crews are numbered as they form, which keeps them in a steady order.
+  // Crews are numbered as they form, which tells them apart and keeps them in a steady order.
   number: Int,
   // A crew in a section has one from each place that it has called from, back to its last portal
   // or junction, unless it came by an unknown route. They're kept through splits and mergers.
@@ -239,13 +239,14 @@ pub type Roster {
   pub readonly crews: Map<Text, Crew>,
   pub readonly counted_in: Int,
   pub readonly counted_out: Int,
-  crews_formed: Int,
+  pub readonly crews_formed: Int,
   pub readonly last_turn: Turn,
 }
   // Everyone who was counted in is either in a crew or was counted out.
   claim @counted_in == head_count(@crews) + @counted_out
   // Whatever is logged next comes after the start of every crew's sweep.
   claim every _, crew in @crews { crew.outside_turn <= crew.placed_turn <= @last_turn }
+  claim every _, crew in @crews { crew.number < @crews_formed }
 
 pub spec fn head_count(crews: Map<Text, Crew>) -> Int { crews.values().sum(crew => crew.people) }
 
@@ -308,6 +309,18 @@ pub fn Roster.count_out(edit self, name: Str) {
 
 pub fn Roster.place(edit self, name: Str, place: Place, now: Moment, journeys: [Journey] = []) {
   proved require have_come_to(place, journeys)
+
+  // A sweep of any section now begins here, unless the crew is inside it.
+  claim if succeeds {
+    every section: Section {
+      @crews[name].sweep_start(section)
+        == if place == :within(section) {
+          (old @crews)[name].sweep_start(section)
+        } else {
+          @last_turn
+        }
+    }
+  }
 
   crew = @crew(name)
   @last_turn += 1
@@ -418,6 +431,15 @@ pub fn Roster.merge(edit self, name: Str, into: Str) {
         meters <= @crews[into].reach(latest, then)
           or @crews[into].is_too_far_beyond(here, meters, then)
       }
+    }
+  }
+
+  // Its sweep counts from the newer of the two at a portal or junction, and otherwise the older.
+  claim if succeeds {
+    every section: Section {
+      (a, b) = ((old @crews)[name].sweep_start(section), (old @crews)[into].sweep_start(section))
+      @crews[into].sweep_start(section)
+        == if @crews[into].place is :at(_) { max(a, b) } else { min(a, b) }
     }
   }
 

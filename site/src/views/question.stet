@@ -69,7 +69,9 @@ view TooQuick(asked: Question, section: Section, journey: Journey) {
   "It's {wording.length(section.meters())} long, and they were "
   if asked.crew.place is :within(_) {
     "{wording.whereabouts(journey.origin)} {time_since(journey.began_at, asked)} ago."
-    if journey.meters > 0 { " They had {wording.length(journey.meters)} to go to reach it." }
+    if journey.meters > 0 {
+      " They had {wording.length(journey.meters)} to go to reach it."
+    }
   } else {
     "at its other end {time_since(journey.began_at, asked)} ago."
   }
