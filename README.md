@@ -12,7 +12,7 @@ Grauhorn Tunnel is made up, and this isn't a certified safety system.
 
 ## Using it
 
-**Try a practice night** plays 39 radio calls that you can log yourself, step through or wind with a
+**Try a practice night** plays 41 radio calls that you can log yourself, step through or wind with a
 slider. It leaves the real log alone. On a real night:
 
 1. **Count a crew in** at a portal.
@@ -20,7 +20,8 @@ slider. It leaves the real log alone. On a real night:
    more than one way there, or none, the board asks, and shows what each answer would cancel.
 3. Log sweeps, equipment, splits and mergers below the plan. Tap a door to open or shut it.
 4. **Strike out** takes back the last entry, which stays in the record, crossed out.
-5. On the **Record** tab, print the record, and then start a new night.
+5. **Hand back** each tube once it's Clear. **Close again** takes it back from traffic.
+6. On the **Record** tab, print the record, and then start a new night.
 
 The log is saved in this browser, and shared by its tabs. If a save fails, the board says so, and
 the browser asks before the tab is closed or reloaded. That alone changes no verdict.
@@ -36,8 +37,8 @@ A tab that was frozen, and missed a save, finds that out within a second.
 - Equipment is only a name, so picking up a van changes no pace. Press **Now has a vehicle** too.
 - The board uses the device's clock. "Where the proofs stop" says what happens if that's changed.
 - Saves from two tabs within milliseconds can lose an entry, and no tab sees another's unsaved ones.
-- The log doesn't yet say when traffic returns. So the tubes stay Clear until a new night is
-  started, with a warning 14 hours after the first entry.
+- The board knows of traffic only from a hand-back. It warns of an old log 14 hours after the first
+  entry, unless both tubes are open.
 
 ## The rules that it keeps
 
@@ -104,6 +105,28 @@ In case a rule and its claim share a mistake, the ways between every two places 
 plain model. So are the speed checks, and who went in behind a sweeper, on generated nights. In two
 more tests crews really wander about, in one of them also driving, splitting and merging, and no
 sweep may hold where they trod.
+
+## Handing a tube back
+
+Each tube is handed back on its own, only while it's Clear, and in somebody's name. The confirmation
+lists its nine sweeps with their flags, and every crew on site. Nothing is handed back if the log
+changes meanwhile, or the tab is out of date. The tube is then **Open to traffic**, and not Clear.
+
+- **Traffic ends sweeps.** Those of the tube's own five sections lapse, and sweeping one clears
+  nothing until it's closed again. Only then are they listed as preventing reopening. Passages keep
+  their sweeps.
+- **A report intrudes** on an open tube if it's a position that used any of its nine sections or
+  might have, a sweep of one, or a passage's doors opened. It's always questioned first, with each
+  answer that would intrude marked. It's never refused, and has its usual effects.
+- **The alarm** names each crew or passage that intruded, with the time that it first did. It's on
+  both screens of every tab, even during practice. Only closing the tube, or striking out what
+  raised it, ends it, and a new night can't start until then.
+- **An open tube can be closed** at any time, once it's confirmed that traffic has stopped. Traffic
+  then counts as another crew that was in its five sections until the closing. So a sweep that began
+  earlier is questioned and flagged, as the next section says.
+- **The record** lists each hand-back with the sweeps that it rested on, each closing, and each
+  alarm's start and end. Striking out a hand-back warns that it's only right if no traffic went in.
+- A new night begins with both tubes closed, as does one that was saved before tubes could be open.
 
 ## Another crew behind the sweeper
 
