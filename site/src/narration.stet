@@ -22,6 +22,8 @@ pub fn report(outcome: Outcome) -> Text {
     :doors(passage, true) => "{passage.label} doors opened."
     :doors(passage, false) => "{passage.label} doors shut."
     :remark(text) => "Remark: {text}"
+    :hand_back(tube, name) => "{tube.label} handed back to traffic by {name}."
+    :close(tube) => "{tube.label} closed to traffic."
   }
 }
 
@@ -47,7 +49,12 @@ pub fn effects(outcome: Outcome) -> Text {
 
   if not outcome.canceled.is_empty() { effects.push("Cancels {sections(outcome.canceled)}.") }
   if outcome.not_cleared is some(section) {
-    effects.push("{section.label} not cleared: still occupied.")
+    reason = if outcome.is_in_traffic { "open to traffic" } else { "still occupied" }
+    effects.push("{section.label} not cleared: {reason}.")
+  }
+
+  if outcome.entry.report is :hand_back(tube, _) {
+    effects.push("The sweeps of {sections(tube.own_sections())} lapse.")
   }
 
   for passage in outcome.left_open { effects.push("{passage.label} doors now open.") }

@@ -1,9 +1,11 @@
 // The state of the tunnel, and what each report does to it.
 import ./crews { Crew, Roster, head_count }
+import ./reopening
 import ./reports { Report }
 import ./routes { Route }
 import ./sweeps { Mark, Sweeps }
-import ./tunnel { Place, Point, Section }
+import ./traffic { Traffic }
+import ./tunnel { Place, Point, Section, Tube }
 import ./visits { Turn, Visit }
 
 // Equipment is recorded from when it's set down until it's picked up. Otherwise it's with a crew.
@@ -19,6 +21,9 @@ pub table Refusal | reason: Str {
   no_such_item    | "That equipment isn't recorded where the crew is."
   no_doors        | "Only the passages have doors."
   doors_unchanged | "Those doors are already recorded that way."
+  not_clear       | "A tube is only handed back while it's Clear."
+  no_name         | "A hand-back needs the name of whoever authorizes it."
+  already_closed  | "That tube is already closed."
 }
 
 pub type Board {
@@ -26,12 +31,18 @@ pub type Board {
   pub readonly sweeps: Sweeps,
   pub readonly items: List<Item>,
   pub readonly visits: List<Visit>,
+  pub readonly traffic: Traffic,
   // Doors that have stayed shut all night have no entry.
   doors: Map<Section, Doors>,
 }
   // No sweep holds while anyone or anything is recorded in its section.
   claim every _, crew in @roster.crews { is_uncleared(crew.place, @sweeps) }
   claim every item in @items { is_uncleared(item.place, @sweeps) }
+  // An open tube's own sections have traffic in place of a sweep, and no others do.
+  claim every section: Section {
+    (@sweeps.clearance(section) is :in_traffic)
+      == (section.tube is some(tube) and @traffic.runs_in(tube))
+  }
   // The visits are in the order that they were logged.
   claim every i, visit in @visits {
     visit.turn <= @roster.last_turn and every earlier in 0..i { @visits[earlier].turn < visit.turn }
@@ -45,11 +56,19 @@ spec fn is_uncleared(place: Place, sweeps: Sweeps) -> Bool {
 pub fn Board.new() -> Board {
   claim result.is_deserted() and result.roster.counted_in == 0
   claim result.visits.is_empty()
+  claim every tube: Tube { not result.traffic.runs_in(tube) }
   claim every section: Section {
     not result.sweeps.holds(section) and not result.is_open(section)
   }
 
-  Board { roster: Roster(), sweeps: Sweeps(), items: [], visits: [], doors: Map() }
+  Board {
+    roster: Roster(),
+    sweeps: Sweeps(),
+    items: [],
+    visits: [],
+    traffic: Traffic(),
+    doors: Map(),
+  }
 }
 
 pub fn Board.is_open(self, passage: Section) -> Bool {
@@ -72,6 +91,10 @@ pub fn Board.is_empty_at(self, place: Place) -> Bool {
   @roster.crews.all((_, crew) => crew.place != place) and @items.all(item => item.place != place)
 }
 
+pub fn Board.has_traffic(self, section: Section) -> Bool {
+  @sweeps.clearance(section) is :in_traffic
+}
+
 pub fn Board.is_deserted(self) -> Bool {
   claim result == (@roster.crews.size == 0 and @items.size == 0)
   claim if result { @roster.counted_out == @roster.counted_in }
@@ -91,20 +114,41 @@ pub fn Board.apply(edit self, report: Report, now: Moment) {
     }
   }
 
-  // A sweep clears its section unless someone or something else is recorded there.
+  // A sweep clears its section unless someone or something else is recorded there, or it has
+  // traffic.
   claim if succeeds and report is :sweep(name, section, _) {
-    if (old self).has_others_in(section, name) {
+    if (old self).has_others_in(section, name)
+        or (section.tube is some(tube) and (old @traffic).runs_in(tube)) {
       not @sweeps.holds(section)
     } else {
       @sweeps.clearance(section) == :holds(Mark { crew: name, at: now })
     }
   }
 
-  // Nothing but a position cancels a sweep.
+  // Nothing but a position, or traffic in its own tube, ends a sweep.
   claim if report is not :position(..) {
     every section: Section {
       (report is :sweep(_, swept, _) and swept == section and @sweeps.holds(section))
+        or (report is :hand_back(tube, _) | :close(tube) and section.tube == tube)
         or @sweeps.clearance(section) == (old @sweeps).clearance(section)
+    }
+  }
+
+  // A tube opens only by its own hand-back, and closes only by its own closing.
+  claim if succeeds {
+    every tube: Tube {
+      @traffic.opening(tube)?.since == match report {
+        :hand_back(handed, _) if handed == tube => some(now)
+        :close(closed) if closed == tube => none
+        else => (old @traffic).opening(tube)?.since
+      }
+    }
+  }
+
+  // No sweep of a tube's own sections outlasts its traffic.
+  claim if succeeds and report is :close(tube) {
+    every section: Section {
+      section.tube != tube or @sweeps.clearance(section) == :lapsed(now)
     }
   }
 
@@ -254,6 +298,8 @@ pub fn Board.apply(edit self, report: Report, now: Moment) {
     :pick_up(crew, item) => @pick_up(crew, item)
     :doors(passage, are_open) => @set_doors(passage, are_open, now)
     :remark(_) => {}
+    :hand_back(tube, name) => @hand_back(tube, name, now)
+    :close(tube) => @close(tube, now)
   }
 }
 
@@ -284,6 +330,8 @@ pub spec fn Board.accepts(self, report: Report) -> Bool {
       and any item in @items { item.name == taken and item.place == crew.place }
     :doors(passage, are_open) => passage is :p1 | :p2 | :p3 | :p4 and @is_open(passage) != are_open
     :remark(_) => true
+    :hand_back(tube, name) => reopening.is_clear(self, tube) and not name.is_blank()
+    :close(tube) => @traffic.runs_in(tube)
   }
 }
 
@@ -297,7 +345,7 @@ spec fn names_crew(report: Report, name: Text) -> Bool {
     :count_in(crew, ..) | :count_out(crew) | :take_vehicle(crew) => name == crew
     :position(crew, ..) | :sweep(crew, ..) => name == crew
     :split(crew, other, ..) | :merge(crew, other) => name == crew or name == other
-    :set_down(..) | :pick_up(..) | :doors(..) | :remark(_) => false
+    :set_down(..) | :pick_up(..) | :doors(..) | :remark(_) | :hand_back(..) | :close(_) => false
   }
 }
 
@@ -391,7 +439,7 @@ spec fn is_crew_change(
       and merged.journeys.all(it => joining.journeys.has(it) or host.journeys.has(it))
       and joining.journeys.all(it => it.is_covered_by(merged.journeys))
       and host.journeys.all(it => it.is_covered_by(merged.journeys))
-    :set_down(..) | :pick_up(..) | :doors(..) | :remark(_) => true
+    :set_down(..) | :pick_up(..) | :doors(..) | :remark(_) | :hand_back(..) | :close(_) => true
   }
 }
 
@@ -443,7 +491,10 @@ fn open_all(edit doors: Map<Section, Doors>, passages: [Section]) {
 
 // The crew has walked the section even if the board can't accept that it's clear.
 fn Board.sweep(edit self, name: Str, section: Section, finish: Point, now: Moment) {
-  claim if succeeds { @sweeps.holds(section) == @is_empty_at(:within(section)) }
+  claim if succeeds {
+    @sweeps.holds(section) == (@is_empty_at(:within(section)) and not @has_traffic(section))
+  }
+
   claim if succeeds {
     is_crew_change(
       :sweep(name, section, finish),
@@ -457,7 +508,9 @@ fn Board.sweep(edit self, name: Str, section: Section, finish: Point, now: Momen
   if not can_sweep(@roster.crew(name).place, section, finish) { fail Refusal.not_at_section }
   @roster.place(name, :at(finish), now)
   if section.is_passage() { @doors[section] = :open }
-  if @is_empty_at(:within(section)) { @sweeps.grant(section, Mark { crew: name, at: now }) }
+  if @is_empty_at(:within(section)) and not @has_traffic(section) {
+    @sweeps.grant(section, Mark { crew: name, at: now })
+  }
 }
 
 // A sweep finishes at one end of its section, and begins at the other or inside it.
@@ -481,4 +534,17 @@ fn Board.set_doors(edit self, passage: Section, are_open: Bool, now: Moment) {
   if not passage.is_passage() { fail Refusal.no_doors }
   if @is_open(passage) == are_open { fail Refusal.doors_unchanged }
   @doors[passage] = if are_open { :open } else { :shut(now) }
+}
+
+fn Board.hand_back(edit self, tube: Tube, authorized_by: Str, now: Moment) {
+  if not reopening.is_clear(self, tube) { fail Refusal.not_clear }
+  if authorized_by.is_blank() { fail Refusal.no_name }
+  @traffic.admit(tube, now)
+  @sweeps.lapse(tube, none)
+}
+
+fn Board.close(edit self, tube: Tube, now: Moment) {
+  if not @traffic.runs_in(tube) { fail Refusal.already_closed }
+  @traffic.stop(tube)
+  @sweeps.lapse(tube, now)
 }

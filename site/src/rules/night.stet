@@ -141,8 +141,9 @@ pub data Outcome {
   canceled: List<Section>,
   // Doors that a crew went through, which nobody had reported open.
   left_open: List<Section>,
-  // A section that was swept while someone or something was recorded in it.
+  // A section that was swept while someone or something was recorded in it, or it had traffic.
   not_cleared: Section?,
+  is_in_traffic: Bool,
   is_too_quick: Bool,
   // The last other crew that may have been in a section while it was swept, if the sweep holds.
   visitor: Mark?,
@@ -193,7 +194,7 @@ fn play(entry: Entry, edit board: Board) -> Outcome {
     entry,
     caller,
     people_inside: reopening.people_inside(board),
-    canceled: was_held.filter(it => not board.sweeps.holds(it)),
+    canceled: was_held.filter(it => not board.sweeps.holds(it) and not board.has_traffic(it)),
     left_open: if entry.report is :doors(..) {
       []
     } else {
@@ -203,6 +204,7 @@ fn play(entry: Entry, edit board: Board) -> Outcome {
       :sweep(_, swept, _) if entry.struck_at is none and not board.sweeps.holds(swept) => swept
       else => none
     },
+    is_in_traffic: entry.report is :sweep(_, swept, _) and board.has_traffic(swept),
     is_too_quick: caller is some(crew) and is_too_quick(entry, crew),
     visitor: match (entry.report, caller) {
       (:sweep(_, swept, _), some(crew)) if board.sweeps.holds(swept) =>
@@ -210,6 +212,8 @@ fn play(entry: Entry, edit board: Board) -> Outcome {
       else => none
     },
     became_clear: is_clear.filter(tube => not was_clear.has(tube)),
-    no_longer_clear: was_clear.filter(tube => not is_clear.has(tube)),
+    no_longer_clear: was_clear.filter(
+      tube => not is_clear.has(tube) and not board.traffic.runs_in(tube)
+    ),
   }
 }

@@ -38,6 +38,12 @@ test "a saved night reads back, and one that has lost an entry doesn't replay" {
   expect night.replay() is none
 }
 
+test "a night that was saved before tubes could be open has both closed" {
+  saved = `{"entries":[{"at":"2027-03-01T09:00:00Z","report":{"doors":["p1",true]}}],"controller":"","supervisor":"R. Keller"}`
+  board = json.decode<Night>(saved).board()
+  expect board.is_open(:p1) and board.traffic.open_tubes().is_empty()
+}
+
 test "every kind of report reads back as it was saved, struck out or not" (
   reports: List<(Report, u32, Bool)>,
   controller: Text,

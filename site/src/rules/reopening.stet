@@ -34,7 +34,7 @@ spec fn is_real(blocker: Blocker, board: Board) -> Bool {
     :equipment(item) => board.items.has(item)
     :open_doors(passage) => board.is_open(passage)
     :needs_sweep(section, clearance) =>
-      clearance == board.sweeps.clearance(section) and clearance is not :holds(_)
+      clearance == board.sweeps.clearance(section) and clearance is not (:holds(_) | :in_traffic)
   }
 }
 
@@ -62,11 +62,12 @@ fn missing_sweeps(board: Board, sections: [Section]) -> List<Blocker> {
       == (blocker is :needs_sweep(section, _) and sections.has(section) and is_real(blocker, board))
   }
 
-  unswept = sections.filter(section => not board.sweeps.holds(section))
+  unswept =
+    sections.filter(section => not board.sweeps.holds(section) and not board.has_traffic(section))
   unswept.map(section => Blocker.needs_sweep(section, board.sweeps.clearance(section)))
 }
 
-// The verdict comes from the list, so a tube can't be closed without a reason that's shown.
+// The verdict comes from the list, so a tube can't be kept closed without a reason that's shown.
 pub fn is_clear(board: Board, tube: Tube) -> Bool {
   spec has_people = any _, crew in board.roster.crews { crew.place.is_part_of(tube) }
   spec has_equipment = any item in board.items { item.place.is_part_of(tube) }
@@ -75,6 +76,7 @@ pub fn is_clear(board: Board, tube: Tube) -> Bool {
   }
 
   claim result == (not has_people and not has_equipment and is_swept_and_shut)
+  claim if board.traffic.runs_in(tube) { not result }
 
   listed = blockers(board)
   prove every item in board.items { listed.has(:equipment(item)) }
@@ -85,10 +87,11 @@ pub fn is_clear(board: Board, tube: Tube) -> Bool {
   prove every section: Section { board.is_open(section) == listed.has(:open_doors(section)) }
   prove every section: Section {
     board.sweeps.holds(section)
+      or board.has_traffic(section)
       or listed.has(:needs_sweep(section, board.sweeps.clearance(section)))
   }
 
-  not listed.any(blocker => blocker.blocks(tube))
+  not board.traffic.runs_in(tube) and not listed.any(blocker => blocker.blocks(tube))
 }
 
 // Traffic is never let into the whole tunnel while someone is anywhere but at a portal.

@@ -2,7 +2,7 @@
 import json { Json }
 import ./crews { HeadCount }
 import ./routes { Pace, Route }
-import ./tunnel { Place, Point, Section }
+import ./tunnel { Place, Point, Section, Tube }
 
 pub type Report =
   | count_in(crew: Text, people: HeadCount, pace: Pace, portal: Point)
@@ -16,6 +16,8 @@ pub type Report =
   | pick_up(crew: Text, item: Text)
   | doors(passage: Section, are_open: Bool)
   | remark(text: Text)
+  | hand_back(tube: Tube, authorized_by: Text)
+  | close(tube: Tube)
 
 pub Report is Json
 
@@ -25,6 +27,6 @@ pub fn Report.caller(self) -> Text? {
     :count_in(crew, ..) | :count_out(crew) | :split(crew, ..) | :merge(crew, _) => crew
     :position(crew, ..) | :sweep(crew, ..) | :set_down(crew, _) | :pick_up(crew, _) => crew
     :take_vehicle(crew) => crew
-    :doors(..) | :remark(_) => none
+    :doors(..) | :remark(_) | :hand_back(..) | :close(_) => none
   }
 }

@@ -1,5 +1,5 @@
 // What's known about each section: whether it has been swept, and whether that sweep still holds.
-import ./tunnel { Section }
+import ./tunnel { Section, Tube }
 
 // Who did something, and when.
 pub data Mark { crew: Text, at: Moment }
@@ -11,6 +11,10 @@ pub type Clearance =
   | entered(Mark)
   // The sweep was canceled by a crew whose route is unknown.
   | in_doubt(Mark)
+  // The sweep lapsed when its tube was handed back, and the tube is still open.
+  | in_traffic
+  // The tube has been closed again, and the section hasn't been swept since.
+  | lapsed(closed_at: Moment)
 
 pub type Sweeps { clearances: Map<Section, Clearance> }
 
@@ -37,5 +41,20 @@ pub fn Sweeps.cancel(edit self, sections: [Section], mark: Mark, is_certain: Boo
   for section in sections {
     if not @holds(section) { continue }
     @clearances[section] = if is_certain { :entered(mark) } else { :in_doubt(mark) }
+  }
+}
+
+// Traffic runs only in the tube's own five sections, so the passages keep their sweeps.
+pub fn Sweeps.lapse(edit self, tube: Tube, closed_at: Moment?) {
+  claim every section: Section {
+    @clearance(section) == match closed_at {
+      _ if section.tube != tube => old @clearance(section)
+      some(at) => Clearance.lapsed(at)
+      none => Clearance.in_traffic
+    }
+  }
+
+  for section in tube.own_sections() {
+    @clearances[section] = if closed_at is some(at) { :lapsed(at) } else { :in_traffic }
   }
 }

@@ -56,6 +56,7 @@ pub type Place = at(Point) | within(Section)
 
 pub const places = Point.all.map(it => Place.at(it)) + Section.all.map(it => Place.within(it))
 
+pub Tube is Json
 pub Point is Json
 pub Section is Json
 pub Place is Json
@@ -74,6 +75,12 @@ pub fn Section.other_end(self, point: Point) -> Point {
 
 // A passage opens onto both tubes, so it counts as part of each.
 pub fn Section.is_part_of(self, tube: Tube) -> Bool { @tube == tube or @is_passage() }
+
+pub fn Tube.own_sections(self) -> List<Section> {
+  claim every section: Section { result.has(section) == (section.tube == self) }
+
+  Section.all.filter(section => section.tube == self)
+}
 
 pub fn Place.is_part_of(self, tube: Tube) -> Bool {
   match self {

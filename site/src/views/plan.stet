@@ -94,6 +94,8 @@ table tone(clearance: Clearance) -> Literal {
   :holds(_)    => "holds"
   :entered(_)  => "entered"
   :in_doubt(_) => "in-doubt"
+  :in_traffic  => "in-traffic"
+  :lapsed(_)   => "lapsed"
 }
 
 fn caption(clearance: Clearance) -> Text {
@@ -102,6 +104,8 @@ fn caption(clearance: Clearance) -> Text {
     :holds(mark) => "swept {wording.clock(mark.at)}"
     :entered(_) => "entered"
     :in_doubt(_) => "in doubt"
+    :in_traffic => "open to traffic"
+    :lapsed(_) => "lapsed"
   }
 }
 

@@ -32,7 +32,8 @@ fn enter(tab: BrowserTab, report: Report) {
     }
     :pick_up(_, item) => tab.click("Pick up {item}")
     :doors(passage, _) => tab.click("{passage.label} doors open")
-    :remark(_) | :take_vehicle(_) => panic("the script has no such call")
+    :remark(_) | :take_vehicle(_) | :hand_back(..) | :close(_) =>
+      panic("the script has no such call")
   }
 }
 

@@ -78,6 +78,8 @@ fn history(clearance: Clearance) -> Text {
     :unswept => "Not swept"
     :holds(mark) => "Swept {wording.clock(mark.at)}, {mark.crew}"
     :entered(mark) | :in_doubt(mark) => "Canceled {wording.clock(mark.at)}, {mark.crew}"
+    :in_traffic => "Open to traffic"
+    :lapsed(closed_at) => "Lapsed, traffic until {wording.clock(closed_at)}"
   }
 }
 

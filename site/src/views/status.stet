@@ -124,7 +124,16 @@ view BlockerLine(blocker: Blocker) {
         <Icon class="warning" name={icons.route_off}/>
       </Line>
     }
-    :needs_sweep(_, :unswept | :holds(_)) => {}
+    :needs_sweep(section, :lapsed(closed_at)) => {
+      <Line
+        title="Sweep {section.label} again"
+        detail="Traffic ran until {wording.clock(closed_at)}"
+        tubes={@tubes}
+      >
+        <Icon name={icons.car}/>
+      </Line>
+    }
+    :needs_sweep(_, :unswept | :holds(_) | :in_traffic) => {}
   }
 }
 

@@ -1,0 +1,45 @@
+import ./board { Board, Refusal }
+import ./reopening { Blocker, blockers, is_clear }
+import ./samples { at, canceled, swept_board }
+
+fn north_open() -> Board {
+  var board = swept_board()
+  board.apply(:hand_back(:north, "R. Keller"), at(5))
+  board
+}
+
+test "a tube is handed back only while it's clear, and in somebody's name" {
+  var board = swept_board()
+  expect board.apply(:hand_back(:north, " \t"), at(1)) fails Refusal.no_name
+  expect board.apply(:close(:north), at(1)) fails Refusal.already_closed
+  board.apply(:position("Alpha", :within(:s1), :stated([:west])), at(2))
+  expect board.apply(:hand_back(:south, "R. Keller"), at(3)) fails Refusal.not_clear
+  board.apply(:hand_back(:north, "R. Keller"), at(4))
+  expect board.apply(:hand_back(:north, "R. Keller"), at(5)) fails Refusal.not_clear
+  expect board.traffic.open_tubes() == [:north] and board.traffic.opening(:north)?.since == at(4)
+}
+
+test "traffic ends a tube's own sweeps, which are listed only once it's closed again" {
+  var board = north_open()
+  expect canceled(board) == [:n1, :n2, :n3, :n4, :n5] and blockers(board).is_empty()
+  expect not is_clear(board, :north) and is_clear(board, :south)
+
+  board.apply(:close(:north), at(20))
+  expect blockers(board) == canceled(board).map(it => Blocker.needs_sweep(it, :lapsed(at(20))))
+  expect blockers(board).size == 5 and is_clear(board, :south)
+}
+
+test "a sweep in traffic clears nothing, and a second hand-back needs all five afresh" {
+  var board = north_open()
+  board.apply(:sweep("Alpha", :n1, :north_1), at(10))
+  board.apply(:sweep("Alpha", :n1, :west), at(15))
+  board.apply(:close(:north), at(20))
+  for section in Tube.north.own_sections() {
+    expect not board.sweeps.holds(section)
+    expect board.apply(:hand_back(:north, "R. Keller"), at(30)) fails Refusal.not_clear
+    board.apply(:sweep("Alpha", section, section.end), at(30))
+  }
+
+  board.apply(:hand_back(:north, "R. Keller"), at(31))
+  expect board.traffic.opening(:north)?.since == at(31)
+}
