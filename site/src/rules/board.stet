@@ -47,7 +47,9 @@ pub type Board {
   claim every i, visit in @visits {
     visit.turn <= @roster.last_turn and every earlier in 0..i { @visits[earlier].turn < visit.turn }
   }
-  claim every visit in @visits { visit.crew_number < @roster.crews_formed }
+  claim every visit in @visits {
+    if visit.crew_number is some(number) { number < @roster.crews_formed }
+  }
 
 spec fn is_uncleared(place: Place, sweeps: Sweeps) -> Bool {
   not (place is :within(section) and sweeps.holds(section))
@@ -184,17 +186,24 @@ pub fn Board.apply(edit self, report: Report, now: Moment) {
       or every section: Section { not @sweeps.holds(section) }
   }
 
-  // Each position is remembered, with just the sections whose sweeps it would cancel. Nothing else
-  // is, and none is forgotten.
+  // Each position is remembered, with just the sections whose sweeps it would cancel. So is each
+  // closing, as traffic in the tube's own sections. Nothing else is, and none is forgotten.
   claim if succeeds and report is :position(name, to, route) {
     crew = (old @roster).crews[name]
     @visits.last() is some(visit)
       and @visits[..@visits.size - 1] == old @visits
-      and (visit.turn, visit.crew_number) == (@roster.last_turn, crew.number)
+      and (visit.turn, visit.crew_number) == (@roster.last_turn, some(crew.number))
       and visit.mark == Mark { crew: name, at: now }
       and every section: Section {
         visit.sections.has(section) == crew.may_have_used(section, to, route, now)
       }
+  } else if succeeds and report is :close(tube) {
+    @visits.last() is some(visit)
+      and @visits[..@visits.size - 1] == old @visits
+      and visit.turn == @roster.last_turn
+      and visit.crew_number is none
+      and visit.mark == Mark { crew: "Traffic", at: now }
+      and every section: Section { visit.sections.has(section) == (section.tube == tube) }
   } else {
     @visits == old @visits
   }
@@ -206,11 +215,11 @@ pub fn Board.apply(edit self, report: Report, now: Moment) {
       and every _, other in (old @roster).crews { other.number != number }
   }
 
-  // Each count-in, position and sweep has a turn of its own.
+  // Each count-in, position, sweep and closing has a turn of its own.
   claim if succeeds {
     @roster.last_turn
       == (old @roster).last_turn
-        + (if report is :count_in(..) | :position(..) | :sweep(..) { 1 } else { 0 })
+        + (if report is :count_in(..) | :position(..) | :sweep(..) | :close(_) { 1 } else { 0 })
   }
 
   // The number of people changes only when they're counted in or out.
@@ -547,4 +556,14 @@ fn Board.close(edit self, tube: Tube, now: Moment) {
   if not @traffic.runs_in(tube) { fail Refusal.already_closed }
   @traffic.stop(tube)
   @sweeps.lapse(tube, now)
+
+  // A sweep that's already under way is then judged as if another crew had gone in behind it.
+  @roster.take_turn()
+  mark = Mark { crew: "Traffic", at: now }
+  @visits.push(Visit {
+    turn: @roster.last_turn,
+    crew_number: none,
+    mark,
+    sections: tube.own_sections(),
+  })
 }

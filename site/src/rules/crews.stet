@@ -336,6 +336,9 @@ pub fn Roster.place(edit self, name: Str, place: Place, now: Moment, journeys: [
   }
 }
 
+// Every sweep that's under way began before this turn.
+pub fn Roster.take_turn(edit self) { @last_turn += 1 }
+
 // Nothing slows a crew down again. Its pace is only a limit, and a high one is on the safe side.
 pub fn Roster.take_vehicle(edit self, name: Str) {
   crew = @crew(name)

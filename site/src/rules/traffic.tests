@@ -1,6 +1,9 @@
 import ./board { Board, Refusal }
 import ./reopening { Blocker, blockers, is_clear }
 import ./samples { at, canceled, swept_board }
+import ./sweeps { Mark }
+import ./tunnel { Section }
+import ./ways
 
 fn north_open() -> Board {
   var board = swept_board()
@@ -42,4 +45,16 @@ test "a sweep in traffic clears nothing, and a second hand-back needs all five a
 
   board.apply(:hand_back(:north, "R. Keller"), at(31))
   expect board.traffic.opening(:north)?.since == at(31)
+}
+
+test "a sweep that began before the closing is doubted, in the tube's own sections alone" {
+  var board = north_open()
+  board.apply(:close(:north), at(20))
+  section = each(Section.n1, Section.s1)
+  expect ways.judge_sweep(board, "Alpha", board.roster.crew("Alpha"), section, at(25))
+    == if section == :n1 { :doubtful(Mark { crew: "Traffic", at: at(20) }, none) } else { :plain }
+
+  // What counts is the order of the log, and not the clock.
+  board.apply(:position("Alpha", :at(:west), :stated([])), at(19))
+  expect ways.judge_sweep(board, "Alpha", board.roster.crew("Alpha"), section, at(25)) is :plain
 }

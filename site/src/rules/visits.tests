@@ -34,6 +34,10 @@ fn latest_visitor(log: [Logged], name: Str, section: Section) -> Mark? {
       is_formed = false
     }
 
+    if entry.report is :close(tube) and section.tube == tube {
+      return Mark { crew: "Traffic", at: entry.at }
+    }
+
     :position(crew, to, route) = entry.report else continue
     used = entry.before.roster.crew(crew).sections_used(to, route, entry.at)
     if used.has(section) and not (crew == name and is_formed) { return Mark { crew, at: entry.at } }
@@ -51,6 +55,7 @@ const names: List<Text> = ["Alpha", "Bravo", "Charlie"]
 
 // The board may refuse it.
 fn draw_report(board: Board, now: Moment, edit dice: random.Rng) -> Report {
+  if board.traffic.runs_in(:north) and dice.below(8) == 0 { return :close(:north) }
   (name, other) = (names[dice.below(3)], names[dice.below(3)])
   crew = board.roster.crews.get(name) else return :count_in(name, 16, :on_foot, :west)
   to = near[dice.below(near.size)]
@@ -71,11 +76,17 @@ fn draw_report(board: Board, now: Moment, edit dice: random.Rng) -> Report {
   }
 }
 
-test "a sweep is questioned and flagged just if another crew may have been in its section after it began" (
+test "a sweep is questioned and flagged just if another crew or traffic may have been in its section after it began" (
   seed: u64,
 ) {
   var dice = random.new(seed), night = Night(), log = List<Logged>(), minute = 0
-  var expected = List<Mark?>()
+  if each(false, true) {
+    for report in samples.full_sweep() + [:hand_back(:north, "R. Keller")] {
+      night.log(report, at(0))
+    }
+  }
+
+  var expected = List<Mark?>.filled(night.entries.size, none)
   for _ in 0..40 {
     // Entries often share a time, and now and then the clock is set back.
     minute += if dice.below(20) == 0 { -9 } else { dice.below(3) }

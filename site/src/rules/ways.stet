@@ -141,7 +141,7 @@ pub fn judge_sweep(
   }
 }
 
-// The latest other crew that may have been in the section since this one's sweep of it began.
+// The latest other crew, or traffic, that may have been in the section since this sweep began.
 pub fn last_visitor(board: Board, sweeper: Crew, section: Section) -> Mark? {
   claim (result is none) == every visit in board.visits { not interrupts(visit, sweeper, section) }
   claim if result is some(mark) {
