@@ -4,7 +4,7 @@ import ./reopening
 import ./reports { Report }
 import ./routes { Route }
 import ./sweeps { Mark, Sweeps }
-import ./traffic { Traffic }
+import ./traffic { Intrusion, Traffic }
 import ./tunnel { Place, Point, Section, Tube }
 import ./visits { Turn, Visit }
 
@@ -42,6 +42,16 @@ pub type Board {
   claim every section: Section {
     (@sweeps.clearance(section) is :in_traffic)
       == (section.tube is some(tube) and @traffic.runs_in(tube))
+  }
+  // A tube that has traffic and no alarm has nobody and nothing in it, and every door shut.
+  claim every tube: Tube {
+    if @traffic.runs_in(tube) and not @traffic.has_alarm(tube) {
+      (every _, crew in @roster.crews { not crew.place.is_part_of(tube) })
+        and (every item in @items { not item.place.is_part_of(tube) })
+        and every section: Section {
+          not section.is_passage() or @doors.get(section) != Doors.open
+        }
+    }
   }
   // The visits are in the order that they were logged.
   claim every i, visit in @visits {
@@ -104,6 +114,28 @@ pub fn Board.is_deserted(self) -> Bool {
   @roster.crews.is_empty() and @items.is_empty()
 }
 
+// The open tubes whose alarm this report would raise, or add to.
+pub fn Board.tubes_intruded(self, report: Report, now: Moment) -> List<Tube> {
+  claim every tube: Tube { result.has(tube) == @is_intruded(tube, report, now) }
+
+  @traffic.reached_by(match report {
+    :position(name, to, route) =>
+      (@roster.crews.get(name) else return []).sections_used(to, route, now)
+    :sweep(_, section, _) | :doors(section, true) => [section]
+    else => []
+  })
+}
+
+spec fn Board.is_intruded(self, tube: Tube, report: Report, now: Moment) -> Bool {
+  @traffic.runs_in(tube) and match report {
+    :position(name, to, route) => @roster.crews.get(name) is some(crew) and any section: Section {
+      section.is_part_of(tube) and crew.may_have_used(section, to, route, now)
+    }
+    :sweep(_, section, _) | :doors(section, true) => section.is_part_of(tube)
+    else => false
+  }
+}
+
 // This is the only way to change a board.
 pub fn Board.apply(edit self, report: Report, now: Moment) {
   claim succeeds == (old self).accepts(report)
@@ -144,6 +176,15 @@ pub fn Board.apply(edit self, report: Report, now: Moment) {
         :close(closed) if closed == tube => none
         else => (old @traffic).opening(tube)?.since
       }
+    }
+  }
+
+  // An alarm is raised by just the reports that intrude, and ends only when its tube is closed.
+  claim if succeeds {
+    every tube: Tube {
+      @traffic.has_alarm(tube)
+        == (report != :close(tube)
+          and ((old @traffic).has_alarm(tube) or (old self).is_intruded(tube, report, now)))
     }
   }
 
@@ -482,6 +523,12 @@ fn Board.move(edit self, name: Str, to: Place, route: Route, now: Moment) {
   used = crew.sections_used(to, route, now)
   mark = Mark { crew: name, at: now }
   @sweeps.cancel(used, mark, route != :unknown)
+  @traffic.intrude(used, Intrusion {
+    intruder: :crew(name, crew.number),
+    at: now,
+    is_certain: route != :unknown,
+  })
+
   @roster.place(name, to, now, journeys: crew.journeys_to(to, route))
   @visits.push(Visit { turn: @roster.last_turn, crew_number: crew.number, mark, sections: used })
 
@@ -514,7 +561,9 @@ fn Board.sweep(edit self, name: Str, section: Section, finish: Point, now: Momen
     )
   }
 
-  if not can_sweep(@roster.crew(name).place, section, finish) { fail Refusal.not_at_section }
+  crew = @roster.crew(name)
+  if not can_sweep(crew.place, section, finish) { fail Refusal.not_at_section }
+  @traffic.intrude([section], Intrusion { intruder: :crew(name, crew.number), at: now })
   @roster.place(name, :at(finish), now)
   if section.is_passage() { @doors[section] = :open }
   if @is_empty_at(:within(section)) and not @has_traffic(section) {
@@ -542,6 +591,10 @@ fn Board.pick_up(edit self, name: Str, item: Str) {
 fn Board.set_doors(edit self, passage: Section, are_open: Bool, now: Moment) {
   if not passage.is_passage() { fail Refusal.no_doors }
   if @is_open(passage) == are_open { fail Refusal.doors_unchanged }
+  if are_open {
+    @traffic.intrude([passage], Intrusion { intruder: :doors(passage), at: now })
+  }
+
   @doors[passage] = if are_open { :open } else { :shut(now) }
 }
 

@@ -119,14 +119,18 @@ pub fn Night.strike(edit self, position: Size, now: Moment) -> Bool {
   true
 }
 
-// Starting over would forget whoever and whatever is still recorded, so it waits until they've
-// gone.
+// Starting over would forget whoever and whatever is still recorded, and any alarm, so it waits
+// until they've gone.
 pub fn Night.start_over(edit self) -> Bool {
   claim replayed(old @entries) is some(board)
-    and result == (board.roster.crews.size == 0 and board.items.size == 0)
+    and result
+      == (board.roster.crews.size == 0
+        and board.items.size == 0
+        and every tube: Tube { not board.traffic.has_alarm(tube) })
   claim if result { self == Night {} } else { identical(self, old self) }
 
-  if not @board().is_deserted() { return false }
+  last = @board()
+  if not last.is_deserted() or last.traffic.has_any_alarm() { return false }
   @entries.clear()
   @name_staff("", "")
   true

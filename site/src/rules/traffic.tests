@@ -1,4 +1,5 @@
 import ./board { Board, Refusal }
+import ./night { Night }
 import ./reopening { Blocker, blockers, is_clear }
 import ./samples { at, canceled, swept_board }
 import ./sweeps { Mark }
@@ -57,4 +58,42 @@ test "a sweep that began before the closing is doubted, in the tube's own sectio
   // What counts is the order of the log, and not the clock.
   board.apply(:position("Alpha", :at(:west), :stated([])), at(19))
   expect ways.judge_sweep(board, "Alpha", board.roster.crew("Alpha"), section, at(25)) is :plain
+}
+
+fn intrusions(board: Board, tube: Tube) -> List<Intrusion> {
+  board.traffic.opening(tube)?.intrusions else []
+}
+
+test "an alarm has each intruder once it may have gone in, and once it certainly has" {
+  var board = north_open()
+  for minute in [6, 7] {
+    board.apply(:position("Alpha", :at(:west), :unknown), at(minute))
+  }
+
+  board.apply(:sweep("Alpha", :n1, :north_1), at(12))
+  board.apply(:position("Alpha", :at(:west), :unknown), at(20))
+  board.apply(:count_out("Alpha"), at(21))
+  for are_open in [true, false, true] { board.apply(:doors(:p2, are_open), at(22)) }
+
+  // This is another crew, though it has the same call sign.
+  board.apply(:count_in("Alpha", 2, :on_foot, :west), at(23))
+  board.apply(:position("Alpha", :within(:n1), :stated([:west])), at(24))
+  expect intrusions(board, :north) == [
+    Intrusion { intruder: :crew("Alpha", 1), at: at(6), is_certain: false },
+    Intrusion { intruder: :crew("Alpha", 1), at: at(12) },
+    Intrusion { intruder: :doors(:p2), at: at(22) },
+    Intrusion { intruder: :crew("Alpha", 2), at: at(24) },
+  ]
+  expect not board.traffic.has_alarm(:south)
+}
+
+test "a new night waits for an alarm to end, but not for an open tube to be closed" {
+  var night = Night()
+  for report in samples.full_sweep() + [:hand_back(:south, "R. Keller"), :doors(:p1, true)] {
+    night.log(report, at(0))
+  }
+
+  expect not night.start_over()
+  expect night.strike(night.entries.size - 1, at(1)) and night.start_over()
+  expect night.board().traffic.open_tubes().is_empty()
 }

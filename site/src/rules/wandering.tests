@@ -4,8 +4,9 @@
 import random
 import ./board { Board }
 import ./samples { at }
-import ./tunnel { Place, Point, Section }
+import ./tunnel { Place, Point, Section, Tube }
 import ./crews
+import ./routes
 
 data Party {
   name: Text,
@@ -107,4 +108,37 @@ test "an unknown route cancels all that its people trod, however they split, mer
   }
 
   for edit party in parties { party.call_in(edit board, now) }
+}
+
+test "wherever people really trod in an open tube, its alarm stands until it's closed" (
+  seed: u64,
+  tube: Tube,
+) {
+  var dice = random.new(seed), board = samples.swept_board(), now = at(0), has_intruded = false
+  var party = Party { name: "Alpha", people: 4, has_vehicle: false }
+  board.apply(:hand_back(tube, "R. Keller"), now)
+
+  // They begin well into the other tube, or the first unknown route would always raise the alarm.
+  first: Section = if tube == :north { :s1 } else { :n1 }
+  party.point = first.end
+  board.apply(:sweep("Alpha", first, first.end), now)
+  var walk: List<Point> = [party.point]
+  for _ in 0..12 {
+    now += party.move(edit dice)
+    if walk.last() != party.point { walk.push(party.point) }
+    if party.inside is not none or dice.below(2) == 0 { continue }
+
+    // A stated route can't tell of a section that was only looked into.
+    is_told = party.trodden.all(section => routes.crosses(walk, section))
+    board.apply(
+      :position("Alpha", party.place(), if is_told { :stated(walk) } else { :unknown }),
+      now,
+    )
+    has_intruded = has_intruded or party.trodden.any(section => section.is_part_of(tube))
+    if has_intruded { expect board.traffic.has_alarm(tube) }
+    (walk, party.trodden) = ([party.point], [])
+  }
+
+  board.apply(:close(tube), now)
+  expect not board.traffic.has_any_alarm()
 }
