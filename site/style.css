@@ -2,7 +2,8 @@
 
 @palette { color: #7cc7ff; gray: cool }
 
-/* Green is clear, and red and amber need attention. Blue marks the crew that's on the radio. */
+/* Green is clear, violet is traffic, and red and amber need attention.
+   Blue marks the crew that's on the radio. */
 :root {
   --font-size: 15px;
   --night: #0a0f16;
@@ -13,6 +14,7 @@
   --clear: #4ade98;
   --entered: #ff7a70;
   --doubt: #ffc35c;
+  --traffic: #cdb4ff;
   --unswept: #64768c;
 }
 

@@ -8,6 +8,7 @@ import ./logbook
 import ./rules/night { Night }
 import ./rules/tunnel
 import ./views/board_screen { BoardScreen }
+import ./views/hand_back { HandBackDialog }
 import ./views/question { QuestionDialog }
 import ./views/record { RecordScreen }
 import ./wording
@@ -56,6 +57,7 @@ view Page() {
       </tabs.Panel>
     </main>
     if desk.question is some(asked) { <QuestionDialog asked={asked}/> }
+    <HandBackDialog/>
     <dialog.ConfirmDialog/>
     <tooltips.Tooltips/>
     <toasts.ToastList/>

@@ -56,7 +56,7 @@ pub live is_board_behind = @is_out_of_date and @rehearsal is none
 
 pub fn is_clear(tube: Tube) -> Bool { not @is_board_behind and reopening.is_clear(@state, tube) }
 
-fn check_saved_log() {
+pub fn check_saved_log() {
   @store.read_again()
   @is_out_of_date = @store.has_failed and Storage.get(:unsent, log_key) != @built_on
 }

@@ -1,7 +1,8 @@
 // How the log's entries read, on the board and in the printed record.
-import ./rules/night { Night, Outcome }
+import ./rules/night { Night, Outcome, Sweep }
 import ./rules/routes { Route }
-import ./rules/tunnel { Place }
+import ./rules/sweeps { Mark }
+import ./rules/tunnel { Place, Section }
 import ./wording { people, sections, whereabouts }
 
 pub fn report(outcome: Outcome) -> Text {
@@ -39,12 +40,26 @@ fn position(crew: Str, from: Place?, to: Place, route: Route) -> Text {
   }
 }
 
+const too_quick = "Implausibly quick."
+
+fn visited(mark: Mark, section: Section) -> Text {
+  "{wording.visit(mark, section)}, after the sweep began."
+}
+
+// This is empty if the sweep isn't flagged.
+pub fn flags(sweep: Sweep) -> Text {
+  var found = List<Text>()
+  if sweep.is_too_quick { found.push(too_quick) }
+  if sweep.visitor is some(mark) { found.push(visited(mark, sweep.section)) }
+  found.join(" ")
+}
+
 pub fn effects(outcome: Outcome) -> Text {
   if outcome.entry.struck_at is some(at) { return "Struck out at {wording.clock(at)}." }
   var effects = List<Text>()
-  if outcome.is_too_quick { effects.push("Implausibly quick.") }
+  if outcome.is_too_quick { effects.push(too_quick) }
   if outcome.visitor is some(mark) and outcome.entry.report is :sweep(_, section, _) {
-    effects.push("{wording.visit(mark, section)}, after the sweep began.")
+    effects.push(visited(mark, section))
   }
 
   if not outcome.canceled.is_empty() { effects.push("Cancels {sections(outcome.canceled)}.") }

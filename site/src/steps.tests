@@ -1,6 +1,6 @@
 // What a controller does and reads, for the page tests to share.
 import json
-import test_tabs { BrowserTab, css, open_tab }
+import test_tabs { BrowserTab, css, open_tab, wait }
 import ./rules/night { Night }
 import ./rules/samples
 
@@ -44,3 +44,30 @@ pub fn verdicts(tab: BrowserTab) -> List<Text> { tab.texts(css(".signal strong")
 pub fn blockers(tab: BrowserTab) -> List<Text> { tab.texts(css(".blockers li")) }
 
 pub fn latest(tab: BrowserTab) -> Text { tab.texts(css(".latest"))[0] }
+
+pub fn strike(tab: BrowserTab) {
+  tab.click("Strike out")
+  tab.click("Strike it out")
+}
+
+pub fn hand_back(tab: BrowserTab, tube: Str) {
+  tab.click("Hand back: {tube} tube")
+  tab.type("Authorized by", "R. Keller")
+  tab.click("Open it to traffic")
+}
+
+pub fn close_again(tab: BrowserTab, tube: Str) {
+  tab.click("Close again: {tube} tube")
+  tab.click("It has stopped: close the tube")
+}
+
+// As `open_swept`, but it's now 09:05, and these tubes have just been handed back.
+pub fn open_with_traffic(tubes: [Str]) -> BrowserTab {
+  tab = open_swept()
+  wait(5m)
+  for tube in tubes { hand_back(tab, tube) }
+  tab
+}
+
+// This is empty if nothing is being asked.
+pub fn question(tab: BrowserTab) -> Text { tab.texts(css(".question h2, .question p")).join(" ") }

@@ -2,7 +2,7 @@
 import locale
 import ./rules/routes
 import ./rules/sweeps { Mark }
-import ./rules/tunnel { Place, Point, Section }
+import ./rules/tunnel { Place, Point, Section, Tube }
 
 // Radio logs use the 24-hour clock in any language.
 pub fn clock(at: Moment) -> Text {
@@ -31,6 +31,22 @@ pub fn time_taken(duration: Duration) -> Text {
 }
 
 pub fn sections(listed: [Section]) -> Text { listed.map(section => section.label).join(", ") }
+
+// Gives "the north tube" or "both tubes".
+pub fn tubes(listed: [Tube]) -> Text {
+  if listed is [tube] { "the {tube.name} tube" } else { "both tubes" }
+}
+
+// This is empty if neither is open.
+pub fn traffic(open: [Tube]) -> Text {
+  match open {
+    [] => ""
+    [tube] => "The {tube.name} tube is open to traffic."
+    else => "Both tubes are open to traffic."
+  }
+}
+
+pub fn swept(mark: Mark) -> Text { "Swept {clock(mark.at)}, {mark.crew}" }
 
 pub fn visit(mark: Mark, section: Section) -> Text {
   "{mark.crew} may have been in {section.label} until {clock(mark.at)}"

@@ -165,6 +165,23 @@ pub fn Night.outcomes(self) -> List<Outcome> {
   outcomes
 }
 
+// A sweep that holds, with its flags.
+pub data Sweep { section: Section, mark: Mark, is_too_quick: Bool, visitor: Mark? }
+
+// The sweeps that hold in a tube, which are all nine if it's clear.
+pub fn Night.sweeps_in(self, tube: Tube) -> List<Sweep> {
+  (sweeps, outcomes) = (@board().sweeps, @outcomes())
+  Section.all.filter(section => section.is_part_of(tube)).filter_map(section => {
+    :holds(mark) = sweeps.clearance(section) else return none
+    found = outcomes.last_where(it => {
+      it.entry.struck_at is none and it.entry.report is :sweep(_, swept, _) and swept == section
+    })
+
+    latest = found else panic("only a sweep of a section clears it")
+    some(Sweep { section, mark, is_too_quick: latest.is_too_quick, visitor: latest.visitor })
+  })
+}
+
 // A struck entry may have followed others that were struck, so the board can't place its caller.
 fn caller_of(entry: Entry, board: Board) -> Crew? {
   if entry.struck_at is not none { return none }

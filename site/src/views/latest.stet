@@ -41,9 +41,14 @@ action ask_to_strike() {
   last = logbook.tonight.last_standing() else return
   entry = copy logbook.tonight.entries[last]
   detail = "“{narration.report(logbook.outcomes[last])}” will no longer count. It stays in the record, crossed out."
+  warning = match entry.report {
+    :hand_back(tube, _) => " That's only right if no traffic went in, since the {tube.name} tube's sweeps will hold again. If any did, close the tube instead."
+    else => ""
+  }
+
   if not await dialog.confirm(
     "Strike out the last entry?",
-    detail: detail,
+    detail: detail + warning,
     accept: "Strike it out",
   ) {
     return

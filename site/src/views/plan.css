@@ -25,6 +25,8 @@
   box-shadow: 0 0 0 2px #33445a;
 }
 
+.grid > .bore.open { background: #2b1f4d; box-shadow: 0 0 0 2px var(--traffic) }
+
 .place, .doors {
   display: flex;
   flex-direction: column;
@@ -73,7 +75,7 @@
 }
 
 .section.between { margin: 4px 0; padding: 0 4px }
-.unswept { --tone: var(--unswept); border-style: dashed; background: #0b1119; color: #a3b2c4 }
+.unswept, .lapsed { --tone: var(--unswept); border-style: dashed; background: #0b1119; color: #a3b2c4 }
 .holds { --tone: var(--clear); box-shadow: 0 0 16px -4px var(--clear) }
 .entered { --tone: var(--entered); background: #a3271f; color: white }
 
@@ -81,6 +83,20 @@
   --tone: var(--doubt);
   background: repeating-linear-gradient(135deg, #4a3610 0 7px, #1c160b 7px 14px);
 }
+
+/* An open tube is one unbroken road, with no boxes for its sections. */
+.section.in-traffic {
+  --tone: var(--traffic);
+  flex-flow: row wrap;
+  align-content: center;
+  gap: 0 5px;
+  border-color: transparent;
+  background: none;
+  box-shadow: none;
+}
+
+.section.in-traffic:hover { border-color: var(--ice) }
+.section.in-traffic small { flex-basis: 100% }
 
 .place.current { box-shadow: 0 0 0 2px var(--ice) }
 

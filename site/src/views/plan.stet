@@ -13,7 +13,7 @@ pub view Plan() {
   <section class="plan" aria-label="Tunnel plan">
     <Mountain/>
     <div class="grid">
-      for tube in Tube.all { <div class="bore {tube.name}"></div> }
+      for tube in Tube.all { <div class="bore {tube.name}" class.open={logbook.state.traffic.runs_in(tube)}></div> }
       for point in Point.all { <PointButton point={point}/> }
       for section in Section.all {
         <SectionButton section={section}/>
@@ -84,6 +84,7 @@ view SectionButton(section: Section) {
     aria-describedby="state-{section.name}"
     on.press={desk.report_position(:within(section))}
   >
+    if @clearance is :in_traffic { <Icon name={icons.car_front}/> }
     <b>{section.label}</b>
     <small id="state-{section.name}">{caption(@clearance)}</small>
   </ReportButton>
@@ -104,7 +105,7 @@ fn caption(clearance: Clearance) -> Text {
     :holds(mark) => "swept {wording.clock(mark.at)}"
     :entered(_) => "entered"
     :in_doubt(_) => "in doubt"
-    :in_traffic => "open to traffic"
+    :in_traffic => "traffic"
     :lapsed(_) => "lapsed"
   }
 }

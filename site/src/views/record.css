@@ -19,6 +19,7 @@ h3.caption { margin-top: 1.6rem; padding-bottom: 4px; border-bottom: 2px solid; 
 .findings { display: flex; flex-wrap: wrap; gap: 12px; margin: 1.2rem 0 }
 .findings p { flex: 1 1 14rem; margin: 0; padding: 12px; border: 2px solid; color: #b3261e; font-size: 1.15rem; text-align: center }
 .findings .clear { color: #116b40 }
+.findings .open { border: 6px double; padding: 8px; color: #53309e }
 
 /* The columns are the north tube, the south tube and the passages. */
 .sweeps { display: grid; gap: 3px 1rem; margin: 8px 0 0; padding: 0; font-size: 0.9rem; list-style: none }

@@ -47,11 +47,17 @@ pub view RecordScreen() {
     <div class="findings">
       for tube in Tube.all {
         is_clear = logbook.is_clear(tube)
-        <p class.clear={is_clear}>
+        opening = logbook.state.traffic.opening(tube)
+        <p class.clear={is_clear} class.open={opening is not none}>
           "{tube.label}: "
-          <b>
-            if is_clear { "CLEAR" } else { "NOT CLEAR" }
-          </b>
+          if opening is some(it) {
+            <b>"OPEN TO TRAFFIC"</b>
+            " since {wording.clock(it.since)}"
+          } else {
+            <b>
+              if is_clear { "CLEAR" } else { "NOT CLEAR" }
+            </b>
+          }
         </p>
       }
     </div>
@@ -76,7 +82,7 @@ pub view RecordScreen() {
 fn history(clearance: Clearance) -> Text {
   match clearance {
     :unswept => "Not swept"
-    :holds(mark) => "Swept {wording.clock(mark.at)}, {mark.crew}"
+    :holds(mark) => wording.swept(mark)
     :entered(mark) | :in_doubt(mark) => "Canceled {wording.clock(mark.at)}, {mark.crew}"
     :in_traffic => "Open to traffic"
     :lapsed(closed_at) => "Lapsed, traffic until {wording.clock(closed_at)}"

@@ -12,6 +12,9 @@
 }
 
 .signal.clear { --lamp: var(--clear); border-color: var(--clear); background: #0f2a1f }
+.signal.open { --lamp: var(--traffic); border-color: var(--traffic); background: #2b1f4d }
+.signal.open strong { font-size: 1rem; white-space: normal }
+.signal > :global(button) { grid-column: span 2; margin-top: 6px }
 
 .signal > :global(svg) {
   grid-row: span 2;
@@ -26,7 +29,7 @@
 }
 
 .signal strong { color: var(--lamp); font-size: 1.2rem; line-height: 1.1 }
-.signal small { grid-column: span 2; margin-top: 6px; color: var(--muted-foreground) }
+.signal small { grid-column: span 2; margin-top: 6px; color: var(--muted-foreground); white-space: normal }
 
 .counts { display: grid; grid-template-columns: repeat(4, 1fr); gap: 0; margin: 0; text-align: center }
 .counts div { display: flex; flex-direction: column-reverse }

@@ -1,10 +1,11 @@
-// Whether each tube is clear, and if not, why.
+// Whether each tube is clear or open to traffic, and if not, why.
 import icons { Icon }
 import ../logbook
 import ../rules/reopening { Blocker }
 import ../rules/sweeps { Mark }
 import ../rules/tunnel { Section, Tube }
 import ../wording
+import ./hand_back { TrafficButton }
 
 pub view Signals() {
   <section class="signals" aria-label="Clearance" aria-live="polite">
@@ -18,22 +19,48 @@ pub view Signals() {
 // It's drawn as the lane signal that hangs over a tunnel's mouth.
 view Signal(tube: Tube) {
   live is_clear = logbook.is_clear(tube)
+  live opening = logbook.state.traffic.opening(tube)
   live needed = Section.all.filter(section => section.is_part_of(tube))
   live held = @needed.count(section => logbook.state.sweeps.holds(section))
 
-  <div class="panel signal" class.clear={@is_clear} aria-atomic="true">
-    <Icon name={if @is_clear { icons.arrow_down } else { icons.x }}/>
+  <div
+    class="panel signal"
+    class.clear={@is_clear}
+    class.open={@opening is not none}
+    aria-atomic="true"
+  >
+    <Icon
+      name={
+        if @opening is not none {
+          icons.car_front
+        } else if @is_clear {
+          icons.arrow_down
+        } else {
+          icons.x
+        }
+      }
+    />
     <h2 class="caption">{tube.label}</h2>
     <strong>
-      if @is_clear { "Clear" } else { "Not clear" }
+      if @opening is not none {
+        "Open to traffic"
+      } else if @is_clear {
+        "Clear"
+      } else {
+        "Not clear"
+      }
     </strong>
     <small>
-      if logbook.is_board_behind {
+      if @opening is some(opening) {
+        "since {wording.clock(opening.since)}"
+        if logbook.is_board_behind { ". Tab out of date" }
+      } else if logbook.is_board_behind {
         "Tab out of date"
       } else {
         "{@held} of {@needed.size} sweeps hold"
       }
     </small>
+    <TrafficButton tube={tube}/>
   </div>
 }
 
@@ -56,9 +83,14 @@ pub view Blockers() {
   live never_swept = Section.all.filter(section => @blockers.has(:needs_sweep(section, :unswept)))
 
   if @blockers.is_empty() and not logbook.is_board_behind {
-    <p class="success">
-      "Nothing. Every sweep holds, every door is shut, and the tunnel is empty."
-    </p>
+    open = logbook.state.traffic.open_tubes()
+    if open.is_empty() {
+      <p class="success">
+        "Nothing. Every sweep holds, every door is shut, and the tunnel is empty."
+      </p>
+    } else {
+      <p>"Nothing. {wording.traffic(open)}"</p>
+    }
   }
   <ul class="blockers">
     if logbook.is_board_behind {

@@ -1,14 +1,11 @@
 // Sweeps of a section that another crew went into while it was being walked.
 import test_tabs { BrowserTab, css, open_tab, wait }
-import ../steps { answer, choose, count_in, drawn_as, latest, markers }
+import ../steps { answer, choose, count_in, drawn_as, latest, markers, question }
 
 with test_tabs
 
 const confirm = "They confirm it: log the sweep"
 const walk_only = "Log the walk, without clearance"
-
-// This is empty if nothing is being asked.
-fn question(tab: BrowserTab) -> Text { tab.texts(css(".question h2, .question p")).join(" ") }
 
 fn about_bravo(time: Str) -> Text {
   "Did Alpha really walk all of N1 after {time}? Bravo may have been in N1 until {time}, after Alpha's sweep began. Ask whether the whole section was walked after that."
