@@ -89,6 +89,8 @@ view StorageWarnings() {
   if logbook.is_out_of_date {
     <p class="alert danger" role="alert">
       "This tab is out of date. Its latest entries couldn't be saved, and another tab has since saved changes that it lacks. Print its record, and then log what's missing in a new tab."
+      open = logbook.saved_traffic.open_tubes()
+      if not open.is_empty() { " The saved log has {wording.tubes(open)} open to traffic." }
     </p>
   } else if logbook.has_save_failed {
     <p class="alert danger" role="alert">

@@ -12,6 +12,7 @@ import ./rules/night { Entry, Night, Outcome }
 import ./rules/practice { Practice }
 import ./rules/reopening
 import ./rules/reports { Report }
+import ./rules/traffic { Intrusion, Traffic }
 import ./rules/tunnel { Tube }
 
 const log_key = "tonight"
@@ -24,6 +25,9 @@ live store =
 // only if the storage still has the text that they were added to.
 var built_on: Text? = none
 pub var is_out_of_date = false
+
+// What's saved, while this tab is out of date.
+var newer_log: Text? = none
 live other_tabs = storage.watch(log_key, on.outside_change: check_saved_log())
 
 var wall_time = Clock.now()
@@ -38,7 +42,18 @@ live real_night = if @store.is_unreadable and not @store.has_failed {
 }
 
 pub live tonight = @rehearsal?.night else @real_night
-pub live state = @tonight.board()
+live real_board = @real_night.board()
+pub live state = @rehearsal?.night.board() else @real_board
+
+// A tab that's out of date still has to warn of the traffic and the alarms that it has missed.
+pub live saved_traffic =
+  @newer_log.map(text => (read_night(text) else Night()).board().traffic) else Traffic()
+
+// These are the real tunnel's, even during practice.
+pub fn real_intrusions(tube: Tube) -> List<Intrusion> {
+  own = @real_board.traffic.intrusions(tube)
+  own + @saved_traffic.intrusions(tube).filter(it => not own.has(it))
+}
 
 // An entry's effects would otherwise announce a tube as clear.
 pub live outcomes = if @is_board_behind {
@@ -59,6 +74,7 @@ pub fn is_clear(tube: Tube) -> Bool { not @is_board_behind and reopening.is_clea
 pub fn check_saved_log() {
   @store.read_again()
   @is_out_of_date = @store.has_failed and Storage.get(:unsent, log_key) != @built_on
+  @newer_log = if @is_out_of_date { Storage.get(:unsent, log_key) } else { none }
 }
 
 // Skipping an entry that doesn't replay could lose a crew, so the whole log counts as unreadable.

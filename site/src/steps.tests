@@ -71,3 +71,5 @@ pub fn open_with_traffic(tubes: [Str]) -> BrowserTab {
 
 // This is empty if nothing is being asked.
 pub fn question(tab: BrowserTab) -> Text { tab.texts(css(".question h2, .question p")).join(" ") }
+
+pub fn alarms(tab: BrowserTab) -> List<Text> { tab.texts(css(".alarm")) }

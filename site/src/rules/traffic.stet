@@ -23,6 +23,12 @@ pub fn Traffic.has_alarm(self, tube: Tube) -> Bool {
   @openings.get(tube) is some(opening) and not opening.intrusions.is_empty()
 }
 
+pub fn Traffic.intrusions(self, tube: Tube) -> List<Intrusion> {
+  claim result.is_empty() == not @has_alarm(tube)
+
+  @openings.get(tube)?.intrusions else []
+}
+
 pub fn Traffic.has_any_alarm(self) -> Bool { @has_alarm(:north) or @has_alarm(:south) }
 
 pub fn Traffic.open_tubes(self) -> List<Tube> { Tube.all.filter(tube => @runs_in(tube)) }

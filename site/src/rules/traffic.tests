@@ -60,10 +60,6 @@ test "a sweep that began before the closing is doubted, in the tube's own sectio
   expect ways.judge_sweep(board, "Alpha", board.roster.crew("Alpha"), section, at(25)) is :plain
 }
 
-fn intrusions(board: Board, tube: Tube) -> List<Intrusion> {
-  board.traffic.opening(tube)?.intrusions else []
-}
-
 test "an alarm has each intruder once it may have gone in, and once it certainly has" {
   var board = north_open()
   for minute in [6, 7] {
@@ -78,7 +74,7 @@ test "an alarm has each intruder once it may have gone in, and once it certainly
   // This is another crew, though it has the same call sign.
   board.apply(:count_in("Alpha", 2, :on_foot, :west), at(23))
   board.apply(:position("Alpha", :within(:n1), :stated([:west])), at(24))
-  expect intrusions(board, :north) == [
+  expect board.traffic.intrusions(:north) == [
     Intrusion { intruder: :crew("Alpha", 1), at: at(6), is_certain: false },
     Intrusion { intruder: :crew("Alpha", 1), at: at(12) },
     Intrusion { intruder: :doors(:p2), at: at(22) },

@@ -1,4 +1,5 @@
 import ../logbook
+import ./alarms { Alarms }
 import ./crew_list { CrewList }
 import ./latest { Latest }
 import ./pad { Pad }
@@ -13,7 +14,7 @@ pub view BoardScreen() {
     <Invitation/>
   }
   <div class="board">
-    <div class="verdicts"><Signals/></div>
+    <div class="verdicts"><Alarms/><Signals/></div>
     <div class="desk">
       <Plan/>
       <Latest/>

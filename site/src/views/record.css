@@ -1,4 +1,4 @@
-.tools, .paper { max-width: 56rem; margin: 0 auto }
+.alarms, .tools, .paper { max-width: 56rem; margin: 0 auto }
 .tools { display: flex; flex-wrap: wrap; align-items: end; gap: 10px; padding: 8px 0 16px }
 .tools label { flex: 1 1 9rem }
 

@@ -8,10 +8,12 @@ import ../rules/night { Outcome }
 import ../rules/sweeps { Clearance }
 import ../rules/tunnel { Section, Tube }
 import ../wording
+import ./alarms { Alarms }
 import ./new_night { NewNightButton }
 import ./status { Blockers, HeadCounts }
 
 pub view RecordScreen() {
+  <div class="alarms"><Alarms/></div>
   <div class="tools">
     <label>
       "Controller"

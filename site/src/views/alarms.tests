@@ -1,0 +1,83 @@
+import test_tabs { BrowserTab, css, open_tab, role, wait }
+import ../steps {
+  alarms, choose, close_again, count_in, hand_back, open_swept, open_with_traffic, strike, verdicts,
+}
+
+with test_tabs
+
+const doors_alarm = "Stop traffic in the north tube P1 doors opened at 09:05."
+
+fn open_doors(tab: BrowserTab) { tab.click("P1 doors open") }
+
+test "an alarm is on both screens of every tab, and outlasts a reload and practice" {
+  (tab, other) = (open_with_traffic(["North"]), open_tab("/"))
+  expect alarms(other).is_empty()
+  open_doors(tab)
+  tab.reload()
+  for it in [tab, other] {
+    for screen in ["Record", "Board"] {
+      it.click(screen)
+      expect alarms(it) == [doors_alarm] and it.count(css(".alarm button")) == 0
+    }
+  }
+
+  tab.click("Practice")
+  for screen in ["Record", "Board"] {
+    tab.click(screen)
+    expect alarms(tab) == ["The real tunnel, not practice: {doors_alarm}"]
+  }
+
+  close_again(other, "North")
+  expect alarms(tab).is_empty() and alarms(other).is_empty()
+}
+
+test "striking out a closing brings the alarm back, and striking out its cause ends it" {
+  tab = open_with_traffic(["North"])
+  open_doors(tab)
+  close_again(tab, "North")
+  strike(tab)
+  expect alarms(tab) == [doors_alarm]
+  strike(tab)
+  expect alarms(tab).is_empty() and verdicts(tab) == ["Open to traffic", "Clear"]
+}
+
+test "a practice night's alarm says that it's practice, and is in no other tab" {
+  tab = open_tab("/")
+  tab.click("Practice")
+  tab.type("Calls logged", "39")
+  hand_back(tab, "South")
+  open_doors(tab)
+  expect alarms(tab) is [only] and only.starts_with("Practice only: Stop traffic in the south tube")
+  expect alarms(open_tab("/")).is_empty()
+  tab.click("Leave practice")
+  expect alarms(tab).is_empty()
+}
+
+test "a tab that's out of date shows the saved log's traffic and alarm" {
+  (first, second) = (open_swept(), open_tab("/"))
+  first.set_storage_full(true)
+  count_in(first, 2)
+  first.set_storage_full(false)
+  wait(5m)
+  hand_back(second, "North")
+  expect first.has_text(role(:alert), "The saved log has the north tube open to traffic.")
+
+  open_doors(second)
+  expect alarms(first) == [doors_alarm]
+  close_again(second, "North")
+  expect alarms(first).is_empty()
+}
+
+test "closing a tube in a tab that's out of date doesn't hide the saved log's alarm" {
+  (first, second) = (open_with_traffic(["North"]), open_tab("/"))
+  open_doors(first)
+  first.set_storage_full(true)
+  count_in(first, 2)
+  first.set_storage_full(false)
+  choose(second, "Alpha")
+  second.click("Still there")
+  expect alarms(first) == [doors_alarm]
+  expect first.texts(css(".signal small")) == ["since 09:05. Tab out of date", "Tab out of date"]
+  close_again(first, "North")
+  expect alarms(first) == [doors_alarm] and alarms(second) == [doors_alarm]
+}
