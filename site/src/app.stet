@@ -56,7 +56,7 @@ view Page() {
         }
       </tabs.Panel>
     </main>
-    if desk.question is some(asked) { <QuestionDialog asked={asked}/> }
+    if desk.question is some(pending) { <QuestionDialog pending={pending}/> }
     <HandBackDialog/>
     <dialog.ConfirmDialog/>
     <tooltips.Tooltips/>

@@ -3,6 +3,7 @@ import widgets/toasts
 import ./logbook
 import ./rules/crews { Crew }
 import ./rules/journeys { Journey }
+import ./rules/night { Entry }
 import ./rules/practice_calls { calls }
 import ./rules/reports { Report }
 import ./rules/sweeps { Mark }
@@ -12,11 +13,15 @@ import ./rules/ways { Way }
 pub type Doubt =
   | which_way(Place, List<Way>)
   | impossible_jump(Place, List<Way>)
+  | way_into_traffic(Place, Way)
   | doubtful_sweep(Section, finish: Point, visitor: Mark?, rushed: Journey?)
   | occupied_sweep(Section, finish: Point, occupants: List<Text>)
 
 // A report that waits for the crew's answer. It's logged at the time when it was heard.
 pub data Question { name: Text, crew: Crew, heard_at: Moment, doubt: Doubt }
+
+// A report of doors is no crew's.
+pub type Pending = call(Question) | doors(passage: Section, heard_at: Moment)
 
 var chosen: Text? = none
 
@@ -24,7 +29,11 @@ var chosen: Text? = none
 var unsure = Set<Text>()
 pub live is_unsure = @chosen is some(name) and @unsure.has(name)
 
-pub var question: Question? = none
+pub var question: Pending? = none
+
+// A question describes the board as it was when it was asked, and another tab may change that.
+var asked_about = List<Entry>()
+live is_stale = @question is not none and logbook.tonight.entries != @asked_about
 
 // This is none once the chosen crew has left the board. No other takes its place, since the next
 // tap would then be logged for a crew that nobody chose.
@@ -41,56 +50,95 @@ pub fn set_unsure(name: Str, to: Bool) {
   if to { @unsure.add(name) } else { @unsure.swap_remove(name) }
 }
 
+// A tab that was frozen may have missed a hand-back, so this catches up before a report is judged.
+fn hear() -> Moment {
+  logbook.check_saved_log()
+  logbook.read_clock()
+}
+
+fn intrudes(report: Report, heard_at: Moment) -> Bool {
+  not logbook.state.tubes_intruded(report, heard_at).is_empty()
+}
+
+fn ask(pending: Pending) {
+  @question = pending
+  @asked_about = logbook.tonight.entries
+}
+
 pub fn report_position(to: Place) {
+  heard_at = hear()
   (name, crew) = copy (@caller else return toasts.show("First tap the crew that's calling."))
-  heard_at = logbook.read_clock()
   doubt: Doubt = match ways.judge(logbook.state, crew, to, heard_at) {
     :impossible(offered) => :impossible_jump(to, offered)
     :plain(_) | :ambiguous(_) if @is_unsure => :which_way(to, [])
     :ambiguous(offered) => :which_way(to, offered)
     :plain(way) => {
-      logbook.log(:position(name, to, :stated(way.points)))
-      return
+      report = Report.position(name, to, :stated(way.points))
+      if not intrudes(report, heard_at) {
+        logbook.log(report)
+        return
+      }
+
+      :way_into_traffic(to, way)
     }
   }
 
-  @question = Question { name, crew, heard_at, doubt }
+  ask(:call(Question { name, crew, heard_at, doubt }))
 }
 
 pub fn report_sweep(section: Section, finish: Point) {
+  heard_at = hear()
   (name, crew) = copy (@caller else return)
-  heard_at = logbook.read_clock()
   doubt: Doubt = match ways.judge_sweep(logbook.state, name, crew, section, heard_at) {
     :occupied(occupants) => :occupied_sweep(section, finish, occupants)
     :doubtful(visitor, rushed) => :doubtful_sweep(section, finish, visitor, rushed)
+    :plain if intrudes(:sweep(name, section, finish), heard_at) =>
+      :doubtful_sweep(section, finish, none, none)
     :plain => {
       logbook.log(:sweep(name, section, finish))
       return
     }
   }
 
-  @question = Question { name, crew, heard_at, doubt }
+  ask(:call(Question { name, crew, heard_at, doubt }))
+}
+
+pub fn report_doors(passage: Section, are_open: Bool) {
+  heard_at = hear()
+  report = Report.doors(passage, are_open)
+  if intrudes(report, heard_at) { return ask(:doors(passage, heard_at)) }
+  logbook.log(report)
 }
 
 pub fn answer(report: Report) {
-  asked = @question.take() else return
-  logbook.log_at(report, asked.heard_at)
-  set_unsure(asked.name, false)
+  logbook.check_saved_log()
+  if @is_stale { return }
+  pending = @question.take() else return
+  match pending {
+    :call(asked) => {
+      logbook.log_at(report, asked.heard_at)
+      set_unsure(asked.name, false)
+    }
+    :doors(_, heard_at) => logbook.log_at(report, heard_at)
+  }
 }
 
 pub fn drop_question() { @question = none }
 
-// A question describes the board as it was when it was asked, and another tab may change that.
 task drop_stale_question {
-  restart on logbook.tonight.entries
+  run while @is_stale
 
-  if @question.take() is some(asked) {
-    toasts.show(
-      "The log changed in another tab. Enter {asked.name}'s report again.",
-      kind: :warning,
-      duration: 0s,
-    )
+  whose = match @question.take() {
+    some(:call(asked)) => asked.name
+    some(:doors(passage, _)) => passage.label
+    none => return
   }
+
+  toasts.show(
+    "The log changed in another tab. Enter {whose}'s report again.",
+    kind: :warning,
+    duration: 0s,
+  )
 }
 
 // The real night and the practice night may both have an Alpha, so switching drops the caller.

@@ -7,7 +7,10 @@ with test_tabs
 
 const doors_alarm = "Stop traffic in the north tube P1 doors opened at 09:05."
 
-fn open_doors(tab: BrowserTab) { tab.click("P1 doors open") }
+fn open_doors(tab: BrowserTab) {
+  tab.click("P1 doors open")
+  tab.click(css(".reply"))
+}
 
 test "an alarm is on both screens of every tab, and outlasts a reload and practice" {
   (tab, other) = (open_with_traffic(["North"]), open_tab("/"))

@@ -118,7 +118,7 @@ view DoorsButton(passage: Section) {
     style.--track={track(:within(passage)) + 1}
     aria-label="{passage.label} doors open"
     aria-pressed={@is_open}
-    on.press={logbook.log(:doors(passage, not @is_open))}
+    on.press={desk.report_doors(passage, not @is_open)}
   >
     <Icon name={if @is_open { icons.door_open } else { icons.door_closed }}/>
     <small>

@@ -11,6 +11,7 @@ pub view Sketch(from: Place, to: Place, used: [Section], takes_pass_road: Bool) 
         class="line-{section.name}"
         class.used={used.has(section)}
         class.swept={logbook.state.sweeps.holds(section)}
+        class.traffic={logbook.state.has_traffic(section)}
         x1={start.0}
         y1={start.1}
         x2={end.0}
