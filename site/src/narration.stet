@@ -55,7 +55,7 @@ pub fn flags(sweep: Sweep) -> Text {
 }
 
 pub fn effects(outcome: Outcome) -> Text {
-  if outcome.entry.struck_at is some(at) { return "Struck out at {wording.clock(at)}." }
+  if outcome.entry.struck_at is some(at) { return struck(at) }
   var effects = List<Text>()
   if outcome.is_too_quick { effects.push(too_quick) }
   if outcome.visitor is some(mark) and outcome.entry.report is :sweep(_, section, _) {
@@ -72,12 +72,43 @@ pub fn effects(outcome: Outcome) -> Text {
     effects.push("The sweeps of {sections(tube.own_sections())} lapse.")
   }
 
+  for tube in outcome.entry.raised { effects.push("Raises the {tube.name} tube's alarm.") }
   for passage in outcome.left_open { effects.push("{passage.label} doors now open.") }
   for tube in outcome.no_longer_clear { effects.push("{tube.label} no longer clear.") }
   for tube in outcome.became_clear { effects.push("{tube.label} clear.") }
 
   effects.join(" ")
 }
+
+// A hand-back, a closing or an alarm, as the record lists it.
+pub data TrafficLine { text: Text, struck_at: Moment? = none, sweeps: List<Sweep> = [] }
+
+pub fn traffic(night: Night, outcomes: [Outcome]) -> List<TrafficLine> {
+  var lines = List<TrafficLine>()
+  for i, outcome in outcomes {
+    entry = outcome.entry
+    if entry.report is :hand_back(..) | :close(_) {
+      text = "{wording.clock(entry.at)} {report(outcome)}"
+      lines.push(TrafficLine { text, struck_at: entry.struck_at, sweeps: entry.rested_on })
+    }
+
+    for tube in entry.raised {
+      ending = match night.alarm_end(i, tube) {
+        some(:closed(at)) => " to {wording.clock(at)}, when the tube was closed."
+        some(:struck_out(at)) => " to {wording.clock(at)}, when what raised it was struck out."
+        none => ". It still stands."
+      }
+
+      lines.push(TrafficLine {
+        text: "Alarm in the {tube.name} tube from {wording.clock(entry.at)}{ending}",
+      })
+    }
+  }
+
+  lines
+}
+
+pub fn struck(at: Moment) -> Text { "Struck out at {wording.clock(at)}." }
 
 pub fn whole_log(night: Night) -> Text {
   heading: List<Text> = [
@@ -87,6 +118,14 @@ pub fn whole_log(night: Night) -> Text {
     "",
   ]
 
-  lines = night.outcomes().map(it => "{wording.dated(it.entry.at)}  {report(it)} {effects(it)}")
+  outcomes = night.outcomes()
+  var lines = outcomes.map(it => "{wording.dated(it.entry.at)}  {report(it)} {effects(it)}")
+  for line in traffic(night, outcomes) {
+    lines.push("\n{line.text} {line.struck_at.map(at => struck(at)) else ""}")
+    for it in line.sweeps {
+      lines.push("  {it.section.label} {wording.swept(it.mark)}. {flags(it)}")
+    }
+  }
+
   (heading + lines).join("\n")
 }

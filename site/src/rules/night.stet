@@ -11,7 +11,15 @@ import ./ways
 part proofs/night
 
 // A mistaken entry is struck out and not erased, so that the supervisor sees it too.
-pub data Entry { at: Moment, report: Report, struck_at: Moment? = none }
+pub data Entry {
+  at: Moment,
+  report: Report,
+  struck_at: Moment? = none,
+  // A hand-back's sweeps, and the tubes whose alarm this entry began. The record has to give them
+  // even once it's struck out, when they can no longer be worked out. The board doesn't read them.
+  rested_on: List<Sweep> = [],
+  raised: List<Tube> = [],
+}
 
 pub type Night {
   pub readonly entries: List<Entry> = [],
@@ -43,6 +51,8 @@ fn applied(board: Board, report: Report, at: Moment) -> Board? {
 }
 
 pub Night is Json
+pub Entry is Json { omits_defaults = true }
+pub Sweep is Json
 
 pub fn Night.new() -> Night { Night {} }
 
@@ -74,15 +84,24 @@ pub fn Night.board(self) -> Board {
 }
 
 pub fn Night.log(edit self, report: Report, now: Moment) {
-  claim @entries == if succeeds { old @entries + [Entry { at: now, report }] } else { old @entries }
+  claim if succeeds {
+    @entries.last() is some(it)
+      and @entries
+        == old @entries + [Entry { at: now, report, rested_on: it.rested_on, raised: it.raised }]
+  } else {
+    @entries == old @entries
+  }
 
   // A report is logged just if the board accepts it, so the log still replays.
   claim replayed(old @entries) is some(board) and succeeds == board.accepts(report)
   claim replayed(@entries) is not none
 
   var trial = @board()
+  quiet = Tube.all.filter(tube => not trial.traffic.has_alarm(tube))
   trial.apply(report, now)
-  @entries.push(Entry { at: now, report })
+  rested_on = if report is :hand_back(tube, _) { @sweeps_in(tube) } else { [] }
+  raised = quiet.filter(tube => trial.traffic.has_alarm(tube))
+  @entries.push(Entry { at: now, report, rested_on, raised })
 }
 
 // The position of the latest entry that hasn't been struck out.
@@ -136,6 +155,16 @@ pub fn Night.start_over(edit self) -> Bool {
   true
 }
 
+pub type AlarmEnd = closed(Moment) | struck_out(Moment)
+
+// How the alarm ended that the entry in this position began. It's none if that still stands.
+pub fn Night.alarm_end(self, position: Size, tube: Tube) -> AlarmEnd? {
+  if @entries[position].struck_at is some(at) { return :struck_out(at) }
+  closing: read Entry? =
+    @entries[position..].first_where(it => it.struck_at is none and it.report == :close(tube))
+  closing.map(entry => AlarmEnd.closed(entry.at))
+}
+
 // What followed from an entry, beyond what its report says.
 pub data Outcome {
   entry: Entry,
@@ -173,7 +202,7 @@ pub fn Night.sweeps_in(self, tube: Tube) -> List<Sweep> {
   (sweeps, outcomes) = (@board().sweeps, @outcomes())
   Section.all.filter(section => section.is_part_of(tube)).filter_map(section => {
     :holds(mark) = sweeps.clearance(section) else return none
-    found = outcomes.last_where(it => {
+    found: read Outcome? = outcomes.last_where(it => {
       it.entry.struck_at is none and it.entry.report is :sweep(_, swept, _) and swept == section
     })
 

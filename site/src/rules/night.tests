@@ -46,12 +46,27 @@ test "a night that was saved before tubes could be open has both closed" {
 
 test "every kind of report reads back as it was saved, struck out or not" (
   reports: List<(Report, u32, Bool)>,
+  raised: List<Tube>,
   controller: Text,
   supervisor: Text,
 ) {
   entries = reports.map(((report, ms, is_struck)) => {
     heard_at = at(0) + 1ms * Int(ms)
-    Entry { at: heard_at, report, struck_at: if is_struck { heard_at + 1s } else { none } }
+    mark = Mark { crew: controller, at: heard_at }
+    sweep = Sweep { section: :p1, mark, is_too_quick: is_struck, visitor: mark }
+    rested_on: List<Sweep> = if report is :hand_back(..) {
+      [sweep, Sweep { ..sweep, visitor: none }]
+    } else {
+      []
+    }
+
+    Entry {
+      at: heard_at,
+      report,
+      struck_at: if is_struck { heard_at + 1s } else { none },
+      rested_on,
+      raised,
+    }
   })
 
   night = Night { entries, controller, supervisor }

@@ -1,8 +1,11 @@
 // What's known about each section: whether it has been swept, and whether that sweep still holds.
+import json { Json }
 import ./tunnel { Section, Tube }
 
 // Who did something, and when.
 pub data Mark { crew: Text, at: Moment }
+
+pub Mark is Json
 
 pub type Clearance =
   | unswept

@@ -30,6 +30,9 @@ h3.caption { margin-top: 1.6rem; padding-bottom: 4px; border-bottom: 2px solid; 
   .sweeps { grid: repeat(5, auto) / auto-flow 1fr }
 }
 
+.history p { margin: 8px 0 4px; font-weight: 600 }
+.history > :global(ul) { margin-inline-start: 1.5rem }
+
 .paper :global(td.wrap) { overflow-wrap: anywhere }
 .paper :global(td) { height: auto; padding-block: 5px; vertical-align: top }
 

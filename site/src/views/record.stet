@@ -11,6 +11,7 @@ import ../wording
 import ./alarms { Alarms }
 import ./new_night { NewNightButton }
 import ./status { Blockers, HeadCounts }
+import ./sweep_list { SweepList }
 
 pub view RecordScreen() {
   <div class="alarms"><Alarms/></div>
@@ -72,6 +73,8 @@ pub view RecordScreen() {
         <li><b>{section.label}</b>" {history(logbook.state.sweeps.clearance(section))}"</li>
       }
     </ul>
+    <h3 class="caption">"Traffic"</h3>
+    <TrafficHistory/>
     <h3 class="caption">"Radio log"</h3>
     <RadioLog/>
     <div class="signatures">
@@ -89,6 +92,24 @@ fn history(clearance: Clearance) -> Text {
     :in_traffic => "Open to traffic"
     :lapsed(closed_at) => "Lapsed, traffic until {wording.clock(closed_at)}"
   }
+}
+
+view TrafficHistory() {
+  live lines = narration.traffic(logbook.tonight, logbook.outcomes)
+
+  <div class="history">
+    if @lines.is_empty() { <p>"Neither tube has been handed back."</p> }
+    for i, line in @lines key i {
+      <p>
+        if line.struck_at is some(at) {
+          <del>{line.text}</del> " {narration.struck(at)}"
+        } else {
+          {line.text}
+        }
+      </p>
+      if not line.sweeps.is_empty() { <SweepList sweeps={line.sweeps}/> }
+    }
+  </div>
 }
 
 data LogRow { number: Int, time: Text, report: Text, effect: Text, inside: Int, is_struck: Bool }

@@ -2,7 +2,9 @@ import json
 import test_tabs { BrowserTab, css, open_tab, wait }
 import ../rules/night { Night }
 import ../rules/samples
-import ../steps { answer, blockers, count_in, open_swept }
+import ../steps {
+  answer, blockers, close_again, count_in, hand_back, open_swept, open_with_traffic, strike,
+}
 
 with test_tabs
 
@@ -109,4 +111,69 @@ test "a very busy night is recorded in full" {
   tab.click("N1")
   tab.click("Record")
   expect column(tab, 1).size == 602 and column(tab, 3)[601] == "Alpha in N1."
+}
+
+fn traffic_lines(tab: BrowserTab) -> List<Text> { tab.texts(css(".history p")) }
+
+test "the record lists each hand-back with the sweeps that it rested on, whatever happens later" {
+  set_time_limit(120s)
+  tab = open_with_traffic(["North", "South"])
+  wait(1m)
+  strike(tab)
+  wait(14m)
+  close_again(tab, "North")
+  wait(1m)
+  tab.click("Still there")
+  for number in 1..=5 {
+    wait(4m)
+    tab.click("N{number} eastbound")
+  }
+
+  hand_back(tab, "North")
+  tab.reload()
+  tab.click("Record")
+  tab.set_printing(true)
+  expect traffic_lines(tab) == [
+    "09:05 North tube handed back to traffic by R. Keller.",
+    "09:05 South tube handed back to traffic by R. Keller. Struck out at 09:06.",
+    "09:20 North tube closed to traffic.",
+    "09:41 North tube handed back to traffic by R. Keller.",
+  ]
+  expect tab.texts(css(".history del")) == ["09:05 South tube handed back to traffic by R. Keller."]
+  expect tab.count(css(".rested-on li")) == 27
+
+  // The sample's sweeps were all logged in one moment, so they're flagged.
+  expect tab.texts(css(".rested-on li:first-child")) == [
+    "N1 Swept 00:00, Sweeper Flagged: Implausibly quick.",
+    "S1 Swept 00:00, Sweeper Flagged: Implausibly quick.",
+    "N1 Swept 09:25, Alpha",
+  ]
+}
+
+test "the record lists each alarm's start and end, however it ended" {
+  tab = open_with_traffic(["North", "South"])
+  wait(1m)
+  tab.click("S1")
+  answer(tab, "By S1")
+  wait(1m)
+  strike(tab)
+  wait(3m)
+  tab.click("N1")
+  answer(tab, "By N1")
+  wait(1m)
+  tab.click("P1 doors open")
+  tab.click(css(".reply"))
+  close_again(tab, "South")
+  strike(tab)
+  wait(1m)
+  close_again(tab, "North")
+  tab.click("Record")
+  expect traffic_lines(tab)[2..] == [
+    "Alarm in the south tube from 09:06 to 09:07, when what raised it was struck out.",
+    "Alarm in the north tube from 09:10 to 09:12, when the tube was closed.",
+    "Alarm in the south tube from 09:11. It still stands.",
+    "09:11 South tube closed to traffic. Struck out at 09:11.",
+    "09:12 North tube closed to traffic.",
+  ]
+  expect column(tab, 4).has("Raises the north tube's alarm.")
 }
