@@ -6,7 +6,7 @@ import widgets/tooltips
 import ./desk
 import ./logbook
 import ./rules/night { Night }
-import ./rules/tunnel
+import ./rules/tunnel { Tube }
 import ./views/board_screen { BoardScreen }
 import ./views/hand_back { HandBackDialog }
 import ./views/question { QuestionDialog }
@@ -101,8 +101,9 @@ view StorageWarnings() {
 
 view OldLogWarning() {
   first = logbook.tonight.entries.first() else return
+  is_over = Tube.all.all(tube => logbook.state.traffic.runs_in(tube))
 
-  if logbook.now - first.at > longest_closure {
+  if logbook.now - first.at > longest_closure and not is_over {
     <p class="alert warning">
       "This log began on {wording.dated(first.at)}. If traffic has run since, its sweeps mean nothing: start a new night from the Record tab."
     </p>

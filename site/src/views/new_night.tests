@@ -1,5 +1,8 @@
 import test_tabs { css, open_tab, wait }
-import ../steps { count_in, crew_rows, open_swept, verdicts }
+import ../steps {
+  alarms, answer, close_again, count_in, crew_rows, hand_back, open_swept, open_with_traffic,
+  verdicts,
+}
 
 with test_tabs
 
@@ -50,4 +53,77 @@ test "equipment that was left behind holds up a new night" {
   tab.click("Record")
   tab.click("Start a new night")
   expect tab.is_visible("First pick up all the equipment, and count every crew out.")
+}
+
+const during_alarm =
+  "A new night can't start during an alarm. Stop the traffic, and close the tube."
+
+test "a new night waits for an alarm to end, though everyone has gone" {
+  tab = open_with_traffic(["North"])
+  for place in ["N1", "West portal"] {
+    tab.click(place)
+    answer(tab, "By N1")
+  }
+
+  tab.click("Count 4 out")
+  tab.click("Record")
+  tab.click("Start a new night")
+  expect tab.is_visible(during_alarm) and not tab.is_visible("Clear the board")
+
+  tab.click("Board")
+  close_again(tab, "North")
+  tab.click("Record")
+  tab.click("Start a new night")
+  expect not tab.has_text(css("dialog"), "open to traffic")
+  tab.click("Clear the board")
+  expect tab.downloads()[0].body.contains("Alarm in the north tube from 09:05 to 09:05")
+}
+
+test "a new night begins with both tubes closed, and says so first if one is open" {
+  tab = open_with_traffic(["South"])
+  tab.click("Count 4 out")
+  tab.click("Record")
+  tab.click("Start a new night")
+  expect tab.has_text(
+    css("dialog"),
+    "The south tube is open to traffic. The new night begins with both tubes closed.",
+  )
+  tab.click("Clear the board")
+  expect tab.downloads()[0].body.contains("by R. Keller. \n  S1 Swept 00:00, Sweeper.")
+  tab.click("Board")
+  expect verdicts(tab) == ["Not clear", "Not clear"]
+}
+
+test "a new night can't be used to forget another tab's alarm or hand-back" {
+  is_alarm = each(false, true)
+  (tab, other) = (open_with_traffic(["North"]), open_tab("/"))
+  tab.click("Count 4 out")
+  tab.click("Record")
+  tab.click("Start a new night")
+  if is_alarm {
+    other.click("P1 doors open")
+    other.click(css(".reply"))
+  } else {
+    hand_back(other, "South")
+  }
+
+  tab.click("Clear the board")
+  expect tab.is_visible(
+    if is_alarm {
+      during_alarm
+    } else {
+      "Another tab has handed a tube back, so nothing was cleared."
+    }
+  )
+  expect verdicts(other)[0] == "Open to traffic" and alarms(other).is_empty() != is_alarm
+}
+
+// The sample's log began years ago.
+test "an old log comes with no warning while both tubes are open" {
+  tab = open_with_traffic(["North"])
+  expect tab.has_text(css(".alert"), "This log began on")
+  hand_back(tab, "South")
+  expect tab.count(css(".alert")) == 0
+  close_again(tab, "North")
+  expect tab.has_text(css(".alert"), "This log began on")
 }
