@@ -25,10 +25,18 @@ fn Practice.reports(self) -> List<Report> {
   standing.map(entry => entry.report)
 }
 
+// A name that's heard over the radio can be spelled in any way.
+fn is_as_called(logged: Report, called: Report) -> Bool {
+  match (logged, called) {
+    (:hand_back(tube, _), :hand_back(named, _)) => tube == named
+    else => logged == called
+  }
+}
+
 pub fn Practice.calls_logged(self) -> Int {
   logged = @reports()
   for i, report in logged {
-    if calls.get(i)?.report != report { return i }
+    if not is_as_called(report, calls.get(i)?.report else return i) { return i }
   }
 
   logged.size

@@ -170,4 +170,16 @@ pub const calls: List<Call> = [
     words: "Alpha. All four out. The tunnel is yours, Control.",
     report: :count_out("Alpha"),
   },
+  Call {
+    minute: 133,
+    words: "Control, this is R. Keller, the supervisor. Hand the north tube back to traffic.",
+    report: :hand_back(:north, "R. Keller"),
+    tip: "Press Hand back on its signal, check the sweeps, and give the name.",
+  },
+  Call {
+    minute: 135,
+    words: "Keller again. Hand the south tube back too. Good night.",
+    report: :hand_back(:south, "R. Keller"),
+    tip: "The passages have kept their sweeps, so the south tube is still Clear.",
+  },
 ]

@@ -32,18 +32,22 @@ fn enter(tab: BrowserTab, report: Report) {
     }
     :pick_up(_, item) => tab.click("Pick up {item}")
     :doors(passage, _) => tab.click("{passage.label} doors open")
-    :remark(_) | :take_vehicle(_) | :hand_back(..) | :close(_) =>
-      panic("the script has no such call")
+    :hand_back(tube, _) => {
+      tab.click("Hand back: {tube.label}")
+      tab.type("Authorized by", "Keller")
+      tab.click("Open it to traffic")
+    }
+    :remark(_) | :take_vehicle(_) | :close(_) => panic("the script has no such call")
   }
 }
 
-test "the whole practice night can be logged by hand, and the tubes clear only at its end" {
+test "the whole practice night can be logged by hand, and the tubes clear and open only at its end" {
   set_time_limit(120s)
   tab = open_tab("/")
   tab.click("Try a practice night")
   for i, call in calls {
-    expect tab.is_visible("{i} of 39 calls")
-    expect verdicts(tab).map(it => it == "Clear") == [i >= 37, i >= 38]
+    expect tab.is_visible("{i} of 41 calls")
+    expect verdicts(tab).map(it => it == "Clear") == [37 <= i <= 39, i >= 38]
     enter(tab, call.report)
 
     // A question comes just where the call's tip leads the trainee to expect one.
@@ -54,7 +58,8 @@ test "the whole practice night can be logged by hand, and the tubes clear only a
 
   expect tab.is_visible("The radio falls quiet.") and tab.is_disabled("Log it for me")
   expect tab.texts(css(".counts dd")) == ["7", "0", "0", "7"]
-  expect tab.texts(css(".clock")) == ["00:10"]
+  expect tab.texts(css(".clock")) == ["00:15"]
+  expect verdicts(tab) == ["Open to traffic", "Open to traffic"]
 }
 
 test "the slider winds the night, and the board gets back on the script after a wrong tap" {
