@@ -23,6 +23,11 @@
   dialog { background: var(--panel) }
 }
 
+/* Whatever takes the focus is scrolled clear of the signals. */
+@media (max-width: 1180px) {
+  html { scroll-padding-top: 40dvh }
+}
+
 .panel {
   min-width: 0;
   padding: 1rem;

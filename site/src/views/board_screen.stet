@@ -14,18 +14,20 @@ pub view BoardScreen() {
     <Invitation/>
   }
   <div class="board">
-    <div class="verdicts"><Alarms/><Signals/></div>
-    <div class="desk">
-      <Plan/>
-      <Latest/>
-      <div class="calls"><CrewList/><Pad/></div>
+    <div class="status-column">
+      <div class="verdicts"><Alarms/><Signals/></div>
+      <div class="reasons">
+        <section class="panel" aria-label="Head count"><HeadCounts/></section>
+        <section class="panel">
+          <h2 class="caption">"Preventing reopening"</h2>
+          <Blockers/>
+        </section>
+      </div>
     </div>
-    <div class="reasons">
-      <section class="panel" aria-label="Head count"><HeadCounts/></section>
-      <section class="panel">
-        <h2 class="caption">"Preventing reopening"</h2>
-        <Blockers/>
-      </section>
+    <div class="desk">
+      <div class="crews"><CrewList/></div>
+      <div class="tunnel"><Plan/><Latest/></div>
+      <Pad/>
     </div>
   </div>
 }

@@ -73,7 +73,8 @@ view Confirmation(tube: Tube, on.close) {
   }
 
   <dialog.AlertDialog class="hand-back" aria-labelledby="hand-back" on.close={on.close()}>
-    <h2 id="hand-back">"Hand the {tube.name} tube back to traffic?"</h2>
+    // The focus starts up here, so that the sweeps are seen, and a held key confirms nothing.
+    <h2 id="hand-back" tabindex="-1" autofocus>"Hand the {tube.name} tube back to traffic?"</h2>
     <h3 class="caption">"It rests on these sweeps"</h3>
     <SweepList sweeps={@sweeps}/>
     <h3 class="caption">"Crews on site"</h3>

@@ -1,12 +1,15 @@
 .marker {
   display: flex;
   flex: none;
+  flex-wrap: wrap;
   align-items: center;
-  gap: 4px;
-  max-width: 86px;
-  height: 24px;
-  min-height: 0;
-  padding: 0 3px 0 8px;
+  justify-content: center;
+  gap: 0 4px;
+  width: max-content;
+  max-width: var(--marker-width);
+  height: auto;
+  min-height: 24px;
+  padding: 2px 3px 2px 6px;
   border: 0;
   border-radius: 12px;
   background: #e6edf5;
@@ -16,7 +19,15 @@
   pointer-events: auto;
 }
 
-.marker span { overflow: hidden; text-overflow: ellipsis; white-space: nowrap }
+/* A long name wraps, since a wider marker would run into its neighbor. */
+.marker span {
+  flex: 1 1 min-content;
+  min-width: 0;
+  line-height: 1.1;
+  text-align: center;
+  white-space: normal;
+  overflow-wrap: break-word;
+}
 
 .marker b {
   flex: none;
@@ -30,7 +41,7 @@
 
 .marker[aria-pressed="true"] { background: var(--ice); box-shadow: 0 0 14px var(--ice) }
 
-.equipment { gap: 3px; padding: 0 4px; border-radius: 4px; background: var(--doubt); font-size: 0.75rem }
+.equipment { gap: 0 3px; padding: 2px 4px; border-radius: 4px; background: var(--doubt); font-size: 0.75rem }
 .equipment :global(svg) { flex: none; width: 13px; height: 13px }
 
 @media (prefers-reduced-motion: no-preference) {
@@ -39,8 +50,4 @@
 
 @keyframes arrive {
   from { scale: 0.6; opacity: 0 }
-}
-
-@media (max-width: 820px) {
-  .marker { max-width: 100% }
 }

@@ -117,6 +117,7 @@
 .doors[aria-pressed="true"] { background: var(--doubt); color: var(--night) }
 
 .margin { z-index: 2; display: flex; flex-direction: column; align-items: center; gap: 3px; min-width: 0 }
+.margin { --marker-width: 100% }
 .margin.north, .margin.outside { --across: 1; justify-content: end; padding-bottom: 6px }
 .margin.south { --across: 5; padding-top: 6px }
 
@@ -125,8 +126,13 @@
   position: relative;
   place-self: end;
   align-items: end;
+  max-width: 100%;
   margin-top: 38px;
   padding: 4px;
+}
+
+@media (min-width: 821px) {
+  .margin.roomy { --marker-width: 106px }
 }
 
 /* A marker between two passages points at the one that it's in. */

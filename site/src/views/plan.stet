@@ -47,8 +47,14 @@ view Margin(place: Place) {
     :within(section) => section.tube
   }
 
+  // A junction is narrow, so its markers spread over the sections beside it while those are empty.
+  live is_roomy = place is :at(point) and not point.is_portal() and Section.all.all(section => {
+    section.is_passage() or not section.ends_at(point) or logbook.state.is_empty_at(:within(section))
+  })
+
   <div
     class="margin {side(@tube)}"
+    class.roomy={@is_roomy}
     class.outside={place.is_outside()}
     style.--track={track(place)}
     role="group"

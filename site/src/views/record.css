@@ -40,6 +40,10 @@ h3.caption { margin-top: 1.6rem; padding-bottom: 4px; border-bottom: 2px solid; 
 .signatures p { margin: 0; padding-top: 4px; border-top: 1px solid }
 .signatures b { display: block }
 
+@media screen {
+  .alarms { position: sticky; top: 0; z-index: 3 }
+}
+
 @media print {
   .tools { display: none }
   .paper { max-width: none; padding: 0 }

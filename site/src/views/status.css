@@ -51,3 +51,18 @@ li small { color: var(--muted-foreground) }
   color: var(--muted-foreground);
   font-size: 0.75rem;
 }
+
+/* Here the signals hang over the board as it scrolls, so they're kept low. */
+@media screen and (max-width: 1180px) {
+  .signals { gap: 6px }
+  .signal { gap: 0 6px; padding: 6px 8px }
+  .signal > :global(svg) { width: 30px; height: 30px }
+  .signal small, .signal > :global(button) { margin-top: 2px }
+}
+
+@media screen and (min-width: 621px) and (max-width: 1180px) {
+  .signal { grid-template-columns: auto 1fr auto }
+  .signal > :global(svg) { grid-row: span 3 }
+  .signal small { grid-column: 2 }
+  .signal > :global(button) { grid-area: 1 / 3 / span 3 }
+}
