@@ -180,11 +180,23 @@ pub fn Board.apply(edit self, report: Report, now: Moment) {
   }
 
   // An alarm is raised by just the reports that intrude, and ends only when its tube is closed.
-  claim if succeeds {
-    every tube: Tube {
-      @traffic.has_alarm(tube)
-        == (report != :close(tube)
-          and ((old @traffic).has_alarm(tube) or (old self).is_intruded(tube, report, now)))
+  claim if succeeds { is_alarm_change(report, now, old self, @traffic) }
+
+  // An unknown route raises it if the crew had time to get to any part of an open tube on the way.
+  claim if succeeds and report is :position(name, to, :unknown) {
+    crew = (old @roster).crews[name]
+    every walk: List<Point> {
+      if routes.leads(crew.place, walk, to) and routes.length(walk) <= crew.leeway(now) {
+        every point in walk {
+          every section: Section {
+            every tube: Tube {
+              if section.ends_at(point) and section.is_part_of(tube) and @traffic.runs_in(tube) {
+                @traffic.has_alarm(tube)
+              }
+            }
+          }
+        }
+      }
     }
   }
 
@@ -380,7 +392,7 @@ pub spec fn Board.accepts(self, report: Report) -> Bool {
       and any item in @items { item.name == taken and item.place == crew.place }
     :doors(passage, are_open) => passage is :p1 | :p2 | :p3 | :p4 and @is_open(passage) != are_open
     :remark(_) => true
-    :hand_back(tube, name) => reopening.is_clear(self, tube) and not name.is_blank()
+    :hand_back(tube, name) => reopening.is_empty_and_swept(self, tube) and not name.is_blank()
     :close(tube) => @traffic.runs_in(tube)
   }
 }
@@ -396,6 +408,14 @@ spec fn names_crew(report: Report, name: Text) -> Bool {
     :position(crew, ..) | :sweep(crew, ..) => name == crew
     :split(crew, other, ..) | :merge(crew, other) => name == crew or name == other
     :set_down(..) | :pick_up(..) | :doors(..) | :remark(_) | :hand_back(..) | :close(_) => false
+  }
+}
+
+spec fn is_alarm_change(report: Report, now: Moment, before: Board, after: Traffic) -> Bool {
+  every tube: Tube {
+    after.has_alarm(tube)
+      == (report != :close(tube)
+        and (before.traffic.has_alarm(tube) or before.is_intruded(tube, report, now)))
   }
 }
 
@@ -469,26 +489,7 @@ spec fn is_crew_change(
       and before.get(into) is some(host)
       and after.get(into) is some(merged)
       and not after.has(name)
-      and merged.people == joining.people + host.people
-      and merged.place == joining.place
-      and merged.place == host.place
-      and merged.number == host.number
-      and (merged.pace == :on_foot) == (joining.pace == :on_foot and host.pace == :on_foot)
-      and merged.placed_at == min(joining.placed_at, host.placed_at)
-      and merged.rode_until == match (joining.rode_until, host.rode_until) {
-        (some(a), some(b)) => some(max(a, b))
-        (only, none) | (none, only) => only
-      }
-      and (merged.placed_turn, merged.outside_turn)
-        == if merged.place is :at(_) {
-          (max(joining.placed_turn, host.placed_turn), max(joining.outside_turn, host.outside_turn))
-        } else {
-          (min(joining.placed_turn, host.placed_turn), min(joining.outside_turn, host.outside_turn))
-        }
-      and merged.timed_from == max(joining.timed_from, host.timed_from)
-      and merged.journeys.all(it => joining.journeys.has(it) or host.journeys.has(it))
-      and joining.journeys.all(it => it.is_covered_by(merged.journeys))
-      and host.journeys.all(it => it.is_covered_by(merged.journeys))
+      and merged.is_merger_of(joining, host)
     :set_down(..) | :pick_up(..) | :doors(..) | :remark(_) | :hand_back(..) | :close(_) => true
   }
 }
@@ -515,12 +516,23 @@ fn Board.move(edit self, name: Str, to: Place, route: Route, now: Moment) {
     )
   }
 
+  claim if succeeds {
+    is_alarm_change(:position(name, to, route), now, old self, @traffic)
+  }
+
   crew = @roster.crew(name)
   if route is :stated(points) and not routes.connects(crew.place, points, to) {
     fail Refusal.broken_route
   }
 
   used = crew.sections_used(to, route, now)
+  proof routes.no_tube_is_entered_unnoticed(crew.place, route, to, crew.leeway(now))
+  prove every tube: Tube {
+    if to.is_part_of(tube) and not crew.place.is_part_of(tube) {
+      any section in used { section.is_part_of(tube) }
+    }
+  }
+
   mark = Mark { crew: name, at: now }
   @sweeps.cancel(used, mark, route != :unknown)
   @traffic.intrude(used, Intrusion {
@@ -528,6 +540,10 @@ fn Board.move(edit self, name: Str, to: Place, route: Route, now: Moment) {
     at: now,
     is_certain: route != :unknown,
   })
+
+  prove every tube: Tube {
+    if @traffic.runs_in(tube) and to.is_part_of(tube) { @traffic.has_alarm(tube) }
+  }
 
   @roster.place(name, to, now, journeys: crew.journeys_to(to, route))
   @visits.push(Visit { turn: @roster.last_turn, crew_number: crew.number, mark, sections: used })
@@ -561,6 +577,10 @@ fn Board.sweep(edit self, name: Str, section: Section, finish: Point, now: Momen
     )
   }
 
+  claim if succeeds {
+    is_alarm_change(:sweep(name, section, finish), now, old self, @traffic)
+  }
+
   crew = @roster.crew(name)
   if not can_sweep(crew.place, section, finish) { fail Refusal.not_at_section }
   @traffic.intrude([section], Intrusion { intruder: :crew(name, crew.number), at: now })
@@ -589,6 +609,10 @@ fn Board.pick_up(edit self, name: Str, item: Str) {
 }
 
 fn Board.set_doors(edit self, passage: Section, are_open: Bool, now: Moment) {
+  claim if succeeds {
+    is_alarm_change(:doors(passage, are_open), now, old self, @traffic)
+  }
+
   if not passage.is_passage() { fail Refusal.no_doors }
   if @is_open(passage) == are_open { fail Refusal.doors_unchanged }
   if are_open {
@@ -599,16 +623,23 @@ fn Board.set_doors(edit self, passage: Section, are_open: Bool, now: Moment) {
 }
 
 fn Board.hand_back(edit self, tube: Tube, authorized_by: Str, now: Moment) {
+  claim succeeds == (old self).accepts(:hand_back(tube, authorized_by))
+  claim if succeeds {
+    is_alarm_change(:hand_back(tube, authorized_by), now, old self, @traffic)
+  }
+
   if not reopening.is_clear(self, tube) { fail Refusal.not_clear }
   if authorized_by.is_blank() { fail Refusal.no_name }
   @traffic.admit(tube, now)
-  @sweeps.lapse(tube, none)
+  @sweeps.lapse(tube, :in_traffic)
 }
 
 fn Board.close(edit self, tube: Tube, now: Moment) {
+  claim if succeeds { is_alarm_change(:close(tube), now, old self, @traffic) }
+
   if not @traffic.runs_in(tube) { fail Refusal.already_closed }
   @traffic.stop(tube)
-  @sweeps.lapse(tube, now)
+  @sweeps.lapse(tube, :lapsed(now))
 
   // A sweep that's already under way is then judged as if another crew had gone in behind it.
   @roster.take_turn()

@@ -102,6 +102,31 @@ spec fn Crew.gains_no_time_on(self, other: Crew) -> Bool {
   }
 }
 
+// What a crew keeps of the two that it was merged from.
+pub spec fn Crew.is_merger_of(self, joining: Crew, host: Crew) -> Bool {
+  opaque
+  @people == joining.people + host.people
+    and @place == joining.place
+    and @place == host.place
+    and @number == host.number
+    and (@pace == :on_foot) == (joining.pace == :on_foot and host.pace == :on_foot)
+    and @placed_at == min(joining.placed_at, host.placed_at)
+    and @rode_until == match (joining.rode_until, host.rode_until) {
+      (some(a), some(b)) => some(max(a, b))
+      (only, none) | (none, only) => only
+    }
+    and (@placed_turn, @outside_turn)
+      == if @place is :at(_) {
+        (max(joining.placed_turn, host.placed_turn), max(joining.outside_turn, host.outside_turn))
+      } else {
+        (min(joining.placed_turn, host.placed_turn), min(joining.outside_turn, host.outside_turn))
+      }
+    and @timed_from == max(joining.timed_from, host.timed_from)
+    and @journeys.all(it => joining.journeys.has(it) or host.journeys.has(it))
+    and joining.journeys.all(it => it.is_covered_by(@journeys))
+    and host.journeys.all(it => it.is_covered_by(@journeys))
+}
+
 // Why the crew can't have gone by these points, if it can't. "Still there" is never too far.
 pub fn Crew.overrun(self, points: [Point], now: Moment) -> Overrun? {
   claim if points.is_empty() or @place.touches(points[0]) {
@@ -409,6 +434,10 @@ pub fn Roster.merge(edit self, name: Str, into: Str) {
 
   claim if succeeds {
     @crews[into].place == (old @crews)[into].place and not @crews.has(name)
+  }
+
+  claim if succeeds {
+    @crews[into].is_merger_of((old @crews)[name], (old @crews)[into])
   }
 
   // The merged crew may have gone as far as either of the two.

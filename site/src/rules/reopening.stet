@@ -67,15 +67,20 @@ fn missing_sweeps(board: Board, sections: [Section]) -> List<Blocker> {
   unswept.map(section => Blocker.needs_sweep(section, board.sweeps.clearance(section)))
 }
 
-// The verdict comes from the list, so a tube can't be kept closed without a reason that's shown.
-pub fn is_clear(board: Board, tube: Tube) -> Bool {
-  spec has_people = any _, crew in board.roster.crews { crew.place.is_part_of(tube) }
-  spec has_equipment = any item in board.items { item.place.is_part_of(tube) }
-  spec is_swept_and_shut = every section: Section {
+pub spec fn is_empty_and_swept(board: Board, tube: Tube) -> Bool {
+  opaque
+  has_people = any _, crew in board.roster.crews { crew.place.is_part_of(tube) }
+  has_equipment = any item in board.items { item.place.is_part_of(tube) }
+  is_swept_and_shut = every section: Section {
     if section.is_part_of(tube) { board.sweeps.holds(section) and not board.is_open(section) }
   }
 
-  claim result == (not has_people and not has_equipment and is_swept_and_shut)
+  not has_people and not has_equipment and is_swept_and_shut
+}
+
+// The verdict comes from the list, so a tube can't be kept closed without a reason that's shown.
+pub fn is_clear(board: Board, tube: Tube) -> Bool {
+  claim result == is_empty_and_swept(board, tube)
   claim if board.traffic.runs_in(tube) { not result }
 
   listed = blockers(board)

@@ -1,6 +1,6 @@
 // How a crew gets from one place to another, and which sections it uses on the way.
 import json { Json }
-import ./tunnel { Place, Point, Section, distance }
+import ./tunnel { Place, Point, Section, Tube, distance }
 
 // A stated route lists the points that the crew passed, in order. It has none if the crew stayed
 // where it was.
@@ -205,6 +205,18 @@ pub proof fn unknown_route_spares_the_rest(
   no_walk_beats_the_distance(walk, 0)
   prove can_pass(walk[0], from, to, reach)
   prove can_pass(section.start, from, to, reach) or can_pass(section.end, from, to, reach)
+}
+
+// A crew that comes into a tube has used one of its sections, even if it's now at a junction.
+pub proof fn no_tube_is_entered_unnoticed(from: Place, route: Route, to: Place, reach: Int) {
+  require if route is :stated(walk) { leads(from, walk, to) }
+  claim every tube: Tube {
+    if to.is_part_of(tube) and not from.is_part_of(tube) {
+      any section: Section {
+        section.is_part_of(tube) and route.may_use(section, from, to, reach)
+      }
+    }
+  }
 }
 
 pub proof fn no_walk_beats_the_distance(walk: [Point], step: Int) {

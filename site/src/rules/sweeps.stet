@@ -48,16 +48,17 @@ pub fn Sweeps.cancel(edit self, sections: [Section], mark: Mark, is_certain: Boo
 }
 
 // Traffic runs only in the tube's own five sections, so the passages keep their sweeps.
-pub fn Sweeps.lapse(edit self, tube: Tube, closed_at: Moment?) {
+pub fn Sweeps.lapse(edit self, tube: Tube, clearance: Clearance) {
   claim every section: Section {
-    @clearance(section) == match closed_at {
-      _ if section.tube != tube => old @clearance(section)
-      some(at) => Clearance.lapsed(at)
-      none => Clearance.in_traffic
-    }
+    @clearance(section) == if section.tube == tube { clearance } else { old @clearance(section) }
   }
 
-  for section in tube.own_sections() {
-    @clearances[section] = if closed_at is some(at) { :lapsed(at) } else { :in_traffic }
+  own = tube.own_sections()
+  for i, section in own {
+    invariant every other: Section {
+      @clearance(other) == if own[..i].has(other) { clearance } else { old @clearance(other) }
+    }
+
+    @clearances[section] = clearance
   }
 }

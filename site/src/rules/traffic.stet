@@ -50,7 +50,16 @@ pub fn Traffic.stop(edit self, tube: Tube) { @openings.swap_remove(tube) }
 
 // Raises the alarm in each open tube that any of these sections is part of.
 pub fn Traffic.intrude(edit self, sections: [Section], intrusion: Intrusion) {
-  for tube in @reached_by(sections) { @openings[tube].add(intrusion) }
+  claim every tube: Tube {
+    is_reached = any section in sections { section.is_part_of(tube) }
+    @opening(tube)?.since == (old self).opening(tube)?.since
+      and @runs_in(tube) == (old self).runs_in(tube)
+      and @has_alarm(tube) == ((old self).has_alarm(tube) or (@runs_in(tube) and is_reached))
+  }
+
+  reached = @reached_by(sections)
+  if reached.has(:north) { @openings[:north].add(intrusion) }
+  if reached.has(:south) { @openings[:south].add(intrusion) }
 }
 
 // An intruder is listed when it first may have gone in, and when it first certainly did.

@@ -13,7 +13,9 @@ pub view Plan() {
   <section class="plan" aria-label="Tunnel plan">
     <Mountain/>
     <div class="grid">
-      for tube in Tube.all { <div class="bore {tube.name}" class.open={logbook.state.traffic.runs_in(tube)}></div> }
+      for tube in Tube.all {
+        <div class="bore {tube.name}" class.open={logbook.state.traffic.runs_in(tube)}></div>
+      }
       for point in Point.all { <PointButton point={point}/> }
       for section in Section.all {
         <SectionButton section={section}/>
@@ -49,7 +51,9 @@ view Margin(place: Place) {
 
   // A junction is narrow, so its markers spread over the sections beside it while those are empty.
   live is_roomy = place is :at(point) and not point.is_portal() and Section.all.all(section => {
-    section.is_passage() or not section.ends_at(point) or logbook.state.is_empty_at(:within(section))
+    section.is_passage()
+      or not section.ends_at(point)
+      or logbook.state.is_empty_at(:within(section))
   })
 
   <div
