@@ -533,6 +533,11 @@ fn Board.move(edit self, name: Str, to: Place, route: Route, now: Moment) {
     }
   }
 
+  prove every tube: Tube {
+    @is_intruded(tube, :position(name, to, route), now)
+      == (@traffic.runs_in(tube) and any section in used { section.is_part_of(tube) })
+  }
+
   mark = Mark { crew: name, at: now }
   @sweeps.cancel(used, mark, route != :unknown)
   @traffic.intrude(used, Intrusion {
