@@ -57,6 +57,7 @@ pub fn Traffic.intrude(edit self, sections: [Section], intrusion: Intrusion) {
       and @has_alarm(tube) == ((old self).has_alarm(tube) or (@runs_in(tube) and is_reached))
   }
 
+  if @openings.is_empty() { return }
   reached = @reached_by(sections)
   if reached.has(:north) { @openings[:north].add(intrusion) }
   if reached.has(:south) { @openings[:south].add(intrusion) }
