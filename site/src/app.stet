@@ -83,7 +83,7 @@ view PracticeSwitch() {
 view StorageWarnings() {
   if logbook.is_unreadable {
     <p class="alert danger" role="alert">
-      "The saved log can't be read, so the board is starting empty. Call every crew, and ask where its people and equipment are."
+      "The saved log can't be read, so the board is starting empty. Call every crew, and ask where its people and equipment are. Find out whether either tube is open to traffic, since any alarm is lost too."
     </p>
   }
   if logbook.is_out_of_date {

@@ -30,6 +30,7 @@ test "a saved log that doesn't replay is reported, and nothing shows clear" {
   saved = tab.stored(:unsent, "tonight") else panic("nothing was saved")
   tab.store(:unsent, "tonight", saved.replace(`"n3"`, `"s3"`))
   expect tab.has_text(role(:alert), "can't be read") and verdicts(tab) == ["Not clear", "Not clear"]
+  expect tab.has_text(role(:alert), "any alarm is lost")
 
   count_in(tab, 1)
   expect crew_rows(tab) == ["Alpha 1 at the west portal 09:00"]
