@@ -29,8 +29,11 @@ the browser asks before the tab is closed or reloaded. That alone changes no ver
 If another tab then saves anything, the tab with unsaved entries says that it's **out of date**. It
 shows neither tube Clear, and gives that as a reason on the board and the record, whose entries no
 longer say that a tube became clear. Its own entries stay there to be read and printed, and are
-never saved over the other's. It can't start a new night, though a practice night works as usual.
-A tab that was frozen, and missed a save, finds that out within a second.
+never saved over the other's. It can't hand a tube back or start a new night, though a practice
+night works as usual. A tab that was frozen, and missed a save, finds that out within a second.
+
+The signals and any alarm stay in sight as the board scrolls, and names on the plan wrap. On a
+phone, the crew list is above the plan.
 
 ## Limits
 
@@ -39,15 +42,19 @@ A tab that was frozen, and missed a save, finds that out within a second.
 - Saves from two tabs within milliseconds can lose an entry, and no tab sees another's unsaved ones.
 - The board knows of traffic only from a hand-back. It warns of an old log 14 hours after the first
   entry, unless both tubes are open.
+- A tab that's out of date shows the saved log's alarms beside its own, and says which tubes that
+  log has open. But its signals, questions and record go by its own entries.
+- A log that can't be read loses its alarms too, and the warning says so. An older version of the
+  page can't read a log with a hand-back, so reload every tab after an upgrade.
 
 ## The rules that it keeps
 
 These are **proved** of the code in `site/src/rules`, for every call that returns.
 
 - **Entering a swept section cancels its clearance.** A position cancels the sections that its
-  stated route starts in, crosses and ends in, and no others. No other report cancels a sweep. Only
-  a sweep of a section clears it, and does so unless another crew or equipment is recorded there.
-  No sweep holds with a crew or equipment recorded in its section.
+  stated route starts in, crosses and ends in, and no others. Nothing else but traffic ends a sweep.
+  Only a sweep of a section clears it, and does so unless it has traffic, or another crew or
+  equipment is recorded there. No sweep holds with a crew or equipment recorded in its section.
 - **An unknown route cancels every section that it might have used.** That covers any walk within
   the crew's reach, through any doors, however it doubles back. If every way is too far, or the
   clock has gone back past the crew's last position, it cancels every sweep.
@@ -63,7 +70,7 @@ These are **proved** of the code in `site/src/rules`, for every call that return
   Every possible way is offered, and a position is called impossible exactly when there's none. It's
   plain only if there's just one, and no way is shorter. No move is plain if the clock has gone back
   past the crew's last position. A sweep is judged too quick by the rules below, and overlooks
-  something exactly when it would clear nothing.
+  something exactly when another crew or equipment is recorded in its section.
 - **No sweep is judged plain if another crew may have been in its section after it began,** as
   "Another crew behind the sweeper" says. Every position is remembered, with just the sections whose
   sweeps it would cancel, and the verdict names the latest that counts. An occupied section comes
@@ -73,7 +80,15 @@ These are **proved** of the code in `site/src/rules`, for every call that return
   counted out, and a crew can only be counted in or out at a portal.
 - **A tube is never clear with people or equipment recorded inside.** It's clear exactly when it and
   the passages are empty and swept, and their doors are shut. The list of what prevents reopening
-  has every such obstacle, and nothing else.
+  has every such obstacle but an open tube's own sweeps, and nothing else.
+- **A tube is handed back only while it's clear, and never on a sweep from before its traffic.** A
+  hand-back is accepted exactly when the tube is clear and the name isn't blank. None of its own
+  five sweeps holds while it's open, or once it's closed, until that section is swept again. The
+  other sweeps are untouched. A closing counts as another crew in those five sections, so no sweep
+  that began earlier is judged plain. If the crew confirms such a sweep, it's believed.
+- **An alarm is raised by just the reports that intrude, and no report but its tube's closing ends
+  it.** An open tube with no alarm has no crew or equipment recorded in it, and every door shut. An
+  unknown route raises the alarm if the crew had time to get to any part of the tube on the way.
 - **Doors change only by their own report, or open when a crew uses them.** That's on a sweep of
   their passage, a stated route through it, or a move into or out of it.
 - **Nothing drops off the board.** A crew moves only by its own position or sweep, and equipment
@@ -81,7 +96,7 @@ These are **proved** of the code in `site/src/rules`, for every call that return
   board is accepted, and any other changes nothing.
 - **The board is what the entries that stand make it,** applied in order. Only the last of those can
   be struck out, which takes the board back to just before it. The record has every entry. Only a
-  new night erases any, and that starts only if no crew or equipment is left.
+  new night erases any, and that starts only if no crew, equipment or alarm is left.
 
 It's also proved that the page never calls for a new night without a confirmation. That rests on
 Stet's experimental model of pages, and doesn't cover code that writes to the storage directly, as
@@ -97,14 +112,15 @@ the page does to replace a log that it can't read.
   whole practice night by hand.
 - Also **only tested** are that a single shortest way is logged without a question, which impossible
   ways are offered and the reasons shown for them, each entry's effects and flags in the record,
-  saving, and all that's said above of several tabs.
+  saving, and all that's said above of several tabs. So are whom an alarm names, which sweeps a
+  hand-back lists, and the record's list of alarms.
 - A saved log is **checked as it's opened**. If it doesn't replay, the board starts empty, with a
   warning, and the log that replaces it begins with a remark that says so.
 
 In case a rule and its claim share a mistake, the ways between every two places are compared with a
 plain model. So are the speed checks, and who went in behind a sweeper, on generated nights. In two
 more tests crews really wander about, in one of them also driving, splitting and merging, and no
-sweep may hold where they trod.
+sweep may hold where they trod. In a third, an open tube's alarm has to stand once they've been in.
 
 ## Handing a tube back
 
@@ -127,6 +143,19 @@ changes meanwhile, or the tab is out of date. The tube is then **Open to traffic
 - **The record** lists each hand-back with the sweeps that it rested on, each closing, and each
   alarm's start and end. Striking out a hand-back warns that it's only right if no traffic went in.
 - A new night begins with both tubes closed, as does one that was saved before tubes could be open.
+  Its confirmation says so if one is open, and lapses if another tab then hands one back.
+
+Where the ticket was silent:
+
+- An unknown route reads "may have", even if it ends inside the tube. If that crew later certainly
+  intrudes, the alarm gives both times. A later crew with the same call sign is named separately.
+- **Still there** at a junction uses no section, so it isn't questioned. The alarm already stands.
+- A hand-back that's struck out stays in the record with its sweeps, and so does an alarm that ended
+  that way. Both are saved with their entries. Striking out a closing brings its alarm back.
+- If a crew went into a section after the closing, a sweep's question names that crew, as the
+  latest, and not traffic.
+- A practice night has alarms of its own, which say that they're practice. Any name will do for its
+  hand-backs.
 
 ## Another crew behind the sweeper
 
