@@ -19,7 +19,8 @@ slider. It leaves the real log alone. On a real night:
 2. When a crew calls, tap it, and then the section, junction or portal that it names. If there's
    more than one way there, or none, the board asks, and shows what each answer would cancel.
 3. Log sweeps, equipment, splits and mergers below the plan. Tap a door to open or shut it.
-4. **Strike out** takes back the last entry, which stays in the record, crossed out.
+4. **Strike out** takes back the last entry, which stays in the record, crossed out. **Strike out
+   their last entry** does that for the chosen crew, even if others have called since.
 5. **Hand back** each tube once it's Clear. **Close again** takes it back from traffic.
 6. On the **Record** tab, print the record, and then start a new night.
 
@@ -121,6 +122,36 @@ In case a rule and its claim share a mistake, the ways between every two places 
 plain model. So are the speed checks, and who went in behind a sweeper, on generated nights. In two
 more tests crews really wander about, in one of them also driving, splitting and merging, and no
 sweep may hold where they trod. In a third, an open tube's alarm has to stand once they've been in.
+
+## Striking out a crew's last entry
+
+It takes back the latest entry still standing that the crew called in: its count-in, a position, a
+sweep, a vehicle, equipment set down or picked up, or a party sent off. The calls of an earlier crew
+with its call sign aren't its own, and a party that hasn't called yet has nothing to strike out.
+
+It asks first, quoting the entry with its time. If the log changes in another tab meanwhile, the
+question is withdrawn, nothing is struck out, and the board says so.
+
+The board is then as if that entry had never been logged. The entry stays in its place in the
+record, crossed out, with the time of striking. No other is erased, struck out or retimed, and the
+board is the same after a reload and in every tab.
+
+Where the ticket was silent:
+
+- **An entry that a later one depends on isn't struck out,** since the later one could neither stand
+  nor be taken back. The board names it. That happens if a party that was sent off has called,
+  another crew has joined this one or picked up what it set down, doors that it opened have been
+  reported shut, or a tube that has been handed back wouldn't have been Clear.
+- Later entries are judged afresh, so their effects and flags in the record may change. A sweep that
+  cleared nothing only because of the struck entry now holds, even though it was logged as a walk
+  without clearance. A hand-back keeps its list of sweeps and flags as it was confirmed.
+- An alarm stays in the record when what raised it is struck out, and ends then unless its tube was
+  already closed. If a later report intruded too, the alarm stands from that report, and the record
+  lists both.
+- Joining a crew is the call of the crew that joins, and a report of doors is no crew's.
+- A tab that's out of date can't use the button, since it may lack the crew's last entry.
+- A practice night's clock runs on from the last entry that stands. Striking out a scripted call
+  from behind others leaves the script, and **Log it for me** goes back to that call.
 
 ## Handing a tube back
 
