@@ -109,7 +109,7 @@ pub fn Night.last_standing(self) -> Size? {
   @entries.find_last_where(entry => entry.struck_at is none)
 }
 
-// Later entries may depend on an earlier one, so only the last can be struck out.
+// No entry can depend on the last one that stands, so that can always be struck out.
 pub fn Night.strike(edit self, position: Size, now: Moment) -> Bool {
   claim @entries.size == old @entries.size
   claim every i in 0..@entries.size {
@@ -135,6 +135,37 @@ pub fn Night.strike(edit self, position: Size, now: Moment) -> Bool {
   if @last_standing() != position { return false }
   @entries[position].struck_at = now
   proof struck_entries_change_nothing(@entries, position)
+  true
+}
+
+// The position of the latest entry that stands, of those called in by the crew that now has this
+// call sign. The search stops where that crew was formed, so it never reaches an earlier one's.
+pub fn Night.last_call(self, name: Str) -> Size? {
+  found = try @entries.find_last_where(it => {
+    it.struck_at is none and (it.report.caller() == name or it.report.party() == name)
+  })
+
+  report = @entries[found].report
+  if report.party() == name or report is :count_out(_) | :merge(..) { none } else { found }
+}
+
+// The position of the first entry that the board would refuse if this one had never been logged.
+pub fn Night.first_dependent(self, position: Size) -> Size? {
+  var board = Board()
+  for i, entry in @entries {
+    if i != position and entry.struck_at is none {
+      board.apply(entry.report, entry.at) catch _ { return i }
+    }
+  }
+
+  none
+}
+
+// An entry that another depends on has to stay, or the log would no longer replay.
+pub fn Night.strike_last_call(edit self, name: Str, now: Moment) -> Bool {
+  position = @last_call(name) else return false
+  if @first_dependent(position) is not none { return false }
+  @entries[position].struck_at = now
   true
 }
 

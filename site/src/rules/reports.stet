@@ -30,3 +30,6 @@ pub fn Report.caller(self) -> Text? {
     :doors(..) | :remark(_) | :hand_back(..) | :close(_) => none
   }
 }
+
+// The call sign of the party that the report sends off.
+pub fn Report.party(self) -> Text? { if self is :split(_, party, ..) { party } else { none } }

@@ -1,0 +1,158 @@
+// Striking out a crew's last entry from behind later ones.
+import json
+import random
+import ./board { Board }
+import ./night { Entry, Night }
+import ./reports { Report }
+import ./samples { at, full_sweep }
+import ./tunnel { Section, Tube }
+
+const start = full_sweep().size + 2
+
+// Both tubes are clear, and Alpha and Bravo are at the west portal. These reports follow, from
+// position `start`, a minute apart.
+fn night_with(reports: [Report]) -> Night {
+  var so_far = Night()
+  for report in full_sweep() { so_far.log(report, at(-60)) }
+  so_far.log(:count_in("Alpha", 4, :on_foot, :west), at(0))
+  so_far.log(:count_in("Bravo", 2, :on_foot, :west), at(0))
+  for i, report in reports { so_far.log(report, at(i + 1)) }
+  so_far
+}
+
+fn enters(name: Str, section: Section) -> Report {
+  :position(name, :within(section), :stated([:west]))
+}
+
+test "a crew's calls are struck out from the last back, and an earlier crew's never are" {
+  var log = night_with([
+    :count_out("Alpha"),
+    :count_in("Alpha", 3, :on_foot, :west),
+    :take_vehicle("Alpha"),
+    enters("Bravo", :s1),
+    enters("Alpha", :n1),
+    :doors(:p4, true),
+  ])
+
+  for position in [start + 4, start + 2, start + 1] {
+    expect log.last_call("Alpha") == position and log.strike_last_call("Alpha", at(9))
+  }
+
+  expect not log.strike_last_call("Alpha", at(9)) and not log.strike_last_call("Nobody", at(9))
+  expect log.entries.count(it => it.struck_at == at(9)) == 3 and log.board().roster.on_site() == 2
+}
+
+test "a party that hasn't called has nothing to strike out, whoever had its call sign" {
+  var log = night_with([:merge("Bravo", "Alpha"), :split("Alpha", "Bravo", 1, :on_foot)])
+  expect log.last_call("Bravo") is none and not log.strike_last_call("Bravo", at(9))
+  expect log.strike_last_call("Alpha", at(9)) and log.board().roster.crew("Alpha").people == 6
+}
+
+test "an entry stays if a later one depends on it" {
+  // Each of these ends with Alpha's last call, and then the first entry that depends on it.
+  cases: List<List<Report>> = [
+    [:merge("Bravo", "Alpha")],
+    [:split("Alpha", "Charlie", 1, :on_foot), enters("Charlie", :n1)],
+    [enters("Bravo", :n1), enters("Alpha", :n1), :merge("Bravo", "Alpha")],
+    [
+      enters("Bravo", :n1), enters("Alpha", :n1), :set_down("Alpha", "Van"),
+      :pick_up("Bravo", "Van"),
+    ],
+    [:position("Alpha", :within(:p1), :stated([:west, :north_1])), :doors(:p1, false)],
+    [enters("Alpha", :n1), :sweep("Alpha", :n1, :west), :hand_back(:north, "R. Keller")],
+  ]
+
+  for reports in cases {
+    var log = night_with(reports + [:remark("Later")])
+    before = copy log
+    position = log.last_call("Alpha") else panic("Alpha has called")
+    expect log.first_dependent(position) == start + reports.size - 1
+    expect not log.strike_last_call("Alpha", at(9)) and log == before
+  }
+}
+
+test "a sweep that only the struck entry had spoiled now holds" {
+  var log = night_with([enters("Alpha", :n1), :sweep("Bravo", :n1, :north_1)])
+  expect not log.board().sweeps.holds(:n1)
+  expect log.strike_last_call("Alpha", at(9)) and log.board().sweeps.holds(:n1)
+}
+
+// Call signs are few and the crews keep to the west end, so that entries often depend on others.
+fn any_report(edit dice: random.Rng) -> Report {
+  names = ["Alpha", "Bravo", "Charlie"]
+  (name, other) = (names[dice.below(3)], names[dice.below(3)])
+  section = [Section.n1, :s1, :p1][dice.below(3)]
+  tube = Tube.all[dice.below(2)]
+  match dice.below(14) {
+    0 => :count_in(name, 3, :on_foot, :west)
+    1 => :count_out(name)
+    2 => :split(name, other, 1, :on_foot)
+    3 => :merge(name, other)
+    4 => :take_vehicle(name)
+    5 => enters(name, section)
+    6 => :position(name, :within(section), :unknown)
+    7 => :position(name, :at(:west), :stated([:west]))
+    8 => :sweep(name, section, section.start)
+    9 => :set_down(name, "Ladder")
+    10 => :pick_up(name, "Ladder")
+    11 => :doors(:p1, false)
+    12 => :hand_back(tube, "R. Keller")
+    else => :close(tube)
+  }
+}
+
+// A plain model, which knows each crew by its number and not by its call sign.
+fn own_calls(entries: [Entry], name: Str) -> List<Size> {
+  var so_far = Board(), callers = List<(Size, Int)>()
+  for i, entry in entries {
+    if entry.struck_at is not none { continue }
+    so_far.apply(entry.report, entry.at)
+    if so_far.roster.crews.get(entry.report.caller() else continue) is some(crew) {
+      callers.push((i, crew.number))
+    }
+  }
+
+  number = so_far.roster.crews.get(name)?.number
+  callers.filter(it => it.1 == number).map(it => it.0)
+}
+
+// The night that comes of logging all that stands but this entry, if that can be done.
+fn logged_without(entries: [Entry], position: Size) -> Night? {
+  var fresh = Night()
+  for i, entry in entries {
+    if i == position or entry.struck_at is not none { continue }
+    fresh.log(entry.report, entry.at) catch _ { return none }
+  }
+
+  fresh
+}
+
+test "a strike leaves the board of a night in which that entry was never logged" (seed: u64) {
+  var dice = random.new(seed), log = night_with([])
+  if dice.below(2) == 0 { log.log(:hand_back(:north, "R. Keller"), at(0)) }
+  for minute in 1..60 {
+    if dice.below(8) > 0 {
+      log.log(any_report(edit dice), at(minute)) catch _ { continue }
+      continue
+    }
+
+    name = ["Alpha", "Bravo", "Charlie"][dice.below(3)]
+    before = copy log
+    last = own_calls(before.entries, name).last()
+    expect log.last_call(name) == last
+    is_struck = log.strike_last_call(name, at(minute))
+    position = last else continue
+    wanted = logged_without(before.entries, position)
+    expect is_struck == (wanted is not none)
+    expect log.board() == (wanted else before).board()
+    expect json.decode<Night>(json.encode(log)).board() == log.board()
+    for i, entry in log.entries {
+      if is_struck and i == position {
+        was = before.entries[i]
+        expect (entry.at, entry.report, entry.struck_at) == (was.at, was.report, some(at(minute)))
+      } else {
+        expect entry == before.entries[i]
+      }
+    }
+  }
+}
