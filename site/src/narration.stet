@@ -72,7 +72,7 @@ pub fn effects(outcome: Outcome) -> Text {
     effects.push("The sweeps of {sections(tube.own_sections())} lapse.")
   }
 
-  for tube in outcome.entry.raised { effects.push("Raises the {tube.name} tube's alarm.") }
+  for tube in outcome.raised { effects.push("Raises the {tube.name} tube's alarm.") }
   for passage in outcome.left_open { effects.push("{passage.label} doors now open.") }
   for tube in outcome.no_longer_clear { effects.push("{tube.label} no longer clear.") }
   for tube in outcome.became_clear { effects.push("{tube.label} clear.") }
@@ -92,7 +92,7 @@ pub fn traffic(night: Night, outcomes: [Outcome]) -> List<TrafficLine> {
       lines.push(TrafficLine { text, struck_at: entry.struck_at, sweeps: entry.rested_on })
     }
 
-    for tube in entry.raised {
+    for tube in outcome.raised {
       ending = match night.alarm_end(i, tube) {
         some(:closed(at)) => " to {wording.clock(at)}, when the tube was closed."
         some(:struck_out(at)) => " to {wording.clock(at)}, when what raised it was struck out."

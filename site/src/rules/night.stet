@@ -19,6 +19,8 @@ pub data Entry {
   // even once it's struck out, when they can no longer be worked out. The board doesn't read them.
   rested_on: List<Sweep> = [],
   raised: List<Tube> = [],
+  // How many entries followed it when it was struck out, which tells what was logged before that.
+  followed_by: Size = 0,
 }
 
 pub type Night {
@@ -30,9 +32,26 @@ pub type Night {
   claim every method except [start_over] { keeps((old self).entries, @entries) }
 
 spec fn keeps(before: [Entry], after: [Entry]) -> Bool {
-  before.size <= after.size and every i, entry in before {
-    after[i] == entry
-      or (entry.struck_at is none and Entry { ..after[i], struck_at: none } == entry)
+  before.size <= after.size
+    and every i, entry in before { after[i] == entry or is_crossed_out(entry, after[i]) }
+}
+
+// An entry that's struck out keeps all that it said, and only gains notes for the record.
+spec fn is_crossed_out(before: Entry, after: Entry) -> Bool {
+  before.struck_at is none
+    and after.struck_at is not none
+    and (after.at, after.report, after.rested_on) == (before.at, before.report, before.rested_on)
+    and every tube in before.raised { after.raised.has(tube) }
+}
+
+// The entry in this position is struck out, and every other is just as it was.
+spec fn strikes_only(before: [Entry], after: [Entry], position: Int, now: Moment) -> Bool {
+  after.size == before.size and 0 <= position < before.size and every i, entry in before {
+    if i == position {
+      is_crossed_out(entry, after[i]) and after[i].struck_at == now
+    } else {
+      after[i] == entry
+    }
   }
 }
 
@@ -65,9 +84,15 @@ pub fn Night.name_staff(edit self, controller: Str, supervisor: Str) {
 pub fn Night.replay(self) -> Board? {
   claim identical(result, replayed(@entries))
 
+  board_after(@entries)
+}
+
+fn board_after(entries: [Entry]) -> Board? {
+  claim identical(result, replayed(entries))
+
   var board = Board()
-  for i, entry in @entries {
-    invariant identical(some(board), replayed(@entries[..i]))
+  for i, entry in entries {
+    invariant identical(some(board), replayed(entries[..i]))
 
     if entry.struck_at is none {
       board.apply(entry.report, entry.at) catch _ { return none }
@@ -111,14 +136,10 @@ pub fn Night.last_standing(self) -> Size? {
 
 // No entry can depend on the last one that stands, so that can always be struck out.
 pub fn Night.strike(edit self, position: Size, now: Moment) -> Bool {
-  claim @entries.size == old @entries.size
-  claim every i in 0..@entries.size {
-    @entries[i]
-      == if result and i == position {
-        Entry { ..(old @entries)[i], struck_at: now }
-      } else {
-        (old @entries)[i]
-      }
+  claim if result {
+    strikes_only(old @entries, @entries, position, now)
+  } else {
+    @entries == old @entries
   }
 
   claim result
@@ -133,7 +154,7 @@ pub fn Night.strike(edit self, position: Size, now: Moment) -> Bool {
   }
 
   if @last_standing() != position { return false }
-  @entries[position].struck_at = now
+  @entries[position] = @crossed_out(position, now)
   proof struck_entries_change_nothing(@entries, position)
   true
 }
@@ -165,8 +186,21 @@ pub fn Night.first_dependent(self, position: Size) -> Size? {
 pub fn Night.strike_last_call(edit self, name: Str, now: Moment) -> Bool {
   position = @last_call(name) else return false
   if @first_dependent(position) is not none { return false }
-  @entries[position].struck_at = now
+  @entries[position] = @crossed_out(position, now)
   true
+}
+
+// The entry may have taken over an alarm since it was logged, from an earlier one that was struck
+// out.
+fn Night.crossed_out(self, position: Size, now: Moment) -> Entry {
+  entry = @entries[position]
+  before = board_after(@entries[..position]) else panic("a log is checked when it's read")
+  intruded = before.tubes_intruded(entry.report, entry.at)
+  raised = Tube.all.filter(tube => {
+    entry.raised.has(tube) or (intruded.has(tube) and not before.traffic.has_alarm(tube))
+  })
+
+  Entry { ..entry, struck_at: now, raised, followed_by: @entries.size - 1 - position }
 }
 
 // Starting over would forget whoever and whatever is still recorded, and any alarm, so it waits
@@ -190,10 +224,13 @@ pub type AlarmEnd = closed(Moment) | struck_out(Moment)
 
 // How the alarm ended that the entry in this position began. It's none if that still stands.
 pub fn Night.alarm_end(self, position: Size, tube: Tube) -> AlarmEnd? {
-  if @entries[position].struck_at is some(at) { return :struck_out(at) }
-  closing: read Entry? =
-    @entries[position..].first_where(it => it.struck_at is none and it.report == :close(tube))
-  closing.map(entry => AlarmEnd.closed(entry.at))
+  (entry, onward) = (@entries[position], @entries[position..])
+  closing = onward.find_where(it => it.struck_at is none and it.report == :close(tube))
+  if closing is some(i) and (entry.struck_at is none or i <= entry.followed_by) {
+    return :closed(onward[i].at)
+  }
+
+  entry.struck_at.map(at => AlarmEnd.struck_out(at))
 }
 
 // What followed from an entry, beyond what its report says.
@@ -203,6 +240,8 @@ pub data Outcome {
   caller: Crew?,
   people_inside: Int,
   canceled: List<Section>,
+  // The tubes whose alarm it raises, or did until it was struck out.
+  raised: List<Tube>,
   // Doors that a crew went through, which nobody had reported open.
   left_open: List<Section>,
   // A section that was swept while someone or something was recorded in it, or it had traffic.
@@ -265,6 +304,7 @@ fn play(entry: Entry, edit board: Board) -> Outcome {
   was_held = Section.all.filter(it => board.sweeps.holds(it))
   was_shut = Section.all.filter(it => not board.is_open(it))
   was_clear = Tube.all.filter(tube => reopening.is_clear(board, tube))
+  was_quiet = Tube.all.filter(tube => not board.traffic.has_alarm(tube))
   if entry.struck_at is none {
     board.apply(entry.report, entry.at) catch _ { panic("a log is checked when it's read") }
   }
@@ -276,6 +316,11 @@ fn play(entry: Entry, edit board: Board) -> Outcome {
     caller,
     people_inside: reopening.people_inside(board),
     canceled: was_held.filter(it => not board.sweeps.holds(it) and not board.has_traffic(it)),
+    raised: if entry.struck_at is none {
+      was_quiet.filter(tube => board.traffic.has_alarm(tube))
+    } else {
+      entry.raised
+    },
     left_open: if entry.report is :doors(..) {
       []
     } else {

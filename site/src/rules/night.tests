@@ -66,6 +66,7 @@ test "every kind of report reads back as it was saved, struck out or not" (
       struck_at: if is_struck { heard_at + 1s } else { none },
       rested_on,
       raised,
+      followed_by: if is_struck { reports.size } else { 0 },
     }
   })
 

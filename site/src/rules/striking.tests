@@ -2,7 +2,7 @@
 import json
 import random
 import ./board { Board }
-import ./night { Entry, Night }
+import ./night { AlarmEnd, Entry, Night }
 import ./reports { Report }
 import ./samples { at, full_sweep }
 import ./tunnel { Section, Tube }
@@ -77,6 +77,45 @@ test "a sweep that only the struck entry had spoiled now holds" {
   expect log.strike_last_call("Alpha", at(9)) and log.board().sweeps.holds(:n1)
 }
 
+// When each of the tube's alarms in the record began, and how it ended.
+fn alarms(log: Night, tube: Tube) -> List<(Moment, AlarmEnd?)> {
+  var listed = List<(Moment, AlarmEnd?)>()
+  for i, outcome in log.outcomes() {
+    if outcome.raised.has(tube) { listed.push((outcome.entry.at, log.alarm_end(i, tube))) }
+  }
+
+  listed
+}
+
+test "an alarm passes to a later intruder, and stays in the record when that's struck out too" {
+  var log =
+    night_with([:hand_back(:north, "R. Keller"), enters("Alpha", :n1), enters("Bravo", :n1)])
+  expect log.strike_last_call("Alpha", at(8))
+  expect alarms(log, :north) == [(at(2), some(:struck_out(at(8)))), (at(3), none)]
+  expect log.board().traffic.intrusions(:north).map(it => it.at) == [at(3)]
+
+  expect if each(true, false) {
+    log.strike_last_call("Bravo", at(9))
+  } else {
+    log.strike(start + 2, at(9))
+  }
+
+  expect alarms(log, :north)
+    == [(at(2), some(:struck_out(at(8)))), (at(3), some(:struck_out(at(9))))]
+}
+
+test "an alarm ends at the closing or the strike, whichever came first, whatever the clock says" {
+  intrusion: List<Report> = [:hand_back(:north, "R. Keller"), enters("Alpha", :n1)]
+  var closed_first = night_with(intrusion + [:close(:north)])
+  expect closed_first.strike_last_call("Alpha", at(each(0, 3, 9)))
+  expect alarms(closed_first, :north) == [(at(2), some(:closed(at(3))))]
+
+  var struck_first = night_with(intrusion)
+  expect struck_first.strike_last_call("Alpha", at(3))
+  struck_first.log(:close(:north), at(each(0, 3, 9)))
+  expect alarms(struck_first, :north) == [(at(2), some(:struck_out(at(3))))]
+}
+
 // Call signs are few and the crews keep to the west end, so that entries often depend on others.
 fn any_report(edit dice: random.Rng) -> Report {
   names = ["Alpha", "Bravo", "Charlie"]
@@ -146,6 +185,17 @@ test "a strike leaves the board of a night in which that entry was never logged"
     expect is_struck == (wanted is not none)
     expect log.board() == (wanted else before).board()
     expect json.decode<Night>(json.encode(log)).board() == log.board()
+
+    // The record loses no alarm, and has one standing just if the board does.
+    for tube in Tube.all {
+      listed = alarms(log, tube)
+      expect alarms(before, tube).all(
+        it => listed.has(it) or (it.1 is none and listed.has((it.0, some(:struck_out(at(minute))))))
+      )
+      expect listed.count(it => it.1 is none)
+        == if log.board().traffic.has_alarm(tube) { 1 } else { 0 }
+    }
+
     for i, entry in log.entries {
       if is_struck and i == position {
         was = before.entries[i]
