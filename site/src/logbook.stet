@@ -129,6 +129,12 @@ pub fn strike(position: Size, entry: Entry) -> Bool {
   change(it => it.entries.get(position) == entry and it.strike(position, at))
 }
 
+// `seen` is the log as it was when the controller was asked.
+pub fn strike_last_call(name: Str, seen: [Entry]) -> Bool {
+  at = read_clock()
+  change(it => it.entries == seen and it.strike_last_call(name, at))
+}
+
 pub fn name_staff(take controller: Text, take supervisor: Text) {
   change(it => it.name_staff(controller, supervisor))
 }

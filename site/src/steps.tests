@@ -73,3 +73,9 @@ pub fn open_with_traffic(tubes: [Str]) -> BrowserTab {
 pub fn question(tab: BrowserTab) -> Text { tab.texts(css(".question h2, .question p")).join(" ") }
 
 pub fn alarms(tab: BrowserTab) -> List<Text> { tab.texts(css(".alarm")) }
+
+pub fn strike_last_call(tab: BrowserTab, crew: Str) {
+  choose(tab, crew)
+  tab.click("Strike out their last entry")
+  tab.click("Strike it out")
+}

@@ -9,6 +9,7 @@ import ../rules/crews { Crew }
 import ../rules/ways
 import ../wording
 import ./crew_form { CrewForm, NewCrew }
+import ./crew_strike { CrewStrikeButton }
 import ./report_button { ReportButton }
 
 const usual_equipment: List<Text> = [
@@ -50,6 +51,7 @@ view Reports(name: Str, crew: Crew) {
     }
     <Group title="Crew"><CrewReports name={name} crew={crew}/></Group>
   }
+  <Group title="Mistake"><CrewStrikeButton name={name}/></Group>
 }
 
 view Group(title: Str, children: view()) {
