@@ -1,5 +1,5 @@
 // A scripted night to learn on, which has a clock of its own.
-import ./night { Night }
+import ./night { Entry, Night }
 import ./practice_calls { calls }
 import ./reports { Report }
 
@@ -20,9 +20,10 @@ pub fn Practice.after(count: Int, began_at: Moment) -> Practice {
   Practice { began_at, night: so_far }
 }
 
+fn is_call(entry: Entry) -> Bool { entry.struck_at is none and entry.report is not :remark(_) }
+
 fn Practice.reports(self) -> List<Report> {
-  standing = @night.entries.filter(it => it.struck_at is none and it.report is not :remark(_))
-  standing.map(entry => entry.report)
+  @night.entries.filter(is_call).map(entry => entry.report)
 }
 
 // A name that's heard over the radio can be spelled in any way.
@@ -44,7 +45,16 @@ pub fn Practice.calls_logged(self) -> Int {
 
 pub fn Practice.entries_off_script(self) -> Int { @reports().size - @calls_logged() }
 
+// The clock runs on from the last call, and is never behind an entry that stands, even if one
+// before that has been struck out.
 pub fn Practice.now(self) -> Moment {
-  call = calls[min(@calls_logged(), calls.size - 1)]
-  @began_at + 1m * call.minute + time_off_script * @entries_off_script()
+  due = @night.entries.last_where(is_call).map(last => last.at + @pause()) else @began_at
+  max(due, @night.entries[@night.last_standing() else return due].at)
+}
+
+// The time from the last call to the next.
+fn Practice.pause(self) -> Duration {
+  if @entries_off_script() > 0 { return time_off_script }
+  done = @calls_logged()
+  1m * (calls[min(done, calls.size - 1)].minute - calls[done - 1].minute)
 }

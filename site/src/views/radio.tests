@@ -1,7 +1,7 @@
 import test_tabs { BrowserTab, css, open_tab }
 import ../rules/practice_calls { calls }
 import ../rules/reports { Report }
-import ../steps { choose, count_in, crew_rows, drawn_as, verdicts }
+import ../steps { choose, count_in, crew_rows, drawn_as, latest, strike_last_call, verdicts }
 import ../wording
 
 with test_tabs
@@ -11,7 +11,7 @@ fn enter(tab: BrowserTab, report: Report) {
   if report is not :count_in(..) and report.caller() is some(name) { choose(tab, name) }
   match report {
     :count_in(_, people, _, portal) => count_in(tab, people, portal: portal.label)
-    :count_out(_) => tab.click(css(".pad button", showing: " out"))
+    :count_out(_) => tab.click(css("[aria-label='Crew'] button", showing: " out"))
     :split(_, _, people, _) => {
       tab.click("Split")
       tab.type("People", "{people}")
@@ -71,6 +71,40 @@ test "the slider winds the night, and the board gets back on the script after a 
   tab.click("Log it for me")
   expect drawn_as(tab, "holds") == "N3 N4 P4"
   expect drawn_as(tab, "in-doubt") == "N1 N2 P1" and drawn_as(tab, "entered") == "N5"
+}
+
+test "a wrong tap is struck out from behind a later call, and the practice clock runs on" {
+  tab = open_tab("/")
+  count_in(tab, 9)
+  real = tab.stored(:unsent, "tonight")
+  tab.click("Practice")
+  tab.type("Calls logged", "3")
+  tab.click("N2")
+  enter(tab, calls[3].report)
+  strike_last_call(tab, "Alpha")
+  expect crew_rows(tab) == ["Alpha 4 at P1 north 22:09", "Bravo 3 in S4 22:18"]
+  expect tab.is_visible("4 of 41 calls") and tab.texts(css(".clock")) == ["22:19"]
+
+  // The remark is logged at 22:28, and outlasts the entry that moved the clock on to then.
+  enter(tab, calls[4].report)
+  tab.click("Still there")
+  tab.click("Add a remark")
+  tab.type("Remark", "Wrong crew")
+  tab.click("Log it")
+  strike_last_call(tab, "Bravo")
+  expect latest(tab) == "22:28 Remark: Wrong crew" and tab.texts(css(".clock")) == ["22:28"]
+  expect tab.stored(:unsent, "tonight") == real
+}
+
+test "striking out a scripted call from behind others leaves the script, and keeps the time" {
+  tab = open_tab("/")
+  tab.click("Practice")
+  tab.type("Calls logged", "10")
+  strike_last_call(tab, "Bravo")
+  expect tab.is_visible("4 of 41 calls") and not tab.has_text(css(".plan"), "Generator")
+  expect tab.texts(css(".clock")) == ["22:47"]
+  tab.click("Log it for me")
+  expect tab.is_visible("5 of 41 calls") and tab.has_text(css(".plan"), "Generator")
 }
 
 test "practice leaves the real night alone, and its record says what it is" {
