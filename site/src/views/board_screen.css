@@ -16,6 +16,14 @@
   background: var(--night);
 }
 
+/* Beside the desk, the whole column stays, and a list that's too long for it scrolls by itself.
+   The 1rem is the page's padding below it. */
+@media screen and (width > 1180px) {
+  .status-column { position: sticky; top: 6px; max-height: calc(100dvh - 6px - 1rem) }
+  .verdicts { flex: none }
+  .reasons { overflow-y: auto }
+}
+
 @media (max-width: 1180px) {
   .board { display: flex; flex-direction: column; gap: 0 }
   .status-column { display: contents }

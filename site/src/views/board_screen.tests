@@ -27,6 +27,41 @@ test "with eight crews, the signals and alarms stay in sight as a call is logged
   }
 }
 
+// Whether the element is wholly below the signals, and on the screen.
+fn is_uncovered(tab: BrowserTab, target: Str) -> Bool {
+  (signals, box) = (tab.bounding_box(css(".verdicts")), tab.bounding_box(css(target)))
+  box.y >= signals.y + signals.height and box.y + box.height <= 768.0
+}
+
+test "on a laptop, the top of what prevents reopening stays in sight beside the eighth crew" {
+  set_time_limit(120s)
+  tab = open_swept()
+  tab.resize(1366, 768)
+  for _ in 0..7 { count_in(tab, 2) }
+  choose(tab, "Alpha")
+  tab.click("N1")
+  for is_list_long in [false, true] {
+    if is_list_long {
+      choose(tab, "Bravo")
+      tab.click("N5")
+      answer(tab, "Route unknown")
+    }
+
+    tab.scroll_by(css(".pad"), 0.0, 5000.0)
+    wait(1s)
+    expect count_in_sight(tab, ".crew:last-of-type", 768) == 1
+      and count_in_sight(tab, ".signal", 768) == 2
+    expect tab.texts(css(".blockers b"))[0] == "Alpha is inside"
+    expect is_uncovered(tab, ".reasons h2") and is_uncovered(tab, ".blockers li:first-child")
+    expect is_uncovered(tab, ".blockers li:last-child") != is_list_long
+  }
+
+  // The rest of a long list can still be reached.
+  tab.scroll_by(css(".blockers li:first-child"), 0.0, 5000.0)
+  wait(1s)
+  expect is_uncovered(tab, ".blockers li:last-child")
+}
+
 test "the crew list is above the plan on a phone, and below it on a laptop" {
   set_time_limit(120s)
   tab = open_swept()
