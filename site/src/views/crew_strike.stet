@@ -75,6 +75,6 @@ fn explain_refusal(position: Size, later: Size) {
   toasts.show(
     "Nothing was struck out. {quote(position)} has to stay, because {quote(later)} depends on it. {advice}",
     kind: :warning,
-    duration: 0s,
+    duration: 20s,
   )
 }
