@@ -162,20 +162,72 @@ pub fn Night.strike(edit self, position: Size, now: Moment) -> Bool {
 // The position of the latest entry that stands, of those called in by the crew that now has this
 // call sign. The search stops where that crew was formed, so it never reaches an earlier one's.
 pub fn Night.last_call(self, name: Str) -> Size? {
+  claim every position in 0..@entries.size {
+    (result == position) == is_last_call(@entries, name, position)
+  }
+
+  // Whoever called it in is the very crew that's on the board now.
+  claim if result is some(position) and replayed(@entries) is some(board) {
+    position < @entries.size
+      and replayed(@entries[..position + 1]) is some(then)
+      and then.roster.crews.get(name) is some(caller)
+      and board.roster.crews.get(name)?.number == caller.number
+  }
+
   found = try @entries.find_last_where(it => {
     it.struck_at is none and (it.report.caller() == name or it.report.party() == name)
   })
 
   report = @entries[found].report
-  if report.party() == name or report is :count_out(_) | :merge(..) { none } else { found }
+  if report.party() == name or report is :count_out(_) | :merge(..) { return none }
+  proof the_caller_is_still_there(@entries, name, found)
+  found
+}
+
+spec fn is_call_from(entry: Entry, name: Str) -> Bool {
+  entry.struck_at is none and match entry.report {
+    :count_in(crew, ..) | :position(crew, ..) | :sweep(crew, ..) | :take_vehicle(crew) =>
+      crew == name
+    :set_down(crew, _) | :pick_up(crew, _) => crew == name
+    :split(crew, party, ..) => crew == name and party != name
+    else => false
+  }
+}
+
+// The crew with this call sign goes, or a party is given it.
+spec fn passes_on(entry: Entry, name: Str) -> Bool {
+  entry.struck_at is none and match entry.report {
+    :count_out(crew) | :merge(crew, _) | :split(_, crew, ..) => crew == name
+    else => false
+  }
+}
+
+spec fn is_last_call(entries: [Entry], name: Str, position: Int) -> Bool {
+  0 <= position < entries.size
+    and is_call_from(entries[position], name)
+    and every i in position + 1..entries.size {
+      not is_call_from(entries[i], name) and not passes_on(entries[i], name)
+    }
+}
+
+// The log as it would be if the entry in this position had never been logged.
+spec fn without(entries: [Entry], position: Int) -> [Entry] {
+  if 0 <= position < entries.size { entries[..position] + entries[position + 1..] } else { entries }
 }
 
 // The position of the first entry that the board would refuse if this one had never been logged.
 pub fn Night.first_dependent(self, position: Size) -> Size? {
+  claim (result is none) == (replayed(without(@entries, position)) is not none)
+
   var board = Board()
   for i, entry in @entries {
+    invariant identical(some(board), replayed(without(@entries[..i], position)))
+
     if i != position and entry.struck_at is none {
-      board.apply(entry.report, entry.at) catch _ { return i }
+      board.apply(entry.report, entry.at) catch _ {
+        proof no_later_entry_mends_a_log(@entries, position, i + 1)
+        return i
+      }
     }
   }
 
@@ -184,9 +236,31 @@ pub fn Night.first_dependent(self, position: Size) -> Size? {
 
 // An entry that another depends on has to stay, or the log would no longer replay.
 pub fn Night.strike_last_call(edit self, name: Str, now: Moment) -> Bool {
+  // It's refused only if there's no such call, or the rest of the log can't stand without it.
+  claim result == any position in 0..(old @entries).size {
+    is_last_call(old @entries, name, position)
+      and replayed(without(old @entries, position)) is not none
+  }
+
+  claim result or @entries == old @entries
+
+  // No other entry changes, and the board is as if that one had never been logged.
+  claim every position in 0..(old @entries).size {
+    if result and is_last_call(old @entries, name, position) {
+      strikes_only(old @entries, @entries, position, now)
+        and identical(replayed(@entries), replayed(without(old @entries, position)))
+    }
+  }
+
+  // A reload never finds the log unreadable, which would lose every crew.
+  claim if result { replayed(@entries) is not none }
+
   position = @last_call(name) else return false
   if @first_dependent(position) is not none { return false }
+  spec before = @entries
   @entries[position] = @crossed_out(position, now)
+  proof a_struck_entry_might_never_have_been_logged(@entries, position)
+  prove without(@entries, position) == without(before, position)
   true
 }
 

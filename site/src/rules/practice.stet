@@ -48,7 +48,8 @@ pub fn Practice.entries_off_script(self) -> Int { @reports().size - @calls_logge
 // The clock runs on from the last call, and is never behind an entry that stands, even if one
 // before that has been struck out.
 pub fn Practice.now(self) -> Moment {
-  due = @night.entries.last_where(is_call).map(last => last.at + @pause()) else @began_at
+  last: read Entry? = @night.entries.last_where(is_call)
+  due = last.map(call => call.at + @pause()) else @began_at
   max(due, @night.entries[@night.last_standing() else return due].at)
 }
 

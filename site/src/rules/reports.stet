@@ -32,4 +32,6 @@ pub fn Report.caller(self) -> Text? {
 }
 
 // The call sign of the party that the report sends off.
-pub fn Report.party(self) -> Text? { if self is :split(_, party, ..) { party } else { none } }
+pub fn Report.party(self) -> Text? {
+  if self is :split(_, party, ..) { party } else { none }
+}

@@ -1,4 +1,4 @@
-// Why striking out the last entry that stands takes the board back to before it.
+// Why the board is as if an entry that's struck out had never been logged, and whose entry that is.
 part of night
 
 proof fn struck_entries_change_nothing(entries: [Entry], count: Int) {
@@ -8,5 +8,36 @@ proof fn struck_entries_change_nothing(entries: [Entry], count: Int) {
 
   if count < entries.size {
     struck_entries_change_nothing(entries[..entries.size - 1], count)
+  }
+}
+
+proof fn a_struck_entry_might_never_have_been_logged(entries: [Entry], position: Int) {
+  require 0 <= position < entries.size and entries[position].struck_at is not none
+  claim identical(replayed(entries), replayed(without(entries, position)))
+
+  if position < entries.size - 1 {
+    a_struck_entry_might_never_have_been_logged(entries[..entries.size - 1], position)
+  }
+}
+
+proof fn no_later_entry_mends_a_log(entries: [Entry], position: Int, count: Int) {
+  require 0 <= count <= entries.size and replayed(without(entries[..count], position)) is none
+  claim replayed(without(entries, position)) is none
+
+  if count < entries.size {
+    no_later_entry_mends_a_log(entries[..entries.size - 1], position, count)
+  }
+}
+
+proof fn the_caller_is_still_there(entries: [Entry], name: Str, position: Int) {
+  require is_last_call(entries, name, position)
+  claim if replayed(entries) is some(board) {
+    replayed(entries[..position + 1]) is some(then)
+      and then.roster.crews.get(name) is some(caller)
+      and board.roster.crews.get(name)?.number == caller.number
+  }
+
+  if position < entries.size - 1 {
+    the_caller_is_still_there(entries[..entries.size - 1], name, position)
   }
 }
