@@ -34,7 +34,8 @@ never saved over the other's. It can't hand a tube back or start a new night, th
 night works as usual. A tab that was frozen, and missed a save, finds that out within a second.
 
 The signals and any alarm stay in sight as the board scrolls, and names on the plan wrap. On a
-phone, the crew list is above the plan.
+screen wider than 1,180 pixels the top of **Preventing reopening** stays too, and a long list
+scrolls by itself. On a phone, the crew list is above the plan.
 
 ## Limits
 
@@ -95,9 +96,13 @@ These are **proved** of the code in `site/src/rules`, for every call that return
 - **Nothing drops off the board.** A crew moves only by its own position or sweep, and equipment
   stays until a crew in the same place picks it up, a piece at a time. Every report that fits the
   board is accepted, and any other changes nothing.
-- **The board is what the entries that stand make it,** applied in order. Only the last of those can
-  be struck out, which takes the board back to just before it. The record has every entry. Only a
-  new night erases any, and that starts only if no crew, equipment or alarm is left.
+- **The board is what the entries that stand make it,** applied in order. Striking out the last of
+  those takes the board back to just before it. The record has every entry. Only a new night erases
+  any, and that starts only if no crew, equipment or alarm is left.
+- **Striking out an entry changes no other.** A crew's last entry is the latest standing call of the
+  very crew that now has its call sign. It's struck out exactly when the board would accept every
+  other entry without it. The board is then as if it had never been logged, and the log still
+  replays, as it has to on a reload.
 
 It's also proved that the page never calls for a new night without a confirmation. That rests on
 Stet's experimental model of pages, and doesn't cover code that writes to the storage directly, as
@@ -114,7 +119,8 @@ the page does to replace a log that it can't read.
 - Also **only tested** are that a single shortest way is logged without a question, which impossible
   ways are offered and the reasons shown for them, each entry's effects and flags in the record,
   saving, and all that's said above of several tabs. So are whom an alarm names, which sweeps a
-  hand-back lists, and the record's list of alarms.
+  hand-back lists, the record's list of alarms, and which later entry a refused strike names. That a
+  reload or another tab shows the same board after a strike rests on saving, so it's tested too.
 - A saved log is **checked as it's opened**. If it doesn't replay, the board starts empty, with a
   warning, and the log that replaces it begins with a remark that says so.
 
@@ -122,6 +128,7 @@ In case a rule and its claim share a mistake, the ways between every two places 
 plain model. So are the speed checks, and who went in behind a sweeper, on generated nights. In two
 more tests crews really wander about, in one of them also driving, splitting and merging, and no
 sweep may hold where they trod. In a third, an open tube's alarm has to stand once they've been in.
+And a crew's strike is compared with logging the night again without that entry.
 
 ## Striking out a crew's last entry
 
@@ -133,15 +140,15 @@ It asks first, quoting the entry with its time. If the log changes in another ta
 question is withdrawn, nothing is struck out, and the board says so.
 
 The board is then as if that entry had never been logged. The entry stays in its place in the
-record, crossed out, with the time of striking. No other is erased, struck out or retimed, and the
-board is the same after a reload and in every tab.
+record, crossed out, with the time of striking. No other is erased, struck out or retimed. The board
+is the same after a reload and in every tab, unless it says that the save failed.
 
 Where the ticket was silent:
 
 - **An entry that a later one depends on isn't struck out,** since the later one could neither stand
-  nor be taken back. The board names it. That happens if a party that was sent off has called,
+  nor be taken back. The board names it. That can happen once a party that was sent off has called,
   another crew has joined this one or picked up what it set down, doors that it opened have been
-  reported shut, or a tube that has been handed back wouldn't have been Clear.
+  reported shut, or a tube has been handed back that wouldn't have been Clear.
 - Later entries are judged afresh, so their effects and flags in the record may change. A sweep that
   cleared nothing only because of the struck entry now holds, even though it was logged as a walk
   without clearance. A hand-back keeps its list of sweeps and flags as it was confirmed.
