@@ -51,7 +51,11 @@ scrolls by itself. On a phone, the crew list is above the plan.
 
 ## The rules that it keeps
 
-These are **proved** of the code in `site/src/rules`, for every call that returns.
+These are **proved** of the code in `site/src/rules`, for every call that returns. All but the last
+two are about logging a report. Striking one out can also bring a sweep back, or end an alarm.
+
+A *position* is a crew's report of where it is. Its *reach* is how far it can have gone since the
+last one. A report is *plain* if the rules find nothing to ask about.
 
 - **Entering a swept section cancels its clearance.** A position cancels the sections that its
   stated route starts in, crosses and ends in, and no others. Nothing else but traffic ends a sweep.
@@ -60,49 +64,48 @@ These are **proved** of the code in `site/src/rules`, for every call that return
 - **An unknown route cancels every section that it might have used.** That covers any walk within
   the crew's reach, through any doors, however it doubles back. If every way is too far, or the
   clock has gone back past the crew's last position, it cancels every sweep.
-- **A crew's reach follows from its pace and the time,** by the figures below. Only a count-in, a
-  position or a sweep restarts its clock, and no split, merger or vehicle takes away distance that
-  its people might already have gone. Each report starts, keeps, extends or ends its journeys as
-  "Calls from inside a section" says.
-- **No split or merger gains anyone time.** A way that would have been too far for a crew, at the
-  speed that its people have afterwards, is still too far for them. They keep the newer last call,
-  and the longest journey from each earlier one, which are what their sweeps are timed by.
-- **A doubtful report is never judged plain.** A way is possible if it doesn't double back, isn't
-  too far, and uses only doors that were recorded open at some time since the crew's last position.
-  Every possible way is offered, and a position is called impossible exactly when there's none. It's
-  plain only if there's just one, and no way is shorter. No move is plain if the clock has gone back
-  past the crew's last position. A sweep is judged too quick by the rules below, and overlooks
-  something exactly when another crew or equipment is recorded in its section.
-- **No sweep is judged plain if another crew may have been in its section after it began,** as
-  "Another crew behind the sweeper" says. Every position is remembered, with just the sections whose
-  sweeps it would cancel, and the verdict names the latest that counts. An occupied section comes
-  first, and otherwise the verdict has each reason that there is. The route that's logged for a walk
-  without clearance uses that section and no other.
+- **A crew's reach grows by 2 m/s on foot or 12 m/s by vehicle,** with a minute's grace. Only a
+  count-in, a position or a sweep restarts its clock, and no split, merger or vehicle takes away
+  distance that its people might already have gone. Its calls add up as "Calls from inside a
+  section" says.
+- **No split or merger gains anyone time.** A way that was too far for a crew is still too far for
+  its people afterwards, unless they now have a vehicle's speed. Their earlier calls still count
+  when a sweep is timed.
+- **A position is plain only if there's just one possible way there,** and no way is shorter. A way
+  is possible if it doesn't double back, isn't too far, and uses only doors that were recorded open
+  at some time since the crew's last position. Every possible way is offered, and a position is
+  called impossible exactly when there's none. No move is plain if the clock has gone back past the
+  crew's last position.
+- **A sweep is plain only if its section is otherwise empty, it isn't too quick, and no other crew
+  may have gone in after it began.** Going in means a position whose route used the section or might
+  have. Another crew's sweep doesn't count, even one that cleared nothing. An occupied section is
+  given as the only reason. Otherwise every reason is given, with the latest crew that went in. A
+  walk without clearance that's logged because of that crew uses the section and no other.
 - **Splits and mergers keep the exact head count.** Everyone who was counted in is in a crew or was
   counted out, and a crew can only be counted in or out at a portal.
 - **A tube is never clear with people or equipment recorded inside.** It's clear exactly when it and
   the passages are empty and swept, and their doors are shut. The list of what prevents reopening
   has every such obstacle but an open tube's own sweeps, and nothing else.
-- **A tube is handed back only while it's clear, and never on a sweep from before its traffic.** A
-  hand-back is accepted exactly when the tube is clear and the name isn't blank. None of its own
-  five sweeps holds while it's open, or once it's closed, until that section is swept again. The
-  other sweeps are untouched. A closing counts as another crew in those five sections, so no sweep
-  that began earlier is judged plain. If the crew confirms such a sweep, it's believed.
-- **An alarm is raised by just the reports that intrude, and no report but its tube's closing ends
-  it.** An open tube with no alarm has no crew or equipment recorded in it, and every door shut. An
-  unknown route raises the alarm if the crew had time to get to any part of the tube on the way.
+- **A tube is handed back only while it's clear, and never on a sweep logged before its traffic
+  stopped.** It also needs a name, and nothing more. None of its own five sweeps holds while it's
+  open, or once it's closed, until that section is swept again. The other sweeps are untouched. A
+  sweep that began before the closing isn't plain, but holds if it's logged anyway.
+- **An alarm is raised by just the reports that intrude on an open tube, and no report but the
+  tube's closing ends it.** An open tube with no alarm has no crew or equipment recorded in it, and
+  every door shut. An unknown route raises the alarm if the crew had time to get to any part of the
+  tube on the way.
 - **Doors change only by their own report, or open when a crew uses them.** That's on a sweep of
   their passage, a stated route through it, or a move into or out of it.
 - **Nothing drops off the board.** A crew moves only by its own position or sweep, and equipment
   stays until a crew in the same place picks it up, a piece at a time. Every report that fits the
-  board is accepted, and any other changes nothing.
-- **The board is what the entries that stand make it,** applied in order. Striking out the last of
-  those takes the board back to just before it. The record has every entry. Only a new night erases
-  any, and that starts only if no crew, equipment or alarm is left.
-- **Striking out an entry changes no other.** A crew's last entry is the latest standing call of the
-  very crew that now has its call sign. It's struck out exactly when the board would accept every
-  other entry without it. The board is then as if it had never been logged, and the log still
-  replays, as it has to on a reload.
+  board is accepted, however doubtful, and any other changes nothing.
+- **The board follows from the entries that aren't struck out,** taken in order. Striking out the
+  last of those takes the board back to just before it. The record has every entry. Only a new night
+  erases any, and that starts only if no crew, equipment or alarm is left.
+- **Striking out an entry never erases, strikes out or retimes another.** A crew's strike takes its
+  own last call, and never that of an earlier crew with its call sign. It goes ahead exactly when
+  every other entry still fits the board without that one. The board is then worked out again from
+  the rest, so a later entry may have a different effect than it had.
 
 It's also proved that the page never calls for a new night without a confirmation. That rests on
 Stet's experimental model of pages, and doesn't cover code that writes to the storage directly, as
@@ -110,6 +113,14 @@ the page does to replace a log that it can't read.
 
 ### Where the proofs stop
 
+- They say which sweeps are doubtful, but **not that a doubtful sweep holds only if it's
+  confirmed**, and a strike can break that. A sweep that cleared nothing because its section was
+  occupied holds once the occupant's entry is struck out. If it was also too quick, or began before
+  another crew or traffic was there, it's flagged, but nobody is asked. REVIEWS.md has the case.
+- "Too far" and "too quick" mean just the checks in "Calls from inside a section", which **miss some
+  impossible speeds**. A crew that came into a section by an unknown route can sweep it, or cross
+  the tunnel, in no time. A sweep back to the end that a crew came in by is timed for one length of
+  the section, and not two.
 - They believe the reports, the clock, the two top speeds and the tunnel's lengths. If the clock is
   set back by less than a crew's silence, that goes unnoticed, and its unknown route can cancel too
   little. If it's set forward, an impossible jump can go unquestioned.
