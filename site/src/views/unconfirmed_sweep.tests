@@ -1,0 +1,115 @@
+// Sweeps that were logged without clearance, once the crew that was in their way is struck out.
+import test_tabs { BrowserTab, css, open_tab, wait }
+import ../steps {
+  answer, blockers, choose, close_again, count_in, hand_back, latest, markers, open_swept, question,
+  strike_last_call, verdicts,
+}
+
+with test_tabs
+
+const confirm = "They confirm it: log the sweep"
+const walk_only = "Log the walk, without clearance"
+
+// At 09:00 both tubes are Clear, and Alpha, Bravo and Charlie are at the west portal.
+fn open_with_three() -> BrowserTab {
+  tab = open_swept()
+  for _ in 0..2 { count_in(tab, 2) }
+  tab
+}
+
+fn call_after(tab: BrowserTab, delay: Duration, crew: Str, control: Str) {
+  wait(delay)
+  choose(tab, crew)
+  tab.click(control)
+}
+
+fn holds_n1(tab: BrowserTab) -> Bool { tab.count(css(".section.holds b", text: "N1")) == 1 }
+
+test "a sweep that another crew went in behind doesn't hold when a third is struck out" {
+  set_time_limit(120s)
+  has_bravo_gone_in = each(true, false)
+  (tab, other) = (open_with_three(), open_tab("/"))
+  call_after(tab, 0s, "Bravo", "Now has a vehicle")
+  call_after(tab, 1m, "Alpha", "N1")
+  call_after(tab, 4m, "Bravo", if has_bravo_gone_in { "N1" } else { "Still there" })
+  call_after(tab, 1m, "Bravo", "West portal")
+  call_after(tab, 1m, "Charlie", "N1")
+  call_after(tab, 2m, "Alpha", "N1 westbound")
+  tab.click(walk_only)
+  strike_last_call(tab, "Charlie")
+
+  for (it, is_reloaded) in [(tab, false), (tab, true), (other, false)] {
+    if is_reloaded { it.reload() }
+    expect markers(it, "at the west portal").has("Alpha 4")
+    expect verdicts(it) == [if has_bravo_gone_in { "Not clear" } else { "Clear" }, "Clear"]
+    expect it.is_disabled("Hand back: North tube") == has_bravo_gone_in
+    if has_bravo_gone_in {
+      expect blockers(it) == ["Sweep N1 again Entered by Alpha at 09:01 north"]
+      expect latest(it)
+        == "09:09 Alpha swept N1 westbound. Bravo may have been in N1 until 09:06, after the sweep began. N1 not cleared: doubtful, and not confirmed."
+    }
+  }
+}
+
+test "a sweep that's too quick then clears nothing, and ends the sweep that held before" {
+  (delay, entry) = each(
+    (
+      1m,
+      "09:01 Alpha swept N1 eastbound. Implausibly quick. Cancels N1. N1 not cleared: doubtful, and not confirmed. North tube no longer clear.",
+    ),
+    (5m, "09:05 Alpha swept N1 eastbound. North tube no longer clear."),
+  )
+  tab = open_with_three()
+  call_after(tab, 0s, "Bravo", "N1")
+  call_after(tab, delay, "Alpha", "N1 eastbound")
+  tab.click(walk_only)
+  strike_last_call(tab, "Bravo")
+  expect markers(tab, "at P1 north") == ["Alpha 4"] and holds_n1(tab) == (delay == 5m)
+  expect latest(tab) == entry
+  expect blockers(tab).has("Sweep N1 again Entered by Alpha at 09:01 north") == (delay == 1m)
+}
+
+test "nor does a sweep that began in traffic hold" {
+  tab = open_with_three()
+  hand_back(tab, "North")
+  wait(20m)
+  close_again(tab, "North")
+  call_after(tab, 1m, "Bravo", "N1")
+  call_after(tab, 1m, "Alpha", "N1 eastbound")
+  tab.click(walk_only)
+  strike_last_call(tab, "Bravo")
+  expect markers(tab, "at P1 north") == ["Alpha 4"] and not holds_n1(tab)
+  expect latest(tab)
+    == "09:22 Alpha swept N1 eastbound. Traffic may have been in N1 until 09:20, after the sweep began. N1 not cleared: doubtful, and not confirmed."
+}
+
+test "nor does a sweep of a passage that intruded on an open tube" {
+  tab = open_with_three()
+  hand_back(tab, "North")
+  call_after(tab, 5m, "Alpha", "S1 eastbound")
+  call_after(tab, 0s, "Bravo", "P1")
+  answer(tab, "By S1 → P1")
+  call_after(tab, 1m, "Alpha", "P1 northbound")
+  tab.click("{walk_only} Intrudes on the north tube")
+  strike_last_call(tab, "Bravo")
+  expect blockers(tab).has("Sweep P1 again Entered by Alpha at 09:06 both")
+  expect latest(tab).contains("P1 not cleared: it intruded on an open tube, and wasn't confirmed.")
+}
+
+test "a confirmed sweep stays confirmed, even if a strike puts a crew in its way for a while" {
+  tab = open_with_three()
+  call_after(tab, 5m, "Bravo", "N1")
+  call_after(tab, 1m, "Bravo", "West portal")
+  call_after(tab, 1m, "Charlie", "N1")
+  call_after(tab, 1m, "Charlie", "West portal")
+  call_after(tab, 4m, "Alpha", "N1 eastbound")
+  expect question(tab).starts_with("Did Alpha really walk all of N1 after 09:08?")
+  tab.click(confirm)
+  strike_last_call(tab, "Charlie")
+  expect markers(tab, "in N1") == ["Charlie 2"] and not holds_n1(tab)
+  if each(false, true) { tab.reload() }
+  strike_last_call(tab, "Charlie")
+  expect holds_n1(tab)
+  expect latest(tab)
+    == "09:12 Alpha swept N1 eastbound. Bravo may have been in N1 until 09:06, after the sweep began."
+}
