@@ -6,6 +6,7 @@ import ./night { AlarmEnd, Entry, Night }
 import ./reports { Report }
 import ./samples { at, full_sweep }
 import ./tunnel { Section, Tube }
+import ./ways
 
 const start = full_sweep().size + 2
 
@@ -204,5 +205,69 @@ test "a strike leaves the board of a night in which that entry was never logged"
         expect entry == before.entries[i]
       }
     }
+  }
+}
+
+// What the controller is asked before a sweep is logged.
+type Asked = nothing | to_confirm | about_occupants
+
+fn asked_of(board: Board, report: Report, now: Moment) -> Asked {
+  :sweep(name, section, _) = report else return :nothing
+  match ways.judge_sweep(board, name, board.roster.crew(name), section, now) {
+    :occupied(_) => :about_occupants
+    :plain if board.tubes_intruded(report, now).is_empty() => :nothing
+    else => :to_confirm
+  }
+}
+
+// A plain model. It goes through what stands as if every sweep were confirmed, and then leaves out
+// each section whose latest sweep would now need a confirmation that it was never given.
+fn earned(entries: [Entry], confirmed: Set<Size>) -> List<Section> {
+  var trusting = Board(), is_earned = Map<Section, Bool>()
+  for i, entry in entries {
+    if entry.struck_at is not none { continue }
+    if entry.report is :sweep(_, section, _) {
+      is_earned[section] =
+        i < start or confirmed.has(i) or asked_of(trusting, entry.report, entry.at) == :nothing
+    }
+
+    trusting.apply(entry.report, entry.at)
+  }
+
+  Section.all.filter(section => trusting.sweeps.holds(section) and is_earned[section])
+}
+
+// Crews mostly go in and out of N1 and P1, and sweep them, so they're often in each other's way.
+fn crowded_report(board: Board, edit dice: random.Rng) -> Report {
+  name = ["Alpha", "Bravo", "Charlie"][dice.below(3)]
+  crew = board.roster.crews.get(name) else return :count_in(name, 3, :on_foot, :west)
+  choices = ways.sweeps_from(crew.place).filter(((section, _)) => section is :n1 | :p1)
+  if choices.is_empty() or dice.below(5) == 0 { return any_report(edit dice) }
+  (section, finish) = choices[dice.below(choices.size)]
+  if dice.below(2) == 0 { return :sweep(name, section, finish) }
+  match crew.place {
+    :at(point) => :position(name, :within(section), :stated([point]))
+    :within(_) => :position(name, :at(finish), :stated([finish]))
+  }
+}
+
+test "whatever is struck out, a sweep holds just if it was confirmed or there's nothing to ask" (
+  seed: u64,
+) {
+  var dice = random.new(seed), log = night_with([]), confirmed = Set<Size>(), minute = 0
+  if dice.below(3) == 0 { log.log(:hand_back(:north, "R. Keller"), at(0)) }
+  for _ in 0..40 {
+    minute += dice.below(4)
+    (before, now) = (log.board(), at(minute))
+    if dice.below(3) > 0 {
+      report = crowded_report(before, edit dice)
+      log.log(report, now) catch _ { continue }
+      if asked_of(before, report, now) == :to_confirm { confirmed.add(log.entries.size - 1) }
+      continue
+    }
+
+    if not log.strike_last_call(["Alpha", "Bravo", "Charlie"][dice.below(3)], now) { continue }
+    after = json.decode<Night>(json.encode(log)).board()
+    expect Section.all.filter(it => after.sweeps.holds(it)) == earned(log.entries, confirmed)
   }
 }
