@@ -58,9 +58,14 @@ A *position* is a crew's report of where it is. Its *reach* is how far it can ha
 last one. A report is *plain* if the rules find nothing to ask about.
 
 - **Entering a swept section cancels its clearance.** A position cancels the sections that its
-  stated route starts in, crosses and ends in, and no others. Nothing else but traffic ends a sweep.
-  Only a sweep of a section clears it, and does so unless it has traffic, or another crew or
-  equipment is recorded there. No sweep holds with a crew or equipment recorded in its section.
+  stated route starts in, crosses and ends in, and no others. Only a sweep of a section clears it,
+  and does so unless it has traffic, or another crew or equipment is recorded there. No sweep holds
+  with a crew or equipment recorded in its section. Nothing else but traffic ends a sweep. The next
+  rule has the one exception to these.
+- **A sweep of an occupied section stays unconfirmed, whatever is struck out.** Once its section is
+  no longer occupied, it holds exactly if it's plain and intrudes on no open tube. Otherwise the
+  crew still moves, and the section needs sweeping, even if an earlier sweep would have held. No
+  other sweep is logged as unconfirmed, and no strike makes one so.
 - **An unknown route cancels every section that it might have used.** That covers any walk within
   the crew's reach, through any doors, however it doubles back. If every way is too far, or the
   clock has gone back past the crew's last position, it cancels every sweep.
@@ -113,10 +118,9 @@ the page does to replace a log that it can't read.
 
 ### Where the proofs stop
 
-- They say which sweeps are doubtful, but **not that a doubtful sweep holds only if it's
-  confirmed**, and a strike can break that. A sweep that cleared nothing because its section was
-  occupied holds once the occupant's entry is struck out. If it was also too quick, or began before
-  another crew or traffic was there, it's flagged, but nobody is asked. REVIEWS.md has the case.
+- **That a doubtful sweep holds only if it was confirmed** is proved just of one whose section was
+  occupied. That the page logs any other doubtful sweep only once it's confirmed, and that no strike
+  makes a plain sweep doubtful, are only tested.
 - "Too far" and "too quick" mean just the checks in "Calls from inside a section", which **miss some
   impossible speeds**. A crew that came into a section by an unknown route can sweep it, or cross
   the tunnel, in no time. A sweep back to the end that a crew came in by is timed for one length of
@@ -139,7 +143,8 @@ In case a rule and its claim share a mistake, the ways between every two places 
 plain model. So are the speed checks, and who went in behind a sweeper, on generated nights. In two
 more tests crews really wander about, in one of them also driving, splitting and merging, and no
 sweep may hold where they trod. In a third, an open tube's alarm has to stand once they've been in.
-And a crew's strike is compared with logging the night again without that entry.
+A crew's strike is compared with logging the night again without that entry, and with a model of
+which sweeps were confirmed.
 
 ## Striking out a crew's last entry
 
@@ -154,15 +159,23 @@ The board is then as if that entry had never been logged. The entry stays in its
 record, crossed out, with the time of striking. No other is erased, struck out or retimed. The board
 is the same after a reload and in every tab, unless it says that the save failed.
 
+A sweep that was logged without clearance, because its section was occupied, then holds only if the
+board would have had nothing to ask about it. Otherwise the crew still moves, its entry says why it
+cleared nothing, and the section needs sweeping, even if an earlier sweep would have held. A
+confirmed sweep stays confirmed.
+
 Where the ticket was silent:
 
 - **An entry that a later one depends on isn't struck out,** since the later one could neither stand
   nor be taken back. The board names it. That can happen once a party that was sent off has called,
   another crew has joined this one or picked up what it set down, doors that it opened have been
   reported shut, or a tube has been handed back that wouldn't have been Clear.
-- Later entries are judged afresh, so their effects and flags in the record may change. A sweep that
-  cleared nothing only because of the struck entry now holds, even though it was logged as a walk
-  without clearance. A hand-back keeps its list of sweeps and flags as it was confirmed.
+- Later entries are judged afresh, so their effects and flags in the record may change. A hand-back
+  keeps its list of sweeps and flags as it was confirmed.
+- A sweep of a passage while either tube is open is always asked about, so one that was logged
+  without clearance never holds.
+- A sweep that was logged without clearance is still a sweep, so it counts against no other sweeper.
+  If it ends an earlier sweep, the section is listed as entered by its crew.
 - An alarm stays in the record when what raised it is struck out, and ends then unless its tube was
   already closed. If a later report intruded too, the alarm stands from that report, and the record
   lists both.
@@ -222,8 +235,9 @@ question for an occupied section comes first, and takes its place.
 
 - **If it's confirmed,** the sweep holds, and is flagged in the record. A saved night keeps its
   sweeps, and gains the flags.
-- **A walk without clearance** is logged as a position at the sweep's end, by way of that section.
-  So the section isn't clear, and the walk counts against any other crew that's sweeping it.
+- **A walk without clearance,** as the answer to this question, is logged as a position at the
+  sweep's end, by way of that section. So the section isn't clear, whatever is struck out later, and
+  the walk counts against any other crew that's sweeping it.
 
 ## Calls from inside a section
 

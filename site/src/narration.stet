@@ -1,5 +1,5 @@
 // How the log's entries read, on the board and in the printed record.
-import ./rules/night { Night, Outcome, Sweep }
+import ./rules/night { Night, Outcome, Setback, Sweep }
 import ./rules/routes { Route }
 import ./rules/sweeps { Mark }
 import ./rules/tunnel { Place, Section }
@@ -54,6 +54,13 @@ pub fn flags(sweep: Sweep) -> Text {
   found.join(" ")
 }
 
+table reason(setback: Setback) -> Str {
+  :in_traffic => "open to traffic"
+  :occupied => "still occupied"
+  :unconfirmed_doubt => "doubtful, and not confirmed"
+  :unconfirmed_intrusion => "it intruded on an open tube, and wasn't confirmed"
+}
+
 pub fn effects(outcome: Outcome) -> Text {
   if outcome.entry.struck_at is some(at) { return struck(at) }
   var effects = List<Text>()
@@ -63,9 +70,8 @@ pub fn effects(outcome: Outcome) -> Text {
   }
 
   if not outcome.canceled.is_empty() { effects.push("Cancels {sections(outcome.canceled)}.") }
-  if outcome.not_cleared is some(section) {
-    reason = if outcome.is_in_traffic { "open to traffic" } else { "still occupied" }
-    effects.push("{section.label} not cleared: {reason}.")
+  if outcome.not_cleared is some((section, setback)) {
+    effects.push("{section.label} not cleared: {reason(setback)}.")
   }
 
   if outcome.entry.report is :hand_back(tube, _) {

@@ -7,6 +7,7 @@ import ./sweeps { Mark, Sweeps }
 import ./traffic { Intrusion, Traffic }
 import ./tunnel { Place, Point, Section, Tube }
 import ./visits { Turn, Visit }
+import ./ways
 
 // Equipment is recorded from when it's set down until it's picked up. Otherwise it's with a crew.
 pub data Item { name: Text, place: Place, left: Mark }
@@ -103,6 +104,13 @@ pub fn Board.is_empty_at(self, place: Place) -> Bool {
   @roster.crews.all((_, crew) => crew.place != place) and @items.all(item => item.place != place)
 }
 
+// Whether this is a sweep that can only be logged without clearance.
+pub fn Board.is_blocked_sweep(self, report: Report) -> Bool {
+  claim result == (report is :sweep(name, section, _) and @has_others_in(section, name))
+
+  report is :sweep(name, section, _) and not ways.overlooked_by(name, section, self).is_empty()
+}
+
 pub fn Board.has_traffic(self, section: Section) -> Bool {
   @sweeps.clearance(section) is :in_traffic
 }
@@ -136,8 +144,28 @@ spec fn Board.is_intruded(self, tube: Tube, report: Report, now: Moment) -> Bool
   }
 }
 
-// This is the only way to change a board.
-pub fn Board.apply(edit self, report: Report, now: Moment) {
+// Whether the controller has to be asked about this report before it's logged, if it's a sweep.
+pub fn Board.questions_sweep(self, report: Report, now: Moment) -> Bool {
+  claim result == @is_questionable_sweep(report, now)
+
+  :sweep(name, section, _) = report else return false
+  crew = @roster.crews.get(name) else return false
+  ways.judge_sweep(self, name, crew, section, now) is not :plain
+    or not @tubes_intruded(report, now).is_empty()
+}
+
+spec fn Board.is_questionable_sweep(self, report: Report, now: Moment) -> Bool {
+  opaque
+  :sweep(name, section, _) = report else return false
+  crew = @roster.crews.get(name) else return false
+  @has_others_in(section, name)
+    or ways.sweep_overrun(crew, section, now) is not none
+    or (any visit in @visits { ways.interrupts(visit, crew, section) })
+    or any tube: Tube { @traffic.runs_in(tube) and section.is_part_of(tube) }
+}
+
+// This is the only way to change a board. A sweep is unconfirmed if it was logged without clearance.
+pub fn Board.apply(edit self, report: Report, now: Moment, is_unconfirmed: Bool = false) {
   claim succeeds == (old self).accepts(report)
   claim if fails { identical(self, old self) }
 
@@ -149,9 +177,11 @@ pub fn Board.apply(edit self, report: Report, now: Moment) {
   }
 
   // A sweep clears its section unless someone or something else is recorded there, or it has
-  // traffic.
+  // traffic, or it's unconfirmed and there's anything to ask about it.
+  spec is_unearned = is_unconfirmed and (old self).is_questionable_sweep(report, now)
   claim if succeeds and report is :sweep(name, section, _) {
-    if (old self).has_others_in(section, name)
+    if is_unearned
+        or (old self).has_others_in(section, name)
         or (section.tube is some(tube) and (old @traffic).runs_in(tube)) {
       not @sweeps.holds(section)
     } else {
@@ -159,10 +189,10 @@ pub fn Board.apply(edit self, report: Report, now: Moment) {
     }
   }
 
-  // Nothing but a position, or traffic in its own tube, ends a sweep.
+  // Nothing ends a sweep but a position, traffic in its own tube, or such an unconfirmed sweep.
   claim if report is not :position(..) {
     every section: Section {
-      (report is :sweep(_, swept, _) and swept == section and @sweeps.holds(section))
+      (report is :sweep(_, swept, _) and swept == section and (@sweeps.holds(section) or is_unearned))
         or (report is :hand_back(tube, _) | :close(tube) and section.tube == tube)
         or @sweeps.clearance(section) == (old @sweeps).clearance(section)
     }
@@ -355,7 +385,10 @@ pub fn Board.apply(edit self, report: Report, now: Moment) {
     :merge(crew, into) => @roster.merge(crew, into)
     :take_vehicle(crew) => @roster.take_vehicle(crew)
     :position(crew, place, route) => @move(crew, place, route, now)
-    :sweep(crew, section, finish) => @sweep(crew, section, finish, now)
+    :sweep(crew, section, finish) => {
+      may_clear = not (is_unconfirmed and @questions_sweep(report, now))
+      @sweep(crew, section, finish, now, may_clear)
+    }
     :set_down(crew, item) => @set_down(crew, item, now)
     :pick_up(crew, item) => @pick_up(crew, item)
     :doors(passage, are_open) => @set_doors(passage, are_open, now)
@@ -567,9 +600,9 @@ fn open_all(edit doors: Map<Section, Doors>, passages: [Section]) {
 }
 
 // The crew has walked the section even if the board can't accept that it's clear.
-fn Board.sweep(edit self, name: Str, section: Section, finish: Point, now: Moment) {
+fn Board.sweep(edit self, name: Str, section: Section, finish: Point, now: Moment, may_clear: Bool) {
   claim if succeeds {
-    @sweeps.holds(section) == (@is_empty_at(:within(section)) and not @has_traffic(section))
+    @sweeps.holds(section) == (may_clear and @is_empty_at(:within(section)) and not @has_traffic(section))
   }
 
   claim if succeeds {
@@ -591,8 +624,11 @@ fn Board.sweep(edit self, name: Str, section: Section, finish: Point, now: Momen
   @traffic.intrude([section], Intrusion { intruder: :crew(name, crew.number), at: now })
   @roster.place(name, :at(finish), now)
   if section.is_passage() { @doors[section] = :open }
-  if @is_empty_at(:within(section)) and not @has_traffic(section) {
-    @sweeps.grant(section, Mark { crew: name, at: now })
+  mark = Mark { crew: name, at: now }
+  if not may_clear {
+    @sweeps.cancel([section], mark, true)
+  } else if @is_empty_at(:within(section)) and not @has_traffic(section) {
+    @sweeps.grant(section, mark)
   }
 }
 

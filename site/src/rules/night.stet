@@ -15,12 +15,19 @@ pub data Entry {
   at: Moment,
   report: Report,
   struck_at: Moment? = none,
+  // A sweep that was logged without clearance, since its section was occupied. Nobody was asked
+  // about any other doubt, which matters if the occupant is later struck out.
+  is_unconfirmed: Bool = false,
   // A hand-back's sweeps, and the tubes whose alarm this entry began. The record has to give them
   // even once it's struck out, when they can no longer be worked out. The board doesn't read them.
   rested_on: List<Sweep> = [],
   raised: List<Tube> = [],
   // How many entries followed it when it was struck out, which tells what was logged before that.
   followed_by: Size = 0,
+}
+
+fn Entry.apply_to(self, edit board: Board) {
+  board.apply(@report, @at, is_unconfirmed: @is_unconfirmed)
 }
 
 pub type Night {
@@ -41,6 +48,7 @@ spec fn is_crossed_out(before: Entry, after: Entry) -> Bool {
   before.struck_at is none
     and after.struck_at is not none
     and (after.at, after.report, after.rested_on) == (before.at, before.report, before.rested_on)
+    and after.is_unconfirmed == before.is_unconfirmed
     and every tube in before.raised { after.raised.has(tube) }
 }
 
@@ -59,13 +67,13 @@ spec fn strikes_only(before: [Entry], after: [Entry], position: Int, now: Moment
 spec fn replayed(entries: [Entry]) -> Board? {
   entry = entries.last() else return Board()
   before = try replayed(entries[..entries.size - 1])
-  if entry.struck_at is none { applied(before, entry.report, entry.at) } else { before }
+  if entry.struck_at is none { applied(before, entry) } else { before }
 }
 
 // A claim can't call Board.apply, which edits its board, so it calls this.
-fn applied(board: Board, report: Report, at: Moment) -> Board? {
+fn applied(board: Board, entry: Entry) -> Board? {
   var after = copy board
-  after.apply(report, at) catch _ { return none }
+  entry.apply_to(edit after) catch _ { return none }
   after
 }
 
@@ -95,7 +103,7 @@ fn board_after(entries: [Entry]) -> Board? {
     invariant identical(some(board), replayed(entries[..i]))
 
     if entry.struck_at is none {
-      board.apply(entry.report, entry.at) catch _ { return none }
+      entry.apply_to(edit board) catch _ { return none }
     }
   }
 
@@ -112,9 +120,23 @@ pub fn Night.log(edit self, report: Report, now: Moment) {
   claim if succeeds {
     @entries.last() is some(it)
       and @entries
-        == old @entries + [Entry { at: now, report, rested_on: it.rested_on, raised: it.raised }]
+        == old @entries + [
+          Entry {
+            at: now,
+            report,
+            is_unconfirmed: it.is_unconfirmed,
+            rested_on: it.rested_on,
+            raised: it.raised,
+          },
+        ]
   } else {
     @entries == old @entries
+  }
+
+  // A sweep is unconfirmed just if its section is occupied as it's logged.
+  claim if succeeds and replayed(old @entries) is some(before) and @entries.last() is some(it) {
+    it.is_unconfirmed
+      == (report is :sweep(name, section, _) and before.has_others_in(section, name))
   }
 
   // A report is logged just if the board accepts it, so the log still replays.
@@ -123,10 +145,11 @@ pub fn Night.log(edit self, report: Report, now: Moment) {
 
   var trial = @board()
   quiet = Tube.all.filter(tube => not trial.traffic.has_alarm(tube))
-  trial.apply(report, now)
+  is_unconfirmed = trial.is_blocked_sweep(report)
+  trial.apply(report, now, is_unconfirmed: is_unconfirmed)
   rested_on = if report is :hand_back(tube, _) { @sweeps_in(tube) } else { [] }
   raised = quiet.filter(tube => trial.traffic.has_alarm(tube))
-  @entries.push(Entry { at: now, report, rested_on, raised })
+  @entries.push(Entry { at: now, report, is_unconfirmed, rested_on, raised })
 }
 
 // The position of the latest entry that hasn't been struck out.
@@ -224,7 +247,7 @@ pub fn Night.first_dependent(self, position: Size) -> Size? {
     invariant identical(some(board), replayed(without(@entries[..i], position)))
 
     if i != position and entry.struck_at is none {
-      board.apply(entry.report, entry.at) catch _ {
+      entry.apply_to(edit board) catch _ {
         proof no_later_entry_mends_a_log(@entries, position, i + 1)
         return i
       }
@@ -307,6 +330,10 @@ pub fn Night.alarm_end(self, position: Size, tube: Tube) -> AlarmEnd? {
   entry.struck_at.map(at => AlarmEnd.struck_out(at))
 }
 
+// Why a sweep cleared nothing. The last two are of one that was logged without clearance, once its
+// section is no longer occupied.
+pub type Setback = in_traffic | occupied | unconfirmed_doubt | unconfirmed_intrusion
+
 // What followed from an entry, beyond what its report says.
 pub data Outcome {
   entry: Entry,
@@ -318,11 +345,10 @@ pub data Outcome {
   raised: List<Tube>,
   // Doors that a crew went through, which nobody had reported open.
   left_open: List<Section>,
-  // A section that was swept while someone or something was recorded in it, or it had traffic.
-  not_cleared: Section?,
-  is_in_traffic: Bool,
+  not_cleared: (Section, Setback)?,
   is_too_quick: Bool,
-  // The last other crew that may have been in a section while it was swept, if the sweep holds.
+  // The last other crew that may have been in a section while it was swept, unless the section was
+  // occupied or had traffic.
   visitor: Mark?,
   became_clear: List<Tube>,
   no_longer_clear: List<Tube>,
@@ -370,6 +396,12 @@ fn is_too_quick(entry: Entry, crew: Crew) -> Bool {
   }
 }
 
+fn setback(after: Board, swept: Section, is_flagged: Bool) -> Setback {
+  if after.has_traffic(swept) { return :in_traffic }
+  if not after.is_empty_at(:within(swept)) { return :occupied }
+  if is_flagged { :unconfirmed_doubt } else { :unconfirmed_intrusion }
+}
+
 // It notes what it needs before the board changes, since a board grows too large to copy each time.
 fn play(entry: Entry, edit board: Board) -> Outcome {
   claim result.entry == entry
@@ -380,10 +412,17 @@ fn play(entry: Entry, edit board: Board) -> Outcome {
   was_clear = Tube.all.filter(tube => reopening.is_clear(board, tube))
   was_quiet = Tube.all.filter(tube => not board.traffic.has_alarm(tube))
   if entry.struck_at is none {
-    board.apply(entry.report, entry.at) catch _ { panic("a log is checked when it's read") }
+    entry.apply_to(edit board) catch _ { panic("a log is checked when it's read") }
   }
 
   is_clear = Tube.all.filter(tube => reopening.is_clear(board, tube))
+  is_rushed = caller is some(crew) and is_too_quick(entry, crew)
+  visitor = match (entry.report, caller) {
+    (:sweep(_, swept, _), some(crew))
+      if board.is_empty_at(:within(swept)) and not board.has_traffic(swept) =>
+        ways.last_visitor(board, crew, swept)
+    else => none
+  }
 
   Outcome {
     entry,
@@ -401,16 +440,12 @@ fn play(entry: Entry, edit board: Board) -> Outcome {
       was_shut.filter(it => board.is_open(it))
     },
     not_cleared: match entry.report {
-      :sweep(_, swept, _) if entry.struck_at is none and not board.sweeps.holds(swept) => swept
+      :sweep(_, swept, _) if entry.struck_at is none and not board.sweeps.holds(swept) =>
+        (swept, setback(board, swept, is_rushed or visitor is not none))
       else => none
     },
-    is_in_traffic: entry.report is :sweep(_, swept, _) and board.has_traffic(swept),
-    is_too_quick: caller is some(crew) and is_too_quick(entry, crew),
-    visitor: match (entry.report, caller) {
-      (:sweep(_, swept, _), some(crew)) if board.sweeps.holds(swept) =>
-        ways.last_visitor(board, crew, swept)
-      else => none
-    },
+    is_too_quick: is_rushed,
+    visitor,
     became_clear: is_clear.filter(tube => not was_clear.has(tube)),
     no_longer_clear: was_clear.filter(
       tube => not is_clear.has(tube) and not board.traffic.runs_in(tube)

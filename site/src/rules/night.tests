@@ -64,6 +64,7 @@ test "every kind of report reads back as it was saved, struck out or not" (
       at: heard_at,
       report,
       struck_at: if is_struck { heard_at + 1s } else { none },
+      is_unconfirmed: report is :sweep(..) and ms % 2 == 0,
       rested_on,
       raised,
       followed_by: if is_struck { reports.size } else { 0 },

@@ -72,10 +72,12 @@ test "an entry stays if a later one depends on it" {
   }
 }
 
-test "a sweep that only the struck entry had spoiled now holds" {
-  var log = night_with([enters("Alpha", :n1), :sweep("Bravo", :n1, :north_1)])
+test "a sweep that only the struck entry had spoiled now holds, and one that's too quick doesn't" {
+  minute = each(2, 3)
+  var log = night_with([enters("Alpha", :n1)])
+  log.log(:sweep("Bravo", :n1, :north_1), at(minute))
   expect not log.board().sweeps.holds(:n1)
-  expect log.strike_last_call("Alpha", at(9)) and log.board().sweeps.holds(:n1)
+  expect log.strike_last_call("Alpha", at(9)) and log.board().sweeps.holds(:n1) == (minute == 3)
 }
 
 // When each of the tube's alarms in the record began, and how it ended.
@@ -156,12 +158,15 @@ fn own_calls(entries: [Entry], name: Str) -> List<Size> {
   callers.filter(it => it.1 == number).map(it => it.0)
 }
 
-// The night that comes of logging all that stands but this entry, if that can be done.
-fn logged_without(entries: [Entry], position: Size) -> Night? {
-  var fresh = Night()
+// The board that comes of logging all that stands but this entry, with the answers that were given,
+// if that can be done.
+fn logged_without(entries: [Entry], position: Size) -> Board? {
+  var fresh = Board()
   for i, entry in entries {
     if i == position or entry.struck_at is not none { continue }
-    fresh.log(entry.report, entry.at) catch _ { return none }
+    fresh.apply(entry.report, entry.at, is_unconfirmed: entry.is_unconfirmed) catch _ {
+      return none
+    }
   }
 
   fresh
@@ -184,7 +189,7 @@ test "a strike leaves the board of a night in which that entry was never logged"
     position = last else continue
     wanted = logged_without(before.entries, position)
     expect is_struck == (wanted is not none)
-    expect log.board() == (wanted else before).board()
+    expect log.board() == (wanted else before.board())
     expect json.decode<Night>(json.encode(log)).board() == log.board()
 
     // The record loses no alarm, and has one standing just if the board does.

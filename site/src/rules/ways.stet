@@ -162,7 +162,7 @@ pub fn last_visitor(board: Board, sweeper: Crew, section: Section) -> Mark? {
   none
 }
 
-spec fn interrupts(visit: Visit, sweeper: Crew, section: Section) -> Bool {
+pub spec fn interrupts(visit: Visit, sweeper: Crew, section: Section) -> Bool {
   visit.crew_number != sweeper.number
     and visit.sections.has(section)
     and visit.turn > sweeper.sweep_start(section)
@@ -181,7 +181,7 @@ pub fn walk_through(from: Place, section: Section, finish: Point) -> Route {
 }
 
 // The other crews and the equipment that the sweeper should have come across.
-fn overlooked_by(sweeper: Str, section: Section, board: Board) -> List<Text> {
+pub fn overlooked_by(sweeper: Str, section: Section, board: Board) -> List<Text> {
   // So there's a warning just when Board.apply wouldn't clear the section.
   claim result.is_empty() == not board.has_others_in(section, sweeper)
 
