@@ -47,7 +47,8 @@ scrolls by itself. On a phone, the crew list is above the plan.
 - A tab that's out of date shows the saved log's alarms beside its own, and says which tubes that
   log has open. But its signals, questions and record go by its own entries.
 - A log that can't be read loses its alarms too, and the warning says so. An older version of the
-  page can't read a log with a hand-back, so reload every tab after an upgrade.
+  page can't read a log with a hand-back, or forgets which sweeps were unconfirmed, so reload every
+  tab after an upgrade.
 
 ## The rules that it keeps
 
@@ -176,6 +177,9 @@ Where the ticket was silent:
   without clearance never holds.
 - A sweep that was logged without clearance is still a sweep, so it counts against no other sweeper.
   If it ends an earlier sweep, the section is listed as entered by its crew.
+- A night that an older page saved keeps every sweep that holds, with its flags, even one that a
+  strike had made hold unconfirmed. Its sweeps that were logged past an occupant, and still have
+  one, are unconfirmed like any others.
 - An alarm stays in the record when what raised it is struck out, and ends then unless its tube was
   already closed. If a later report intruded too, the alarm stands from that report, and the record
   lists both.

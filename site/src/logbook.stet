@@ -78,10 +78,7 @@ pub fn check_saved_log() {
 }
 
 // Skipping an entry that doesn't replay could lose a crew, so the whole log counts as unreadable.
-fn read_night(text: Str) -> Night? {
-  saved = try json.try_decode<Night>(text)
-  if saved.replay() is none { none } else { saved }
-}
+fn read_night(text: Str) -> Night? { (try json.try_decode<Night>(text)).upgraded() }
 
 task guard_unsaved_entries {
   run while @has_save_failed

@@ -110,6 +110,41 @@ fn board_after(entries: [Entry]) -> Board? {
   board
 }
 
+// A log that an older page saved doesn't say which sweeps were unconfirmed, so this works that out.
+// One that already holds is left to hold, since a hand-back may rest on it.
+pub fn Night.upgraded(self) -> Night? {
+  claim if result is some(night) { replayed(night.entries) is not none }
+
+  var board = Board(), entries = List<Entry>()
+  for i, saved in @entries {
+    invariant identical(some(board), replayed(entries))
+
+    var entry = copy saved
+    if entry.struck_at is none {
+      if not entry.is_unconfirmed and board.is_blocked_sweep(entry.report) {
+        entry.is_unconfirmed = @was_blocked_when_logged(i)
+      }
+
+      entry.apply_to(edit board) catch _ { return none }
+    }
+
+    entries.push(entry)
+  }
+
+  Night { ..self, entries }
+}
+
+// This sweep's section is occupied now, but a strike since it was logged may have made it so.
+fn Night.was_blocked_when_logged(self, position: Size) -> Bool {
+  earlier = @entries[..position]
+  then = List.filled_by(position, i => {
+    if i + earlier[i].followed_by < position { earlier[i] } else { Entry { ..earlier[i], struck_at: none } }
+  })
+
+  // A log that was edited by hand may not tell, and then nobody is known to have confirmed it.
+  then == earlier or (board_after(then) else return true).is_blocked_sweep(@entries[position].report)
+}
+
 pub fn Night.board(self) -> Board {
   claim identical(some(result), replayed(@entries))
 

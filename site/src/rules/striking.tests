@@ -274,5 +274,34 @@ test "whatever is struck out, a sweep holds just if it was confirmed or there's 
     if not log.strike_last_call(["Alpha", "Bravo", "Charlie"][dice.below(3)], now) { continue }
     after = json.decode<Night>(json.encode(log)).board()
     expect Section.all.filter(it => after.sweeps.holds(it)) == earned(log.entries, confirmed)
+    expect log.upgraded() == log
+  }
+}
+
+// The night as an older page saved it.
+fn unmarked(log: Night) -> Night {
+  json.decode<Night>(json.encode(log).replace(`,"is_unconfirmed":true`, ""))
+}
+
+test "an older page's night keeps its board, and its sweeps that are still blocked keep their answers" (
+  seed: u64,
+) {
+  var dice = random.new(seed), log = night_with([])
+  for minute in 0..40 {
+    if dice.below(4) == 0 {
+      _ = log.strike_last_call(["Alpha", "Bravo", "Charlie"][dice.below(3)], at(minute))
+    } else {
+      log.log(crowded_report(log.board(), edit dice), at(minute)) catch _ { continue }
+    }
+  }
+
+  saved = unmarked(log)
+  opened = saved.upgraded() else panic("an older page's night opens")
+  expect opened.board() == saved.board() and unmarked(opened) == saved
+  for i, outcome in saved.outcomes() {
+    is_blocked = outcome.not_cleared is some((_, :occupied))
+    if outcome.not_cleared is not some((_, :in_traffic)) {
+      expect opened.entries[i].is_unconfirmed == (is_blocked and log.entries[i].is_unconfirmed)
+    }
   }
 }

@@ -113,3 +113,41 @@ test "a confirmed sweep stays confirmed, even if a strike puts a crew in its way
   expect latest(tab)
     == "09:12 Alpha swept N1 eastbound. Bravo may have been in N1 until 09:06, after the sweep began."
 }
+
+// Leaves the log as an older page would have saved it, and opens that.
+fn open_unmarked(tab: BrowserTab) {
+  saved = tab.stored(:unsent, "tonight") else panic("nothing was saved")
+  expect saved.contains(`,"is_unconfirmed":true`)
+  tab.store(:unsent, "tonight", saved.replace(`,"is_unconfirmed":true`, ""))
+  tab.reload()
+}
+
+// Alpha's sweep of N1 is too quick, and Bravo is recorded there.
+fn open_after_quick_walk() -> BrowserTab {
+  tab = open_with_three()
+  call_after(tab, 0s, "Alpha", "N1")
+  call_after(tab, 0s, "Bravo", "N1")
+  call_after(tab, 1m, "Alpha", "N1 westbound")
+  tab.click(walk_only)
+  tab
+}
+
+test "a sweep that an older page logged without clearance is unconfirmed too" {
+  tab = open_after_quick_walk()
+  open_unmarked(tab)
+  strike_last_call(tab, "Bravo")
+  for _ in 0..2 {
+    expect markers(tab, "in N1") == [] and verdicts(tab) == ["Not clear", "Clear"]
+    tab.reload()
+  }
+}
+
+test "an older page's night keeps a sweep that a strike had made hold, and the hand-back on it" {
+  tab = open_after_quick_walk()
+  strike_last_call(tab, "Bravo")
+  open_unmarked(tab)
+  expect latest(tab) == "09:01 Alpha swept N1 westbound. Implausibly quick. North tube clear."
+  hand_back(tab, "North")
+  tab.reload()
+  expect verdicts(tab) == ["Open to traffic", "Clear"]
+}
