@@ -146,3 +146,66 @@ test "the question for an occupied section comes first" {
   tab.click(walk_only)
   expect latest(tab) == "09:05 Alpha swept N1 eastbound. N1 not cleared: still occupied."
 }
+
+fn split_off_two(tab: BrowserTab) {
+  tab.click("Split")
+  tab.type("People", "2")
+  tab.click("Split off")
+}
+
+fn merge(tab: BrowserTab, joining: Str, host: Str) {
+  choose(tab, joining)
+  tab.click("Join {host}")
+}
+
+// Alpha is in N1 at 09:01, where two of its people split off as Bravo.
+fn open_after_split() -> BrowserTab {
+  tab = steps.open_swept()
+  wait(1m)
+  tab.click("N1")
+  split_off_two(tab)
+  tab
+}
+
+test "a crew that went in again behind its party is asked about, whichever joins the other" {
+  (joining, host) = each(("Bravo", "Alpha"), ("Alpha", "Bravo"))
+  tab = open_after_split()
+  for place in ["West portal", "N1"] {
+    wait(2m)
+    tab.click(place)
+  }
+
+  wait(1m)
+  merge(tab, joining, host)
+  wait(5m)
+  tab.click("N1 westbound")
+  expect question(tab)
+    == "Did {host} really walk all of N1 after 09:05? Alpha may have been in N1 until 09:05, after {host}'s sweep began. Ask whether the whole section was walked after that."
+  tab.click(confirm)
+  expect latest(tab)
+    == "09:11 {host} swept N1 westbound. Alpha may have been in N1 until 09:05, after the sweep began. North tube clear."
+}
+
+test "the question gives the later of two crews that merged, whichever joined the other" {
+  (joining, host) = each(("Bravo", "Alpha"), ("Alpha", "Bravo"))
+  tab = open_with_two()
+  for (delay, crew) in [(1m, "Alpha"), (19m, "Bravo")] {
+    wait(delay)
+    choose(tab, crew)
+    tab.click("N1")
+  }
+
+  merge(tab, joining, host)
+  wait(2m)
+  tab.click("N1 eastbound")
+  expect question(tab).starts_with("Did {host} really walk all of N1 after 09:20?")
+}
+
+test "a party that joins its crew again without a call raises no question" {
+  tab = open_after_split()
+  wait(19m)
+  merge(tab, "Bravo", "Alpha")
+  wait(2m)
+  tab.click("N1 eastbound")
+  expect latest(tab) == "09:22 Alpha swept N1 eastbound."
+}
