@@ -26,10 +26,43 @@ fn sweep_start(log: [Logged], name: Str, section: Section) -> Int {
   }
 }
 
+// The entries of the positions that any of a crew's people logged. Those in `apart` were logged by
+// one of two crews that have since merged in a section, without the other and after its sweep
+// began.
+data Positions { all: List<Int> = [], apart: List<Int> = [] }
+
+fn positions(log: [Logged], name: Str, section: Section) -> Positions {
+  (earlier, last) = (log[..log.size - 1], log.size - 1)
+  match log[last].report {
+    :count_in(crew, ..) if crew == name => Positions {}
+    :position(crew, ..) if crew == name => {
+      so_far = positions(earlier, name, section)
+      Positions { ..so_far, all: so_far.all + [last] }
+    }
+    :split(crew, party, ..) if party == name => positions(earlier, crew, section)
+    :merge(crew, into) if into == name => {
+      (a, b) = (positions(earlier, crew, section), positions(earlier, into, section))
+      var apart = a.apart + b.apart
+      if log[last].before.roster.crew(into).place is :within(_) {
+        (a_start, b_start) =
+          (sweep_start(earlier, crew, section), sweep_start(earlier, into, section))
+        apart += a.all.filter(it => not b.all.has(it) and it > b_start)
+        apart += b.all.filter(it => not a.all.has(it) and it > a_start)
+      }
+
+      Positions { all: a.all + b.all, apart }
+    }
+    else => positions(earlier, name, section)
+  }
+}
+
 fn latest_visitor(log: [Logged], name: Str, section: Section) -> Mark? {
+  apart = positions(log, name, section).apart
+
   // A call sign that was in use before the sweeper took it was another crew's.
   var is_formed = true
-  for entry in reverse log[sweep_start(log, name, section) + 1..] {
+  for i in reverse sweep_start(log, name, section) + 1..log.size {
+    entry = log[i]
     if entry.report is :split(_, party, ..) | :count_in(party, ..) and party == name {
       is_formed = false
     }
@@ -40,7 +73,8 @@ fn latest_visitor(log: [Logged], name: Str, section: Section) -> Mark? {
 
     :position(crew, to, route) = entry.report else continue
     used = entry.before.roster.crew(crew).sections_used(to, route, entry.at)
-    if used.has(section) and not (crew == name and is_formed) { return Mark { crew, at: entry.at } }
+    is_own = crew == name and is_formed and not apart.has(i)
+    if used.has(section) and not is_own { return Mark { crew, at: entry.at } }
   }
 
   none
@@ -76,6 +110,15 @@ fn draw_report(board: Board, now: Moment, edit dice: random.Rng) -> Report {
   }
 }
 
+// Few of the sweeps that could be reported ever are, so this tries them all after each entry.
+fn expect_visitors(log: [Logged], board: Board) {
+  for name, crew in board.roster.crews {
+    for (section, _) in ways.sweeps_from(crew.place) {
+      expect ways.last_visitor(board, crew, section) == latest_visitor(log, name, section)
+    }
+  }
+}
+
 test "a sweep is questioned and flagged just if another crew or traffic may have been in its section after it began" (
   seed: u64,
 ) {
@@ -99,9 +142,12 @@ test "a sweep is questioned and flagged just if another crew or traffic may have
       continue
     }
 
+    log.push(Logged { report, at: now, before })
+    expect_visitors(log, night.board())
+
     var visitor: Mark? = none
     if report is :sweep(name, section, _) and night.board().sweeps.holds(section) {
-      visitor = latest_visitor(log, name, section)
+      visitor = latest_visitor(log[..log.size - 1], name, section)
       match ways.judge_sweep(before, name, before.roster.crew(name), section, now) {
         :doubtful(named, _) => expect named == visitor
         verdict => expect verdict is :plain and visitor is none
@@ -109,7 +155,6 @@ test "a sweep is questioned and flagged just if another crew or traffic may have
     }
 
     expected.push(visitor)
-    log.push(Logged { report, at: now, before })
   }
 
   expect night.outcomes().map(outcome => outcome.visitor) == expected
