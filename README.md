@@ -234,6 +234,10 @@ have, by the rule for canceling sweeps. That goes by the order of the log, and n
 includes the crew that a party split from, and one that has since merged or been counted out, even
 if the sweeper now has its call sign. Another crew's sweep doesn't count.
 
+When crews merge in a section, a position that either logged while they were apart, after the
+other's sweep began, counts as another crew's too. That's so whichever joined the other, and through
+later splits and mergers. So the question may name the sweeper's own call sign.
+
 The question names the latest such crew and its time, and also says if the sweep is too quick. The
 question for an occupied section comes first, and takes its place.
 

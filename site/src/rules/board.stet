@@ -512,6 +512,7 @@ spec fn is_crew_change(
         journeys: whole.journeys,
         placed_turn: whole.placed_turn,
         outside_turn: whole.outside_turn,
+        apart_turn: whole.apart_turn,
         rode_until: if whole.pace == :by_vehicle {
           some(max(now, whole.placed_at))
         } else {

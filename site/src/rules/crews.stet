@@ -27,6 +27,9 @@ pub data Crew {
   // The turn of its last position, and of its last one outside any section that it's in now.
   placed_turn: Turn = 0,
   outside_turn: Turn = 0,
+  // The turn of the latest position that only some of its people gave, before they merged. Up to
+  // then, a position counts as another crew's even if it has this crew's number.
+  apart_turn: Turn = 0,
 } where placed_at <= timed_from and have_come_to(place, journeys)
 
 // A journey has always come to the crew's point, or to one end of the section that it's in.
@@ -121,6 +124,10 @@ pub spec fn Crew.is_merger_of(self, joining: Crew, host: Crew) -> Bool {
       } else {
         (min(joining.placed_turn, host.placed_turn), min(joining.outside_turn, host.outside_turn))
       }
+    and @apart_turn == max(
+      max(joining.apart_turn, host.apart_turn),
+      if joining.placed_turn == host.placed_turn { host.apart_turn } else { max(joining.placed_turn, host.placed_turn) },
+    )
     and @timed_from == max(joining.timed_from, host.timed_from)
     and @journeys.all(it => joining.journeys.has(it) or host.journeys.has(it))
     and joining.journeys.all(it => it.is_covered_by(@journeys))
@@ -493,6 +500,7 @@ pub fn Roster.merge(edit self, name: Str, into: Str) {
     rode_until: later(host.rode_until, joining.rode_until),
     placed_turn: merged_turn(host.place, host.placed_turn, joining.placed_turn),
     outside_turn: merged_turn(host.place, host.outside_turn, joining.outside_turn),
+    apart_turn: last_turn_apart(host, joining),
   }
 
   proof keeping_every_call_gains_no_time(@crews[into], both.0)
@@ -503,6 +511,12 @@ pub fn Roster.merge(edit self, name: Str, into: Str) {
 // its sweep.
 fn merged_turn(place: Place, a: Turn, b: Turn) -> Turn {
   if place is :at(_) { max(a, b) } else { min(a, b) }
+}
+
+// Two crews have the same last position only if one split from the other, and neither has called.
+fn last_turn_apart(a: Crew, b: Crew) -> Turn {
+  before = max(a.apart_turn, b.apart_turn)
+  if a.placed_turn == b.placed_turn { before } else { max(before, max(a.placed_turn, b.placed_turn)) }
 }
 
 fn later(a: Moment?, b: Moment?) -> Moment? { max(a else return b, b else return a) }

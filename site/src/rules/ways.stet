@@ -156,14 +156,15 @@ pub fn last_visitor(board: Board, sweeper: Crew, section: Section) -> Mark? {
 
   for visit in reverse board.visits {
     if visit.turn <= sweeper.sweep_start(section) { break }
-    if visit.crew_number != sweeper.number and visit.sections.has(section) { return visit.mark }
+    is_own = visit.crew_number == sweeper.number and visit.turn > sweeper.apart_turn
+    if not is_own and visit.sections.has(section) { return visit.mark }
   }
 
   none
 }
 
 pub spec fn interrupts(visit: Visit, sweeper: Crew, section: Section) -> Bool {
-  visit.crew_number != sweeper.number
+  (visit.crew_number != sweeper.number or visit.turn <= sweeper.apart_turn)
     and visit.sections.has(section)
     and visit.turn > sweeper.sweep_start(section)
 }
