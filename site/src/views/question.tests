@@ -286,6 +286,29 @@ test "a sweep from inside a section is questioned until there's been time to wal
   expect drawn_as(tab, "entered") == "" and is_flagged(tab) == (question != "")
 }
 
+test "a sweep back to where the crew came in is timed there and back" {
+  set_time_limit(120s)
+  there_and_back = "Did Alpha really walk all of N1? It's 480 m long, and they were at the west portal 6 min ago. They came in by the end where they finished, so they had to go there and back: 960 m."
+  one_length =
+    "Did Alpha really walk all of N1? It's 480 m long, and they were at the west portal 2 min ago."
+  (has_vehicle, time, sweep, asked) = each(
+    (false, 5m, "N1 westbound", there_and_back),
+    (false, 6m, "N1 westbound", ""),
+    (false, 2m, "N1 eastbound", ""),
+    (true, 1m, "N1 westbound", one_length),
+    (true, 2m, "N1 westbound", ""),
+  )
+  tab = open_swept()
+  if has_vehicle { tab.click("Now has a vehicle") }
+  wait(1m)
+  tab.click("N1")
+  wait(time)
+  tab.click(sweep)
+  expect steps.question(tab) == asked
+  if asked != "" { tab.click("They confirm it: log the sweep") }
+  expect drawn_as(tab, "entered") == "" and is_flagged(tab) == (asked != "")
+}
+
 test "a sweep can't finish a journey that's too quick" {
   (time, question) = each((4m, "Did Alpha really walk all of N2?"), (5m, ""))
   tab = open_in_n1()
