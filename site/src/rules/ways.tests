@@ -184,11 +184,17 @@ fn Traveler.is_too_far(self, walk: [Place], minute: Int) -> Bool {
     or @trails.any(it => trail_length(it.places + walk[1..]) > @covers(it.minute, minute))
 }
 
-fn Traveler.sweeps_too_quickly(self, section: Section, minute: Int) -> Bool {
+// A sweeper goes to the end where its sweep starts, and then through the section to the other.
+fn with_sweep(trail: [Place], section: Section, finish: Point) -> List<Place> {
+  start = Place.at(section.other_end(finish))
+  (if trail.last() == start { trail } else { trail + [start] }) + [:within(section), :at(finish)]
+}
+
+fn Traveler.sweeps_too_quickly(self, section: Section, finish: Point, minute: Int) -> Bool {
   // The sweep may have begun before a call from inside its section.
   @trails.filter(it => it.places != [:within(section)]).any(it => {
     section.meters() > covers(2, it.minute, minute)
-      or trail_length(it.places) + section.meters() > @covers(it.minute, minute)
+      or trail_length(with_sweep(it.places, section, finish)) > @covers(it.minute, minute)
   })
 }
 
@@ -307,7 +313,7 @@ test "a report is questioned and flagged just when the crew can't have been so q
       7..=10 => {
         choices = sweeps_from(crew.place)
         (section, finish) = choices[dice.below(choices.size)]
-        is_too_quick = model.sweeps_too_quickly(section, minute)
+        is_too_quick = model.sweeps_too_quickly(section, finish, minute)
         expect is_sweep_too_quick(crew, section, now) == is_too_quick
         night.log(:sweep(model.name, section, finish), now)
         model.follow([crew.place, :at(finish)], minute)
