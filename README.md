@@ -124,8 +124,7 @@ the page does to replace a log that it can't read.
   makes a plain sweep doubtful, are only tested.
 - "Too far" and "too quick" mean just the checks in "Calls from inside a section", which **miss some
   impossible speeds**. A crew that came into a section by an unknown route can sweep it, or cross
-  the tunnel, in no time. A sweep back to the end that a crew came in by is timed for one length of
-  the section, and not two.
+  the tunnel, in no time.
 - They believe the reports, the clock, the two top speeds and the tunnel's lengths. If the clock is
   set back by less than a crew's silence, that goes unnoticed, and its unknown route can cancel too
   little. If it's set forward, an impossible jump can go unquestioned.
@@ -264,6 +263,9 @@ may be a count-in or the end of a sweep. What it has done since one of them is a
   since a journey began outside it. It's also questioned if that length takes a journey past the
   crew's reach. Those are separate checks, so a crew's time in a vehicle isn't taken off its time
   for walking.
+- A sweep that finishes at the end that a journey came in by adds the section's length to that
+  journey twice, since the crew has to reach the far end first. If that's beyond its reach, the
+  question says that they had to go there and back. The check at walking pace is still of one length.
 - A party is measured from every call that its crew was measured from, and a merged crew from those
   of both, each one's last call included. That's at its present pace.
 - A report that's confirmed though too quick is flagged in the record. A saved night is judged by

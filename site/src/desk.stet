@@ -89,7 +89,7 @@ pub fn report_position(to: Place) {
 pub fn report_sweep(section: Section, finish: Point) {
   heard_at = hear()
   (name, crew) = copy (@caller else return)
-  doubt: Doubt = match ways.judge_sweep(logbook.state, name, crew, section, heard_at) {
+  doubt: Doubt = match ways.judge_sweep(logbook.state, name, crew, section, finish, heard_at) {
     :occupied(occupants) => :occupied_sweep(section, finish, occupants)
     :doubtful(visitor, rushed) => :doubtful_sweep(section, finish, visitor, rushed)
     :plain if intrudes(:sweep(name, section, finish), heard_at) =>

@@ -55,9 +55,9 @@ pub fn flags(sweep: Sweep) -> Text {
 }
 
 table reason(setback: Setback) -> Str {
-  :in_traffic => "open to traffic"
-  :occupied => "still occupied"
-  :unconfirmed_doubt => "doubtful, and not confirmed"
+  :in_traffic            => "open to traffic"
+  :occupied              => "still occupied"
+  :unconfirmed_doubt     => "doubtful, and not confirmed"
   :unconfirmed_intrusion => "it intruded on an open tube, and wasn't confirmed"
 }
 

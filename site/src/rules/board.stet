@@ -148,23 +148,24 @@ spec fn Board.is_intruded(self, tube: Tube, report: Report, now: Moment) -> Bool
 pub fn Board.questions_sweep(self, report: Report, now: Moment) -> Bool {
   claim result == @is_questionable_sweep(report, now)
 
-  :sweep(name, section, _) = report else return false
+  :sweep(name, section, finish) = report else return false
   crew = @roster.crews.get(name) else return false
-  ways.judge_sweep(self, name, crew, section, now) is not :plain
+  ways.judge_sweep(self, name, crew, section, finish, now) is not :plain
     or not @tubes_intruded(report, now).is_empty()
 }
 
 spec fn Board.is_questionable_sweep(self, report: Report, now: Moment) -> Bool {
   opaque
-  :sweep(name, section, _) = report else return false
+  :sweep(name, section, finish) = report else return false
   crew = @roster.crews.get(name) else return false
   @has_others_in(section, name)
-    or ways.sweep_overrun(crew, section, now) is not none
+    or ways.sweep_overrun(crew, section, finish, now) is not none
     or (any visit in @visits { ways.interrupts(visit, crew, section) })
     or any tube: Tube { @traffic.runs_in(tube) and section.is_part_of(tube) }
 }
 
-// This is the only way to change a board. A sweep is unconfirmed if it was logged without clearance.
+// This is the only way to change a board. A sweep is unconfirmed if it was logged without
+// clearance.
 pub fn Board.apply(edit self, report: Report, now: Moment, is_unconfirmed: Bool = false) {
   claim succeeds == (old self).accepts(report)
   claim if fails { identical(self, old self) }
@@ -192,7 +193,9 @@ pub fn Board.apply(edit self, report: Report, now: Moment, is_unconfirmed: Bool 
   // Nothing ends a sweep but a position, traffic in its own tube, or such an unconfirmed sweep.
   claim if report is not :position(..) {
     every section: Section {
-      (report is :sweep(_, swept, _) and swept == section and (@sweeps.holds(section) or is_unearned))
+      (report is :sweep(_, swept, _)
+          and swept == section
+          and (@sweeps.holds(section) or is_unearned))
         or (report is :hand_back(tube, _) | :close(tube) and section.tube == tube)
         or @sweeps.clearance(section) == (old @sweeps).clearance(section)
     }
@@ -601,9 +604,17 @@ fn open_all(edit doors: Map<Section, Doors>, passages: [Section]) {
 }
 
 // The crew has walked the section even if the board can't accept that it's clear.
-fn Board.sweep(edit self, name: Str, section: Section, finish: Point, now: Moment, may_clear: Bool) {
+fn Board.sweep(
+  edit self,
+  name: Str,
+  section: Section,
+  finish: Point,
+  now: Moment,
+  may_clear: Bool,
+) {
   claim if succeeds {
-    @sweeps.holds(section) == (may_clear and @is_empty_at(:within(section)) and not @has_traffic(section))
+    @sweeps.holds(section)
+      == (may_clear and @is_empty_at(:within(section)) and not @has_traffic(section))
   }
 
   claim if succeeds {

@@ -126,7 +126,11 @@ pub spec fn Crew.is_merger_of(self, joining: Crew, host: Crew) -> Bool {
       }
     and @apart_turn == max(
       max(joining.apart_turn, host.apart_turn),
-      if joining.placed_turn == host.placed_turn { host.apart_turn } else { max(joining.placed_turn, host.placed_turn) },
+      if joining.placed_turn == host.placed_turn {
+        host.apart_turn
+      } else {
+        max(joining.placed_turn, host.placed_turn)
+      },
     )
     and @timed_from == max(joining.timed_from, host.timed_from)
     and @journeys.all(it => joining.journeys.has(it) or host.journeys.has(it))
@@ -516,7 +520,11 @@ fn merged_turn(place: Place, a: Turn, b: Turn) -> Turn {
 // Two crews have the same last position only if one split from the other, and neither has called.
 fn last_turn_apart(a: Crew, b: Crew) -> Turn {
   before = max(a.apart_turn, b.apart_turn)
-  if a.placed_turn == b.placed_turn { before } else { max(before, max(a.placed_turn, b.placed_turn)) }
+  if a.placed_turn == b.placed_turn {
+    before
+  } else {
+    max(before, max(a.placed_turn, b.placed_turn))
+  }
 }
 
 fn later(a: Moment?, b: Moment?) -> Moment? { max(a else return b, b else return a) }

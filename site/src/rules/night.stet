@@ -138,11 +138,16 @@ pub fn Night.upgraded(self) -> Night? {
 fn Night.was_blocked_when_logged(self, position: Size) -> Bool {
   earlier = @entries[..position]
   then = List.filled_by(position, i => {
-    if i + earlier[i].followed_by < position { earlier[i] } else { Entry { ..earlier[i], struck_at: none } }
+    if i + earlier[i].followed_by < position {
+      earlier[i]
+    } else {
+      Entry { ..earlier[i], struck_at: none }
+    }
   })
 
   // A log that was edited by hand may not tell, and then nobody is known to have confirmed it.
-  then == earlier or (board_after(then) else return true).is_blocked_sweep(@entries[position].report)
+  then == earlier
+    or (board_after(then) else return true).is_blocked_sweep(@entries[position].report)
 }
 
 pub fn Night.board(self) -> Board {
@@ -426,7 +431,7 @@ fn is_too_quick(entry: Entry, crew: Crew) -> Bool {
   match entry.report {
     :position(_, _, :stated(points)) => crew.overrun(points, entry.at) is not none
     :position(_, to, :unknown) => crew.is_out_of_reach(to, entry.at)
-    :sweep(_, section, _) => ways.is_sweep_too_quick(crew, section, entry.at)
+    :sweep(_, section, finish) => ways.is_sweep_too_quick(crew, section, finish, entry.at)
     else => false
   }
 }

@@ -217,8 +217,8 @@ test "a strike leaves the board of a night in which that entry was never logged"
 type Asked = nothing | to_confirm | about_occupants
 
 fn asked_of(board: Board, report: Report, now: Moment) -> Asked {
-  :sweep(name, section, _) = report else return :nothing
-  match ways.judge_sweep(board, name, board.roster.crew(name), section, now) {
+  :sweep(name, section, finish) = report else return :nothing
+  match ways.judge_sweep(board, name, board.roster.crew(name), section, finish, now) {
     :occupied(_) => :about_occupants
     :plain if board.tubes_intruded(report, now).is_empty() => :nothing
     else => :to_confirm

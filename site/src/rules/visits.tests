@@ -146,9 +146,9 @@ test "a sweep is questioned and flagged just if another crew or traffic may have
     expect_visitors(log, night.board())
 
     var visitor: Mark? = none
-    if report is :sweep(name, section, _) and night.board().sweeps.holds(section) {
+    if report is :sweep(name, section, finish) and night.board().sweeps.holds(section) {
       visitor = latest_visitor(log[..log.size - 1], name, section)
-      match ways.judge_sweep(before, name, before.roster.crew(name), section, now) {
+      match ways.judge_sweep(before, name, before.roster.crew(name), section, finish, now) {
         :doubtful(named, _) => expect named == visitor
         verdict => expect verdict is :plain and visitor is none
       }

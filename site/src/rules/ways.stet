@@ -118,6 +118,7 @@ pub fn judge_sweep(
   name: Str,
   crew: Crew,
   section: Section,
+  finish: Point,
   now: Moment,
 ) -> SweepVerdict {
   // No sweep is taken at its word if another crew may have been in its section since it began.
@@ -127,7 +128,7 @@ pub fn judge_sweep(
 
   // An occupied section comes first. Otherwise one question gives every reason that there is.
   claim (result is :occupied(_)) == board.has_others_in(section, name)
-  spec reasons = (last_visitor(board, crew, section), sweep_overrun(crew, section, now))
+  spec reasons = (last_visitor(board, crew, section), sweep_overrun(crew, section, finish, now))
   claim if result is :plain { reasons is (none, none) }
   claim if result is :doubtful(visitor, rushed) {
     reasons == (visitor, rushed) and reasons is not (none, none)
@@ -135,7 +136,7 @@ pub fn judge_sweep(
 
   occupants = overlooked_by(name, section, board)
   if not occupants.is_empty() { return :occupied(occupants) }
-  match (last_visitor(board, crew, section), sweep_overrun(crew, section, now)) {
+  match (last_visitor(board, crew, section), sweep_overrun(crew, section, finish, now)) {
     (none, none) => :plain
     (visitor, rushed) => :doubtful(visitor, rushed)
   }
@@ -194,14 +195,23 @@ pub fn overlooked_by(sweeper: Str, section: Section, board: Board) -> List<Text>
 // A sweep is walked, whatever the crew drives. One that's reported from inside its section is timed
 // from the start of each of the crew's journeys, and there has to have been time to get there too.
 // The result is a journey that leaves too little time for the sweep.
-pub fn sweep_overrun(crew: Crew, section: Section, now: Moment) -> Journey? {
+pub fn sweep_overrun(crew: Crew, section: Section, finish: Point, now: Moment) -> Journey? {
   spec is_too_soon =
     crew.place is :at(_) and section.meters() > Pace.on_foot.reach(crew.timed_from, now)
   claim (result is not none)
     == (is_too_soon or any journey in crew.journeys {
+      lengths = if journey.reached == finish { 2 } else { 1 }
       section.meters() > Pace.on_foot.reach(journey.began_at, now)
-        or journey.meters + section.meters() > crew.reach(journey.began_at, now)
+        or journey.meters + lengths * section.meters() > crew.reach(journey.began_at, now)
     })
+
+  // Whichever end it finishes at, the crew had time to get to both since each journey began.
+  claim if result is none and crew.place == :within(section) and section.ends_at(finish) {
+    every journey in crew.journeys {
+      journey.origin.distance_to(section.other_end(finish)) + section.meters()
+        <= crew.reach(journey.began_at, now)
+    }
+  }
 
   // A stray tap can't clear a stretch of a tube within two minutes of a portal or junction, or of
   // the start of a journey.
@@ -213,14 +223,28 @@ pub fn sweep_overrun(crew: Crew, section: Section, now: Moment) -> Journey? {
     return Journey(crew.place, crew.timed_from, start)
   }
 
-  crew.journeys.first_where(journey => {
+  // This comes first so that the question gives it, if a merged crew came in by both ends.
+  turned = crew.journeys.first_where(it => is_too_far_and_back(crew, it, section, finish, now))
+  turned else crew.journeys.first_where(journey => {
     section.meters() > Pace.on_foot.reach(journey.began_at, now)
       or journey.meters + section.meters() > crew.reach(journey.began_at, now)
   })
 }
 
-pub fn is_sweep_too_quick(crew: Crew, section: Section, now: Moment) -> Bool {
-  sweep_overrun(crew, section, now) is not none
+// A crew that finishes at the end that it came in by had to reach the far end first.
+pub fn is_too_far_and_back(
+  crew: Crew,
+  journey: Journey,
+  section: Section,
+  finish: Point,
+  now: Moment,
+) -> Bool {
+  journey.reached == finish
+    and journey.meters + 2 * section.meters() > crew.reach(journey.began_at, now)
+}
+
+pub fn is_sweep_too_quick(crew: Crew, section: Section, finish: Point, now: Moment) -> Bool {
+  sweep_overrun(crew, section, finish, now) is not none
 }
 
 // Keeps the possible ways, and the likeliest explanations of a report that seems impossible.

@@ -5,7 +5,7 @@ import ../logbook
 import ../rules/journeys { Journey }
 import ../rules/reports { Report }
 import ../rules/routes { Route }
-import ../rules/tunnel { Place, Section, Tube }
+import ../rules/tunnel { Place, Point, Section, Tube }
 import ../rules/ways { Way }
 import ../wording
 import ./report_button { ReportButton }
@@ -56,7 +56,7 @@ view CallQuestion(asked: Question) {
       <TrafficWarning answers={[sweep]} heard_at={asked.heard_at}/>
       <p>
         if rushed is some(journey) {
-          <TooQuick asked={asked} section={section} journey={journey}/>
+          <TooQuick asked={asked} section={section} finish={finish} journey={journey}/>
         }
         if visitor is some(mark) {
           " {wording.visit(mark, section)}, after {asked.name}'s sweep began. "
@@ -110,12 +110,15 @@ view IntrusionMark(report: Report, heard_at: Moment) {
 
 fn time_since(then: Moment, asked: Question) -> Text { wording.time_taken(asked.heard_at - then) }
 
-view TooQuick(asked: Question, section: Section, journey: Journey) {
+view TooQuick(asked: Question, section: Section, finish: Point, journey: Journey) {
   "It's {wording.length(section.meters())} long, and they were "
   if asked.crew.place is :within(_) {
     "{wording.whereabouts(journey.origin)} {time_since(journey.began_at, asked)} ago."
     if journey.meters > 0 {
       " They had {wording.length(journey.meters)} to go to reach it."
+    }
+    if ways.is_too_far_and_back(asked.crew, journey, section, finish, asked.heard_at) {
+      " They came in by the end where they finished, so they had to go there and back: {wording.length(2 * section.meters())}."
     }
   } else {
     "at its other end {time_since(journey.began_at, asked)} ago."

@@ -276,10 +276,10 @@ test "the sections add up, with one minute's grace in all" {
 }
 
 test "a sweep from inside a section is questioned until there's been time to walk all of it" {
-  (time, question) = each((2m, "Did Alpha really walk all of N1?"), (3m, ""))
-  sweep = each("N1 eastbound", "N1 westbound")
+  (early, question) = each((1m, "Did Alpha really walk all of N1?"), (0m, ""))
+  (sweep, needed) = each(("N1 eastbound", 3m), ("N1 westbound", 7m))
   tab = open_in_n1()
-  wait(time)
+  wait(needed - early)
   tab.click(sweep)
   expect heading(tab) == question
   if question != "" { tab.click("They confirm it: log the sweep") }
