@@ -1,6 +1,6 @@
 import random
-import test_tabs { open_tab }
-import ./steps { answers, count_in }
+import test_tabs { BrowserTab, open_tab, wait }
+import ./steps { answers, count_in, drawn_as, open_swept, verdicts }
 
 with test_tabs
 
@@ -29,4 +29,36 @@ test "a crew is unsure from its tick until it's unticked or its position is logg
     is_lost[crew] = dice.below(2) == 0
     if is_lost[crew] { tab.click("Don't log it") } else { steps.answer(tab, "Route unknown") }
   }
+}
+
+const tick = "Unsure of their route"
+
+// Alpha has been at the west portal for 20 minutes.
+fn expect_unsure_on_the_way_to_n1(tab: BrowserTab) {
+  steps.choose(tab, "Alpha")
+  expect tab.is_checked(tick)
+  tab.click("N1")
+  steps.answer(tab, "Route unknown")
+  expect drawn_as(tab, "in-doubt") == "N1 N2 N3 N4 S1 S2 S3 P1 P2 P3"
+  expect verdicts(tab) == ["Not clear", "Not clear"]
+}
+
+test "striking out an unknown route ticks its crew again, by either button, and in that tab alone" {
+  (tab, other) = (open_swept(), open_tab("/"))
+  wait(20m)
+  tab.click(tick)
+  tab.click("N2")
+  steps.answer(tab, "Route unknown")
+  if each(true, false) { steps.strike(tab) } else { steps.strike_last_call(tab, "Alpha") }
+  steps.choose(other, "Alpha")
+  expect not other.is_checked(tick)
+  expect_unsure_on_the_way_to_n1(tab)
+}
+
+test "striking out a stated route ticks nobody" {
+  tab = open_swept()
+  wait(20m)
+  tab.click("N2")
+  if each(true, false) { steps.strike(tab) } else { steps.strike_last_call(tab, "Alpha") }
+  expect steps.markers(tab, "at the west portal") == ["Alpha 4"] and not tab.is_checked(tick)
 }
