@@ -5,33 +5,57 @@ import ./steps { answers, count_in, drawn_as, open_swept, verdicts }
 with test_tabs
 
 const names: List<Text> = ["Alpha", "Bravo", "Charlie"]
+const tick = "Unsure of their route"
+
+// A plain model of a night's ticks, and of the positions that stand in its log.
+data Ticks { is_lost: List<Bool> = [false, false, false], calls: List<Heard> = [] }
+data Heard { crew: Int, is_unknown: Bool }
+
+fn Ticks.strike(edit self, position: Int) {
+  struck = @calls.remove(position)
+  if struck.is_unknown { @is_lost[struck.crew] = true }
+}
 
 // It's one long run of drawn calls, since a page is slow to open hundreds of times.
-test "a crew is unsure from its tick until it's unticked or its position is logged" {
+test "a crew is unsure from its tick, or the strike of its unknown route, until it's unticked or its position is logged" {
   set_time_limit(120s)
   tab = open_tab("/")
   for _ in names { count_in(tab, 2) }
 
-  var dice = random.new(1), is_lost = [false; 3]
-  for _ in 0..80 {
+  var dice = random.new(1), model = Ticks {}
+  for _ in 0..120 {
     crew = dice.below(3)
     steps.choose(tab, names[crew])
-    expect tab.is_checked("Unsure of their route") == is_lost[crew]
-    if dice.below(2) == 0 {
-      tab.click("Unsure of their route")
-      is_lost[crew] = not is_lost[crew]
-      continue
-    }
+    expect tab.is_checked(tick) == model.is_lost[crew]
+    match dice.below(10) {
+      0..=2 => {
+        tab.click(tick)
+        model.is_lost[crew] = not model.is_lost[crew]
+      }
+      3 if not model.calls.is_empty() => {
+        steps.strike(tab)
+        model.strike(model.calls.size - 1)
+      }
+      4 => if model.calls.find_last_where(it => it.crew == crew) is some(last) {
+        steps.strike_last_call(tab, names[crew])
+        model.strike(last)
+      }
+      else => {
+        is_unknown = model.is_lost[crew]
+        tab.click("Still there")
+        expect answers(tab) == if is_unknown { ["Route unknown"] } else { [] }
+        if is_unknown and dice.below(3) == 0 {
+          tab.click("Don't log it")
+          continue
+        }
 
-    tab.click("Still there")
-    expect answers(tab) == if is_lost[crew] { ["Route unknown"] } else { [] }
-    if not is_lost[crew] { continue }
-    is_lost[crew] = dice.below(2) == 0
-    if is_lost[crew] { tab.click("Don't log it") } else { steps.answer(tab, "Route unknown") }
+        if is_unknown { steps.answer(tab, "Route unknown") }
+        model.calls.push(Heard { crew, is_unknown })
+        model.is_lost[crew] = false
+      }
+    }
   }
 }
-
-const tick = "Unsure of their route"
 
 // Alpha has been at the west portal for 20 minutes.
 fn expect_unsure_on_the_way_to_n1(tab: BrowserTab) {
