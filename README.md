@@ -290,7 +290,9 @@ sweep from inside a section isn't timed.
   double back counts, even one that goes round to the other end of the crew's own section.
 - If just one way is possible and it's the shortest, it's logged without a question. So is **Still
   there**. For a crew that may have wandered, first tick **Unsure of their route**. The tick stays
-  with that crew until its position is logged, but isn't saved or shared with other tabs.
+  with that call sign until its position is logged, but isn't saved or shared with other tabs.
+- Striking out a position whose route was unknown, by either button, ticks that crew in the tab that
+  struck it, whether or not it was ticked before. Striking out a stated route ticks nobody.
 - A sweep past a recorded crew or piece of equipment moves the sweeper, and clears nothing.
 - The board knows only what it's told, so have crews call as they go in. One that's inside is
   flagged after 30 minutes without a position, but silence cancels nothing.

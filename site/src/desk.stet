@@ -50,6 +50,11 @@ pub fn set_unsure(name: Str, to: Bool) {
   if to { @unsure.add(name) } else { @unsure.swap_remove(name) }
 }
 
+// Logging a position took the crew's tick, and its route is no better known for striking that out.
+pub fn restore_tick(struck: Report) {
+  if struck is :position(name, _, :unknown) { set_unsure(name, true) }
+}
+
 // A tab that was frozen may have missed a hand-back, so this catches up before a report is judged.
 fn hear() -> Moment {
   logbook.check_saved_log()

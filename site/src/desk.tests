@@ -68,6 +68,7 @@ fn expect_unsure_on_the_way_to_n1(tab: BrowserTab) {
 }
 
 test "striking out an unknown route ticks its crew again, by either button, and in that tab alone" {
+  set_time_limit(120s)
   (tab, other) = (open_swept(), open_tab("/"))
   wait(20m)
   tab.click(tick)

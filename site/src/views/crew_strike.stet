@@ -2,6 +2,7 @@
 import icons { Icon }
 import widgets/dialog
 import widgets/toasts
+import ../desk
 import ../logbook
 import ../narration
 import ../rules/night { Entry }
@@ -41,7 +42,8 @@ action ask_to_strike(name: Text) {
   }
 
   logbook.check_saved_log()
-  if @is_stale or not logbook.strike_last_call(name, @asked_about) { say_log_changed() }
+  if @is_stale or not logbook.strike_last_call(name, @asked_about) { return say_log_changed() }
+  desk.restore_tick(@asked_about[position].report)
 }
 
 task withdraw {

@@ -3,6 +3,7 @@ import icons { Icon }
 import unicode
 import widgets/dialog
 import widgets/toasts
+import ../desk
 import ../logbook
 import ../narration
 import ../wording
@@ -55,8 +56,10 @@ action ask_to_strike() {
   }
 
   if not logbook.strike(last, entry) {
-    toasts.show("The log changed in another tab, so nothing was struck out.", kind: :warning)
+    return toasts.show("The log changed in another tab, so nothing was struck out.", kind: :warning)
   }
+
+  desk.restore_tick(entry.report)
 }
 
 view RemarkForm(on.close) {
