@@ -87,3 +87,30 @@ test "striking out a stated route ticks nobody" {
   if each(true, false) { steps.strike(tab) } else { steps.strike_last_call(tab, "Alpha") }
   expect steps.markers(tab, "at the west portal") == ["Alpha 4"] and not tab.is_checked(tick)
 }
+
+fn begin_practice_with_alpha(tab: BrowserTab) {
+  tab.click("Practice")
+  tab.click("Log it for me")
+  expect steps.crew_rows(tab) == ["Alpha 4 at the west portal 22:00"] and not tab.is_checked(tick)
+}
+
+test "a real crew's tick outlasts a practice night, and doesn't reach it" {
+  tab = open_swept()
+  wait(20m)
+  tab.click(tick)
+  begin_practice_with_alpha(tab)
+  tab.click("Leave practice")
+  expect_unsure_on_the_way_to_n1(tab)
+}
+
+test "a practice night's tick reaches neither the real night nor the next practice" {
+  tab = open_swept()
+  begin_practice_with_alpha(tab)
+  tab.click(tick)
+  tab.click("Leave practice")
+  steps.choose(tab, "Alpha")
+  expect not tab.is_checked(tick)
+  tab.click("Practice")
+  count_in(tab, 4)
+  expect not tab.is_checked(tick)
+}
