@@ -17,13 +17,27 @@ fn Ticks.strike(edit self, position: Int) {
 }
 
 // It's one long run of drawn calls, since a page is slow to open hundreds of times.
-test "a crew is unsure from its tick, or the strike of its unknown route, until it's unticked or its position is logged" {
+test "a crew is unsure from its tick, or the strike of its unknown route, until it's unticked or its position is logged that night" {
   set_time_limit(120s)
   tab = open_tab("/")
   for _ in names { count_in(tab, 2) }
 
   var dice = random.new(1), model = Ticks {}
+
+  // The real night's model is set aside during practice.
+  var real: Ticks? = none
   for _ in 0..120 {
+    if dice.below(12) == 0 {
+      if real.take() is some(kept) {
+        tab.click("Leave practice")
+        model = kept
+      } else {
+        tab.click("Practice")
+        for _ in names { count_in(tab, 2) }
+        real = replace(edit model, Ticks {})
+      }
+    }
+
     crew = dice.below(3)
     steps.choose(tab, names[crew])
     expect tab.is_checked(tick) == model.is_lost[crew]
