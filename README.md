@@ -293,6 +293,8 @@ sweep from inside a section isn't timed.
   with that call sign until its position is logged, but isn't saved or shared with other tabs.
 - Striking out a position whose route was unknown, by either button, ticks that crew in the tab that
   struck it, whether or not it was ticked before. Striking out a stated route ticks nobody.
+- The real night's ticks outlast a practice night, which has its own, and neither's reach the other.
+  The slider and **Log it for me** set the practice night back on its script, with nobody ticked.
 - A sweep past a recorded crew or piece of equipment moves the sweeper, and clears nothing.
 - The board knows only what it's told, so have crews call as they go in. One that's inside is
   flagged after 30 minutes without a position, but silence cancels nothing.

@@ -26,7 +26,9 @@ pub type Pending = call(Question) | doors(passage: Section, heard_at: Moment)
 var chosen: Text? = none
 
 // These crews can't vouch for their route to the next place that's tapped for them.
-var unsure = Set<Text>()
+var real_unsure = Set<Text>()
+var practice_unsure = Set<Text>()
+live unsure = if logbook.rehearsal is none { @real_unsure } else { @practice_unsure }
 pub live is_unsure = @chosen is some(name) and @unsure.has(name)
 
 pub var question: Pending? = none
@@ -47,7 +49,8 @@ pub fn choose(name: Str) { @chosen = name }
 pub fn is_calling(name: Str) -> Bool { @chosen == name }
 
 pub fn set_unsure(name: Str, to: Bool) {
-  if to { @unsure.add(name) } else { @unsure.swap_remove(name) }
+  edit ticked = if logbook.rehearsal is none { @real_unsure } else { @practice_unsure }
+  if to { ticked.add(name) } else { ticked.swap_remove(name) }
 }
 
 // Logging a position took the crew's tick, and its route is no better known for striking that out.
@@ -165,5 +168,5 @@ pub fn skip_practice_to(count: Int) {
 
 fn hang_up() {
   @chosen = none
-  @unsure.clear()
+  @practice_unsure.clear()
 }
