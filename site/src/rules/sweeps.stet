@@ -41,6 +41,13 @@ pub fn Sweeps.cancel(edit self, sections: [Section], mark: Mark, is_certain: Boo
     @holds(section) == (old @holds(section) and not sections.has(section))
   }
 
+  claim every section: Section {
+    @clearance(section) == old @clearance(section)
+      or (sections.has(section)
+        and @clearance(section) is :entered(_) | :in_doubt(_)
+        and old @holds(section))
+  }
+
   for section in sections {
     if not @holds(section) { continue }
     @clearances[section] = if is_certain { :entered(mark) } else { :in_doubt(mark) }
