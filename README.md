@@ -87,6 +87,11 @@ last one. A report is *plain* if the rules find nothing to ask about.
   have. Another crew's sweep doesn't count, even one that cleared nothing. An occupied section is
   given as the only reason. Otherwise every reason is given, with the latest crew that went in. A
   walk without clearance that's logged because of that crew uses the section and no other.
+- **A sweep is too quick unless there was time to get to its far end and walk it,** on each of the
+  crew's journeys. That's there and back if it finishes at the end that the journey came in by.
+- **No merger in a section hides that one crew went in behind the other.** Every position that
+  counted against either crew's sweep counts against the merged crew's, whichever joined the other.
+  The exception is one that they gave together before a split, if neither has called since.
 - **Splits and mergers keep the exact head count.** Everyone who was counted in is in a crew or was
   counted out, and a crew can only be counted in or out at a portal.
 - **A tube is never clear with people or equipment recorded inside.** It's clear exactly when it and
@@ -131,6 +136,8 @@ the page does to replace a log that it can't read.
 - They stop at the page. That it passes the rules the right crew and time, asks when they say so,
   and draws or prints their answers is **only tested**. Page tests read those back, and one logs the
   whole practice night by hand.
+- All that's said of **Unsure of their route** is **only tested**, strikes and practice included. So
+  is working out which sweeps were unconfirmed in a night that an older page saved.
 - Also **only tested** are that a single shortest way is logged without a question, which impossible
   ways are offered and the reasons shown for them, each entry's effects and flags in the record,
   saving, and all that's said above of several tabs. So are whom an alarm names, which sweeps a

@@ -61,6 +61,12 @@ pub type Board {
   claim every visit in @visits {
     if visit.crew_number is some(number) { number < @roster.crews_formed }
   }
+  // A crew's own positions end with its last one, or the latest that only some of its people gave.
+  claim every visit in @visits {
+    every _, crew in @roster.crews {
+      if visit.crew_number == crew.number { visit.turn <= max(crew.placed_turn, crew.apart_turn) }
+    }
+  }
 
 spec fn is_uncleared(place: Place, sweeps: Sweeps) -> Bool {
   not (place is :within(section) and sweeps.holds(section))

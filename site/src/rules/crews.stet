@@ -283,6 +283,9 @@ pub type Roster {
   // Whatever is logged next comes after the start of every crew's sweep.
   claim every _, crew in @crews { crew.outside_turn <= crew.placed_turn <= @last_turn }
   claim every _, crew in @crews { crew.number < @crews_formed }
+  claim every name, crew in @crews {
+    every other_name, other in @crews { name == other_name or crew.number != other.number }
+  }
 
 pub spec fn head_count(crews: Map<Text, Crew>) -> Int { crews.values().sum(crew => crew.people) }
 
