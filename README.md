@@ -137,7 +137,8 @@ the page does to replace a log that it can't read.
   and draws or prints their answers is **only tested**. Page tests read those back, and one logs the
   whole practice night by hand.
 - All that's said of **Unsure of their route** is **only tested**, strikes and practice included. So
-  is working out which sweeps were unconfirmed in a night that an older page saved.
+  is working out which sweeps were unconfirmed in a night that an older page saved, though it's
+  proved that this loses no entry and changes nothing else in one.
 - Also **only tested** are that a single shortest way is logged without a question, which impossible
   ways are offered and the reasons shown for them, each entry's effects and flags in the record,
   saving, and all that's said above of several tabs. So are whom an alarm names, which sweeps a
@@ -272,7 +273,7 @@ may be a count-in or the end of a sweep. What it has done since one of them is a
   for walking.
 - A sweep that finishes at the end that a journey came in by adds the section's length to that
   journey twice, since the crew has to reach the far end first. If that's beyond its reach, the
-  question says that they had to go there and back. The check at walking pace is still of one length.
+  question says that they had to go there and back. The check at walking pace is of one length.
 - A party is measured from every call that its crew was measured from, and a merged crew from those
   of both, each one's last call included. That's at its present pace.
 - A report that's confirmed though too quick is flagged in the record. A saved night is judged by

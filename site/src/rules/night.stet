@@ -113,11 +113,13 @@ fn board_after(entries: [Entry]) -> Board? {
 // A log that an older page saved doesn't say which sweeps were unconfirmed, so this works that out.
 // One that already holds is left to hold, since a hand-back may rest on it.
 pub fn Night.upgraded(self) -> Night? {
-  claim if result is some(night) { replayed(night.entries) is not none }
+  claim if result is some(night) {
+    replayed(night.entries) is not none and only_marks(@entries, night.entries)
+  }
 
   var board = Board(), entries = List<Entry>()
   for i, saved in @entries {
-    invariant identical(some(board), replayed(entries))
+    invariant identical(some(board), replayed(entries)) and only_marks(@entries[..i], entries)
 
     var entry = copy saved
     if entry.struck_at is none {
@@ -132,6 +134,13 @@ pub fn Night.upgraded(self) -> Night? {
   }
 
   Night { ..self, entries }
+}
+
+// No entry is lost or changed, except that some may now be unconfirmed.
+spec fn only_marks(before: [Entry], after: [Entry]) -> Bool {
+  after.size == before.size and every i, entry in before {
+    after[i] == entry or after[i] == Entry { ..entry, is_unconfirmed: true }
+  }
 }
 
 // This sweep's section is occupied now, but a strike since it was logged may have made it so.
