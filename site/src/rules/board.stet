@@ -538,6 +538,7 @@ spec fn is_crew_change(
 }
 
 fn Board.move(edit self, name: Str, to: Place, route: Route, now: Moment) {
+  claim if succeeds { @roster.last_turn == (old @roster).last_turn + 1 }
   claim if succeeds {
     every section: Section {
       @doors.get(section)
@@ -618,6 +619,7 @@ fn Board.sweep(
   now: Moment,
   may_clear: Bool,
 ) {
+  claim if succeeds { @roster.last_turn == (old @roster).last_turn + 1 }
   claim if succeeds {
     @sweeps.holds(section)
       == (may_clear and @is_empty_at(:within(section)) and not @has_traffic(section))
