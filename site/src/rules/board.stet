@@ -539,6 +539,10 @@ spec fn is_crew_change(
 
 fn Board.move(edit self, name: Str, to: Place, route: Route, now: Moment) {
   claim if succeeds { @roster.last_turn == (old @roster).last_turn + 1 }
+  claim every other: Text {
+    other == name or @roster.crews.get(other) == (old @roster).crews.get(other)
+  }
+
   claim if succeeds {
     every section: Section {
       @doors.get(section)
@@ -620,9 +624,24 @@ fn Board.sweep(
   may_clear: Bool,
 ) {
   claim if succeeds { @roster.last_turn == (old @roster).last_turn + 1 }
+  claim every other: Text {
+    other == name or @roster.crews.get(other) == (old @roster).crews.get(other)
+  }
+
   claim if succeeds {
     @sweeps.holds(section)
       == (may_clear and @is_empty_at(:within(section)) and not @has_traffic(section))
+  }
+
+  claim if succeeds {
+    every other: Section {
+      @doors.get(other)
+        == if other == section and section.is_passage() {
+          some(Doors.open)
+        } else {
+          (old @doors).get(other)
+        }
+    }
   }
 
   claim if succeeds {
