@@ -1,5 +1,8 @@
 import test_tabs { BrowserTab, css, open_blank_tab, open_tab, role, wait }
-import ./steps { choose, count_in, crew_rows, latest, open_swept, verdicts }
+import ./steps {
+  add_remark, choose, count_in, counts, crew_rows, latest, open_swept, replace_log, saved_log,
+  verdicts,
+}
 
 with test_tabs
 
@@ -27,8 +30,8 @@ test "the clock shows local time, and runs past midnight" {
 
 test "a saved log that doesn't replay is reported, and nothing shows clear" {
   tab = open_swept()
-  saved = tab.stored(:unsent, "tonight") else panic("nothing was saved")
-  tab.store(:unsent, "tonight", saved.replace(`"n3"`, `"s3"`))
+  saved = saved_log(tab)
+  replace_log(tab, saved.replace(`"n3"`, `"s3"`))
   expect tab.has_text(role(:alert), "can't be read") and verdicts(tab) == ["Not clear", "Not clear"]
   expect tab.has_text(role(:alert), "any alarm is lost")
 
@@ -40,7 +43,7 @@ test "a saved log that doesn't replay is reported, and nothing shows clear" {
 test "typing a name doesn't hide that the saved log was lost" {
   tab = open_swept()
   tab.click("N1")
-  tab.store(:unsent, "tonight", "\{")
+  replace_log(tab, "\{")
   tab.click("Record")
   tab.type("Controller", "R. Caduff")
   tab.click("Board")
@@ -50,15 +53,11 @@ test "typing a name doesn't hide that the saved log was lost" {
 test "whatever is done first after a log is lost, the record begins by saying so" {
   first_step = each("count in", "doors", "remark", "name")
   tab = open_swept()
-  tab.store(:unsent, "tonight", "\{")
+  replace_log(tab, "\{")
   match first_step {
     "count in" => count_in(tab, 1)
     "doors" => tab.click("P1 doors open")
-    "remark" => {
-      tab.click("Add a remark")
-      tab.type("Remark", "Calling everyone")
-      tab.click("Log it")
-    }
+    "remark" => add_remark(tab, "Calling everyone")
     else => {
       tab.click("Record")
       tab.type("Supervisor", "M. Imhof")
@@ -118,7 +117,7 @@ test "two tabs with forms open at once lose nobody, and can't count one crew in 
   for tab in tabs {
     tab.reload()
     expect crew_rows(tab).map(row => row.cut_text(" at ").0) == ["Alpha 3", "Bravo 1", "Charlie 3"]
-    expect tab.texts(css(".counts dd")) == ["7", "0", "7", "0"]
+    expect counts(tab) == ["7", "0", "7", "0"]
   }
 }
 

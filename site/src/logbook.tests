@@ -1,7 +1,10 @@
 // Tabs that share a log, when one of them can't save.
 import random
 import test_tabs { BrowserTab, css, open_tab, role, wait }
-import ./steps { blockers, choose, count_in, latest, markers, open_swept, verdicts }
+import ./steps {
+  add_remark, blockers, choose, count_in, fail_to_save, latest, markers, miss_save,
+  open_before_missed_save, open_swept, replace_log, saved_log, verdicts,
+}
 
 with test_tabs
 
@@ -11,9 +14,7 @@ const reason = "This tab is out of date Another tab has saved changes that it la
 // calling in the second.
 fn open_after_failed_save() -> (BrowserTab, BrowserTab) {
   (first, second) = (open_swept(), open_tab("/"))
-  first.set_storage_full(true)
-  count_in(first, 2, portal: "East portal")
-  first.set_storage_full(false)
+  fail_to_save(first, () => count_in(first, 2, portal: "East portal"))
   choose(second, "Alpha")
   (first, second)
 }
@@ -53,9 +54,7 @@ test "a tab that's out of date keeps logging, but neither overwrites the log nor
 
 test "a tab that's out of date can't start a new night, even if it has already asked to" {
   (first, second) = (open_swept(), open_tab("/"))
-  first.set_storage_full(true)
-  first.click("Count 4 out")
-  first.set_storage_full(false)
+  fail_to_save(first, () => first.click("Count 4 out"))
   first.click("Record")
   first.click("Start a new night")
   choose(second, "Alpha")
@@ -77,10 +76,8 @@ test "a practice night still clears in a tab that's out of date, which the real 
 
 test "a tab that couldn't replace an unreadable log keeps its entries, and overwrites nobody's" {
   (first, second) = (open_swept(), open_tab("/"))
-  first.store(:unsent, "tonight", "\{")
-  first.set_storage_full(true)
-  count_in(first, 2, portal: "East portal")
-  first.set_storage_full(false)
+  replace_log(first, "\{")
+  fail_to_save(first, () => count_in(first, 2, portal: "East portal"))
   count_in(second, 4)
   second.click("N1")
   first.click("P1 doors open")
@@ -90,10 +87,8 @@ test "a tab that couldn't replace an unreadable log keeps its entries, and overw
 
 test "the log that replaces an unreadable one is saved whole once there's room" {
   tab = open_swept()
-  tab.store(:unsent, "tonight", "\{")
-  tab.set_storage_full(true)
-  count_in(tab, 2)
-  tab.set_storage_full(false)
+  replace_log(tab, "\{")
+  fail_to_save(tab, () => count_in(tab, 2))
   tab.click("N1")
   expect tab.count(role(:alert)) == 0
   expect markers(open_tab("/"), "in N1") == ["Alpha 2"] and saved_remarks(tab).size == 1
@@ -102,17 +97,10 @@ test "the log that replaces an unreadable one is saved whole once there's room" 
 // A frozen tab isn't told of another's save.
 test "a tab that missed a save stops showing clear within a second" {
   has_unsaved_entries = each(false, true)
-  tab = open_swept()
-  saved = tab.stored(:unsent, "tonight") else panic("nothing was saved")
-  tab.click("P1 doors open")
-  newer = tab.stored(:unsent, "tonight")
-  tab.store(:unsent, "tonight", saved)
-  tab.set_storage_full(has_unsaved_entries)
-  count_in(tab, 2)
-  tab.set_storage_full(false)
+  (tab, newer) = open_before_missed_save("P1 doors open", has_unsaved_entries)
   expect verdicts(tab) == ["Clear", "Clear"]
 
-  tab.store(:unsent, "tonight", newer, is_heard: false)
+  miss_save(tab, newer)
   wait(1s)
   expect verdicts(tab) == ["Not clear", "Not clear"]
   expect blockers(tab) == if has_unsaved_entries { [reason] } else { ["P1 doors are open both"] }
@@ -122,7 +110,7 @@ test "a tab that missed a save stops showing clear within a second" {
 data Holder { tab: BrowserTab, remarks: List<Text>, has_unsaved: Bool = false }
 
 fn saved_remarks(tab: BrowserTab) -> List<Text> {
-  saved = json.decode<Night>(tab.stored(:unsent, "tonight") else panic("nothing was saved"))
+  saved = json.decode<Night>(saved_log(tab))
   saved.entries.filter_map(entry => if entry.report is :remark(text) { text } else { none })
 }
 
@@ -139,9 +127,7 @@ test "of several tabs whose saves sometimes fail, just those that lack nothing s
     } else {
       is_full = dice.below(3) == 0
       holder.tab.set_storage_full(is_full)
-      holder.tab.click("Add a remark")
-      holder.tab.type("Remark", "Call {turn}")
-      holder.tab.click("Log it")
+      add_remark(holder.tab, "Call {turn}")
       holder.remarks.push("Call {turn}")
       holder.has_unsaved = is_full or not saved.all(it => holder.remarks.has(it))
       if not holder.has_unsaved { saved = holder.remarks }

@@ -1,4 +1,4 @@
-fn at(minute: Int) -> Moment { Moment.epoch() + 1m * minute }
+import ./samples { at }
 
 fn with_alpha() -> Roster {
   var roster = Roster()

@@ -1,21 +1,17 @@
 import test_tabs { BrowserTab, css, open_tab, role, wait }
 import ../steps {
-  alarms, choose, close_again, count_in, hand_back, open_swept, open_with_traffic, strike, verdicts,
+  alarms, choose, close_again, count_in, fail_to_save, hand_back, intrude_by_doors, open_swept,
+  open_with_traffic, strike, verdicts,
 }
 
 with test_tabs
 
 const doors_alarm = "Stop traffic in the north tube P1 doors opened at 09:05."
 
-fn open_doors(tab: BrowserTab) {
-  tab.click("P1 doors open")
-  tab.click(css(".reply"))
-}
-
 test "an alarm is on both screens of every tab, and outlasts a reload and practice" {
   (tab, other) = (open_with_traffic(["North"]), open_tab("/"))
   expect alarms(other).is_empty()
-  open_doors(tab)
+  intrude_by_doors(tab)
   tab.reload()
   for it in [tab, other] {
     for screen in ["Record", "Board"] {
@@ -36,7 +32,7 @@ test "an alarm is on both screens of every tab, and outlasts a reload and practi
 
 test "striking out a closing brings the alarm back, and striking out its cause ends it" {
   tab = open_with_traffic(["North"])
-  open_doors(tab)
+  intrude_by_doors(tab)
   close_again(tab, "North")
   strike(tab)
   expect alarms(tab) == [doors_alarm]
@@ -49,7 +45,7 @@ test "a practice night's alarm says that it's practice, and is in no other tab" 
   tab.click("Practice")
   tab.type("Calls logged", "39")
   hand_back(tab, "South")
-  open_doors(tab)
+  intrude_by_doors(tab)
   expect alarms(tab) is [only] and only.starts_with("Practice only: Stop traffic in the south tube")
   expect alarms(open_tab("/")).is_empty()
   tab.click("Leave practice")
@@ -58,14 +54,12 @@ test "a practice night's alarm says that it's practice, and is in no other tab" 
 
 test "a tab that's out of date shows the saved log's traffic and alarm" {
   (first, second) = (open_swept(), open_tab("/"))
-  first.set_storage_full(true)
-  count_in(first, 2)
-  first.set_storage_full(false)
+  fail_to_save(first, () => count_in(first, 2))
   wait(5m)
   hand_back(second, "North")
   expect first.has_text(role(:alert), "The saved log has the north tube open to traffic.")
 
-  open_doors(second)
+  intrude_by_doors(second)
   expect alarms(first) == [doors_alarm]
   close_again(second, "North")
   expect alarms(first).is_empty()
@@ -73,10 +67,8 @@ test "a tab that's out of date shows the saved log's traffic and alarm" {
 
 test "closing a tube in a tab that's out of date doesn't hide the saved log's alarm" {
   (first, second) = (open_with_traffic(["North"]), open_tab("/"))
-  open_doors(first)
-  first.set_storage_full(true)
-  count_in(first, 2)
-  first.set_storage_full(false)
+  intrude_by_doors(first)
+  fail_to_save(first, () => count_in(first, 2))
   choose(second, "Alpha")
   second.click("Still there")
   expect alarms(first) == [doors_alarm]

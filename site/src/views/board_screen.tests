@@ -1,6 +1,8 @@
 // What stays in sight on the board, and where.
 import test_tabs { BrowserTab, css, open_tab, wait }
-import ../steps { answer, choose, count_in, open_swept, open_with_traffic }
+import ../steps {
+  answer, choose, count_in, intrude_by_doors, open_swept, open_with_traffic, set_down,
+}
 
 with test_tabs
 
@@ -12,8 +14,7 @@ test "with eight crews, the signals and alarms stay in sight as a call is logged
   set_time_limit(120s)
   tab = open_with_traffic(["North", "South"])
   for _ in 0..7 { count_in(tab, 2) }
-  tab.click("P1 doors open")
-  tab.click(css(".reply"))
+  intrude_by_doors(tab)
   for (width, height) in [(1366, 768), (1024, 768), (360, 740)] {
     tab.resize(width, height)
     choose(tab, "Hotel")
@@ -79,8 +80,7 @@ test "long names are shown in full, and neighbors don't cover each other" {
     wait(5m)
     tab.click(place)
     if place == "P1" { answer(tab, "By P1") }
-    tab.type("Equipment to set down", "Scissor lift 2")
-    tab.press("enter")
+    set_down(tab, "Scissor lift 2")
   }
 
   for width in [360, 830, 1366] {

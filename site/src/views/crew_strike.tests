@@ -1,7 +1,8 @@
 import test_tabs { BrowserTab, css, open_tab, wait }
 import ../steps {
-  alarms, answer, blockers, choose, close_again, count_in, crew_rows, hand_back, latest, markers,
-  open_swept, question, strike, strike_last_call, verdicts,
+  alarms, answer, blockers, call_after, choose, close_again, count_in, counts, crew_rows, hand_back,
+  latest, markers, miss_save, open_before_missed_save, open_swept, question, saved_log, set_down,
+  strike, strike_last_call, verdicts,
 }
 
 with test_tabs
@@ -16,22 +17,7 @@ fn open_with_two_crews() -> BrowserTab {
   tab
 }
 
-fn call_after(tab: BrowserTab, delay: Duration, crew: Str, control: Str) {
-  wait(delay)
-  choose(tab, crew)
-  tab.click(control)
-}
-
 fn ask(tab: BrowserTab, crew: Str) { call_after(tab, 0s, crew, button) }
-
-fn counts(tab: BrowserTab) -> List<Text> { tab.texts(css(".counts dd")) }
-
-fn saved(tab: BrowserTab) -> Text? { tab.stored(:unsent, "tonight") }
-
-fn set_down_ladder(tab: BrowserTab) {
-  tab.type("Equipment to set down", "Ladder")
-  tab.press("enter")
-}
 
 // It's 09:04, and Bravo has called since Alpha's wrong tap.
 fn open_after_wrong_tap() -> BrowserTab {
@@ -45,11 +31,11 @@ fn open_after_wrong_tap() -> BrowserTab {
 test "a wrong tap is struck out from behind another crew's call, in every tab and for good" {
   set_time_limit(120s)
   (tab, other) = (open_after_wrong_tap(), open_tab("/"))
-  before = saved(tab)
+  before = saved_log(tab)
   ask(tab, "Alpha")
   expect tab.has_text(css("dialog"), "“Alpha in N1.” at 09:02 will no longer count.")
   tab.click("Cancel")
-  expect saved(tab) == before and verdicts(tab) == ["Not clear", "Not clear"]
+  expect saved_log(tab) == before and verdicts(tab) == ["Not clear", "Not clear"]
 
   strike_last_call(tab, "Alpha")
   expect not tab.is_visible(withdrawn)
@@ -93,7 +79,7 @@ test "each press takes the crew's entry before" {
   tab = open_with_two_crews()
   call_after(tab, 2m, "Alpha", "S1")
   wait(1m)
-  set_down_ladder(tab)
+  set_down(tab, "Ladder")
   call_after(tab, 1m, "Bravo", "Still there")
   expect markers(tab, "in S1") == ["Alpha 4", "Ladder"]
   strike_last_call(tab, "Alpha")
@@ -147,19 +133,12 @@ test "two tabs that are both asked strike out one entry between them" {
 
 test "a tab that missed a save, or is out of date, strikes nothing out" {
   has_unsaved_entries = each(false, true)
-  tab = open_swept()
-  older = saved(tab)
-  tab.click("Still there")
-  newer = saved(tab)
-  tab.store(:unsent, "tonight", older)
-  tab.set_storage_full(has_unsaved_entries)
-  count_in(tab, 2)
-  tab.set_storage_full(false)
+  (tab, newer) = open_before_missed_save("Still there", has_unsaved_entries)
 
   ask(tab, "Alpha")
-  tab.store(:unsent, "tonight", newer, is_heard: false)
+  miss_save(tab, newer)
   tab.click("Strike it out")
-  expect tab.is_visible(withdrawn) and saved(tab) == newer
+  expect tab.is_visible(withdrawn) and saved_log(tab) == newer
   expect crew_rows(tab)[0] == "Alpha 4 at the west portal 09:00"
   expect tab.is_disabled(button) == has_unsaved_entries
 }
@@ -167,16 +146,16 @@ test "a tab that missed a save, or is out of date, strikes nothing out" {
 test "an entry that a later one depends on stays until that's struck out, and the board says why" {
   tab = open_with_two_crews()
   call_after(tab, 0s, "Alpha", "S1")
-  set_down_ladder(tab)
+  set_down(tab, "Ladder")
   count_in(tab, 1)
   tab.click("S1")
   call_after(tab, 1m, "Charlie", "Pick up Ladder")
-  before = saved(tab)
+  before = saved_log(tab)
   ask(tab, "Alpha")
   expect tab.is_visible(
     "Nothing was struck out. “Alpha set down Ladder in S1.” at 09:00 has to stay, because “Charlie picked up Ladder in S1.” at 09:01 depends on it. Strike that out first, or log how things stand and add a remark."
   )
-  expect saved(tab) == before and not tab.is_visible("Strike it out")
+  expect saved_log(tab) == before and not tab.is_visible("Strike it out")
 
   for crew in ["Charlie", "Alpha"] { strike_last_call(tab, crew) }
   expect markers(tab, "in S1") == ["Alpha 4", "Charlie 1"]

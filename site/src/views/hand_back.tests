@@ -1,7 +1,7 @@
 import test_tabs { BrowserTab, css, open_tab, wait }
 import ../steps {
-  blockers, choose, close_again, count_in, drawn_as, hand_back, latest, open_swept,
-  open_with_traffic, question, strike, verdicts,
+  blockers, choose, close_again, confirm, count_in, drawn_as, hand_back, latest, miss_save,
+  open_before_missed_save, open_swept, open_with_traffic, question, saved_log, strike, verdicts,
 }
 
 with test_tabs
@@ -76,19 +76,19 @@ test "the confirmation lists the nine sweeps that hold, and marks those that are
   wait(5m)
   choose(tab, "Alpha")
   tab.click("N1 eastbound")
-  tab.click("They confirm it: log the sweep")
+  tab.click(confirm)
   wait(5m)
   tab.click("N2 eastbound")
   wait(5m)
   tab.click("N3 eastbound")
   tab.click("N4 eastbound")
-  tab.click("They confirm it: log the sweep")
+  tab.click(confirm)
   wait(5m)
   tab.click("N5 eastbound")
 
   // A flagged sweep that was struck out isn't the one that holds.
   tab.click("N5 westbound")
-  tab.click("They confirm it: log the sweep")
+  tab.click(confirm)
   strike(tab)
   tab.click("Hand back: North tube")
   expect tab.texts(css(".rested-on li")) == [
@@ -106,22 +106,15 @@ test "the confirmation lists the nine sweeps that hold, and marks those that are
 
 test "a tab that missed a save, or is out of date, hands nothing back" {
   has_unsaved_entries = each(false, true)
-  tab = open_swept()
-  saved = tab.stored(:unsent, "tonight") else panic("nothing was saved")
-  tab.click("Still there")
-  newer = tab.stored(:unsent, "tonight")
-  tab.store(:unsent, "tonight", saved)
-  tab.set_storage_full(has_unsaved_entries)
-  count_in(tab, 2)
-  tab.set_storage_full(false)
+  (tab, newer) = open_before_missed_save("Still there", has_unsaved_entries)
 
   tab.click("Hand back: North tube")
   tab.type("Authorized by", "R. Keller")
-  tab.store(:unsent, "tonight", newer, is_heard: false)
+  miss_save(tab, newer)
   tab.click("Open it to traffic")
   expect tab.is_visible(withdrawn) and not verdicts(tab).has("Open to traffic")
   expect tab.is_disabled("Hand back: North tube") == has_unsaved_entries
-  expect tab.stored(:unsent, "tonight") == newer
+  expect saved_log(tab) == newer
 }
 
 test "two tabs that are both asked can't hand a tube back twice, or close it twice" {
@@ -159,7 +152,7 @@ test "a tube that's closed again needs its five sweeps, begun after the closing"
   } else {
     expect question(tab)
       == "Did Alpha really walk all of N1 after 09:20? Traffic may have been in N1 until 09:20, after Alpha's sweep began. Ask whether the whole section was walked after that."
-    tab.click("They confirm it: log the sweep")
+    tab.click(confirm)
     expect latest(tab)
       == "09:25 Alpha swept N1 eastbound. Traffic may have been in N1 until 09:20, after the sweep began."
   }

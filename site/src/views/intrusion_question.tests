@@ -1,8 +1,8 @@
 // Reports that intrude on a tube that's open to traffic.
 import test_tabs { BrowserTab, css, open_tab, wait }
 import ../steps {
-  alarms, answer, answers, choose, close_again, count_in, drawn_as, hand_back, latest, markers,
-  open_swept, open_with_traffic, question, strike, verdicts,
+  alarms, answer, answers, choose, close_again, count_in, drawn_as, hand_back, latest, log_after,
+  markers, miss_save, open_swept, open_with_traffic, question, saved_log, strike, tick, verdicts,
 }
 
 with test_tabs
@@ -27,9 +27,9 @@ test "a position in an open tube is questioned, and its alarm outlasts the crew"
     == "Is Alpha really in N1? {north_warning} Alpha was at the west portal 10 min ago, and is now reported in N1."
   expect answers(tab) == ["By N1", "Route unknown"]
     and marks(tab) == ["the north tube", "the north tube"]
-  saved = tab.stored(:unsent, "tonight")
+  saved = saved_log(tab)
   tab.click("Don't log it")
-  expect alarms(tab).is_empty() and tab.stored(:unsent, "tonight") == saved
+  expect alarms(tab).is_empty() and saved_log(tab) == saved
 
   tab.click("N1")
   answer(tab, "By N1")
@@ -70,7 +70,7 @@ test "the other tube can be worked in, but opening a door intrudes, and shutting
 test "an unknown route that might have intruded raises the alarm, until it's struck out" {
   tab = open_with_traffic(["North"])
   wait(1m)
-  tab.click("Unsure of their route")
+  tab.click(tick)
   tab.click("Still there")
   expect answers(tab) == ["Route unknown"] and marks(tab) == ["the north tube"]
   answer(tab, "Route unknown")
@@ -152,30 +152,27 @@ test "one question gives the intrusion and any other reason" {
 }
 
 // Returns a tab that lacks the north tube's hand-back, and the log that has it.
-fn open_before_hand_back() -> (BrowserTab, Text?) {
+fn open_before_hand_back() -> (BrowserTab, Text) {
   tab = open_swept()
-  saved = tab.stored(:unsent, "tonight")
-  hand_back(tab, "North")
-  newer = tab.stored(:unsent, "tonight")
-  tab.store(:unsent, "tonight", saved)
+  newer = log_after(tab, () => hand_back(tab, "North"))
   wait(5m)
   (tab, newer)
 }
 
 test "a tab that missed the hand-back still asks first" {
   (tab, newer) = open_before_hand_back()
-  tab.store(:unsent, "tonight", newer, is_heard: false)
+  miss_save(tab, newer)
   tab.click(each("N1", "N1 eastbound", "P1 doors open"))
-  expect question(tab).contains(north_warning) and tab.stored(:unsent, "tonight") == newer
+  expect question(tab).contains(north_warning) and saved_log(tab) == newer
 }
 
 test "an answer that was given without knowing of the hand-back isn't logged" {
   (tab, newer) = open_before_hand_back()
   tab.click("East portal")
-  tab.store(:unsent, "tonight", newer, is_heard: false)
+  miss_save(tab, newer)
   answer(tab, "Route unknown")
   expect tab.is_visible("The log changed in another tab. Enter Alpha's report again.")
-  expect question(tab) == "" and tab.stored(:unsent, "tonight") == newer
+  expect question(tab) == "" and saved_log(tab) == newer
 }
 
 test "a question about doors is withdrawn when another tab logs something" {

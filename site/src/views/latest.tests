@@ -1,5 +1,5 @@
 import test_tabs { css, open_tab }
-import ../steps { count_in, latest, open_swept, verdicts }
+import ../steps { count_in, latest, open_swept, strike, verdicts }
 
 with test_tabs
 
@@ -10,8 +10,7 @@ test "a slip of the finger is struck out, once that's confirmed" {
   tab.click("Strike out")
   tab.click("Cancel")
   expect verdicts(tab) == ["Not clear", "Clear"]
-  tab.click("Strike out")
-  tab.click("Strike it out")
+  strike(tab)
   expect verdicts(tab) == ["Clear", "Clear"]
   expect latest(tab) == "09:00 Alpha counted in at the west portal: 4 people on foot."
 }

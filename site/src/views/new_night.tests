@@ -1,7 +1,7 @@
 import test_tabs { css, open_tab, wait }
 import ../steps {
-  alarms, answer, close_again, count_in, crew_rows, hand_back, open_swept, open_with_traffic,
-  verdicts,
+  alarms, answer, close_again, count_in, crew_rows, hand_back, intrude_by_doors, open_swept,
+  open_with_traffic, set_down, verdicts,
 }
 
 with test_tabs
@@ -46,8 +46,7 @@ test "last night's log comes with a warning" {
 test "equipment that was left behind holds up a new night" {
   tab = open_swept()
   tab.click("N1")
-  tab.type("Equipment to set down", "Ladder")
-  tab.press("enter")
+  set_down(tab, "Ladder")
   tab.click("West portal")
   tab.click("Count 4 out")
   tab.click("Record")
@@ -100,12 +99,7 @@ test "a new night can't be used to forget another tab's alarm or hand-back" {
   tab.click("Count 4 out")
   tab.click("Record")
   tab.click("Start a new night")
-  if is_alarm {
-    other.click("P1 doors open")
-    other.click(css(".reply"))
-  } else {
-    hand_back(other, "South")
-  }
+  if is_alarm { intrude_by_doors(other) } else { hand_back(other, "South") }
 
   tab.click("Clear the board")
   expect tab.is_visible(

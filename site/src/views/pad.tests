@@ -1,5 +1,8 @@
 import test_tabs { css, open_tab, wait }
-import ../steps { answer, choose, count_in, drawn_as, latest, markers, open_swept }
+import ../steps {
+  answer, choose, confirm, count_in, drawn_as, latest, markers, merge, open_swept, set_down,
+  split_off, tick, walk_only,
+}
 
 with test_tabs
 
@@ -22,7 +25,7 @@ test "a sweep that's quicker than walking needs confirming" {
   tab.click("Don't log it")
   expect drawn_as(tab, "holds") == ""
   tab.click("N1 eastbound")
-  tab.click("They confirm it: log the sweep")
+  tab.click(confirm)
   expect drawn_as(tab, "holds") == "N1"
   expect latest(tab) == "09:00 Alpha swept N1 eastbound. Implausibly quick."
 }
@@ -35,7 +38,7 @@ test "a sweep that overlooked another crew clears nothing" {
   wait(8m)
   tab.click("N1 eastbound")
   expect tab.is_visible("Still recorded there: Alpha. Ask Bravo what they saw.")
-  tab.click("Log the walk, without clearance")
+  tab.click(walk_only)
   expect drawn_as(tab, "holds") == "" and markers(tab, "at P1 north") == ["Bravo 3"]
   expect latest(tab) == "09:08 Bravo swept N1 eastbound. N1 not cleared: still occupied."
 }
@@ -43,7 +46,7 @@ test "a sweep that overlooked another crew clears nothing" {
 test "a crew that's unsure of its route has to give a position before it can sweep" {
   tab = open_tab("/")
   count_in(tab, 2)
-  tab.click("Unsure of their route")
+  tab.click(tick)
   expect tab.count(css(".sweep")) == 0
   count_in(tab, 3)
   expect tab.count(css(".sweep")) == 2
@@ -55,8 +58,7 @@ test "equipment stays where it was set down until a crew there picks it up" {
   tab.click("S1")
   tab.type("Equipment to set down", "  ")
   expect tab.is_disabled("Set down")
-  tab.type("Equipment to set down", " Core drill ")
-  tab.press("enter")
+  set_down(tab, " Core drill ")
   expect markers(tab, "in S1") == ["Alpha 2", "Core drill"]
   expect latest(tab) == "09:00 Alpha set down Core drill in S1."
   expect tab.value("Equipment to set down") == ""
@@ -97,8 +99,7 @@ test "a crew that has just arrived doesn't gain time by joining one that has bee
   count_in(tab, 4)
   wait(15m)
   count_in(tab, 2)
-  choose(tab, joining)
-  tab.click("Join {host}")
+  merge(tab, joining, host)
   tab.click("P3 north")
   expect tab.is_visible("Is {host} really at P3 north?")
   expect tab.has_text(css(".question"), "They started out at the west portal under a minute ago.")
@@ -122,12 +123,10 @@ test "a party that was dropped off is believed, and its unknown route covers the
   tab = open_swept()
   tab.click("Now has a vehicle")
   wait(3m)
-  tab.click("Split")
-  tab.type("People", "2")
-  tab.click("Split off")
+  split_off(tab, 2)
   wait(1m)
   choose(tab, "Bravo")
-  tab.click("Unsure of their route")
+  tab.click(tick)
   tab.click("P2 north")
   expect tab.is_visible("Which way did Bravo go?")
   answer(tab, "Route unknown")

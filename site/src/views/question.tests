@@ -1,9 +1,9 @@
-import json
 import test_tabs { BrowserTab, css, open_tab, wait }
 import ../rules/night { Night }
 import ../rules/samples
 import ../steps {
-  answer, answers, choose, count_in, crew_rows, drawn_as, latest, markers, open_swept, verdicts,
+  answer, answers, choose, confirm, count_in, crew_rows, drawn_as, latest, markers, merge,
+  open_saved, open_swept, question, split_off, tick, verdicts,
 }
 
 with test_tabs
@@ -56,13 +56,13 @@ test "each answer says and draws what it would cancel" {
 test "an unknown route cancels what was shown, however long the answer takes" {
   tab = open_swept()
   wait(6m)
-  tab.click("Unsure of their route")
+  tab.click(tick)
   tab.click("P1 north")
   expect tab.texts(css(".cost")) == ["Cancels N1, N2, S1, S2, P1"]
   wait(20m)
   answer(tab, "Route unknown")
   expect drawn_as(tab, "in-doubt") == "N1 N2 S1 S2 P1"
-  expect not tab.is_checked("Unsure of their route")
+  expect not tab.is_checked(tick)
 }
 
 test "a crew inside is flagged after half an hour, until it gives its position again" {
@@ -173,7 +173,7 @@ test "a crew that's still there is asked nothing, unless it's unsure of its rout
   wait(20m)
   tab.click("Still there")
   expect latest(tab) == "09:20 Alpha still in N1."
-  tab.click("Unsure of their route")
+  tab.click(tick)
   tab.click("Still there")
   expect answers(tab) == ["Route unknown"]
 }
@@ -181,7 +181,7 @@ test "a crew that's still there is asked nothing, unless it's unsure of its rout
 test "a crew stays unsure of its route if it's tapped again" {
   tab = open_swept()
   wait(10m)
-  tab.click("Unsure of their route")
+  tab.click(tick)
   choose(tab, "Alpha")
   tab.click("N1")
   expect answers(tab) == ["Route unknown"]
@@ -192,7 +192,7 @@ test "a crew stays unsure of its route while another crew's call is taken" {
   count_in(tab, 2)
   wait(20m)
   choose(tab, "Alpha")
-  tab.click("Unsure of their route")
+  tab.click(tick)
   choose(tab, "Bravo")
   tab.click("Still there")
   expect latest(tab) == "09:20 Bravo still at the west portal."
@@ -243,14 +243,14 @@ test "nor can a crew that has been working in the first section for a while" {
 }
 
 test "the next section is questioned until there's been time to cross the first, still there or not" {
-  (time, question) = each((1m, "Is Alpha really in N2?"), (2m, ""))
+  (time, asked) = each((1m, "Is Alpha really in N2?"), (2m, ""))
   calls_again = each(false, true)
   tab = open_in_n1()
   wait(1m)
   if calls_again { tab.click("Still there") }
   wait(time)
   tab.click("N2")
-  expect heading(tab) == question and not is_flagged(tab)
+  expect heading(tab) == asked and not is_flagged(tab)
 }
 
 test "a journey that's confirmed though too quick is flagged, and by an unknown route cancels all" {
@@ -266,24 +266,24 @@ test "a journey that's confirmed though too quick is flagged, and by an unknown 
 }
 
 test "the sections add up, with one minute's grace in all" {
-  (time, question) = each((4m, "Is Alpha really in N3?"), (5m, ""))
+  (time, asked) = each((4m, "Is Alpha really in N3?"), (5m, ""))
   tab = open_in_n1()
   wait(3m)
   tab.click("N2")
   wait(time)
   tab.click("N3")
-  expect heading(tab) == question
+  expect heading(tab) == asked
 }
 
 test "a sweep from inside a section is questioned until there's been time to walk all of it" {
-  (early, question) = each((1m, "Did Alpha really walk all of N1?"), (0m, ""))
+  (early, asked) = each((1m, "Did Alpha really walk all of N1?"), (0m, ""))
   (sweep, needed) = each(("N1 eastbound", 3m), ("N1 westbound", 7m))
   tab = open_in_n1()
   wait(needed - early)
   tab.click(sweep)
-  expect heading(tab) == question
-  if question != "" { tab.click("They confirm it: log the sweep") }
-  expect drawn_as(tab, "entered") == "" and is_flagged(tab) == (question != "")
+  expect heading(tab) == asked
+  if asked != "" { tab.click(confirm) }
+  expect drawn_as(tab, "entered") == "" and is_flagged(tab) == (asked != "")
 }
 
 test "a sweep back to where the crew came in is timed there and back" {
@@ -304,19 +304,19 @@ test "a sweep back to where the crew came in is timed there and back" {
   tab.click("N1")
   wait(time)
   tab.click(sweep)
-  expect steps.question(tab) == asked
-  if asked != "" { tab.click("They confirm it: log the sweep") }
+  expect question(tab) == asked
+  if asked != "" { tab.click(confirm) }
   expect drawn_as(tab, "entered") == "" and is_flagged(tab) == (asked != "")
 }
 
 test "a sweep can't finish a journey that's too quick" {
-  (time, question) = each((4m, "Did Alpha really walk all of N2?"), (5m, ""))
+  (time, asked) = each((4m, "Did Alpha really walk all of N2?"), (5m, ""))
   tab = open_in_n1()
   wait(3m)
   tab.click("N2")
   wait(time)
   tab.click("N2 eastbound")
-  expect heading(tab) == question
+  expect heading(tab) == asked
 }
 
 test "a crew can leave a section at once by the end that it came in by" {
@@ -356,8 +356,7 @@ test "a saved night opens though it has a journey that was too quick, which is f
   saved.log(:count_in("Alpha", 4, :on_foot, :west), samples.at(0))
   saved.log(:position("Alpha", :within(:n1), :stated([:west])), samples.at(0))
   saved.log(:position("Alpha", :within(:n2), :stated([:north_1])), samples.at(0))
-  tab = open_tab("/")
-  tab.store(:unsent, "tonight", json.encode(saved))
+  tab = open_saved(saved)
   expect markers(tab, "in N2") == ["Alpha 4"] and is_flagged(tab)
 }
 
@@ -366,8 +365,7 @@ test "once the clock is set back, a crew is asked its way, and an unknown route 
   var saved = Night()
   for report in samples.full_sweep() { saved.log(report, samples.at(0)) }
   saved.log(:count_in("Alpha", 4, :on_foot, :west), Clock.now() + 30m)
-  tab = open_tab("/")
-  tab.store(:unsent, "tonight", json.encode(saved))
+  tab = open_saved(saved)
   choose(tab, "Alpha")
   tab.click("N1")
   expect heading(tab) == "Which way did Alpha go?"
@@ -376,27 +374,20 @@ test "once the clock is set back, a crew is asked its way, and an unknown route 
   expect drawn_as(tab, "holds") == ""
 }
 
-fn split_off_two(tab: BrowserTab) {
-  tab.click("Split")
-  tab.type("People", "2")
-  tab.click("Split off")
-}
-
 test "a crew can't hide a quick sweep by splitting and merging in the section" {
-  (time, question) = each((0m, "Did Alpha really walk all of N1?"), (3m, ""))
+  (time, asked) = each((0m, "Did Alpha really walk all of N1?"), (3m, ""))
   tab = open_in_n1()
-  split_off_two(tab)
-  choose(tab, "Bravo")
-  tab.click("Join Alpha")
+  split_off(tab, 2)
+  merge(tab, "Bravo", "Alpha")
   wait(time)
   tab.click("N1 eastbound")
-  expect heading(tab) == question
-  expect drawn_as(tab, "entered") == if question == "" { "" } else { "N1" }
+  expect heading(tab) == asked
+  expect drawn_as(tab, "entered") == if asked == "" { "" } else { "N1" }
 }
 
 test "a party that's formed in a section is measured from its crew's calls" {
   tab = open_in_n1()
-  split_off_two(tab)
+  split_off(tab, 2)
   choose(tab, "Bravo")
   tab.click("P1 north")
   expect heading(tab) == "Is Bravo really at P1 north?"
@@ -409,8 +400,7 @@ test "a crew that merged in a section is measured from the calls of both" {
   wait(25m)
   count_in(tab, 2)
   tab.click("N1")
-  choose(tab, joining)
-  tab.click("Join {host}")
+  merge(tab, joining, host)
   tab.click("P2 north")
   expect heading(tab) == "Is {host} really at P2 north?"
   expect tab.is_visible("980 m is too far for under a minute")

@@ -1,7 +1,10 @@
 import test_tabs { BrowserTab, css, open_tab }
 import ../rules/practice_calls { calls }
 import ../rules/reports { Report }
-import ../steps { choose, count_in, crew_rows, drawn_as, latest, strike_last_call, verdicts }
+import ../steps {
+  add_remark, choose, count_in, counts, crew_rows, drawn_as, latest, saved_log, set_down, split_off,
+  strike_last_call, tick, verdicts,
+}
 import ../wording
 
 with test_tabs
@@ -12,24 +15,17 @@ fn enter(tab: BrowserTab, report: Report) {
   match report {
     :count_in(_, people, _, portal) => count_in(tab, people, portal: portal.label)
     :count_out(_) => tab.click(css("[aria-label='Crew'] button", showing: " out"))
-    :split(_, _, people, _) => {
-      tab.click("Split")
-      tab.type("People", "{people}")
-      tab.click("Split off")
-    }
+    :split(_, _, people, _) => split_off(tab, people)
     :merge(_, into) => tab.click("Join {into}")
     :position(_, place, route) => {
-      if route == :unknown { tab.click("Unsure of their route") }
+      if route == :unknown { tab.click(tick) }
       match place {
         :at(point) => tab.click(point.label)
         :within(section) => tab.click(section.label)
       }
     }
     :sweep(_, section, finish) => tab.click("{section.label} {wording.heading(section, finish)}")
-    :set_down(_, item) => {
-      tab.type("Equipment to set down", item)
-      tab.press("enter")
-    }
+    :set_down(_, item) => set_down(tab, item)
     :pick_up(_, item) => tab.click("Pick up {item}")
     :doors(passage, _) => tab.click("{passage.label} doors open")
     :hand_back(tube, _) => {
@@ -57,7 +53,7 @@ test "the whole practice night can be logged by hand, and the tubes clear and op
   }
 
   expect tab.is_visible("The radio falls quiet.") and tab.is_disabled("Log it for me")
-  expect tab.texts(css(".counts dd")) == ["7", "0", "0", "7"]
+  expect counts(tab) == ["7", "0", "0", "7"]
   expect tab.texts(css(".clock")) == ["00:15"]
   expect verdicts(tab) == ["Open to traffic", "Open to traffic"]
 }
@@ -76,7 +72,7 @@ test "the slider winds the night, and the board gets back on the script after a 
 test "a wrong tap is struck out from behind a later call, and the practice clock runs on" {
   tab = open_tab("/")
   count_in(tab, 9)
-  real = tab.stored(:unsent, "tonight")
+  real = saved_log(tab)
   tab.click("Practice")
   tab.type("Calls logged", "3")
   tab.click("N2")
@@ -88,12 +84,10 @@ test "a wrong tap is struck out from behind a later call, and the practice clock
   // The remark is logged at 22:28, and outlasts the entry that moved the clock on to then.
   enter(tab, calls[4].report)
   tab.click("Still there")
-  tab.click("Add a remark")
-  tab.type("Remark", "Wrong crew")
-  tab.click("Log it")
+  add_remark(tab, "Wrong crew")
   strike_last_call(tab, "Bravo")
   expect latest(tab) == "22:28 Remark: Wrong crew" and tab.texts(css(".clock")) == ["22:28"]
-  expect tab.stored(:unsent, "tonight") == real
+  expect saved_log(tab) == real
 }
 
 test "striking out a scripted call from behind others leaves the script, and keeps the time" {

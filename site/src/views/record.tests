@@ -1,9 +1,9 @@
-import json
 import test_tabs { BrowserTab, css, open_tab, wait }
 import ../rules/night { Night }
 import ../rules/samples
 import ../steps {
-  answer, blockers, close_again, count_in, hand_back, open_swept, open_with_traffic, strike,
+  answer, blockers, close_again, count_in, hand_back, intrude_by_doors, open_saved, open_swept,
+  open_with_traffic, set_down, strike,
 }
 
 with test_tabs
@@ -18,8 +18,7 @@ test "the record has each entry, its effect and the number inside, with mistakes
   tab.click("P1 southbound")
   tab.click("S2")
   wait(1m)
-  tab.click("Strike out")
-  tab.click("Strike it out")
+  strike(tab)
   wait(5m)
   tab.click("West portal")
   answer(tab, "By P1 → N1")
@@ -43,8 +42,7 @@ test "a position that was struck out keeps the route that was logged" {
   tab = open_swept()
   wait(10m)
   tab.click("N3")
-  tab.click("Strike out")
-  tab.click("Strike it out")
+  strike(tab)
   tab.click("Record")
   expect tab.texts(css("del")) == ["Alpha in N3, by N1 → N2 → N3."]
 }
@@ -88,8 +86,7 @@ test "the record isn't clear with people, equipment or open doors, though every 
   tab.click("N1 eastbound")
   expect findings(tab) == ["North tube: NOT CLEAR", "South tube: CLEAR"]
 
-  tab.type("Equipment to set down", "Cones")
-  tab.press("enter")
+  set_down(tab, "Cones")
   wait(8m)
   tab.click("N1 westbound")
   expect tab.count(css(".section.holds")) == 14
@@ -105,8 +102,7 @@ test "a very busy night is recorded in full" {
     for report in samples.full_sweep() { busy.log(report, samples.at(0)) }
   }
 
-  tab = open_tab("/")
-  tab.store(:unsent, "tonight", json.encode(busy))
+  tab = open_saved(busy)
   count_in(tab, 4)
   tab.click("N1")
   tab.click("Record")
@@ -161,8 +157,7 @@ test "the record lists each alarm's start and end, however it ended" {
   tab.click("N1")
   answer(tab, "By N1")
   wait(1m)
-  tab.click("P1 doors open")
-  tab.click(css(".reply"))
+  intrude_by_doors(tab)
   close_again(tab, "South")
   strike(tab)
   wait(1m)

@@ -1,5 +1,5 @@
 import test_tabs { css, open_tab, wait }
-import ../steps { answer, blockers, count_in, open_swept, verdicts }
+import ../steps { answer, blockers, count_in, counts, open_swept, set_down, tick, verdicts }
 
 with test_tabs
 
@@ -18,8 +18,7 @@ test "a tube whose sweeps all hold isn't clear with people or equipment at a jun
   expect verdicts(tab) == ["Clear", "Not clear"]
   expect blockers(tab) == ["Alpha is inside 4 people at P1 south south"]
 
-  tab.type("Equipment to set down", "Cones")
-  tab.press("enter")
+  set_down(tab, "Cones")
   wait(8m)
   tab.click("S1 westbound")
   expect verdicts(tab) == ["Clear", "Not clear"]
@@ -33,7 +32,7 @@ test "each canceled sweep and open door is listed with its cause and its tube" {
   expect tab.texts(css(".signal small")) == ["7 of 9 sweeps hold", "9 of 9 sweeps hold"]
   tab.click("P4 doors open")
   count_in(tab, 1, portal: "East portal")
-  tab.click("Unsure of their route")
+  tab.click(tick)
   tab.click("Still there")
   answer(tab, "Route unknown")
   expect blockers(tab) == [
@@ -51,5 +50,5 @@ test "everyone counted in is inside, at a portal or counted out" {
   tab.click("N1")
   count_in(tab, 7)
   expect tab.texts(css(".counts dt")) == ["Counted in", "Inside", "At portals", "Counted out"]
-  expect tab.texts(css(".counts dd")) == ["13", "4", "7", "2"]
+  expect counts(tab) == ["13", "4", "7", "2"]
 }

@@ -1,11 +1,11 @@
 // Sweeps of a section that another crew went into while it was being walked.
 import test_tabs { BrowserTab, css, open_tab, wait }
-import ../steps { answer, choose, count_in, drawn_as, latest, markers, question }
+import ../steps {
+  answer, choose, confirm, count_in, drawn_as, latest, markers, merge, open_swept, question,
+  split_off, strike, tick, walk_only,
+}
 
 with test_tabs
-
-const confirm = "They confirm it: log the sweep"
-const walk_only = "Log the walk, without clearance"
 
 fn about_bravo(time: Str) -> Text {
   "Did Alpha really walk all of N1 after {time}? Bravo may have been in N1 until {time}, after Alpha's sweep began. Ask whether the whole section was walked after that."
@@ -71,13 +71,10 @@ test "a crew that might have gone in counts too, unless its entry is struck out"
   is_struck = each(false, true)
   tab = open_with_two()
   wait(5m)
-  tab.click("Unsure of their route")
+  tab.click(tick)
   tab.click("Still there")
   answer(tab, "Route unknown")
-  if is_struck {
-    tab.click("Strike out")
-    tab.click("Strike it out")
-  }
+  if is_struck { strike(tab) }
 
   wait(2m)
   choose(tab, "Alpha")
@@ -114,9 +111,7 @@ test "a crew that has been counted out still counts, even for a party that's giv
   choose(tab, "Bravo")
   tab.click("Count 2 out")
   choose(tab, "Alpha")
-  tab.click("Split")
-  tab.type("People", "2")
-  tab.click("Split off")
+  split_off(tab, 2)
   choose(tab, "Bravo")
   tab.click("N1 eastbound")
   expect question(tab).starts_with("Did Bravo really walk all of N1 after 09:06?")
@@ -147,23 +142,12 @@ test "the question for an occupied section comes first" {
   expect latest(tab) == "09:05 Alpha swept N1 eastbound. N1 not cleared: still occupied."
 }
 
-fn split_off_two(tab: BrowserTab) {
-  tab.click("Split")
-  tab.type("People", "2")
-  tab.click("Split off")
-}
-
-fn merge(tab: BrowserTab, joining: Str, host: Str) {
-  choose(tab, joining)
-  tab.click("Join {host}")
-}
-
 // Alpha is in N1 at 09:01, where two of its people split off as Bravo.
 fn open_after_split() -> BrowserTab {
-  tab = steps.open_swept()
+  tab = open_swept()
   wait(1m)
   tab.click("N1")
-  split_off_two(tab)
+  split_off(tab, 2)
   tab
 }
 

@@ -1,26 +1,17 @@
 // Sweeps that were logged without clearance, once the crew that was in their way is struck out.
 import test_tabs { BrowserTab, css, open_tab, wait }
 import ../steps {
-  answer, blockers, choose, close_again, count_in, hand_back, latest, markers, open_swept, question,
-  strike_last_call, verdicts,
+  answer, blockers, call_after, close_again, confirm, count_in, hand_back, latest, markers,
+  open_swept, question, replace_log, saved_log, strike_last_call, verdicts, walk_only,
 }
 
 with test_tabs
-
-const confirm = "They confirm it: log the sweep"
-const walk_only = "Log the walk, without clearance"
 
 // At 09:00 both tubes are Clear, and Alpha, Bravo and Charlie are at the west portal.
 fn open_with_three() -> BrowserTab {
   tab = open_swept()
   for _ in 0..2 { count_in(tab, 2) }
   tab
-}
-
-fn call_after(tab: BrowserTab, delay: Duration, crew: Str, control: Str) {
-  wait(delay)
-  choose(tab, crew)
-  tab.click(control)
 }
 
 fn holds_n1(tab: BrowserTab) -> Bool { tab.count(css(".section.holds b", text: "N1")) == 1 }
@@ -116,9 +107,9 @@ test "a confirmed sweep stays confirmed, even if a strike puts a crew in its way
 
 // Leaves the log as an older page would have saved it, and opens that.
 fn open_unmarked(tab: BrowserTab) {
-  saved = tab.stored(:unsent, "tonight") else panic("nothing was saved")
+  saved = saved_log(tab)
   expect saved.contains(`,"is_unconfirmed":true`)
-  tab.store(:unsent, "tonight", saved.replace(`,"is_unconfirmed":true`, ""))
+  replace_log(tab, saved.replace(`,"is_unconfirmed":true`, ""))
   tab.reload()
 }
 

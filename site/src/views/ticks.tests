@@ -1,11 +1,14 @@
+// When a crew is ticked as "Unsure of their route", and what that does.
 import random
 import test_tabs { BrowserTab, open_tab, wait }
-import ./steps { answers, count_in, drawn_as, open_swept, verdicts }
+import ../steps {
+  answer, answers, choose, count_in, crew_rows, drawn_as, markers, open_swept, strike,
+  strike_last_call, tick, verdicts,
+}
 
 with test_tabs
 
 const names: List<Text> = ["Alpha", "Bravo", "Charlie"]
-const tick = "Unsure of their route"
 
 // A plain model of a night's ticks, and of the positions that stand in its log.
 data Ticks { is_lost: List<Bool> = [false, false, false], calls: List<Heard> = [] }
@@ -39,7 +42,7 @@ test "a crew is unsure from its tick, or the strike of its unknown route, until 
     }
 
     crew = dice.below(3)
-    steps.choose(tab, names[crew])
+    choose(tab, names[crew])
     expect tab.is_checked(tick) == model.is_lost[crew]
     match dice.below(10) {
       0..=2 => {
@@ -47,11 +50,11 @@ test "a crew is unsure from its tick, or the strike of its unknown route, until 
         model.is_lost[crew] = not model.is_lost[crew]
       }
       3 if not model.calls.is_empty() => {
-        steps.strike(tab)
+        strike(tab)
         model.strike(model.calls.size - 1)
       }
       4 => if model.calls.find_last_where(it => it.crew == crew) is some(last) {
-        steps.strike_last_call(tab, names[crew])
+        strike_last_call(tab, names[crew])
         model.strike(last)
       }
       else => {
@@ -63,7 +66,7 @@ test "a crew is unsure from its tick, or the strike of its unknown route, until 
           continue
         }
 
-        if is_unknown { steps.answer(tab, "Route unknown") }
+        if is_unknown { answer(tab, "Route unknown") }
         model.calls.push(Heard { crew, is_unknown })
         model.is_lost[crew] = false
       }
@@ -73,10 +76,10 @@ test "a crew is unsure from its tick, or the strike of its unknown route, until 
 
 // Alpha has been at the west portal for 20 minutes.
 fn expect_unsure_on_the_way_to_n1(tab: BrowserTab) {
-  steps.choose(tab, "Alpha")
+  choose(tab, "Alpha")
   expect tab.is_checked(tick)
   tab.click("N1")
-  steps.answer(tab, "Route unknown")
+  answer(tab, "Route unknown")
   expect drawn_as(tab, "in-doubt") == "N1 N2 N3 N4 S1 S2 S3 P1 P2 P3"
   expect verdicts(tab) == ["Not clear", "Not clear"]
 }
@@ -87,9 +90,9 @@ test "striking out an unknown route ticks its crew again, by either button, and 
   wait(20m)
   tab.click(tick)
   tab.click("N2")
-  steps.answer(tab, "Route unknown")
-  if each(true, false) { steps.strike(tab) } else { steps.strike_last_call(tab, "Alpha") }
-  steps.choose(other, "Alpha")
+  answer(tab, "Route unknown")
+  if each(true, false) { strike(tab) } else { strike_last_call(tab, "Alpha") }
+  choose(other, "Alpha")
   expect not other.is_checked(tick)
   expect_unsure_on_the_way_to_n1(tab)
 }
@@ -98,14 +101,14 @@ test "striking out a stated route ticks nobody" {
   tab = open_swept()
   wait(20m)
   tab.click("N2")
-  if each(true, false) { steps.strike(tab) } else { steps.strike_last_call(tab, "Alpha") }
-  expect steps.markers(tab, "at the west portal") == ["Alpha 4"] and not tab.is_checked(tick)
+  if each(true, false) { strike(tab) } else { strike_last_call(tab, "Alpha") }
+  expect markers(tab, "at the west portal") == ["Alpha 4"] and not tab.is_checked(tick)
 }
 
 fn begin_practice_with_alpha(tab: BrowserTab) {
   tab.click("Practice")
   tab.click("Log it for me")
-  expect steps.crew_rows(tab) == ["Alpha 4 at the west portal 22:00"] and not tab.is_checked(tick)
+  expect crew_rows(tab) == ["Alpha 4 at the west portal 22:00"] and not tab.is_checked(tick)
 }
 
 test "a real crew's tick outlasts a practice night, and doesn't reach it" {
@@ -122,7 +125,7 @@ test "a practice night's tick reaches neither the real night nor the next practi
   begin_practice_with_alpha(tab)
   tab.click(tick)
   tab.click("Leave practice")
-  steps.choose(tab, "Alpha")
+  choose(tab, "Alpha")
   expect not tab.is_checked(tick)
   tab.click("Practice")
   count_in(tab, 4)
