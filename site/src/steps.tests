@@ -22,6 +22,13 @@ pub fn open_swept() -> BrowserTab {
   tab
 }
 
+// As `open_swept`, but Alpha has called from N1 at once, at 09:00.
+pub fn open_in_n1() -> BrowserTab {
+  tab = open_swept()
+  tab.click("N1")
+  tab
+}
+
 // As `open_swept`, but it's now 09:05, and these tubes have just been handed back.
 pub fn open_with_traffic(tubes: [Str]) -> BrowserTab {
   tab = open_swept()
@@ -127,7 +134,11 @@ pub fn alarms(tab: BrowserTab) -> List<Text> { tab.texts(css(".alarm")) }
 
 pub fn latest(tab: BrowserTab) -> Text { tab.texts(css(".latest"))[0] }
 
-// This is empty if nothing is being asked.
+pub fn is_flagged_as_quick(tab: BrowserTab) -> Bool { latest(tab).contains("Implausibly quick.") }
+
+// These two are empty if nothing is being asked.
+pub fn heading(tab: BrowserTab) -> Text { tab.texts(css("#doubt")).join("") }
+
 pub fn question(tab: BrowserTab) -> Text { tab.texts(css(".question h2, .question p")).join(" ") }
 
 pub fn answers(tab: BrowserTab) -> List<Text> { tab.texts(css(".answer b")) }

@@ -1,5 +1,5 @@
-import test_tabs { css, open_tab }
-import ../steps { choose, count_in, crew_rows, markers }
+import test_tabs { css, open_tab, wait }
+import ../steps { choose, count_in, crew_rows, drawn_as, markers, open_swept }
 
 with test_tabs
 
@@ -34,4 +34,22 @@ test "a crew needs a head count and a call sign of its own" {
   tab.press("escape")
   tab.click("Count a crew in")
   expect tab.value("Call sign") == "Bravo" and tab.value("People") == ""
+}
+
+test "a crew inside is flagged after half an hour, until it gives its position again" {
+  tab = open_swept()
+  tab.click("N1")
+  count_in(tab, 2)
+  wait(31m + 30s)
+  expect crew_rows(tab) == ["Alpha 4 in N1 31 min ago", "Bravo 2 at the west portal 09:00"]
+  choose(tab, "Alpha")
+  tab.click("Still there")
+  expect crew_rows(tab)[0] == "Alpha 4 in N1 09:31"
+}
+
+test "a tap with no crew chosen logs nothing" {
+  tab = open_swept()
+  tab.reload()
+  tab.click("N1")
+  expect tab.is_visible("First tap the crew that's calling.") and drawn_as(tab, "entered") == ""
 }

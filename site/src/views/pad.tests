@@ -1,8 +1,5 @@
 import test_tabs { css, open_tab, wait }
-import ../steps {
-  answer, choose, confirm, count_in, drawn_as, latest, markers, merge, open_swept, set_down,
-  split_off, tick, walk_only,
-}
+import ../steps { choose, count_in, drawn_as, latest, markers, set_down }
 
 with test_tabs
 
@@ -15,41 +12,6 @@ test "a sweep clears its section, and leaves the crew at the far end" {
   expect drawn_as(tab, "holds") == "S1" and tab.texts(css(".holds small")) == ["swept 09:08"]
   expect markers(tab, "at P1 south") == ["Alpha 2"]
   expect tab.texts(css(".sweep")) == ["S1 westbound", "S2 eastbound", "P1 northbound"]
-}
-
-test "a sweep that's quicker than walking needs confirming" {
-  tab = open_tab("/")
-  count_in(tab, 2)
-  tab.click("N1 eastbound")
-  expect tab.is_visible("It's 480 m long, and they were at its other end under a minute ago.")
-  tab.click("Don't log it")
-  expect drawn_as(tab, "holds") == ""
-  tab.click("N1 eastbound")
-  tab.click(confirm)
-  expect drawn_as(tab, "holds") == "N1"
-  expect latest(tab) == "09:00 Alpha swept N1 eastbound. Implausibly quick."
-}
-
-test "a sweep that overlooked another crew clears nothing" {
-  tab = open_tab("/")
-  count_in(tab, 2)
-  tab.click("N1")
-  count_in(tab, 3)
-  wait(8m)
-  tab.click("N1 eastbound")
-  expect tab.is_visible("Still recorded there: Alpha. Ask Bravo what they saw.")
-  tab.click(walk_only)
-  expect drawn_as(tab, "holds") == "" and markers(tab, "at P1 north") == ["Bravo 3"]
-  expect latest(tab) == "09:08 Bravo swept N1 eastbound. N1 not cleared: still occupied."
-}
-
-test "a crew that's unsure of its route has to give a position before it can sweep" {
-  tab = open_tab("/")
-  count_in(tab, 2)
-  tab.click(tick)
-  expect tab.count(css(".sweep")) == 0
-  count_in(tab, 3)
-  expect tab.count(css(".sweep")) == 2
 }
 
 test "equipment stays where it was set down until a crew there picks it up" {
@@ -91,44 +53,4 @@ test "a crew splits, and can merge again only where both parties are" {
   expect markers(tab, "in N2") == ["Alpha 5"]
   expect latest(tab) == "09:03 Bravo joined Alpha in N2 with 2 people."
   expect tab.texts(css(".caller")) == ["Alpha 5 people in N2"]
-}
-
-test "a crew that has just arrived doesn't gain time by joining one that has been waiting" {
-  (joining, host) = each(("Alpha", "Bravo"), ("Bravo", "Alpha"))
-  tab = open_tab("/")
-  count_in(tab, 4)
-  wait(15m)
-  count_in(tab, 2)
-  merge(tab, joining, host)
-  tab.click("P3 north")
-  expect tab.is_visible("Is {host} really at P3 north?")
-  expect tab.has_text(css(".question"), "They started out at the west portal under a minute ago.")
-  tab.click("Don't log it")
-  tab.click("N1 eastbound")
-  expect tab.is_visible("It's 480 m long, and they were at its other end under a minute ago.")
-}
-
-test "a crew that takes a vehicle can go farther without being questioned" {
-  tab = open_tab("/")
-  count_in(tab, 2)
-  wait(2m)
-  tab.click("P3 north")
-  tab.click("Don't log it")
-  tab.click("Now has a vehicle")
-  tab.click("P3 north")
-  expect markers(tab, "at P3 north") == ["Alpha 2"]
-}
-
-test "a party that was dropped off is believed, and its unknown route covers the drive" {
-  tab = open_swept()
-  tab.click("Now has a vehicle")
-  wait(3m)
-  split_off(tab, 2)
-  wait(1m)
-  choose(tab, "Bravo")
-  tab.click(tick)
-  tab.click("P2 north")
-  expect tab.is_visible("Which way did Bravo go?")
-  answer(tab, "Route unknown")
-  expect drawn_as(tab, "holds") == "N5 S5 P4"
 }

@@ -1,8 +1,8 @@
 // When a crew is ticked as "Unsure of their route", and what that does.
 import random
-import test_tabs { BrowserTab, open_tab, wait }
+import test_tabs { BrowserTab, css, open_tab, wait }
 import ../steps {
-  answer, answers, choose, count_in, crew_rows, drawn_as, markers, open_swept, strike,
+  answer, answers, choose, count_in, crew_rows, drawn_as, latest, markers, open_swept, strike,
   strike_last_call, tick, verdicts,
 }
 
@@ -130,4 +130,36 @@ test "a practice night's tick reaches neither the real night nor the next practi
   tab.click("Practice")
   count_in(tab, 4)
   expect not tab.is_checked(tick)
+}
+
+test "a crew stays unsure of its route if it's tapped again" {
+  tab = open_swept()
+  wait(10m)
+  tab.click(tick)
+  choose(tab, "Alpha")
+  tab.click("N1")
+  expect answers(tab) == ["Route unknown"]
+}
+
+test "a crew stays unsure of its route while another crew's call is taken" {
+  tab = open_swept()
+  count_in(tab, 2)
+  wait(20m)
+  choose(tab, "Alpha")
+  tab.click(tick)
+  choose(tab, "Bravo")
+  tab.click("Still there")
+  expect latest(tab) == "09:20 Bravo still at the west portal."
+  choose(tab, "Alpha")
+  tab.click("Still there")
+  expect answers(tab) == ["Route unknown"]
+}
+
+test "a crew that's unsure of its route has to give a position before it can sweep" {
+  tab = open_tab("/")
+  count_in(tab, 2)
+  tab.click(tick)
+  expect tab.count(css(".sweep")) == 0
+  count_in(tab, 3)
+  expect tab.count(css(".sweep")) == 2
 }

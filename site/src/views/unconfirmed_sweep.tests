@@ -1,8 +1,8 @@
-// Sweeps that were logged without clearance, once the crew that was in their way is struck out.
+// Sweeps of an occupied section, and what becomes of them once the occupant is struck out.
 import test_tabs { BrowserTab, css, open_tab, wait }
 import ../steps {
-  answer, blockers, call_after, close_again, confirm, count_in, hand_back, latest, markers,
-  open_swept, question, replace_log, saved_log, strike_last_call, verdicts, walk_only,
+  answer, blockers, call_after, close_again, confirm, count_in, drawn_as, hand_back, latest,
+  markers, open_swept, question, replace_log, saved_log, strike_last_call, verdicts, walk_only,
 }
 
 with test_tabs
@@ -15,6 +15,19 @@ fn open_with_three() -> BrowserTab {
 }
 
 fn holds_n1(tab: BrowserTab) -> Bool { tab.count(css(".section.holds b", text: "N1")) == 1 }
+
+test "a sweep of an occupied section clears nothing" {
+  tab = open_tab("/")
+  count_in(tab, 2)
+  tab.click("N1")
+  count_in(tab, 3)
+  wait(8m)
+  tab.click("N1 eastbound")
+  expect tab.is_visible("Still recorded there: Alpha. Ask Bravo what they saw.")
+  tab.click(walk_only)
+  expect drawn_as(tab, "holds") == "" and markers(tab, "at P1 north") == ["Bravo 3"]
+  expect latest(tab) == "09:08 Bravo swept N1 eastbound. N1 not cleared: still occupied."
+}
 
 test "a sweep that another crew went in behind doesn't hold when a third is struck out" {
   set_time_limit(120s)
