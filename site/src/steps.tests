@@ -22,6 +22,13 @@ pub fn open_swept() -> BrowserTab {
   tab
 }
 
+// As `open_swept`, but Bravo's two people are at the west portal too, and are calling.
+pub fn open_swept_with_bravo() -> BrowserTab {
+  tab = open_swept()
+  count_in(tab, 2)
+  tab
+}
+
 // As `open_swept`, but Alpha has called from N1 at once, at 09:00.
 pub fn open_in_n1() -> BrowserTab {
   tab = open_swept()
@@ -121,6 +128,10 @@ pub fn markers(tab: BrowserTab, place: Str) -> List<Text> {
 // The sections that the plan draws in this state.
 pub fn drawn_as(tab: BrowserTab, state: Str) -> Text {
   tab.texts(css(".section.{state} b")).join(" ")
+}
+
+pub fn holds(tab: BrowserTab, section: Str) -> Bool {
+  tab.count(css(".section.holds b", text: section)) == 1
 }
 
 pub fn verdicts(tab: BrowserTab) -> List<Text> { tab.texts(css(".signal strong")) }

@@ -1,7 +1,8 @@
 import test_tabs { BrowserTab, css, open_tab, wait }
 import ../steps {
-  blockers, choose, close_again, confirm, count_in, drawn_as, hand_back, latest, miss_save,
-  open_before_missed_save, open_swept, open_with_traffic, question, saved_log, strike, verdicts,
+  add_remark, blockers, choose, close_again, confirm, count_in, drawn_as, hand_back, latest,
+  miss_save, open_before_missed_save, open_swept, open_with_traffic, question, saved_log, strike,
+  verdicts,
 }
 
 with test_tabs
@@ -158,4 +159,13 @@ test "a tube that's closed again needs its five sweeps, begun after the closing"
   }
 
   expect drawn_as(tab, "lapsed") == "N2 N3 N4 N5" and drawn_as(tab, "holds").starts_with("N1 ")
+}
+
+test "the question about closing a tube outlasts another tab's remark" {
+  (tab, other) = (open_with_traffic(["North"]), open_tab("/"))
+  tab.click("Close again: North tube")
+  add_remark(other, "Fans off")
+  expect tab.is_visible("Has traffic stopped in the north tube?")
+  tab.click("It has stopped: close the tube")
+  expect latest(other) == "09:05 North tube closed to traffic."
 }

@@ -1,7 +1,7 @@
 import test_tabs { css, open_tab, wait }
 import ../steps {
-  alarms, answer, close_again, count_in, crew_rows, hand_back, intrude_by_doors, open_swept,
-  open_with_traffic, set_down, verdicts,
+  add_remark, alarms, answer, close_again, count_in, crew_rows, hand_back, intrude_by_doors,
+  open_swept, open_with_traffic, set_down, verdicts,
 }
 
 with test_tabs
@@ -120,4 +120,26 @@ test "an old log comes with no warning while both tubes are open" {
   expect tab.count(css(".alert")) == 0
   close_again(tab, "North")
   expect tab.has_text(css(".alert"), "This log began on")
+}
+
+test "the question outlasts another tab's remark, which the downloaded log has, with both names" {
+  (tab, other) = (open_tab("/"), open_tab("/"))
+  tab.click("P1 doors open")
+  tab.click("Record")
+  tab.type("Controller", "Control 1")
+  tab.type("Supervisor", "Shift lead")
+  tab.click("Start a new night")
+  add_remark(other, "Fans off")
+  tab.click("Clear the board")
+  expect tab.downloads().map(file => file.name) == ["tunnel-log-2027-03-01.txt"]
+  expect tab.downloads()[0].text().lines() == [
+    "Grauhorn Tunnel: radio log",
+    "Controller: Control 1",
+    "Supervisor: Shift lead",
+    "",
+    "Mar 1, 2027 at 09:00  P1 doors opened. ",
+    "Mar 1, 2027 at 09:00  Remark: Fans off ",
+  ]
+  expect tab.value("Controller") == "" and tab.value("Supervisor") == ""
+  expect other.texts(css(".doors")) == ["shut", "shut", "shut", "shut"]
 }

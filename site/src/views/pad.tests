@@ -1,5 +1,5 @@
 import test_tabs { css, open_tab, wait }
-import ../steps { choose, count_in, drawn_as, latest, markers, set_down }
+import ../steps { choose, count_in, counts, drawn_as, latest, markers, set_down }
 
 with test_tabs
 
@@ -53,4 +53,17 @@ test "a crew splits, and can merge again only where both parties are" {
   expect markers(tab, "in N2") == ["Alpha 5"]
   expect latest(tab) == "09:03 Bravo joined Alpha in N2 with 2 people."
   expect tab.texts(css(".caller")) == ["Alpha 5 people in N2"]
+}
+
+test "a merger of more than 99 people is refused, and changes nothing" {
+  tab = open_tab("/")
+  for people in [60, 40] { count_in(tab, people) }
+  tab.click("Join Alpha")
+  expect tab.is_visible("Not logged. A crew can have at most 99 people.")
+  expect markers(tab, "at the west portal") == ["Alpha 60", "Bravo 40"]
+  expect tab.texts(css(".caller")) == ["Bravo 40 people at the west portal"]
+
+  count_in(tab, 39)
+  tab.click("Join Alpha")
+  expect markers(tab, "at the west portal") == ["Alpha 99", "Bravo 40"] and counts(tab)[0] == "139"
 }

@@ -2,8 +2,8 @@
 import random
 import test_tabs { BrowserTab, css, open_tab, wait }
 import ../steps {
-  answer, answers, choose, count_in, crew_rows, drawn_as, latest, markers, open_swept, strike,
-  strike_last_call, tick, verdicts,
+  answer, answers, call_after, choose, count_in, crew_rows, drawn_as, heading, is_flagged_as_quick,
+  latest, markers, open_swept, open_swept_with_bravo, strike, strike_last_call, tick, verdicts,
 }
 
 with test_tabs
@@ -162,4 +162,35 @@ test "a crew that's unsure of its route has to give a position before it can swe
   expect tab.count(css(".sweep")) == 0
   count_in(tab, 3)
   expect tab.count(css(".sweep")) == 2
+}
+
+test "an unsure crew's impossible jump is offered its ways too, and any answer takes the tick" {
+  tab = open_swept_with_bravo()
+  call_after(tab, 1m, "Alpha", tick)
+  tab.click("P1 north")
+  expect heading(tab) == "Is Alpha really at P1 north?"
+  expect answers(tab) == ["By N1", "Route unknown"]
+  answer(tab, "By N1")
+  expect is_flagged_as_quick(tab) and not tab.is_checked(tick)
+  expect drawn_as(tab, "entered") == "N1" and tab.count(css(".section.holds")) == 13
+}
+
+test "winding a practice night takes its ticks, and only a reload takes the real night's" {
+  tab = open_swept_with_bravo()
+  call_after(tab, 0s, "Alpha", tick)
+  begin_practice_with_alpha(tab)
+  for is_slid in [false, true] {
+    call_after(tab, 0s, "Alpha", tick)
+    expect tab.is_checked(tick)
+    if is_slid { tab.type("Calls logged", "3") } else { tab.click("Log it for me") }
+    choose(tab, "Alpha")
+    expect not tab.is_checked(tick)
+  }
+
+  tab.click("Leave practice")
+  for is_reloaded in [false, true] {
+    if is_reloaded { tab.reload() }
+    choose(tab, "Alpha")
+    expect tab.is_checked(tick) != is_reloaded
+  }
 }

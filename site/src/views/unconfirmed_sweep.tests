@@ -1,7 +1,7 @@
 // Sweeps of an occupied section, and what becomes of them once the occupant is struck out.
-import test_tabs { BrowserTab, css, open_tab, wait }
+import test_tabs { BrowserTab, open_tab, wait }
 import ../steps {
-  answer, blockers, call_after, close_again, confirm, count_in, drawn_as, hand_back, latest,
+  answer, blockers, call_after, close_again, confirm, count_in, drawn_as, hand_back, holds, latest,
   markers, open_swept, question, replace_log, saved_log, strike_last_call, verdicts, walk_only,
 }
 
@@ -13,8 +13,6 @@ fn open_with_three() -> BrowserTab {
   for _ in 0..2 { count_in(tab, 2) }
   tab
 }
-
-fn holds_n1(tab: BrowserTab) -> Bool { tab.count(css(".section.holds b", text: "N1")) == 1 }
 
 test "a sweep of an occupied section clears nothing" {
   tab = open_tab("/")
@@ -68,7 +66,7 @@ test "a sweep that's too quick then clears nothing, and ends the sweep that held
   call_after(tab, delay, "Alpha", "N1 eastbound")
   tab.click(walk_only)
   strike_last_call(tab, "Bravo")
-  expect markers(tab, "at P1 north") == ["Alpha 4"] and holds_n1(tab) == (delay == 5m)
+  expect markers(tab, "at P1 north") == ["Alpha 4"] and holds(tab, "N1") == (delay == 5m)
   expect latest(tab) == entry
   expect blockers(tab).has("Sweep N1 again Entered by Alpha at 09:01 north") == (delay == 1m)
 }
@@ -82,7 +80,7 @@ test "nor does a sweep that began in traffic hold" {
   call_after(tab, 1m, "Alpha", "N1 eastbound")
   tab.click(walk_only)
   strike_last_call(tab, "Bravo")
-  expect markers(tab, "at P1 north") == ["Alpha 4"] and not holds_n1(tab)
+  expect markers(tab, "at P1 north") == ["Alpha 4"] and not holds(tab, "N1")
   expect latest(tab)
     == "09:22 Alpha swept N1 eastbound. Traffic may have been in N1 until 09:20, after the sweep began. N1 not cleared: doubtful, and not confirmed."
 }
@@ -110,10 +108,10 @@ test "a confirmed sweep stays confirmed, even if a strike puts a crew in its way
   expect question(tab).starts_with("Did Alpha really walk all of N1 after 09:08?")
   tab.click(confirm)
   strike_last_call(tab, "Charlie")
-  expect markers(tab, "in N1") == ["Charlie 2"] and not holds_n1(tab)
+  expect markers(tab, "in N1") == ["Charlie 2"] and not holds(tab, "N1")
   if each(false, true) { tab.reload() }
   strike_last_call(tab, "Charlie")
-  expect holds_n1(tab)
+  expect holds(tab, "N1")
   expect latest(tab)
     == "09:12 Alpha swept N1 eastbound. Bravo may have been in N1 until 09:06, after the sweep began."
 }
