@@ -1,9 +1,9 @@
 // Which crew is on the radio, and how its reports reach the log.
 import widgets/toasts
 import ./logbook
+import ./premises { Premise }
 import ./rules/crews { Crew }
 import ./rules/journeys { Journey }
-import ./rules/night { Entry }
 import ./rules/practice_calls { calls }
 import ./rules/reports { Report }
 import ./rules/sweeps { Mark }
@@ -32,10 +32,7 @@ live unsure = if logbook.rehearsal is none { @real_unsure } else { @practice_uns
 pub live is_unsure = @chosen is some(name) and @unsure.has(name)
 
 pub var question: Pending? = none
-
-// A question describes the board as it was when it was asked, and another tab may change that.
-var asked_about = List<Entry>()
-live is_stale = @question is not none and logbook.tonight.entries != @asked_about
+var premise = Premise.own_log([])
 
 // This is none once the chosen crew has left the board. No other takes its place, since the next
 // tap would then be logged for a crew that nobody chose.
@@ -70,7 +67,7 @@ fn intrudes(report: Report, heard_at: Moment) -> Bool {
 
 fn ask(pending: Pending) {
   @question = pending
-  @asked_about = logbook.tonight.entries
+  @premise = :own_log(logbook.tonight.entries)
 }
 
 pub fn report_position(to: Place) {
@@ -119,8 +116,7 @@ pub fn report_doors(passage: Section, are_open: Bool) {
 }
 
 pub fn answer(report: Report) {
-  logbook.check_saved_log()
-  if @is_stale { return }
+  if not logbook.recheck(@premise) { return }
   pending = @question.take() else return
   match pending {
     :call(asked) => {
@@ -133,8 +129,8 @@ pub fn answer(report: Report) {
 
 pub fn drop_question() { @question = none }
 
-task drop_stale_question {
-  run while @is_stale
+task withdraw {
+  run while @question is not none and logbook.is_stale(@premise)
 
   whose = match @question.take() {
     some(:call(asked)) => asked.name
@@ -142,11 +138,7 @@ task drop_stale_question {
     none => return
   }
 
-  toasts.show(
-    "The log changed in another tab. Enter {whose}'s report again.",
-    kind: :warning,
-    duration: 0s,
-  )
+  @premise.warn("The log changed in another tab. Enter {whose}'s report again.")
 }
 
 // The real night and the practice night may both have an Alpha, so switching drops the caller.

@@ -6,9 +6,10 @@ import router
 import storage
 import time
 import widgets/toasts
+import ./premises { Premise }
 import ./rules/board { Refusal }
 import ./rules/crews { CrewRefusal }
-import ./rules/night { Entry, Night, Outcome }
+import ./rules/night { Night, Outcome }
 import ./rules/practice { Practice }
 import ./rules/reopening
 import ./rules/reports { Report }
@@ -77,6 +78,14 @@ pub fn check_saved_log() {
   @newer_log = if @is_out_of_date { Storage.get(:unsent, log_key) } else { none }
 }
 
+pub fn is_stale(premise: Premise) -> Bool { premise.is_stale(@tonight, @is_board_behind) }
+
+// Whether an answer can still be acted on. It catches up first, in case this tab was frozen.
+pub fn recheck(premise: Premise) -> Bool {
+  check_saved_log()
+  not is_stale(premise)
+}
+
 // Skipping an entry that doesn't replay could lose a crew, so the whole log counts as unreadable.
 fn read_night(text: Str) -> Night? { (try json.try_decode<Night>(text)).upgraded() }
 
@@ -120,16 +129,15 @@ fn after_lost_log(at: Moment) -> Night {
 
 pub fn log(report: Report) -> ignorable Bool { log_at(report, read_clock()) }
 
-// Another tab may have started a new night, which has some other entry in that position.
-pub fn strike(position: Size, entry: Entry) -> Bool {
+pub fn strike(index: Size, premise: Premise) -> Bool {
   at = read_clock()
-  change(it => it.entries.get(position) == entry and it.strike(position, at))
+  change(it => premise.fits(it) and it.strike(index, at))
 }
 
-// `seen` is the log as it was when the controller was asked.
-pub fn strike_last_call(name: Str, seen: [Entry]) -> Bool {
+pub fn strike_last_call(name: Str, premise: Premise) -> Bool {
+  if not recheck(premise) { return false }
   at = read_clock()
-  change(it => it.entries == seen and it.strike_last_call(name, at))
+  change(it => premise.fits(it) and it.strike_last_call(name, at))
 }
 
 pub fn name_staff(take controller: Text, take supervisor: Text) {

@@ -1,8 +1,8 @@
 // Handing a tube back to traffic, and closing it again.
 import unicode
 import widgets/dialog
-import widgets/toasts
 import ../logbook
+import ../premises { Premise }
 import ../rules/tunnel { Tube }
 import ../wording
 import ./report_button { ReportButton }
@@ -49,27 +49,20 @@ pub view HandBackDialog() {
 
 view Confirmation(tube: Tube, on.close) {
   var typed = logbook.tonight.supervisor
-  var seen = logbook.tonight.entries
+  var premise = Premise.whole_log(logbook.tonight.entries)
 
   live name: Text = unicode.trim(@typed)
   live sweeps = logbook.tonight.sweeps_in(tube)
-  live is_stale = logbook.is_board_behind or logbook.tonight.entries != @seen
 
   task withdraw {
-    run while @is_stale
+    run while logbook.is_stale(@premise)
 
-    toasts.show(
-      "The log changed in another tab, so nothing was handed back.",
-      kind: :warning,
-      duration: 0s,
-    )
+    @premise.warn("The log changed in another tab, so nothing was handed back.")
     on.close()
   }
 
   fn submit() {
-    // A tab that was frozen hasn't been told of what the others saved.
-    logbook.check_saved_log()
-    if not @is_stale and logbook.log(:hand_back(tube, @name)) { on.close() }
+    if logbook.recheck(@premise) and logbook.log(:hand_back(tube, @name)) { on.close() }
   }
 
   <dialog.AlertDialog class="hand-back" aria-labelledby="hand-back" on.close={on.close()}>

@@ -9,8 +9,8 @@ import ../rules/crews { Crew }
 import ../rules/ways
 import ../wording
 import ./crew_form { CrewForm, NewCrew }
-import ./crew_strike { CrewStrikeButton }
 import ./report_button { ReportButton }
+import ./strike { CrewStrikeButton }
 
 const usual_equipment: List<Text> = [
   "Cable drum", "Cones", "Generator", "Ladder", "Lift", "Toolbox", "Van", "Work lights",
