@@ -6,6 +6,7 @@ import ./rules/crews { Crew }
 import ./rules/journeys { Journey }
 import ./rules/practice_calls { calls }
 import ./rules/reports { Report }
+import ./rules/sweep_checks
 import ./rules/sweeps { Mark }
 import ./rules/tunnel { Place, Point, Section }
 import ./rules/ways { Way }
@@ -94,7 +95,9 @@ pub fn report_position(to: Place) {
 pub fn report_sweep(section: Section, finish: Point) {
   heard_at = hear()
   (name, crew) = copy (@caller else return)
-  doubt: Doubt = match ways.judge_sweep(logbook.state, name, crew, section, finish, heard_at) {
+  doubt: Doubt = match sweep_checks.judge_sweep(
+    logbook.state, name, crew, section, finish, heard_at,
+  ) {
     :occupied(occupants) => :occupied_sweep(section, finish, occupants)
     :doubtful(visitor, rushed) => :doubtful_sweep(section, finish, visitor, rushed)
     :plain if intrudes(:sweep(name, section, finish), heard_at) =>

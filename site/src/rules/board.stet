@@ -3,11 +3,11 @@ import ./crews { Crew, Roster, head_count }
 import ./reopening
 import ./reports { Report }
 import ./routes { Route }
+import ./sweep_checks
 import ./sweeps { Mark, Sweeps }
 import ./traffic { Intrusion, Traffic }
 import ./tunnel { Place, Point, Section, Tube }
 import ./visits { Turn, Visit }
-import ./ways
 
 // Equipment is recorded from when it's set down until it's picked up. Otherwise it's with a crew.
 pub data Item { name: Text, place: Place, left: Mark }
@@ -114,7 +114,8 @@ pub fn Board.is_empty_at(self, place: Place) -> Bool {
 pub fn Board.is_blocked_sweep(self, report: Report) -> Bool {
   claim result == (report is :sweep(name, section, _) and @has_others_in(section, name))
 
-  report is :sweep(name, section, _) and not ways.overlooked_by(name, section, self).is_empty()
+  report is :sweep(name, section, _)
+    and not sweep_checks.overlooked_by(name, section, self).is_empty()
 }
 
 pub fn Board.has_traffic(self, section: Section) -> Bool {
@@ -156,7 +157,7 @@ pub fn Board.questions_sweep(self, report: Report, now: Moment) -> Bool {
 
   :sweep(name, section, finish) = report else return false
   crew = @roster.crews.get(name) else return false
-  ways.judge_sweep(self, name, crew, section, finish, now) is not :plain
+  sweep_checks.judge_sweep(self, name, crew, section, finish, now) is not :plain
     or not @tubes_intruded(report, now).is_empty()
 }
 
@@ -165,8 +166,8 @@ spec fn Board.is_questionable_sweep(self, report: Report, now: Moment) -> Bool {
   :sweep(name, section, finish) = report else return false
   crew = @roster.crews.get(name) else return false
   @has_others_in(section, name)
-    or ways.sweep_overrun(crew, section, finish, now) is not none
-    or (any visit in @visits { ways.interrupts(visit, crew, section) })
+    or sweep_checks.sweep_overrun(crew, section, finish, now) is not none
+    or (any visit in @visits { sweep_checks.interrupts(visit, crew, section) })
     or any tube: Tube { @traffic.runs_in(tube) and section.is_part_of(tube) }
 }
 
@@ -659,7 +660,7 @@ fn Board.sweep(
   }
 
   crew = @roster.crew(name)
-  if not can_sweep(crew.place, section, finish) { fail Refusal.not_at_section }
+  if not sweep_checks.can_sweep(crew.place, section, finish) { fail Refusal.not_at_section }
   @traffic.intrude([section], Intrusion { intruder: :crew(name, crew.number), at: now })
   @roster.place(name, :at(finish), now)
   if section.is_passage() { @doors[section] = :open }
@@ -669,11 +670,6 @@ fn Board.sweep(
   } else if @is_empty_at(:within(section)) and not @has_traffic(section) {
     @sweeps.grant(section, mark)
   }
-}
-
-// A sweep finishes at one end of its section, and begins at the other or inside it.
-pub fn can_sweep(from: Place, section: Section, finish: Point) -> Bool {
-  section.ends_at(finish) and (from == :within(section) or from == :at(section.other_end(finish)))
 }
 
 fn Board.set_down(edit self, name: Str, item: Str, now: Moment) {

@@ -4,9 +4,9 @@ import ./board { Board }
 import ./crews { Crew }
 import ./reopening
 import ./reports { Report }
+import ./sweep_checks
 import ./sweeps { Mark }
 import ./tunnel { Section, Tube }
-import ./ways
 
 part proofs/night
 
@@ -440,7 +440,7 @@ fn is_too_quick(entry: Entry, crew: Crew) -> Bool {
   match entry.report {
     :position(_, _, :stated(points)) => crew.overrun(points, entry.at) is not none
     :position(_, to, :unknown) => crew.is_out_of_reach(to, entry.at)
-    :sweep(_, section, finish) => ways.is_sweep_too_quick(crew, section, finish, entry.at)
+    :sweep(_, section, finish) => sweep_checks.is_sweep_too_quick(crew, section, finish, entry.at)
     else => false
   }
 }
@@ -469,7 +469,7 @@ fn play(entry: Entry, edit board: Board) -> Outcome {
   visitor = match (entry.report, caller) {
     (:sweep(_, swept, _), some(crew))
       if board.is_empty_at(:within(swept)) and not board.has_traffic(swept) =>
-        ways.last_visitor(board, crew, swept)
+        sweep_checks.last_visitor(board, crew, swept)
     else => none
   }
 

@@ -121,7 +121,7 @@ pub fn Route.may_use(self, section: Section, from: Place, to: Place, reach: Int)
   match self {
     :stated(points) => crosses(points, section)
     // A crew that has outrun its top speed can't be held to it, so it may have been anywhere.
-    :unknown => is_out_of_reach(from, to, reach)
+    :unknown => are_too_far_apart(from, to, reach)
       or can_pass(section.start, from, to, reach)
       or can_pass(section.end, from, to, reach)
   }
@@ -163,7 +163,8 @@ fn can_pass(point: Point, from: Place, to: Place, reach: Int) -> Bool {
   from.distance_to(point) + to.distance_to(point) <= reach
 }
 
-fn is_out_of_reach(from: Place, to: Place, reach: Int) -> Bool {
+// Unlike `Crew.is_out_of_reach`, this goes by one distance, and knows nothing of journeys.
+fn are_too_far_apart(from: Place, to: Place, reach: Int) -> Bool {
   not Point.all.any(point => can_pass(point, from, to, reach))
 }
 

@@ -1,7 +1,8 @@
 // Shorthand for the tests of the rules.
 import ./board { Board }
+import ./crews { Crew }
 import ./reports { Report }
-import ./tunnel { Section }
+import ./tunnel { Place, Section }
 
 pub fn at(minute: Int) -> Moment { Moment.epoch() + 1m * minute }
 
@@ -34,4 +35,8 @@ pub fn swept_board() -> Board {
   for report in full_sweep() { board.apply(report, at(-60)) }
   board.apply(:count_in("Alpha", 4, :on_foot, :west), at(0))
   board
+}
+
+pub fn walkers(place: Place) -> Crew {
+  Crew { people: 2, place, pace: :on_foot, placed_at: at(0), timed_from: at(0), number: 0 }
 }

@@ -5,8 +5,8 @@ import ./board { Board }
 import ./night { AlarmEnd, Entry, Night }
 import ./reports { Report }
 import ./samples { at, full_sweep }
+import ./sweep_checks
 import ./tunnel { Section, Tube }
-import ./ways
 
 const start = full_sweep().size + 2
 
@@ -218,7 +218,7 @@ type Asked = nothing | to_confirm | about_occupants
 
 fn asked_of(board: Board, report: Report, now: Moment) -> Asked {
   :sweep(name, section, finish) = report else return :nothing
-  match ways.judge_sweep(board, name, board.roster.crew(name), section, finish, now) {
+  match sweep_checks.judge_sweep(board, name, board.roster.crew(name), section, finish, now) {
     :occupied(_) => :about_occupants
     :plain if board.tubes_intruded(report, now).is_empty() => :nothing
     else => :to_confirm
@@ -246,7 +246,7 @@ fn earned(entries: [Entry], confirmed: Set<Size>) -> List<Section> {
 fn crowded_report(board: Board, edit dice: random.Rng) -> Report {
   name = ["Alpha", "Bravo", "Charlie"][dice.below(3)]
   crew = board.roster.crews.get(name) else return :count_in(name, 3, :on_foot, :west)
-  choices = ways.sweeps_from(crew.place).filter(((section, _)) => section is :n1 | :p1)
+  choices = sweep_checks.sweeps_from(crew.place).filter(((section, _)) => section is :n1 | :p1)
   if choices.is_empty() or dice.below(5) == 0 { return any_report(edit dice) }
   (section, finish) = choices[dice.below(choices.size)]
   if dice.below(2) == 0 { return :sweep(name, section, finish) }

@@ -2,9 +2,9 @@ import ./board { Board, Refusal }
 import ./night { Night }
 import ./reopening { Blocker, blockers, is_clear }
 import ./samples { at, canceled, swept_board }
+import ./sweep_checks
 import ./sweeps { Mark }
 import ./tunnel { Section }
-import ./ways
 
 fn north_open() -> Board {
   var board = swept_board()
@@ -52,13 +52,25 @@ test "a sweep that began before the closing is doubted, in the tube's own sectio
   var board = north_open()
   board.apply(:close(:north), at(20))
   section = each(Section.n1, Section.s1)
-  expect ways.judge_sweep(board, "Alpha", board.roster.crew("Alpha"), section, section.end, at(25))
-    == if section == :n1 { :doubtful(Mark { crew: "Traffic", at: at(20) }, none) } else { :plain }
+  expect sweep_checks.judge_sweep(
+    board,
+    "Alpha",
+    board.roster.crew("Alpha"),
+    section,
+    section.end,
+    at(25),
+  ) == if section == :n1 { :doubtful(Mark { crew: "Traffic", at: at(20) }, none) } else { :plain }
 
   // What counts is the order of the log, and not the clock.
   board.apply(:position("Alpha", :at(:west), :stated([])), at(19))
-  expect ways.judge_sweep(board, "Alpha", board.roster.crew("Alpha"), section, section.end, at(25))
-    is :plain
+  expect sweep_checks.judge_sweep(
+    board,
+    "Alpha",
+    board.roster.crew("Alpha"),
+    section,
+    section.end,
+    at(25),
+  ) is :plain
 }
 
 test "an alarm has each intruder once it may have gone in, and once it certainly has" {

@@ -5,6 +5,7 @@ import ./board { Board }
 import ./night { Night }
 import ./reports { Report }
 import ./samples { at }
+import ./sweep_checks
 import ./tunnel { Place }
 import ./ways
 
@@ -99,7 +100,7 @@ fn draw_report(board: Board, now: Moment, edit dice: random.Rng) -> Report {
     3..=6 => :merge(other, name)
     7 => :position(name, to, :unknown)
     8..=10 => {
-      choices = ways.sweeps_from(crew.place)
+      choices = sweep_checks.sweeps_from(crew.place)
       (section, finish) = choices[dice.below(choices.size)]
       :sweep(name, section, finish)
     }
@@ -113,8 +114,8 @@ fn draw_report(board: Board, now: Moment, edit dice: random.Rng) -> Report {
 // Few of the sweeps that could be reported ever are, so this tries them all after each entry.
 fn expect_visitors(log: [Logged], board: Board) {
   for name, crew in board.roster.crews {
-    for (section, _) in ways.sweeps_from(crew.place) {
-      expect ways.last_visitor(board, crew, section) == latest_visitor(log, name, section)
+    for (section, _) in sweep_checks.sweeps_from(crew.place) {
+      expect sweep_checks.last_visitor(board, crew, section) == latest_visitor(log, name, section)
     }
   }
 }
@@ -148,7 +149,7 @@ test "a sweep is questioned and flagged just if another crew or traffic may have
     var visitor: Mark? = none
     if report is :sweep(name, section, finish) and night.board().sweeps.holds(section) {
       visitor = latest_visitor(log[..log.size - 1], name, section)
-      match ways.judge_sweep(before, name, before.roster.crew(name), section, finish, now) {
+      match sweep_checks.judge_sweep(before, name, before.roster.crew(name), section, finish, now) {
         :doubtful(named, _) => expect named == visitor
         verdict => expect verdict is :plain and visitor is none
       }

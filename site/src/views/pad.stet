@@ -6,7 +6,7 @@ import widgets/combobox
 import ../desk
 import ../logbook
 import ../rules/crews { Crew }
-import ../rules/ways
+import ../rules/sweep_checks
 import ../wording
 import ./crew_form { CrewForm, NewCrew }
 import ./report_button { ReportButton }
@@ -71,7 +71,7 @@ view PositionReports(name: Str, crew: Crew) {
 }
 
 view SweepReports(crew: Crew) {
-  for (section, finish) in ways.sweeps_from(crew.place) key "{section.name} {finish.name}" {
+  for (section, finish) in sweep_checks.sweeps_from(crew.place) key "{section.name} {finish.name}" {
     <ReportButton class="sweep" on.press={desk.report_sweep(section, finish)}>
       <Icon name={icons.flashlight}/>
       "{section.label} {wording.heading(section, finish)}"

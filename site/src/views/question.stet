@@ -5,6 +5,7 @@ import ../logbook
 import ../rules/journeys { Journey }
 import ../rules/reports { Report }
 import ../rules/routes { Route }
+import ../rules/sweep_checks
 import ../rules/tunnel { Place, Point, Section, Tube }
 import ../rules/ways { Way }
 import ../wording
@@ -66,7 +67,7 @@ view CallQuestion(asked: Question) {
       </p>
       <Reply report={sweep} heard_at={asked.heard_at}>"They confirm it: log the sweep"</Reply>
       if visitor is not none {
-        route = ways.walk_through(asked.crew.place, section, finish)
+        route = sweep_checks.walk_through(asked.crew.place, section, finish)
         <Reply report={:position(asked.name, :at(finish), route)} heard_at={asked.heard_at}>
           "Log the walk, without clearance"
         </Reply>
@@ -117,7 +118,7 @@ view TooQuick(asked: Question, section: Section, finish: Point, journey: Journey
     if journey.meters > 0 {
       " They had {wording.length(journey.meters)} to go to reach it."
     }
-    if ways.is_too_far_and_back(asked.crew, journey, section, finish, asked.heard_at) {
+    if sweep_checks.is_too_far_and_back(asked.crew, journey, section, finish, asked.heard_at) {
       " They came in by the end where they finished, so they had to go there and back: {wording.length(2 * section.meters())}."
     }
   } else {
