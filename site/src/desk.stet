@@ -3,11 +3,9 @@ import widgets/toasts
 import ./logbook
 import ./premises { Premise }
 import ./rules/crews { Crew }
-import ./rules/journeys { Journey }
 import ./rules/practice_calls { calls }
 import ./rules/reports { Report }
-import ./rules/sweep_checks
-import ./rules/sweeps { Mark }
+import ./rules/sweep_checks { Findings }
 import ./rules/tunnel { Place, Point, Section }
 import ./rules/ways { Way }
 
@@ -15,7 +13,7 @@ pub type Doubt =
   | which_way(Place, List<Way>)
   | impossible_jump(Place, List<Way>)
   | way_into_traffic(Place, Way)
-  | doubtful_sweep(Section, finish: Point, visitor: Mark?, rushed: Journey?)
+  | doubtful_sweep(Section, finish: Point, Findings)
   | occupied_sweep(Section, finish: Point, occupants: List<Text>)
 
 // A report that waits for the crew's answer. It's logged at the time when it was heard.
@@ -95,13 +93,10 @@ pub fn report_position(to: Place) {
 pub fn report_sweep(section: Section, finish: Point) {
   heard_at = hear()
   (name, crew) = copy (@caller else return)
-  doubt: Doubt = match sweep_checks.judge_sweep(
-    logbook.state, name, crew, section, finish, heard_at,
-  ) {
+  findings = sweep_checks.examine(logbook.state, name, crew, section, finish, heard_at)
+  doubt: Doubt = match findings.verdict() {
     :occupied(occupants) => :occupied_sweep(section, finish, occupants)
-    :doubtful(visitor, rushed) => :doubtful_sweep(section, finish, visitor, rushed)
-    :plain if intrudes(:sweep(name, section, finish), heard_at) =>
-      :doubtful_sweep(section, finish, none, none)
+    :doubtful(found) => :doubtful_sweep(section, finish, found)
     :plain => {
       logbook.log(:sweep(name, section, finish))
       return

@@ -1,8 +1,8 @@
 // How the log's entries read, on the board and in the printed record.
-import ./rules/night { Night, Outcome, Setback, Sweep }
+import ./rules/night { Night, Outcome, Sweep }
 import ./rules/routes { Route }
-import ./rules/sweeps { Mark }
-import ./rules/tunnel { Place, Section }
+import ./rules/sweep_checks { Setback }
+import ./rules/tunnel { Place }
 import ./wording { people, sections, whereabouts }
 
 pub fn report(outcome: Outcome) -> Text {
@@ -42,16 +42,14 @@ fn position(crew: Str, from: Place?, to: Place, route: Route) -> Text {
 
 const too_quick = "Implausibly quick."
 
-fn visited(mark: Mark, section: Section) -> Text {
-  "{wording.visit(mark, section)}, after the sweep began."
-}
-
-// This is empty if the sweep isn't flagged.
-pub fn flags(sweep: Sweep) -> Text {
+pub fn flags(sweep: Sweep) -> List<Text> {
   var found = List<Text>()
   if sweep.is_too_quick { found.push(too_quick) }
-  if sweep.visitor is some(mark) { found.push(visited(mark, sweep.section)) }
-  found.join(" ")
+  if sweep.visitor is some(mark) {
+    found.push("{wording.visit(mark, sweep.section)}, after the sweep began.")
+  }
+
+  found
 }
 
 table reason(setback: Setback) -> Str {
@@ -64,11 +62,8 @@ table reason(setback: Setback) -> Str {
 pub fn effects(outcome: Outcome) -> Text {
   if outcome.entry.struck_at is some(at) { return struck(at) }
   var effects = List<Text>()
-  if outcome.is_too_quick { effects.push(too_quick) }
-  if outcome.visitor is some(mark) and outcome.entry.report is :sweep(_, section, _) {
-    effects.push(visited(mark, section))
-  }
-
+  if outcome.is_move_too_quick { effects.push(too_quick) }
+  if outcome.sweep is some(sweep) { effects.extend(flags(sweep)) }
   if not outcome.canceled.is_empty() { effects.push("Cancels {sections(outcome.canceled)}.") }
   if outcome.not_cleared is some((section, setback)) {
     effects.push("{section.label} not cleared: {reason(setback)}.")
@@ -129,7 +124,7 @@ pub fn whole_log(night: Night) -> Text {
   for line in traffic(night, outcomes) {
     lines.push("\n{line.text} {line.struck_at.map(at => struck(at)) else ""}")
     for it in line.sweeps {
-      lines.push("  {it.section.label} {wording.swept(it.mark)}. {flags(it)}")
+      lines.push("  {it.section.label} {wording.swept(it.mark)}. {flags(it).join(" ")}")
     }
   }
 

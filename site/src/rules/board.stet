@@ -110,14 +110,6 @@ pub fn Board.is_empty_at(self, place: Place) -> Bool {
   @roster.crews.all((_, crew) => crew.place != place) and @items.all(item => item.place != place)
 }
 
-// Whether this is a sweep that can only be logged without clearance.
-pub fn Board.is_blocked_sweep(self, report: Report) -> Bool {
-  claim result == (report is :sweep(name, section, _) and @has_others_in(section, name))
-
-  report is :sweep(name, section, _)
-    and not sweep_checks.overlooked_by(name, section, self).is_empty()
-}
-
 pub fn Board.has_traffic(self, section: Section) -> Bool {
   @sweeps.clearance(section) is :in_traffic
 }
@@ -151,26 +143,6 @@ spec fn Board.is_intruded(self, tube: Tube, report: Report, now: Moment) -> Bool
   }
 }
 
-// Whether the controller has to be asked about this report before it's logged, if it's a sweep.
-pub fn Board.questions_sweep(self, report: Report, now: Moment) -> Bool {
-  claim result == @is_questionable_sweep(report, now)
-
-  :sweep(name, section, finish) = report else return false
-  crew = @roster.crews.get(name) else return false
-  sweep_checks.judge_sweep(self, name, crew, section, finish, now) is not :plain
-    or not @tubes_intruded(report, now).is_empty()
-}
-
-spec fn Board.is_questionable_sweep(self, report: Report, now: Moment) -> Bool {
-  opaque
-  :sweep(name, section, finish) = report else return false
-  crew = @roster.crews.get(name) else return false
-  @has_others_in(section, name)
-    or sweep_checks.sweep_overrun(crew, section, finish, now) is not none
-    or (any visit in @visits { sweep_checks.interrupts(visit, crew, section) })
-    or any tube: Tube { @traffic.runs_in(tube) and section.is_part_of(tube) }
-}
-
 // This is the only way to change a board. A sweep is unconfirmed if it was logged without
 // clearance.
 pub fn Board.apply(edit self, report: Report, now: Moment, is_unconfirmed: Bool = false) {
@@ -186,7 +158,7 @@ pub fn Board.apply(edit self, report: Report, now: Moment, is_unconfirmed: Bool 
 
   // A sweep clears its section unless someone or something else is recorded there, or it has
   // traffic, or it's unconfirmed and there's anything to ask about it.
-  spec is_unearned = is_unconfirmed and (old self).is_questionable_sweep(report, now)
+  spec is_unearned = is_unconfirmed and sweep_checks.is_questionable(old self, report, now)
   claim if succeeds and report is :sweep(name, section, _) {
     if is_unearned
         or (old self).has_others_in(section, name)
@@ -396,7 +368,7 @@ pub fn Board.apply(edit self, report: Report, now: Moment, is_unconfirmed: Bool 
     :take_vehicle(crew) => @roster.take_vehicle(crew)
     :position(crew, place, route) => @move(crew, place, route, now)
     :sweep(crew, section, finish) => {
-      may_clear = not (is_unconfirmed and @questions_sweep(report, now))
+      may_clear = not (is_unconfirmed and sweep_checks.is_questioned(self, report, now))
       @sweep(crew, section, finish, now, may_clear)
     }
     :set_down(crew, item) => @set_down(crew, item, now)

@@ -4,7 +4,7 @@ import ./board { Board }
 import ./crews { Crew }
 import ./reopening
 import ./reports { Report }
-import ./sweep_checks
+import ./sweep_checks { Findings, Setback }
 import ./sweeps { Mark }
 import ./tunnel { Section, Tube }
 
@@ -123,8 +123,8 @@ pub fn Night.upgraded(self) -> Night? {
 
     var entry = copy saved
     if entry.struck_at is none {
-      if not entry.is_unconfirmed and board.is_blocked_sweep(entry.report) {
-        entry.is_unconfirmed = @was_blocked_when_logged(i)
+      if not entry.is_unconfirmed and sweep_checks.is_occupied(board, entry.report) {
+        entry.is_unconfirmed = @was_occupied_when_logged(i)
       }
 
       entry.apply_to(edit board) catch _ { return none }
@@ -144,7 +144,7 @@ spec fn only_marks(before: [Entry], after: [Entry]) -> Bool {
 }
 
 // This sweep's section is occupied now, but a strike since it was logged may have made it so.
-fn Night.was_blocked_when_logged(self, position: Size) -> Bool {
+fn Night.was_occupied_when_logged(self, position: Size) -> Bool {
   earlier = @entries[..position]
   then = List.filled_by(position, i => {
     if i + earlier[i].followed_by < position {
@@ -156,7 +156,7 @@ fn Night.was_blocked_when_logged(self, position: Size) -> Bool {
 
   // A log that was edited by hand may not tell, and then nobody is known to have confirmed it.
   then == earlier
-    or (board_after(then) else return true).is_blocked_sweep(@entries[position].report)
+    or sweep_checks.is_occupied(board_after(then) else return true, @entries[position].report)
 }
 
 pub fn Night.board(self) -> Board {
@@ -194,7 +194,7 @@ pub fn Night.log(edit self, report: Report, now: Moment) {
 
   var trial = @board()
   quiet = Tube.all.filter(tube => not trial.traffic.has_alarm(tube))
-  is_unconfirmed = trial.is_blocked_sweep(report)
+  is_unconfirmed = sweep_checks.is_occupied(trial, report)
   trial.apply(report, now, is_unconfirmed: is_unconfirmed)
   rested_on = if report is :hand_back(tube, _) { @sweeps_in(tube) } else { [] }
   raised = quiet.filter(tube => trial.traffic.has_alarm(tube))
@@ -379,10 +379,6 @@ pub fn Night.alarm_end(self, position: Size, tube: Tube) -> AlarmEnd? {
   entry.struck_at.map(at => AlarmEnd.struck_out(at))
 }
 
-// Why a sweep cleared nothing. The last two are of one that was logged without clearance, once its
-// section is no longer occupied.
-pub type Setback = in_traffic | occupied | unconfirmed_doubt | unconfirmed_intrusion
-
 // What followed from an entry, beyond what its report says.
 pub data Outcome {
   entry: Entry,
@@ -394,11 +390,10 @@ pub data Outcome {
   raised: List<Tube>,
   // Doors that a crew went through, which nobody had reported open.
   left_open: List<Section>,
+  is_move_too_quick: Bool,
+  // The entry's sweep, whether or not it cleared its section.
+  sweep: Sweep?,
   not_cleared: (Section, Setback)?,
-  is_too_quick: Bool,
-  // The last other crew that may have been in a section while it was swept, unless the section was
-  // occupied or had traffic.
-  visitor: Mark?,
   became_clear: List<Tube>,
   no_longer_clear: List<Tube>,
 }
@@ -413,20 +408,16 @@ pub fn Night.outcomes(self) -> List<Outcome> {
   outcomes
 }
 
-// A sweep that holds, with its flags.
+// A sweep, with its flags. `visitor` is the last other crew that may have been in the section while
+// it was swept, unless that was occupied or had traffic.
 pub data Sweep { section: Section, mark: Mark, is_too_quick: Bool, visitor: Mark? }
 
 // The sweeps that hold in a tube, which are all nine if it's clear.
 pub fn Night.sweeps_in(self, tube: Tube) -> List<Sweep> {
   (sweeps, outcomes) = (@board().sweeps, @outcomes())
-  Section.all.filter(section => section.is_part_of(tube)).filter_map(section => {
-    :holds(mark) = sweeps.clearance(section) else return none
-    found: read Outcome? = outcomes.last_where(it => {
-      it.entry.struck_at is none and it.entry.report is :sweep(_, swept, _) and swept == section
-    })
-
-    latest = found else panic("only a sweep of a section clears it")
-    some(Sweep { section, mark, is_too_quick: latest.is_too_quick, visitor: latest.visitor })
+  Section.all.filter(section => section.is_part_of(tube) and sweeps.holds(section)).map(section => {
+    latest: read Outcome? = outcomes.last_where(it => it.sweep?.section == section)
+    latest?.sweep else panic("only a sweep of a section clears it")
   })
 }
 
@@ -436,19 +427,28 @@ fn caller_of(entry: Entry, board: Board) -> Crew? {
   board.roster.crews.get(try entry.report.caller())
 }
 
-fn is_too_quick(entry: Entry, crew: Crew) -> Bool {
+fn is_move_too_quick(entry: Entry, crew: Crew) -> Bool {
   match entry.report {
     :position(_, _, :stated(points)) => crew.overrun(points, entry.at) is not none
     :position(_, to, :unknown) => crew.is_out_of_reach(to, entry.at)
-    :sweep(_, section, finish) => sweep_checks.is_sweep_too_quick(crew, section, finish, entry.at)
     else => false
   }
 }
 
-fn setback(after: Board, swept: Section, is_flagged: Bool) -> Setback {
-  if after.has_traffic(swept) { return :in_traffic }
-  if not after.is_empty_at(:within(swept)) { return :occupied }
-  if is_flagged { :unconfirmed_doubt } else { :unconfirmed_intrusion }
+// This is none unless the entry is a sweep that stands.
+fn examine(entry: Entry, board: Board) -> (Sweep, Findings)? {
+  :sweep(name, section, finish) = entry.report else return none
+  if entry.struck_at is not none { return none }
+  crew = try board.roster.crews.get(name)
+  found = sweep_checks.examine(board, name, crew, section, finish, entry.at)
+  sweep = Sweep {
+    section,
+    mark: Mark { crew: name, at: entry.at },
+    is_too_quick: found.rush is not none,
+    visitor: if found.is_in_traffic { none } else { found.visitor },
+  }
+
+  (sweep, found)
 }
 
 // It notes what it needs before the board changes, since a board grows too large to copy each time.
@@ -456,6 +456,7 @@ fn play(entry: Entry, edit board: Board) -> Outcome {
   claim result.entry == entry
 
   caller = caller_of(entry, board)
+  examined = examine(entry, board)
   was_held = Section.all.filter(it => board.sweeps.holds(it))
   was_shut = Section.all.filter(it => not board.is_open(it))
   was_clear = Tube.all.filter(tube => reopening.is_clear(board, tube))
@@ -465,14 +466,6 @@ fn play(entry: Entry, edit board: Board) -> Outcome {
   }
 
   is_clear = Tube.all.filter(tube => reopening.is_clear(board, tube))
-  is_rushed = caller is some(crew) and is_too_quick(entry, crew)
-  visitor = match (entry.report, caller) {
-    (:sweep(_, swept, _), some(crew))
-      if board.is_empty_at(:within(swept)) and not board.has_traffic(swept) =>
-        sweep_checks.last_visitor(board, crew, swept)
-    else => none
-  }
-
   Outcome {
     entry,
     caller,
@@ -488,13 +481,13 @@ fn play(entry: Entry, edit board: Board) -> Outcome {
     } else {
       was_shut.filter(it => board.is_open(it))
     },
-    not_cleared: match entry.report {
-      :sweep(_, swept, _) if entry.struck_at is none and not board.sweeps.holds(swept) =>
-        (swept, setback(board, swept, is_rushed or visitor is not none))
+    is_move_too_quick: caller is some(crew) and is_move_too_quick(entry, crew),
+    sweep: examined?.0,
+    not_cleared: match examined {
+      some((sweep, found)) if not board.sweeps.holds(sweep.section) =>
+        (sweep.section, found.setback())
       else => none
     },
-    is_too_quick: is_rushed,
-    visitor,
     became_clear: is_clear.filter(tube => not was_clear.has(tube)),
     no_longer_clear: was_clear.filter(
       tube => not is_clear.has(tube) and not board.traffic.runs_in(tube)

@@ -218,11 +218,12 @@ type Asked = nothing | to_confirm | about_occupants
 
 fn asked_of(board: Board, report: Report, now: Moment) -> Asked {
   :sweep(name, section, finish) = report else return :nothing
-  match sweep_checks.judge_sweep(board, name, board.roster.crew(name), section, finish, now) {
-    :occupied(_) => :about_occupants
-    :plain if board.tubes_intruded(report, now).is_empty() => :nothing
-    else => :to_confirm
-  }
+  if not sweep_checks.occupants_of(board, section, name).is_empty() { return :about_occupants }
+  crew = board.roster.crew(name)
+  is_plain = sweep_checks.last_visitor(board, crew, section) is none
+    and sweep_checks.find_rush(crew, section, finish, now) is none
+    and board.tubes_intruded(report, now).is_empty()
+  if is_plain { :nothing } else { :to_confirm }
 }
 
 // A plain model. It goes through what stands as if every sweep were confirmed, and then leaves out
@@ -283,7 +284,7 @@ fn unmarked(log: Night) -> Night {
   json.decode<Night>(json.encode(log).replace(`,"is_unconfirmed":true`, ""))
 }
 
-test "an older page's night keeps its board, and its sweeps that are still blocked keep their answers" (
+test "an older page's night keeps its board, and its sweeps that are still occupied keep their answers" (
   seed: u64,
 ) {
   var dice = random.new(seed), log = night_with([])
@@ -299,9 +300,9 @@ test "an older page's night keeps its board, and its sweeps that are still block
   opened = saved.upgraded() else panic("an older page's night opens")
   expect opened.board() == saved.board() and unmarked(opened) == saved
   for i, outcome in saved.outcomes() {
-    is_blocked = outcome.not_cleared is some((_, :occupied))
+    is_occupied = outcome.not_cleared is some((_, :occupied))
     if outcome.not_cleared is not some((_, :in_traffic)) {
-      expect opened.entries[i].is_unconfirmed == (is_blocked and log.entries[i].is_unconfirmed)
+      expect opened.entries[i].is_unconfirmed == (is_occupied and log.entries[i].is_unconfirmed)
     }
   }
 }

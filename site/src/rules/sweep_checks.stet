@@ -2,9 +2,10 @@
 import ./board { Board }
 import ./crews { Crew }
 import ./journeys { Journey }
+import ./reports { Report }
 import ./routes { Pace, Route }
 import ./sweeps { Mark }
-import ./tunnel { Place, Point, Section }
+import ./tunnel { Place, Point, Section, Tube }
 import ./visits { Visit }
 
 part proofs/sweep_checks
@@ -38,39 +39,97 @@ pub fn walk_through(from: Place, section: Section, finish: Point) -> Route {
   :stated(if from is :at(start) { [start, finish] } else { [finish] })
 }
 
-pub type SweepVerdict = plain | occupied(List<Text>) | doubtful(visitor: Mark?, rushed: Journey?)
+// All that speaks against a sweep. The question, the board and the record each go by this.
+pub data Findings {
+  occupants: List<Text>,
+  // Nobody is looked for if there are occupants.
+  visitor: Mark?,
+  rush: Rush?,
+  // Any sweep in traffic intrudes on an open tube, and so does one of a passage beside it.
+  intrudes: Bool,
+  is_in_traffic: Bool,
+}
 
-pub fn judge_sweep(
+pub fn examine(
   board: Board,
   name: Str,
   crew: Crew,
   section: Section,
   finish: Point,
   now: Moment,
-) -> SweepVerdict {
+) -> Findings {
   // No sweep is taken at its word if another crew may have been in its section since it began.
-  claim if result is :plain {
+  claim if result.verdict() is :plain {
     every visit in board.visits { not interrupts(visit, crew, section) }
   }
 
-  // An occupied section comes first. Otherwise one question gives every reason that there is.
-  claim (result is :occupied(_)) == board.has_others_in(section, name)
-  spec reasons = (last_visitor(board, crew, section), sweep_overrun(crew, section, finish, now))
-  claim if result is :plain { reasons is (none, none) }
-  claim if result is :doubtful(visitor, rushed) {
-    reasons == (visitor, rushed) and reasons is not (none, none)
-  }
+  // An occupied section comes first. Otherwise every reason that there is, is found.
+  claim (result.verdict() is :occupied(_)) == board.has_others_in(section, name)
+  claim board.has_others_in(section, name) or result.visitor == last_visitor(board, crew, section)
+  claim result.rush == find_rush(crew, section, finish, now)
+  claim result.intrudes
+    == any tube: Tube { board.traffic.runs_in(tube) and section.is_part_of(tube) }
 
-  occupants = overlooked_by(name, section, board)
-  if not occupants.is_empty() { return :occupied(occupants) }
-  match (last_visitor(board, crew, section), sweep_overrun(crew, section, finish, now)) {
-    (none, none) => :plain
-    (visitor, rushed) => :doubtful(visitor, rushed)
+  occupants = occupants_of(board, section, name)
+  Findings {
+    occupants,
+    visitor: if occupants.is_empty() { last_visitor(board, crew, section) } else { none },
+    rush: find_rush(crew, section, finish, now),
+    intrudes: not board.tubes_intruded(:sweep(name, section, finish), now).is_empty(),
+    is_in_traffic: board.has_traffic(section),
   }
 }
 
+// What the controller is asked before the sweep is logged.
+pub type Verdict = plain | occupied(List<Text>) | doubtful(Findings)
+
+pub fn Findings.verdict(self) -> Verdict {
+  spec has_reason = @visitor is not none or @rush is not none or @intrudes
+  claim if result is :plain { not has_reason }
+  claim if result is :doubtful(given) { given == self and has_reason }
+
+  if not @occupants.is_empty() { return :occupied(@occupants) }
+  if @visitor is none and @rush is none and not @intrudes { :plain } else { :doubtful(self) }
+}
+
+// The last two are of a sweep that's unconfirmed, once its section is no longer occupied.
+pub type Setback = in_traffic | occupied | unconfirmed_doubt | unconfirmed_intrusion
+
+// The record's reason, for a sweep that cleared nothing.
+pub fn Findings.setback(self) -> Setback {
+  if @is_in_traffic { return :in_traffic }
+  if not @occupants.is_empty() { return :occupied }
+  if @visitor is none and @rush is none { :unconfirmed_intrusion } else { :unconfirmed_doubt }
+}
+
+// Whether the controller has to be asked about this report before it's logged, if it's a sweep.
+pub fn is_questioned(board: Board, report: Report, now: Moment) -> Bool {
+  claim result == is_questionable(board, report, now)
+
+  :sweep(name, section, finish) = report else return false
+  crew = board.roster.crews.get(name) else return false
+  examine(board, name, crew, section, finish, now).verdict() is not :plain
+}
+
+pub spec fn is_questionable(board: Board, report: Report, now: Moment) -> Bool {
+  opaque
+  :sweep(name, section, finish) = report else return false
+  crew = board.roster.crews.get(name) else return false
+  board.has_others_in(section, name)
+    or find_rush(crew, section, finish, now) is not none
+    or (any visit in board.visits { interrupts(visit, crew, section) })
+    or any tube: Tube { board.traffic.runs_in(tube) and section.is_part_of(tube) }
+}
+
+// Whether this is a sweep of an occupied section, which can only be logged without clearance.
+pub fn is_occupied(board: Board, report: Report) -> Bool {
+  claim result == (report is :sweep(name, section, _) and board.has_others_in(section, name))
+
+  report is :sweep(name, section, _) and not occupants_of(board, section, name).is_empty()
+}
+
 // The other crews and the equipment that the sweeper should have come across.
-pub fn overlooked_by(sweeper: Str, section: Section, board: Board) -> List<Text> {
+pub fn occupants_of(board: Board, section: Section, sweeper: Str) -> List<Text> {
   // So there's a warning just when Board.apply wouldn't clear the section.
   claim result.is_empty() == not board.has_others_in(section, sweeper)
 
@@ -107,10 +166,18 @@ pub spec fn interrupts(visit: Visit, sweeper: Crew, section: Section) -> Bool {
     and visit.turn > sweeper.sweep_start(section)
 }
 
+// Why there was too little time for a sweep.
+pub type Rush =
+  // The crew was at the section's other end then.
+  | from_other_end(since: Moment)
+  // The crew is inside, and this journey leaves no time to walk the section's length.
+  | one_length(Journey)
+  // This journey came in by the end where the sweep finishes, and leaves no time for two lengths.
+  | there_and_back(Journey)
+
 // A sweep is walked, whatever the crew drives. One that's reported from inside its section is timed
 // from the start of each of the crew's journeys, and there has to have been time to get there too.
-// The result is a journey that leaves too little time for the sweep.
-pub fn sweep_overrun(crew: Crew, section: Section, finish: Point, now: Moment) -> Journey? {
+pub fn find_rush(crew: Crew, section: Section, finish: Point, now: Moment) -> Rush? {
   spec is_too_soon =
     crew.place is :at(_) and section.meters() > Pace.on_foot.reach(crew.timed_from, now)
   claim (result is not none)
@@ -134,30 +201,18 @@ pub fn sweep_overrun(crew: Crew, section: Section, finish: Point, now: Moment) -
     or any journey in crew.journeys { now - journey.began_at <= 2m }
   claim if has_just_come and not section.is_passage() { result is not none }
 
-  if crew.place is :at(start) and section.meters() > Pace.on_foot.reach(crew.timed_from, now) {
-    return Journey(crew.place, crew.timed_from, start)
+  if crew.place is :at(_) and section.meters() > Pace.on_foot.reach(crew.timed_from, now) {
+    return :from_other_end(crew.timed_from)
   }
 
   // This comes first so that the question gives it, if a merged crew came in by both ends.
-  turned = crew.journeys.first_where(it => is_too_far_and_back(crew, it, section, finish, now))
-  turned else crew.journeys.first_where(journey => {
-    section.meters() > Pace.on_foot.reach(journey.began_at, now)
-      or journey.meters + section.meters() > crew.reach(journey.began_at, now)
+  turned = crew.journeys.first_where(it => {
+    it.reached == finish and it.meters + 2 * section.meters() > crew.reach(it.began_at, now)
   })
-}
 
-// A crew that finishes at the end that it came in by had to reach the far end first.
-pub fn is_too_far_and_back(
-  crew: Crew,
-  journey: Journey,
-  section: Section,
-  finish: Point,
-  now: Moment,
-) -> Bool {
-  journey.reached == finish
-    and journey.meters + 2 * section.meters() > crew.reach(journey.began_at, now)
-}
-
-pub fn is_sweep_too_quick(crew: Crew, section: Section, finish: Point, now: Moment) -> Bool {
-  sweep_overrun(crew, section, finish, now) is not none
+  if turned is some(journey) { return :there_and_back(journey) }
+  :one_length(try crew.journeys.first_where(it => {
+    section.meters() > Pace.on_foot.reach(it.began_at, now)
+      or it.meters + section.meters() > crew.reach(it.began_at, now)
+  }))
 }

@@ -48,29 +48,26 @@ test "a sweep in traffic clears nothing, and a second hand-back needs all five a
   expect board.traffic.opening(:north)?.since == at(31)
 }
 
+fn alpha_sweeping(board: Board, section: Section) -> sweep_checks.Verdict {
+  crew = board.roster.crew("Alpha")
+  sweep_checks.examine(board, "Alpha", crew, section, section.end, at(25)).verdict()
+}
+
 test "a sweep that began before the closing is doubted, in the tube's own sections alone" {
   var board = north_open()
   board.apply(:close(:north), at(20))
   section = each(Section.n1, Section.s1)
-  expect sweep_checks.judge_sweep(
-    board,
-    "Alpha",
-    board.roster.crew("Alpha"),
-    section,
-    section.end,
-    at(25),
-  ) == if section == :n1 { :doubtful(Mark { crew: "Traffic", at: at(20) }, none) } else { :plain }
+  if section == :n1 {
+    expect alpha_sweeping(board, section) is :doubtful(found)
+      and found.visitor == Mark { crew: "Traffic", at: at(20) }
+      and found.rush is none
+  } else {
+    expect alpha_sweeping(board, section) is :plain
+  }
 
   // What counts is the order of the log, and not the clock.
   board.apply(:position("Alpha", :at(:west), :stated([])), at(19))
-  expect sweep_checks.judge_sweep(
-    board,
-    "Alpha",
-    board.roster.crew("Alpha"),
-    section,
-    section.end,
-    at(25),
-  ) is :plain
+  expect alpha_sweeping(board, section) is :plain
 }
 
 test "an alarm has each intruder once it may have gone in, and once it certainly has" {

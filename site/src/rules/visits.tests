@@ -149,8 +149,9 @@ test "a sweep is questioned and flagged just if another crew or traffic may have
     var visitor: Mark? = none
     if report is :sweep(name, section, finish) and night.board().sweeps.holds(section) {
       visitor = latest_visitor(log[..log.size - 1], name, section)
-      match sweep_checks.judge_sweep(before, name, before.roster.crew(name), section, finish, now) {
-        :doubtful(named, _) => expect named == visitor
+      crew = before.roster.crew(name)
+      match sweep_checks.examine(before, name, crew, section, finish, now).verdict() {
+        :doubtful(found) => expect found.visitor == visitor
         verdict => expect verdict is :plain and visitor is none
       }
     }
@@ -158,5 +159,5 @@ test "a sweep is questioned and flagged just if another crew or traffic may have
     expected.push(visitor)
   }
 
-  expect night.outcomes().map(outcome => outcome.visitor) == expected
+  expect night.outcomes().map(outcome => outcome.sweep?.visitor) == expected
 }

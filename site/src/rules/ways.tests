@@ -1,7 +1,7 @@
 import random
 import ./night { Night }
 import ./samples { at, walkers }
-import ./sweep_checks { is_sweep_too_quick, sweeps_from }
+import ./sweep_checks { find_rush, sweeps_from }
 
 fn summary(verdict: Verdict) -> (Text, List<Int>) {
   match verdict {
@@ -297,7 +297,7 @@ test "a report is questioned and flagged just when the crew can't have been so q
         choices = sweeps_from(crew.place)
         (section, finish) = choices[dice.below(choices.size)]
         is_too_quick = model.sweeps_too_quickly(section, finish, minute)
-        expect is_sweep_too_quick(crew, section, finish, now) == is_too_quick
+        expect (find_rush(crew, section, finish, now) is not none) == is_too_quick
         night.log(:sweep(model.name, section, finish), now)
         model.follow([crew.place, :at(finish)], minute)
       }
@@ -314,5 +314,6 @@ test "a report is questioned and flagged just when the crew can't have been so q
 
   // The sweeps that set the scene were all logged at once, so they're flagged too.
   setup = samples.full_sweep().size
-  expect night.outcomes().map(outcome => outcome.is_too_quick)[setup..] == flags[setup..]
+  flagged = night.outcomes().map(it => it.is_move_too_quick or it.sweep?.is_too_quick == true)
+  expect flagged[setup..] == flags[setup..]
 }

@@ -2,11 +2,10 @@
 import widgets/dialog
 import ../desk { Pending, Question }
 import ../logbook
-import ../rules/journeys { Journey }
 import ../rules/reports { Report }
 import ../rules/routes { Route }
-import ../rules/sweep_checks
-import ../rules/tunnel { Place, Point, Section, Tube }
+import ../rules/sweep_checks { Rush }
+import ../rules/tunnel { Place, Section, Tube }
 import ../rules/ways { Way }
 import ../wording
 import ./report_button { ReportButton }
@@ -48,25 +47,25 @@ view CallQuestion(asked: Question) {
       <h2 id="doubt" class="warning">"Is {asked.name} really {wording.whereabouts(to)}?"</h2>
       <Answers asked={asked} to={to} offered={[way]}/>
     }
-    :doubtful_sweep(section, finish, visitor, rushed) => {
+    :doubtful_sweep(section, finish, found) => {
       sweep = Report.sweep(asked.name, section, finish)
-      after = visitor.map(mark => " after {wording.clock(mark.at)}") else ""
+      after = found.visitor.map(mark => " after {wording.clock(mark.at)}") else ""
       <h2 id="doubt" class="warning">
         "Did {asked.name} really walk all of {section.label}{after}?"
       </h2>
       <TrafficWarning answers={[sweep]} heard_at={asked.heard_at}/>
       <p>
-        if rushed is some(journey) {
-          <TooQuick asked={asked} section={section} finish={finish} journey={journey}/>
+        if found.rush is some(rush) {
+          <TooQuick asked={asked} section={section} rush={rush}/>
         }
-        if visitor is some(mark) {
+        if found.visitor is some(mark) {
           " {wording.visit(mark, section)}, after {asked.name}'s sweep began. "
           "Ask whether the whole section was walked after that."
         }
-        if logbook.state.has_traffic(section) { " A sweep in traffic clears nothing." }
+        if found.is_in_traffic { " A sweep in traffic clears nothing." }
       </p>
       <Reply report={sweep} heard_at={asked.heard_at}>"They confirm it: log the sweep"</Reply>
-      if visitor is not none {
+      if found.visitor is not none {
         route = sweep_checks.walk_through(asked.crew.place, section, finish)
         <Reply report={:position(asked.name, :at(finish), route)} heard_at={asked.heard_at}>
           "Log the walk, without clearance"
@@ -111,18 +110,19 @@ view IntrusionMark(report: Report, heard_at: Moment) {
 
 fn time_since(then: Moment, asked: Question) -> Text { wording.time_taken(asked.heard_at - then) }
 
-view TooQuick(asked: Question, section: Section, finish: Point, journey: Journey) {
+view TooQuick(asked: Question, section: Section, rush: Rush) {
   "It's {wording.length(section.meters())} long, and they were "
-  if asked.crew.place is :within(_) {
-    "{wording.whereabouts(journey.origin)} {time_since(journey.began_at, asked)} ago."
-    if journey.meters > 0 {
-      " They had {wording.length(journey.meters)} to go to reach it."
+  match rush {
+    :from_other_end(since) => "at its other end {time_since(since, asked)} ago."
+    :one_length(journey) | :there_and_back(journey) => {
+      "{wording.whereabouts(journey.origin)} {time_since(journey.began_at, asked)} ago."
+      if journey.meters > 0 {
+        " They had {wording.length(journey.meters)} to go to reach it."
+      }
     }
-    if sweep_checks.is_too_far_and_back(asked.crew, journey, section, finish, asked.heard_at) {
-      " They came in by the end where they finished, so they had to go there and back: {wording.length(2 * section.meters())}."
-    }
-  } else {
-    "at its other end {time_since(journey.began_at, asked)} ago."
+  }
+  if rush is :there_and_back(_) {
+    " They came in by the end where they finished, so they had to go there and back: {wording.length(2 * section.meters())}."
   }
 }
 

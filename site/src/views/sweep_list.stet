@@ -10,7 +10,9 @@ pub view SweepList(sweeps: [Sweep]) {
       <li>
         <b>{sweep.section.label}</b>
         " {wording.swept(sweep.mark)}"
-        if not flags.is_empty() { <strong class="warning">" Flagged: {flags}"</strong> }
+        if not flags.is_empty() {
+          <strong class="warning">" Flagged: {flags.join(" ")}"</strong>
+        }
       </li>
     }
   </ul>
