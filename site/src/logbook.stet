@@ -9,8 +9,9 @@ import widgets/toasts
 import ./premises { Premise }
 import ./rules/board { Refusal }
 import ./rules/crews { CrewRefusal }
-import ./rules/night { Night, Outcome }
+import ./rules/night { Night }
 import ./rules/practice { Practice }
+import ./rules/record { Outcome }
 import ./rules/reopening
 import ./rules/reports { Report }
 import ./rules/traffic { Intrusion, Traffic }
@@ -58,9 +59,9 @@ pub fn real_intrusions(tube: Tube) -> List<Intrusion> {
 
 // An entry's effects would otherwise announce a tube as clear.
 pub live outcomes = if @is_board_behind {
-  @tonight.outcomes().map(outcome => Outcome { ..outcome, became_clear: [] })
+  record.outcomes(@tonight).map(outcome => Outcome { ..outcome, became_clear: [] })
 } else {
-  @tonight.outcomes()
+  record.outcomes(@tonight)
 }
 
 pub live is_unreadable = @store.is_unreadable

@@ -1,5 +1,6 @@
 // How the log's entries read, on the board and in the printed record.
-import ./rules/night { Night, Outcome, Sweep }
+import ./rules/night { Night, Sweep }
+import ./rules/record { Outcome }
 import ./rules/routes { Route }
 import ./rules/sweep_checks { Setback }
 import ./rules/tunnel { Place }
@@ -94,7 +95,7 @@ pub fn traffic(night: Night, outcomes: [Outcome]) -> List<TrafficLine> {
     }
 
     for tube in outcome.raised {
-      ending = match night.alarm_end(i, tube) {
+      ending = match record.alarm_end(night, i, tube) {
         some(:closed(at)) => " to {wording.clock(at)}, when the tube was closed."
         some(:struck_out(at)) => " to {wording.clock(at)}, when what raised it was struck out."
         none => ". It still stands."
@@ -119,7 +120,7 @@ pub fn whole_log(night: Night) -> Text {
     "",
   ]
 
-  outcomes = night.outcomes()
+  outcomes = record.outcomes(night)
   var lines = outcomes.map(it => "{wording.dated(it.entry.at)}  {report(it)} {effects(it)}")
   for line in traffic(night, outcomes) {
     lines.push("\n{line.text} {line.struck_at.map(at => struck(at)) else ""}")

@@ -22,9 +22,9 @@ test "a struck position tells its route as it did, from the first point that the
   for way in offered {
     var night = copy start
     night.log(:position("Alpha", to, :stated(way.points)), at(1440))
-    standing = report(night.outcomes()[2])
+    standing = report(record.outcomes(night)[2])
     expect night.strike(2, at(1440))
-    expect report(night.outcomes()[2]) == match from {
+    expect report(record.outcomes(night)[2]) == match from {
       :within(first) => standing.replace("by {first.label} → ", "by ")
       :at(_) => standing
     }

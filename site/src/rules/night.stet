@@ -1,14 +1,13 @@
 // A night's log. The board is never saved, and is worked out afresh from the entries.
 import json { Json }
 import ./board { Board }
-import ./crews { Crew }
-import ./reopening
+import ./record
 import ./reports { Report }
-import ./sweep_checks { Findings, Setback }
+import ./sweep_checks
 import ./sweeps { Mark }
 import ./tunnel { Section, Tube }
 
-part proofs/night
+part upgrade, proofs/night
 
 // A mistaken entry is struck out and not erased, so that the supervisor sees it too.
 pub data Entry {
@@ -26,8 +25,19 @@ pub data Entry {
   followed_by: Size = 0,
 }
 
-fn Entry.apply_to(self, edit board: Board) {
+// A sweep, with its flags. `visitor` is the last other crew that may have been in the section while
+// it was swept, unless that was occupied or had traffic.
+pub data Sweep { section: Section, mark: Mark, is_too_quick: Bool, visitor: Mark? }
+
+internal fn Entry.apply_to(self, edit board: Board) {
   board.apply(@report, @at, is_unconfirmed: @is_unconfirmed)
+}
+
+// Whether it was struck out after the entry that's this many places on had been logged. The log
+// only grows at its end, so the entries that were there by then are the next `followed_by` of them.
+// Comparing times wouldn't do, since they can tie, and the clock can be set back.
+internal fn Entry.was_struck_after(self, places: Int) -> Bool {
+  @struck_at is not none and places <= @followed_by
 }
 
 pub type Night {
@@ -52,10 +62,10 @@ spec fn is_crossed_out(before: Entry, after: Entry) -> Bool {
     and every tube in before.raised { after.raised.has(tube) }
 }
 
-// The entry in this position is struck out, and every other is just as it was.
-spec fn strikes_only(before: [Entry], after: [Entry], position: Int, now: Moment) -> Bool {
-  after.size == before.size and 0 <= position < before.size and every i, entry in before {
-    if i == position {
+// The entry at this index is struck out, and every other is just as it was.
+spec fn strikes_only(before: [Entry], after: [Entry], index: Int, now: Moment) -> Bool {
+  after.size == before.size and 0 <= index < before.size and every i, entry in before {
+    if i == index {
       is_crossed_out(entry, after[i]) and after[i].struck_at == now
     } else {
       after[i] == entry
@@ -110,55 +120,6 @@ fn board_after(entries: [Entry]) -> Board? {
   board
 }
 
-// A log that an older page saved doesn't say which sweeps were unconfirmed, so this works that out.
-// One that already holds is left to hold, since a hand-back may rest on it.
-pub fn Night.upgraded(self) -> Night? {
-  claim if result is some(night) {
-    replayed(night.entries) is not none and only_marks(@entries, night.entries)
-  }
-
-  var board = Board(), entries = List<Entry>()
-  for i, saved in @entries {
-    invariant identical(some(board), replayed(entries)) and only_marks(@entries[..i], entries)
-
-    var entry = copy saved
-    if entry.struck_at is none {
-      if not entry.is_unconfirmed and sweep_checks.is_occupied(board, entry.report) {
-        entry.is_unconfirmed = @was_occupied_when_logged(i)
-      }
-
-      entry.apply_to(edit board) catch _ { return none }
-    }
-
-    entries.push(entry)
-  }
-
-  Night { ..self, entries }
-}
-
-// No entry is lost or changed, except that some may now be unconfirmed.
-spec fn only_marks(before: [Entry], after: [Entry]) -> Bool {
-  after.size == before.size and every i, entry in before {
-    after[i] == entry or after[i] == Entry { ..entry, is_unconfirmed: true }
-  }
-}
-
-// This sweep's section is occupied now, but a strike since it was logged may have made it so.
-fn Night.was_occupied_when_logged(self, position: Size) -> Bool {
-  earlier = @entries[..position]
-  then = List.filled_by(position, i => {
-    if i + earlier[i].followed_by < position {
-      earlier[i]
-    } else {
-      Entry { ..earlier[i], struck_at: none }
-    }
-  })
-
-  // A log that was edited by hand may not tell, and then nobody is known to have confirmed it.
-  then == earlier
-    or sweep_checks.is_occupied(board_after(then) else return true, @entries[position].report)
-}
-
 pub fn Night.board(self) -> Board {
   claim identical(some(result), replayed(@entries))
 
@@ -196,52 +157,50 @@ pub fn Night.log(edit self, report: Report, now: Moment) {
   quiet = Tube.all.filter(tube => not trial.traffic.has_alarm(tube))
   is_unconfirmed = sweep_checks.is_occupied(trial, report)
   trial.apply(report, now, is_unconfirmed: is_unconfirmed)
-  rested_on = if report is :hand_back(tube, _) { @sweeps_in(tube) } else { [] }
+  rested_on = if report is :hand_back(tube, _) { record.sweeps_in(self, tube) } else { [] }
   raised = quiet.filter(tube => trial.traffic.has_alarm(tube))
   @entries.push(Entry { at: now, report, is_unconfirmed, rested_on, raised })
 }
 
-// The position of the latest entry that hasn't been struck out.
+// The index of the latest entry that hasn't been struck out.
 pub fn Night.last_standing(self) -> Size? {
   @entries.find_last_where(entry => entry.struck_at is none)
 }
 
 // No entry can depend on the last one that stands, so that can always be struck out.
-pub fn Night.strike(edit self, position: Size, now: Moment) -> Bool {
+pub fn Night.strike(edit self, index: Size, now: Moment) -> Bool {
   claim if result {
-    strikes_only(old @entries, @entries, position, now)
+    strikes_only(old @entries, @entries, index, now)
   } else {
     @entries == old @entries
   }
 
   claim result
-    == (position < (old @entries).size and every i in position..(old @entries).size {
-      ((old @entries)[i].struck_at is none) == (i == position)
+    == (index < (old @entries).size and every i in index..(old @entries).size {
+      ((old @entries)[i].struck_at is none) == (i == index)
     })
 
   // The board goes back to just what it was before that entry.
   claim if result and replayed(old @entries) is not none {
     replayed(@entries) is not none
-      and identical(replayed(@entries), replayed((old @entries)[..position]))
+      and identical(replayed(@entries), replayed((old @entries)[..index]))
   }
 
-  if @last_standing() != position { return false }
-  @entries[position] = @crossed_out(position, now)
-  proof struck_entries_change_nothing(@entries, position)
+  if @last_standing() != index { return false }
+  @entries[index] = @crossed_out(index, now)
+  proof struck_entries_change_nothing(@entries, index)
   true
 }
 
-// The position of the latest entry that stands, of those called in by the crew that now has this
+// The index of the latest entry that stands, of those called in by the crew that now has this
 // call sign. The search stops where that crew was formed, so it never reaches an earlier one's.
 pub fn Night.last_call(self, name: Str) -> Size? {
-  claim every position in 0..@entries.size {
-    (result == position) == is_last_call(@entries, name, position)
-  }
+  claim every index in 0..@entries.size { (result == index) == is_last_call(@entries, name, index) }
 
   // Whoever called it in is the very crew that's on the board now.
-  claim if result is some(position) and replayed(@entries) is some(board) {
-    position < @entries.size
-      and replayed(@entries[..position + 1]) is some(then)
+  claim if result is some(index) and replayed(@entries) is some(board) {
+    index < @entries.size
+      and replayed(@entries[..index + 1]) is some(then)
       and then.roster.crews.get(name) is some(caller)
       and board.roster.crews.get(name)?.number == caller.number
   }
@@ -274,30 +233,30 @@ spec fn passes_on(entry: Entry, name: Str) -> Bool {
   }
 }
 
-spec fn is_last_call(entries: [Entry], name: Str, position: Int) -> Bool {
-  0 <= position < entries.size
-    and is_call_from(entries[position], name)
-    and every i in position + 1..entries.size {
+spec fn is_last_call(entries: [Entry], name: Str, index: Int) -> Bool {
+  0 <= index < entries.size
+    and is_call_from(entries[index], name)
+    and every i in index + 1..entries.size {
       not is_call_from(entries[i], name) and not passes_on(entries[i], name)
     }
 }
 
-// The log as it would be if the entry in this position had never been logged.
-spec fn without(entries: [Entry], position: Int) -> [Entry] {
-  if 0 <= position < entries.size { entries[..position] + entries[position + 1..] } else { entries }
+// The log as it would be if the entry at this index had never been logged.
+spec fn without(entries: [Entry], index: Int) -> [Entry] {
+  if 0 <= index < entries.size { entries[..index] + entries[index + 1..] } else { entries }
 }
 
-// The position of the first entry that the board would refuse if this one had never been logged.
-pub fn Night.first_dependent(self, position: Size) -> Size? {
-  claim (result is none) == (replayed(without(@entries, position)) is not none)
+// The index of the first entry that the board would refuse if this one had never been logged.
+pub fn Night.first_dependent(self, index: Size) -> Size? {
+  claim (result is none) == (replayed(without(@entries, index)) is not none)
 
   var board = Board()
   for i, entry in @entries {
-    invariant identical(some(board), replayed(without(@entries[..i], position)))
+    invariant identical(some(board), replayed(without(@entries[..i], index)))
 
-    if i != position and entry.struck_at is none {
+    if i != index and entry.struck_at is none {
       entry.apply_to(edit board) catch _ {
-        proof no_later_entry_mends_a_log(@entries, position, i + 1)
+        proof no_later_entry_mends_a_log(@entries, index, i + 1)
         return i
       }
     }
@@ -309,44 +268,43 @@ pub fn Night.first_dependent(self, position: Size) -> Size? {
 // An entry that another depends on has to stay, or the log would no longer replay.
 pub fn Night.strike_last_call(edit self, name: Str, now: Moment) -> Bool {
   // It's refused only if there's no such call, or the rest of the log can't stand without it.
-  claim result == any position in 0..(old @entries).size {
-    is_last_call(old @entries, name, position)
-      and replayed(without(old @entries, position)) is not none
+  claim result == any index in 0..(old @entries).size {
+    is_last_call(old @entries, name, index) and replayed(without(old @entries, index)) is not none
   }
 
   claim result or @entries == old @entries
 
   // No other entry changes, and the board is as if that one had never been logged.
-  claim every position in 0..(old @entries).size {
-    if result and is_last_call(old @entries, name, position) {
-      strikes_only(old @entries, @entries, position, now)
-        and identical(replayed(@entries), replayed(without(old @entries, position)))
+  claim every index in 0..(old @entries).size {
+    if result and is_last_call(old @entries, name, index) {
+      strikes_only(old @entries, @entries, index, now)
+        and identical(replayed(@entries), replayed(without(old @entries, index)))
     }
   }
 
   // A reload never finds the log unreadable, which would lose every crew.
   claim if result { replayed(@entries) is not none }
 
-  position = @last_call(name) else return false
-  if @first_dependent(position) is not none { return false }
+  index = @last_call(name) else return false
+  if @first_dependent(index) is not none { return false }
   spec before = @entries
-  @entries[position] = @crossed_out(position, now)
-  proof a_struck_entry_might_never_have_been_logged(@entries, position)
-  prove without(@entries, position) == without(before, position)
+  @entries[index] = @crossed_out(index, now)
+  proof a_struck_entry_might_never_have_been_logged(@entries, index)
+  prove without(@entries, index) == without(before, index)
   true
 }
 
 // The entry may have taken over an alarm since it was logged, from an earlier one that was struck
 // out.
-fn Night.crossed_out(self, position: Size, now: Moment) -> Entry {
-  entry = @entries[position]
-  before = board_after(@entries[..position]) else panic("a log is checked when it's read")
+fn Night.crossed_out(self, index: Size, now: Moment) -> Entry {
+  entry = @entries[index]
+  before = board_after(@entries[..index]) else panic("a log is checked when it's read")
   intruded = before.tubes_intruded(entry.report, entry.at)
   raised = Tube.all.filter(tube => {
     entry.raised.has(tube) or (intruded.has(tube) and not before.traffic.has_alarm(tube))
   })
 
-  Entry { ..entry, struck_at: now, raised, followed_by: @entries.size - 1 - position }
+  Entry { ..entry, struck_at: now, raised, followed_by: @entries.size - 1 - index }
 }
 
 // Starting over would forget whoever and whatever is still recorded, and any alarm, so it waits
@@ -364,133 +322,4 @@ pub fn Night.start_over(edit self) -> Bool {
   @entries.clear()
   @name_staff("", "")
   true
-}
-
-pub type AlarmEnd = closed(Moment) | struck_out(Moment)
-
-// How the alarm ended that the entry in this position began. It's none if that still stands.
-pub fn Night.alarm_end(self, position: Size, tube: Tube) -> AlarmEnd? {
-  (entry, onward) = (@entries[position], @entries[position..])
-  closing = onward.find_where(it => it.struck_at is none and it.report == :close(tube))
-  if closing is some(i) and (entry.struck_at is none or i <= entry.followed_by) {
-    return :closed(onward[i].at)
-  }
-
-  entry.struck_at.map(at => AlarmEnd.struck_out(at))
-}
-
-// What followed from an entry, beyond what its report says.
-pub data Outcome {
-  entry: Entry,
-  // The crew that called, as it was before the report.
-  caller: Crew?,
-  people_inside: Int,
-  canceled: List<Section>,
-  // The tubes whose alarm it raises, or did until it was struck out.
-  raised: List<Tube>,
-  // Doors that a crew went through, which nobody had reported open.
-  left_open: List<Section>,
-  is_move_too_quick: Bool,
-  // The entry's sweep, whether or not it cleared its section.
-  sweep: Sweep?,
-  not_cleared: (Section, Setback)?,
-  became_clear: List<Tube>,
-  no_longer_clear: List<Tube>,
-}
-
-pub fn Night.outcomes(self) -> List<Outcome> {
-  // The record has every entry, in order, whether or not it stands.
-  claim result.map(outcome => outcome.entry) == @entries
-
-  var board = Board(), outcomes = List<Outcome>()
-  for entry in @entries { outcomes.push(play(entry, edit board)) }
-
-  outcomes
-}
-
-// A sweep, with its flags. `visitor` is the last other crew that may have been in the section while
-// it was swept, unless that was occupied or had traffic.
-pub data Sweep { section: Section, mark: Mark, is_too_quick: Bool, visitor: Mark? }
-
-// The sweeps that hold in a tube, which are all nine if it's clear.
-pub fn Night.sweeps_in(self, tube: Tube) -> List<Sweep> {
-  (sweeps, outcomes) = (@board().sweeps, @outcomes())
-  Section.all.filter(section => section.is_part_of(tube) and sweeps.holds(section)).map(section => {
-    latest: read Outcome? = outcomes.last_where(it => it.sweep?.section == section)
-    latest?.sweep else panic("only a sweep of a section clears it")
-  })
-}
-
-// A struck entry may have followed others that were struck, so the board can't place its caller.
-fn caller_of(entry: Entry, board: Board) -> Crew? {
-  if entry.struck_at is not none { return none }
-  board.roster.crews.get(try entry.report.caller())
-}
-
-fn is_move_too_quick(entry: Entry, crew: Crew) -> Bool {
-  match entry.report {
-    :position(_, _, :stated(points)) => crew.overrun(points, entry.at) is not none
-    :position(_, to, :unknown) => crew.is_out_of_reach(to, entry.at)
-    else => false
-  }
-}
-
-// This is none unless the entry is a sweep that stands.
-fn examine(entry: Entry, board: Board) -> (Sweep, Findings)? {
-  :sweep(name, section, finish) = entry.report else return none
-  if entry.struck_at is not none { return none }
-  crew = try board.roster.crews.get(name)
-  found = sweep_checks.examine(board, name, crew, section, finish, entry.at)
-  sweep = Sweep {
-    section,
-    mark: Mark { crew: name, at: entry.at },
-    is_too_quick: found.rush is not none,
-    visitor: if found.is_in_traffic { none } else { found.visitor },
-  }
-
-  (sweep, found)
-}
-
-// It notes what it needs before the board changes, since a board grows too large to copy each time.
-fn play(entry: Entry, edit board: Board) -> Outcome {
-  claim result.entry == entry
-
-  caller = caller_of(entry, board)
-  examined = examine(entry, board)
-  was_held = Section.all.filter(it => board.sweeps.holds(it))
-  was_shut = Section.all.filter(it => not board.is_open(it))
-  was_clear = Tube.all.filter(tube => reopening.is_clear(board, tube))
-  was_quiet = Tube.all.filter(tube => not board.traffic.has_alarm(tube))
-  if entry.struck_at is none {
-    entry.apply_to(edit board) catch _ { panic("a log is checked when it's read") }
-  }
-
-  is_clear = Tube.all.filter(tube => reopening.is_clear(board, tube))
-  Outcome {
-    entry,
-    caller,
-    people_inside: reopening.people_inside(board),
-    canceled: was_held.filter(it => not board.sweeps.holds(it) and not board.has_traffic(it)),
-    raised: if entry.struck_at is none {
-      was_quiet.filter(tube => board.traffic.has_alarm(tube))
-    } else {
-      entry.raised
-    },
-    left_open: if entry.report is :doors(..) {
-      []
-    } else {
-      was_shut.filter(it => board.is_open(it))
-    },
-    is_move_too_quick: caller is some(crew) and is_move_too_quick(entry, crew),
-    sweep: examined?.0,
-    not_cleared: match examined {
-      some((sweep, found)) if not board.sweeps.holds(sweep.section) =>
-        (sweep.section, found.setback())
-      else => none
-    },
-    became_clear: is_clear.filter(tube => not was_clear.has(tube)),
-    no_longer_clear: was_clear.filter(
-      tube => not is_clear.has(tube) and not board.traffic.runs_in(tube)
-    ),
-  }
 }

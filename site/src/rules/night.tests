@@ -8,7 +8,9 @@ fn swept_night() -> Night {
   night
 }
 
-fn last_outcome(night: Night) -> Outcome { night.outcomes().last() else panic("an empty log") }
+fn last_outcome(night: Night) -> record.Outcome {
+  record.outcomes(night).last() else panic("an empty log")
+}
 
 test "striking out a position brings back the sweeps that it canceled, and keeps the entry" {
   var night = swept_night()

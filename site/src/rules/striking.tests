@@ -2,7 +2,8 @@
 import json
 import random
 import ./board { Board }
-import ./night { AlarmEnd, Entry, Night }
+import ./night { Entry, Night }
+import ./record { AlarmEnd }
 import ./reports { Report }
 import ./samples { at, full_sweep }
 import ./sweep_checks
@@ -11,7 +12,7 @@ import ./tunnel { Section, Tube }
 const start = full_sweep().size + 2
 
 // Both tubes are clear, and Alpha and Bravo are at the west portal. These reports follow, from
-// position `start`, a minute apart.
+// index `start`, a minute apart.
 fn night_with(reports: [Report]) -> Night {
   var so_far = Night()
   for report in full_sweep() { so_far.log(report, at(-60)) }
@@ -35,8 +36,8 @@ test "a crew's calls are struck out from the last back, and an earlier crew's ne
     :doors(:p4, true),
   ])
 
-  for position in [start + 4, start + 2, start + 1] {
-    expect log.last_call("Alpha") == position and log.strike_last_call("Alpha", at(9))
+  for index in [start + 4, start + 2, start + 1] {
+    expect log.last_call("Alpha") == index and log.strike_last_call("Alpha", at(9))
   }
 
   expect not log.strike_last_call("Alpha", at(9)) and not log.strike_last_call("Nobody", at(9))
@@ -66,8 +67,8 @@ test "an entry stays if a later one depends on it" {
   for reports in cases {
     var log = night_with(reports + [:remark("Later")])
     before = copy log
-    position = log.last_call("Alpha") else panic("Alpha has called")
-    expect log.first_dependent(position) == start + reports.size - 1
+    index = log.last_call("Alpha") else panic("Alpha has called")
+    expect log.first_dependent(index) == start + reports.size - 1
     expect not log.strike_last_call("Alpha", at(9)) and log == before
   }
 }
@@ -83,8 +84,10 @@ test "a sweep that only the struck entry had spoiled now holds, and one that's t
 // When each of the tube's alarms in the record began, and how it ended.
 fn alarms(log: Night, tube: Tube) -> List<(Moment, AlarmEnd?)> {
   var listed = List<(Moment, AlarmEnd?)>()
-  for i, outcome in log.outcomes() {
-    if outcome.raised.has(tube) { listed.push((outcome.entry.at, log.alarm_end(i, tube))) }
+  for i, outcome in record.outcomes(log) {
+    if outcome.raised.has(tube) {
+      listed.push((outcome.entry.at, record.alarm_end(log, i, tube)))
+    }
   }
 
   listed
@@ -160,10 +163,10 @@ fn own_calls(entries: [Entry], name: Str) -> List<Size> {
 
 // The board that comes of logging all that stands but this entry, with the answers that were given,
 // if that can be done.
-fn logged_without(entries: [Entry], position: Size) -> Board? {
+fn logged_without(entries: [Entry], index: Size) -> Board? {
   var fresh = Board()
   for i, entry in entries {
-    if i == position or entry.struck_at is not none { continue }
+    if i == index or entry.struck_at is not none { continue }
     fresh.apply(entry.report, entry.at, is_unconfirmed: entry.is_unconfirmed) catch _ {
       return none
     }
@@ -186,8 +189,8 @@ test "a strike leaves the board of a night in which that entry was never logged"
     last = own_calls(before.entries, name).last()
     expect log.last_call(name) == last
     is_struck = log.strike_last_call(name, at(minute))
-    position = last else continue
-    wanted = logged_without(before.entries, position)
+    index = last else continue
+    wanted = logged_without(before.entries, index)
     expect is_struck == (wanted is not none)
     expect log.board() == (wanted else before.board())
     expect json.decode<Night>(json.encode(log)).board() == log.board()
@@ -203,7 +206,7 @@ test "a strike leaves the board of a night in which that entry was never logged"
     }
 
     for i, entry in log.entries {
-      if is_struck and i == position {
+      if is_struck and i == index {
         was = before.entries[i]
         expect (entry.at, entry.report, entry.struck_at) == (was.at, was.report, some(at(minute)))
       } else {
@@ -299,7 +302,7 @@ test "an older page's night keeps its board, and its sweeps that are still occup
   saved = unmarked(log)
   opened = saved.upgraded() else panic("an older page's night opens")
   expect opened.board() == saved.board() and unmarked(opened) == saved
-  for i, outcome in saved.outcomes() {
+  for i, outcome in record.outcomes(saved) {
     is_occupied = outcome.not_cleared is some((_, :occupied))
     if outcome.not_cleared is not some((_, :in_traffic)) {
       expect opened.entries[i].is_unconfirmed == (is_occupied and log.entries[i].is_unconfirmed)

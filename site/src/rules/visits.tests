@@ -3,6 +3,7 @@
 import random
 import ./board { Board }
 import ./night { Night }
+import ./record
 import ./reports { Report }
 import ./samples { at }
 import ./sweep_checks
@@ -159,5 +160,5 @@ test "a sweep is questioned and flagged just if another crew or traffic may have
     expected.push(visitor)
   }
 
-  expect night.outcomes().map(outcome => outcome.sweep?.visitor) == expected
+  expect record.outcomes(night).map(outcome => outcome.sweep?.visitor) == expected
 }

@@ -87,8 +87,8 @@ test "an unknown route cancels all that its people trod, however they split, mer
             and board.roster.crews[it.name].place == recorded
         })
 
-        if found is some(position) {
-          other = parties.remove(position)
+        if found is some(index) {
+          other = parties.remove(index)
           board.apply(:merge(other.name, party.name), now)
           party.people += other.people
           party.has_vehicle = party.has_vehicle or other.has_vehicle

@@ -1,5 +1,6 @@
 import random
 import ./night { Night }
+import ./record
 import ./samples { at, walkers }
 import ./sweep_checks { find_rush, sweeps_from }
 
@@ -314,6 +315,6 @@ test "a report is questioned and flagged just when the crew can't have been so q
 
   // The sweeps that set the scene were all logged at once, so they're flagged too.
   setup = samples.full_sweep().size
-  flagged = night.outcomes().map(it => it.is_move_too_quick or it.sweep?.is_too_quick == true)
+  flagged = record.outcomes(night).map(it => it.is_move_too_quick or it.sweep?.is_too_quick == true)
   expect flagged[setup..] == flags[setup..]
 }

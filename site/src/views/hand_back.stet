@@ -3,6 +3,7 @@ import unicode
 import widgets/dialog
 import ../logbook
 import ../premises { Premise }
+import ../rules/record
 import ../rules/tunnel { Tube }
 import ../wording
 import ./report_button { ReportButton }
@@ -52,7 +53,7 @@ view Confirmation(tube: Tube, on.close) {
   var premise = Premise.whole_log(logbook.tonight.entries)
 
   live name: Text = unicode.trim(@typed)
-  live sweeps = logbook.tonight.sweeps_in(tube)
+  live sweeps = record.sweeps_in(logbook.tonight, tube)
 
   task withdraw {
     run while logbook.is_stale(@premise)

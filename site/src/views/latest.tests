@@ -26,7 +26,7 @@ test "an entry from another tab isn't struck out in place of the one that was as
   expect tab.count(css(".crew")) == 1
 }
 
-test "nor is the entry in the same position of a night that another tab has started since" {
+test "nor is the entry at the same index of a night that another tab has started since" {
   tab = open_tab("/")
   other = open_tab("/")
   tab.click("P1 doors open")

@@ -4,7 +4,7 @@ import icons { Icon }
 import extra/data_table
 import ../logbook
 import ../narration
-import ../rules/night { Outcome }
+import ../rules/record { Outcome }
 import ../rules/sweeps { Clearance }
 import ../rules/tunnel { Section, Tube }
 import ../wording

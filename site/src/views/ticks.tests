@@ -14,8 +14,8 @@ const names: List<Text> = ["Alpha", "Bravo", "Charlie"]
 data Ticks { is_lost: List<Bool> = [false, false, false], calls: List<Heard> = [] }
 data Heard { crew: Int, is_unknown: Bool }
 
-fn Ticks.strike(edit self, position: Int) {
-  struck = @calls.remove(position)
+fn Ticks.strike(edit self, index: Int) {
+  struck = @calls.remove(index)
   if struck.is_unknown { @is_lost[struck.crew] = true }
 }
 
