@@ -9,6 +9,8 @@ import ./traffic { Intrusion, Traffic }
 import ./tunnel { Place, Point, Section, Tube }
 import ./visits { Turn, Visit }
 
+part promises
+
 // Equipment is recorded from when it's set down until it's picked up. Otherwise it's with a crew.
 pub data Item { name: Text, place: Place, left: Mark }
 
@@ -144,221 +146,43 @@ spec fn Board.is_intruded(self, tube: Tube, report: Report, now: Moment) -> Bool
 }
 
 // This is the only way to change a board. A sweep is unconfirmed if it was logged without
-// clearance.
+// clearance. promises.stet spells out these claims, in the same order.
 pub fn Board.apply(edit self, report: Report, now: Moment, is_unconfirmed: Bool = false) {
   claim succeeds == (old self).accepts(report)
   claim if fails { identical(self, old self) }
 
-  // Nothing but a sweep of a section clears it.
-  claim every section: Section {
-    if @sweeps.holds(section) and not (old @sweeps).holds(section) {
-      report is :sweep(_, swept, _) and swept == section
-    }
-  }
+  spec step = Step { before: old self, report, now, is_unconfirmed }
 
-  // A sweep clears its section unless someone or something else is recorded there, or it has
-  // traffic, or it's unconfirmed and there's anything to ask about it.
-  spec is_unearned = is_unconfirmed and sweep_checks.is_questionable(old self, report, now)
-  claim if succeeds and report is :sweep(name, section, _) {
-    if is_unearned
-        or (old self).has_others_in(section, name)
-        or (section.tube is some(tube) and (old @traffic).runs_in(tube)) {
-      not @sweeps.holds(section)
-    } else {
-      @sweeps.clearance(section) == :holds(Mark { crew: name, at: now })
-    }
-  }
+  // Sweeps
+  claim fails or step.only_a_sweep_clears(self)
+  claim fails or step.a_sweep_clears_unless_spoiled(self)
+  claim fails or step.a_position_cancels_what_it_may_have_used(self)
+  claim fails or step.no_sweep_outlasts_an_unknown_walk(self)
+  claim fails or step.no_sweep_outlasts_traffic(self)
+  claim fails or step.nothing_else_ends_a_sweep(self)
 
-  // Nothing ends a sweep but a position, traffic in its own tube, or such an unconfirmed sweep.
-  claim if report is not :position(..) {
-    every section: Section {
-      (report is :sweep(_, swept, _)
-          and swept == section
-          and (@sweeps.holds(section) or is_unearned))
-        or (report is :hand_back(tube, _) | :close(tube) and section.tube == tube)
-        or @sweeps.clearance(section) == (old @sweeps).clearance(section)
-    }
-  }
+  // Who went in behind a sweeper
+  claim fails or step.each_visit_is_remembered(self)
+  claim fails or step.a_new_crew_has_a_new_number(self)
+  claim fails or step.turns_are_counted(self)
 
-  // A tube opens only by its own hand-back, and closes only by its own closing.
-  claim if succeeds {
-    every tube: Tube {
-      @traffic.opening(tube)?.since == match report {
-        :hand_back(handed, _) if handed == tube => some(now)
-        :close(closed) if closed == tube => none
-        else => (old @traffic).opening(tube)?.since
-      }
-    }
-  }
+  // Traffic and alarms
+  claim fails or is_opening_change(report, now, old @traffic, @traffic)
+  claim fails or is_alarm_change(report, now, old self, @traffic)
+  claim fails or step.an_unknown_walk_raises_the_alarm(self)
 
-  // An alarm is raised by just the reports that intrude, and ends only when its tube is closed.
-  claim if succeeds { is_alarm_change(report, now, old self, @traffic) }
+  // Crews
+  claim fails or step.the_head_count_is_kept(self)
+  claim fails or step.the_totals_follow_who_comes_and_goes(self)
+  claim fails or is_crew_change(report, now, @roster.last_turn, (old @roster).crews, @roster.crews)
+  claim fails or step.other_crews_are_left_alone(self)
+  claim fails or step.only_its_own_report_moves_a_crew(self)
 
-  // An unknown route raises it if the crew had time to get to any part of an open tube on the way.
-  claim if succeeds and report is :position(name, to, :unknown) {
-    crew = (old @roster).crews[name]
-    every walk: List<Point> {
-      if routes.leads(crew.place, walk, to) and routes.length(walk) <= crew.leeway(now) {
-        every point in walk {
-          every section: Section {
-            every tube: Tube {
-              if section.ends_at(point) and section.is_part_of(tube) and @traffic.runs_in(tube) {
-                @traffic.has_alarm(tube)
-              }
-            }
-          }
-        }
-      }
-    }
-  }
-
-  // No sweep of a tube's own sections outlasts its traffic.
-  claim if succeeds and report is :close(tube) {
-    every section: Section {
-      section.tube != tube or @sweeps.clearance(section) == :lapsed(now)
-    }
-  }
-
-  // A position cancels the sweep of every section that its route may have used, and no other.
-  // An unknown route may have used any, if every way was too far or the clock has gone back.
-  claim if succeeds and report is :position(name, to, route) {
-    crew = (old @roster).crews[name]
-    reach = crew.reach(crew.placed_at, now)
-    is_unbounded =
-      route is :unknown and (now < crew.last_seen_at() or crew.is_every_way_too_far(to, now))
-    @roster.crews[name].place == to and every section: Section {
-      may_be_used = is_unbounded or route.may_use(section, crew.place, to, reach)
-      @sweeps.holds(section) == ((old @sweeps).holds(section) and not may_be_used)
-    }
-  }
-
-  // No sweep outlasts an unknown route if the crew had time to get to its section on the way.
-  claim if succeeds and report is :position(name, to, :unknown) {
-    crew = (old @roster).crews[name]
-    every walk: List<Point> {
-      if routes.leads(crew.place, walk, to) and routes.length(walk) <= crew.leeway(now) {
-        every point in walk {
-          every section: Section { not (section.ends_at(point) and @sweeps.holds(section)) }
-        }
-      }
-    }
-  }
-
-  // Nor does any if the clock has gone back past the crew's last position, since it may then have
-  // had any amount of time.
-  claim if succeeds and report is :position(name, _, :unknown) {
-    now >= (old @roster).crews[name].placed_at
-      or every section: Section { not @sweeps.holds(section) }
-  }
-
-  // Each position is remembered, with just the sections whose sweeps it would cancel. So is each
-  // closing, as traffic in the tube's own sections. Nothing else is, and none is forgotten.
-  claim if succeeds and report is :position(name, to, route) {
-    crew = (old @roster).crews[name]
-    @visits.last() is some(visit)
-      and @visits[..@visits.size - 1] == old @visits
-      and (visit.turn, visit.crew_number) == (@roster.last_turn, some(crew.number))
-      and visit.mark == Mark { crew: name, at: now }
-      and every section: Section {
-        visit.sections.has(section) == crew.may_have_used(section, to, route, now)
-      }
-  } else if succeeds and report is :close(tube) {
-    @visits.last() is some(visit)
-      and @visits[..@visits.size - 1] == old @visits
-      and visit.turn == @roster.last_turn
-      and visit.crew_number is none
-      and visit.mark == Mark { crew: "Traffic", at: now }
-      and every section: Section { visit.sections.has(section) == (section.tube == tube) }
-  } else {
-    @visits == old @visits
-  }
-
-  // A new crew is never taken for another, past or present, whatever its call sign.
-  claim if succeeds and report is :count_in(name, ..) | :split(_, name, ..) {
-    number = @roster.crews[name].number
-    @visits.all(visit => visit.crew_number != number)
-      and every _, other in (old @roster).crews { other.number != number }
-  }
-
-  // Each count-in, position, sweep and closing has a turn of its own.
-  claim if succeeds {
-    @roster.last_turn
-      == (old @roster).last_turn
-        + (if report is :count_in(..) | :position(..) | :sweep(..) | :close(_) { 1 } else { 0 })
-  }
-
-  // The number of people changes only when they're counted in or out.
-  claim if report is not (:count_in(..) | :count_out(_)) {
-    head_count(@roster.crews) == head_count((old @roster).crews)
-  }
-
-  // The totals on the record grow by just those who come or go.
-  claim if succeeds {
-    spec arriving = if report is :count_in(_, people, ..) { people } else { 0 }
-    spec leaving = if report is :count_out(name) { (old @roster).crews[name].people } else { 0 }
-    @roster.counted_in == (old @roster).counted_in + arriving
-      and @roster.counted_out == (old @roster).counted_out + leaving
-  }
-
-  // A report changes the crews that it names in just these ways, and leaves the others alone.
-  claim if succeeds {
-    is_crew_change(report, now, @roster.last_turn, (old @roster).crews, @roster.crews)
-  }
-
-  claim every name: Text {
-    names_crew(report, name) or @roster.crews.get(name) == (old @roster).crews.get(name)
-  }
-
-  // A crew stays where it was recorded until a report from that crew says otherwise.
-  claim every name, crew in (old @roster).crews {
-    report.caller() == name or @roster.crews.get(name)?.place == crew.place
-  }
-
-  // Equipment that's set down is recorded where its crew is.
-  claim if succeeds and report is :set_down(name, left) {
-    @items.last() is some(item) and item.name == left and item.place == @roster.crews[name].place
-  }
-
-  // Equipment stays on the board until it's picked up.
-  claim every item in old @items {
-    @items.has(item)
-      or (report is :pick_up(name, taken)
-        and taken == item.name
-        and (old @roster).crews[name].place == item.place)
-  }
-
-  // Equipment comes and goes a piece at a time, even if two pieces are just alike.
-  claim if succeeds {
-    match report {
-      :set_down(..) =>
-        @items.size == (old @items).size + 1 and @items[..@items.size - 1] == old @items
-      :pick_up(name, taken) => any i, item in old @items {
-        item.name == taken
-          and item.place == @roster.crews[name].place
-          and @items == (old @items)[..i] + (old @items)[i + 1..]
-      }
-      else => @items == old @items
-    }
-  }
-
-  // Doors change only by their own report, or when a crew uses them.
-  claim if succeeds {
-    every section: Section {
-      @doors.get(section) == match report {
-        :doors(passage, true) if passage == section => some(Doors.open)
-        :doors(passage, false) if passage == section => some(Doors.shut(now))
-        :sweep(_, swept, _) if swept == section and section.is_passage() => some(Doors.open)
-        :position(name, to, route)
-          if route.passes_doors(section, (old @roster).crews[name].place, to) => some(Doors.open)
-        else => (old @doors).get(section)
-      }
-    }
-  }
-
-  // Whatever else is reported, open doors keep a tube closed until someone says that they're shut.
-  claim every section: Section {
-    if (old self).is_open(section) and not @is_open(section) { report == :doors(section, false) }
-  }
+  // Equipment and doors
+  claim fails or step.equipment_lies_where_its_crew_is(self)
+  claim fails or step.equipment_stays_until_picked_up(self)
+  claim fails or step.equipment_changes_a_piece_at_a_time(self)
+  claim fails or step.doors_change_only_by_report_or_use(self)
 
   match report {
     :count_in(crew, people, pace, portal) => @roster.count_in(crew, people, pace, portal, now)
@@ -380,137 +204,14 @@ pub fn Board.apply(edit self, report: Report, now: Moment, is_unconfirmed: Bool 
   }
 }
 
-// Every other report is refused. Speed plays no part, since a crew may confirm any jump.
-pub spec fn Board.accepts(self, report: Report) -> Bool {
-  crews = @roster.crews
-  match report {
-    :count_in(name, _, _, portal) => portal is :west | :east and not crews.has(name)
-    :count_out(name) => crews.get(name)?.place is some(:at(:west | :east))
-    :split(name, party, people, _) =>
-      crews.get(name) is some(whole) and people < whole.people and not crews.has(party)
-    :merge(name, into) => name != into
-      and crews.get(name) is some(joining)
-      and crews.get(into) is some(host)
-      and joining.place == host.place
-      and joining.people + host.people <= 99
-    :take_vehicle(name) | :position(name, _, :unknown) => crews.has(name)
-    :position(name, to, :stated(points)) =>
-      crews.get(name) is some(crew) and routes.leads(crew.place, points, to)
-    :sweep(name, section, finish) => match crews.get(name)?.place {
-      some(:at(start)) => (start, finish) == (section.start, section.end)
-        or (finish, start) == (section.start, section.end)
-      some(:within(here)) => here == section and (finish == section.start or finish == section.end)
-      none => false
-    }
-    :set_down(name, _) => crews.get(name) is some(crew) and crew.place is not :at(:west | :east)
-    :pick_up(name, taken) => crews.get(name) is some(crew)
-      and any item in @items { item.name == taken and item.place == crew.place }
-    :doors(passage, are_open) => passage is :p1 | :p2 | :p3 | :p4 and @is_open(passage) != are_open
-    :remark(_) => true
-    :hand_back(tube, name) => reopening.is_empty_and_swept(self, tube) and not name.is_blank()
-    :close(tube) => @traffic.runs_in(tube)
-  }
-}
-
 pub spec fn Board.has_others_in(self, section: Section, sweeper: Str) -> Bool {
   has_crew = any name, crew in @roster.crews { name != sweeper and crew.place == :within(section) }
   has_crew or any item in @items { item.place == :within(section) }
 }
 
-spec fn names_crew(report: Report, name: Text) -> Bool {
-  match report {
-    :count_in(crew, ..) | :count_out(crew) | :take_vehicle(crew) => name == crew
-    :position(crew, ..) | :sweep(crew, ..) => name == crew
-    :split(crew, other, ..) | :merge(crew, other) => name == crew or name == other
-    :set_down(..) | :pick_up(..) | :doors(..) | :remark(_) | :hand_back(..) | :close(_) => false
-  }
-}
-
-spec fn is_alarm_change(report: Report, now: Moment, before: Board, after: Traffic) -> Bool {
-  every tube: Tube {
-    after.has_alarm(tube)
-      == (report != :close(tube)
-        and (before.traffic.has_alarm(tube) or before.is_intruded(tube, report, now)))
-  }
-}
-
-// Only a count-in, a position or a sweep says where a crew is, and so restarts its clock.
-spec fn is_crew_change(
-  report: Report,
-  now: Moment,
-  turn: Turn,
-  before: Map<Text, Crew>,
-  after: Map<Text, Crew>,
-) -> Bool {
-  match report {
-    :count_in(name, people, pace, portal) => after.get(name) is some(crew)
-      and crew == Crew {
-        people,
-        place: :at(portal),
-        pace,
-        placed_at: now,
-        timed_from: now,
-        number: crew.number,
-        placed_turn: turn,
-        outside_turn: turn,
-      }
-    :count_out(name) => before.get(name)?.place is some(:at(:west | :east)) and not after.has(name)
-    :position(name, place, route) => before.get(name) is some(was)
-      and after.get(name) is some(crew)
-      and crew == Crew {
-        ..was,
-        place,
-        placed_at: now,
-        timed_from: now,
-        journeys: crew.journeys,
-        placed_turn: turn,
-        outside_turn: if place is :within(section) { was.sweep_start(section) } else { turn },
-      }
-      and was.are_next_journeys(crew.journeys, place, route)
-    :sweep(name, _, finish) => before.get(name) is some(was)
-      and after.get(name) == Crew {
-        ..was,
-        place: :at(finish),
-        placed_at: now,
-        timed_from: now,
-        journeys: [],
-        placed_turn: turn,
-        outside_turn: turn,
-      }
-    :take_vehicle(name) => before.get(name) is some(was)
-      and after.get(name) == Crew { ..was, pace: :by_vehicle }
-    :split(name, party, people, pace) => before.get(name) is some(whole)
-      and after.get(name) is some(rest)
-      and after.get(party) is some(leaving)
-      and rest.people + people == whole.people
-      and rest == Crew { ..whole, people: rest.people }
-      and leaving == Crew {
-        people,
-        place: whole.place,
-        pace,
-        placed_at: whole.placed_at,
-        timed_from: whole.timed_from,
-        number: leaving.number,
-        journeys: whole.journeys,
-        placed_turn: whole.placed_turn,
-        outside_turn: whole.outside_turn,
-        apart_turn: whole.apart_turn,
-        rode_until: if whole.pace == :by_vehicle {
-          some(max(now, whole.placed_at))
-        } else {
-          whole.rode_until
-        },
-      }
-    :merge(name, into) => before.get(name) is some(joining)
-      and before.get(into) is some(host)
-      and after.get(into) is some(merged)
-      and not after.has(name)
-      and merged.is_merger_of(joining, host)
-    :set_down(..) | :pick_up(..) | :doors(..) | :remark(_) | :hand_back(..) | :close(_) => true
-  }
-}
-
 fn Board.move(edit self, name: Str, to: Place, route: Route, now: Moment) {
+  claim succeeds == (old self).accepts(:position(name, to, route))
+  claim fails or is_opening_change(:position(name, to, route), now, old @traffic, @traffic)
   claim if succeeds { @roster.last_turn == (old @roster).last_turn + 1 }
   claim every other: Text {
     other == name or @roster.crews.get(other) == (old @roster).crews.get(other)
@@ -596,6 +297,8 @@ fn Board.sweep(
   now: Moment,
   may_clear: Bool,
 ) {
+  claim succeeds == (old self).accepts(:sweep(name, section, finish))
+  claim fails or is_opening_change(:sweep(name, section, finish), now, old @traffic, @traffic)
   claim if succeeds { @roster.last_turn == (old @roster).last_turn + 1 }
   claim every other: Text {
     other == name or @roster.crews.get(other) == (old @roster).crews.get(other)
@@ -645,18 +348,24 @@ fn Board.sweep(
 }
 
 fn Board.set_down(edit self, name: Str, item: Str, now: Moment) {
+  claim succeeds == (old self).accepts(:set_down(name, item))
+
   place = @roster.crew(name).place
   if place.is_outside() { fail Refusal.outside }
   @items.push(Item { name: item, place, left: Mark { crew: name, at: now } })
 }
 
 fn Board.pick_up(edit self, name: Str, item: Str) {
+  claim succeeds == (old self).accepts(:pick_up(name, item))
+
   place = @roster.crew(name).place
   found = @items.find_where(other => other.name == item and other.place == place)
   @items.remove(found else fail Refusal.no_such_item)
 }
 
 fn Board.set_doors(edit self, passage: Section, are_open: Bool, now: Moment) {
+  claim succeeds == (old self).accepts(:doors(passage, are_open))
+  claim fails or is_opening_change(:doors(passage, are_open), now, old @traffic, @traffic)
   claim if succeeds {
     is_alarm_change(:doors(passage, are_open), now, old self, @traffic)
   }
@@ -672,6 +381,7 @@ fn Board.set_doors(edit self, passage: Section, are_open: Bool, now: Moment) {
 
 fn Board.hand_back(edit self, tube: Tube, authorized_by: Str, now: Moment) {
   claim succeeds == (old self).accepts(:hand_back(tube, authorized_by))
+  claim fails or is_opening_change(:hand_back(tube, authorized_by), now, old @traffic, @traffic)
   claim if succeeds {
     is_alarm_change(:hand_back(tube, authorized_by), now, old self, @traffic)
   }
@@ -683,6 +393,8 @@ fn Board.hand_back(edit self, tube: Tube, authorized_by: Str, now: Moment) {
 }
 
 fn Board.close(edit self, tube: Tube, now: Moment) {
+  claim succeeds == (old self).accepts(:close(tube))
+  claim fails or is_opening_change(:close(tube), now, old @traffic, @traffic)
   claim if succeeds { is_alarm_change(:close(tube), now, old self, @traffic) }
 
   if not @traffic.runs_in(tube) { fail Refusal.already_closed }
