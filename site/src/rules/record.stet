@@ -42,7 +42,7 @@ fn play(entry: Entry, edit board: Board) -> Outcome {
   claim result.entry == entry
 
   caller = caller_of(entry, board)
-  examined = examine(entry, board)
+  examined = if caller is some(crew) { examine(entry, crew, board) } else { none }
   was_held = Section.all.filter(it => board.sweeps.holds(it))
   was_shut = Section.all.filter(it => not board.is_open(it))
   was_clear = Tube.all.filter(tube => reopening.is_clear(board, tube))
@@ -95,11 +95,9 @@ fn is_move_too_quick(entry: Entry, crew: Crew) -> Bool {
   }
 }
 
-// This is none unless the entry is a sweep that stands.
-fn examine(entry: Entry, board: Board) -> (Sweep, Findings)? {
+// This is none unless the entry is a sweep.
+fn examine(entry: Entry, crew: Crew, board: Board) -> (Sweep, Findings)? {
   :sweep(name, section, finish) = entry.report else return none
-  if entry.struck_at is not none { return none }
-  crew = try board.roster.crews.get(name)
   found = sweep_checks.examine(board, name, crew, section, finish, entry.at)
   sweep = Sweep {
     section,

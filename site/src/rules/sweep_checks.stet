@@ -134,8 +134,16 @@ pub fn occupants_of(board: Board, section: Section, sweeper: Str) -> List<Text> 
   claim result.is_empty() == not board.has_others_in(section, sweeper)
 
   here = Place.within(section)
-  others = board.roster.crews.filter((name, crew) => name != sweeper and crew.place == here)
-  others.keys() + board.items.filter(item => item.place == here).map(item => item.name)
+  var names = List<Text>()
+  for name, crew in board.roster.crews {
+    if crew.place == here and name != sweeper { names.push(name) }
+  }
+
+  for item in board.items {
+    if item.place == here { names.push(item.name) }
+  }
+
+  names
 }
 
 // The latest other crew, or traffic, that may have been in the section since this sweep began.
