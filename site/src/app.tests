@@ -6,6 +6,19 @@ import ./steps {
 
 with test_tabs
 
+test "README.md's example runs as shown" {
+  tab = open_tab("/")
+  tab.click("Count a crew in")
+  tab.type("People", "4")
+  tab.click("Count in")
+  expect latest(tab) == "09:00 Alpha counted in at the west portal: 4 people on foot."
+  wait(3m)
+  tab.click("N1 eastbound")
+  expect latest(tab) == "09:03 Alpha swept N1 eastbound." and tab.is_visible("1 of 9 sweeps hold")
+  tab.click("N1")
+  expect latest(tab) == "09:03 Alpha in N1. Cancels N1." and tab.is_visible("Sweep N1 again")
+}
+
 test "a new night has every section unswept and every door shut" {
   tab = open_tab("/")
   expect tab.count(css(".section.unswept")) == 14

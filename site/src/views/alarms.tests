@@ -1,7 +1,7 @@
 import test_tabs { BrowserTab, css, open_tab, role, wait }
 import ../steps {
-  alarms, choose, close_again, count_in, fail_to_save, hand_back, intrude_by_doors, open_swept,
-  open_with_traffic, strike, verdicts,
+  alarms, answer, call_after, choose, close_again, count_in, fail_to_save, hand_back,
+  intrude_by_doors, open_swept, open_with_traffic, split_off, strike, verdicts,
 }
 
 with test_tabs
@@ -75,4 +75,16 @@ test "closing a tube in a tab that's out of date doesn't hide the saved log's al
   expect first.texts(css(".signal small")) == ["since 09:05. Tab out of date", "Tab out of date"]
   close_again(first, "North")
   expect alarms(first) == [doors_alarm] and alarms(second) == [doors_alarm]
+}
+
+test "an alarm doesn't name a party that split off inside until it calls" {
+  tab = open_with_traffic(["North"])
+  tab.click("N1")
+  answer(tab, "By N1")
+  split_off(tab, 2)
+  about_alpha = "Stop traffic in the north tube Alpha was in the north tube at 09:05."
+  expect alarms(tab) == [about_alpha]
+  call_after(tab, 1m, "Bravo", "Still there")
+  answer(tab, "Still there")
+  expect alarms(tab) == ["{about_alpha} Bravo was in the north tube at 09:06."]
 }

@@ -3,7 +3,8 @@ import random
 import test_tabs { BrowserTab, css, open_tab, wait }
 import ../steps {
   answer, answers, call_after, choose, count_in, crew_rows, drawn_as, heading, is_flagged_as_quick,
-  latest, markers, open_swept, open_swept_with_bravo, strike, strike_last_call, tick, verdicts,
+  latest, markers, open_swept, open_swept_with_bravo, split_off, strike, strike_last_call, tick,
+  verdicts,
 }
 
 with test_tabs
@@ -193,4 +194,12 @@ test "winding a practice night takes its ticks, and only a reload takes the real
     choose(tab, "Alpha")
     expect tab.is_checked(tick) != is_reloaded
   }
+}
+
+test "striking out a split doesn't pass the party's tick to its crew" {
+  tab = open_swept()
+  split_off(tab, 2)
+  call_after(tab, 0s, "Bravo", tick)
+  strike_last_call(tab, "Alpha")
+  expect crew_rows(tab) == ["Alpha 4 at the west portal 09:00"] and not tab.is_checked(tick)
 }
